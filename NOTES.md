@@ -1,0 +1,16 @@
+# Notes
+
+## Open questions about the spec
+- **Which vertex numbers decide the width?** Those in the output. A large number in a removed triangle, or in an unfinished face, doesn't widen it.
+- **Which marker must the output avoid?** The largest number of its own width (255, 65,535 or 4,294,967,295), since some renderers can't turn restarting off. That holds whatever the input's marker is.
+- **Which corner supplies the color?** The one in OpenGL's table of provoking vertices, by its first-vertex or its last-vertex convention. The caller names one convention for the input and one for the output.
+- **Is an edge that two shapes share listed once?** No. Edges are merged only within a shape, and by where their ends are in the input. Merging by vertex number would take a hash table or a sort.
+
+## Rules that must always hold
+1. Every triangle faces the way that its face did.
+2. Every triangle has its face's color corner, in the place where my renderer looks for it.
+3. No triangle or edge spans a restart marker.
+4. I get every triangle that has three different corners, in order, and no other.
+5. The output has the narrowest width that holds its vertex numbers, and none of them is that width's marker.
+6. The map leads from each triangle to the shape and the face that it came from.
+7. The wireframe outlines what's drawn, and doesn't show where a quadrilateral was cut.
