@@ -1,0 +1,79 @@
+// The widths that an index can have, and lists of each.
+
+// A width's marker is its largest number, which is never used for a vertex.
+pub table Width | bytes: Int | marker: u32 {
+  bits8         | 1          | 0xff
+  bits16        | 2          | 0xffff
+  bits32        | 4          | 0xffff_ffff
+}
+
+// Returns the narrowest width whose marker is above `largest_vertex`.
+pub fn narrowest_width(largest_vertex: u32) -> Width? {
+  claim (result is none) == (largest_vertex == 4_294_967_295)
+  claim if result is some(width) {
+    every other: Width {
+      (largest_vertex < 256.pow(other.bytes) - 1) == (other.bytes >= width.bytes)
+    }
+  }
+
+  Width.all.first_where(width => largest_vertex < width.marker)
+}
+
+// The types that an index can have: u8, u16 and u32.
+pub trait IndexType: Plain {
+  const width: Width
+  widen(self) -> u32
+
+  // Keeps the low bits. Vector code narrows whole rows, whose unused lanes may not fit.
+  narrow(vertex: u32) -> Self
+}
+
+pub u8 is IndexType {
+  width = :bits8
+  fn widen(self) -> u32 { self }
+  fn narrow(vertex: u32) -> u8 { u8.wrap(vertex) }
+}
+
+pub u16 is IndexType {
+  width = :bits16
+  fn widen(self) -> u32 { self }
+  fn narrow(vertex: u32) -> u16 { u16.wrap(vertex) }
+}
+
+pub u32 is IndexType {
+  width = :bits32
+  fn widen(self) -> u32 { self }
+  fn narrow(vertex: u32) -> u32 { vertex }
+}
+
+// A list of vertex numbers.
+pub type Indices = bits8(List<u8>) | bits16(List<u16>) | bits32(List<u32>)
+
+pub fn Indices.width(self) -> Width {
+  match self {
+    :bits8(_) => :bits8
+    :bits16(_) => :bits16
+    :bits32(_) => :bits32
+  }
+}
+
+// Returns a copy with 32 bits for each number, for code that would rather not handle three widths.
+pub fn Indices.to_u32(self) -> List<u32> {
+  match self {
+    :bits8(numbers) => numbers.map(u32)
+    :bits16(numbers) => numbers.map(u32)
+    :bits32(numbers) => numbers
+  }
+}
+
+// Returns the contents of a little-endian index buffer of this width.
+pub fn Indices.le_bytes(self) -> List<u8> {
+  var bytes = List<u8>()
+  match self {
+    :bits8(numbers) => bytes.extend(numbers)
+    :bits16(numbers) => bytes.put_le16s(numbers, number => number)
+    :bits32(numbers) => bytes.put_le32s(numbers, number => number)
+  }
+
+  bytes
+}
