@@ -1,0 +1,80 @@
+// Compares the package with the plain version.
+
+import random
+import ../triangles { ColorCorner, Options, Restart, Topology }
+import ./plain
+
+// Translates the input as each type that can hold it.
+fn expect_agreement(input: [u32], options: Options) {
+  expect_agreement_as(input, options, 0xffff_ffff, () => triangles.translate(input, options))
+  if input.all(index => index <= 0xffff) {
+    expect_agreement_as(input, options, 0xffff, () => triangles.translate(input.map(u16), options))
+  }
+
+  if input.all(index => index <= 0xff) {
+    expect_agreement_as(input, options, 0xff, () => triangles.translate(input.map(u8), options))
+  }
+}
+
+fn expect_agreement_as(
+  input: [u32],
+  options: Options,
+  all_ones: u32,
+  translate: fn() -> triangles.Mesh fails triangles.Problem,
+) {
+  marker: u32? = match options.restart {
+    :off => none
+    :all_ones => all_ones
+    :number(number) => number
+  }
+
+  expected = plain.triangles(input, marker, options)
+  corners = expected.flat_map(triangle => triangle.corners)
+  bytes = plain.bytes_per_index(corners) else {
+    expect translate() fails :vertex_too_large
+    return
+  }
+
+  mesh = translate()
+  expect mesh.triangles.to_u32() == corners
+  expect mesh.triangles.width().bytes == bytes
+}
+
+fn each_layout(restart: Restart) -> Options {
+  Options {
+    topology: each(Topology.all),
+    input_color: each(ColorCorner.all),
+    output_color: each(ColorCorner.all),
+    restart,
+  }
+}
+
+test "any input" (input: List<u32>, options: Options) { expect_agreement(input, options) }
+
+test "one shape of each length, up to several windows" {
+  options = each_layout(:off)
+  for size in 0..40 { expect_agreement(List.filled_by(size, u32), options) }
+}
+
+test "two markers in every pair of places" {
+  options = each_layout(:number(99))
+  for first in 0..20 {
+    for second in first..20 {
+      expect_agreement(
+        List.filled_by(20, at => if at == first or at == second { 99 } else { u32(at) }),
+        options,
+      )
+    }
+  }
+}
+
+// Draws from a few neighboring numbers, so that corners repeat and the width is a close call.
+test "crowded inputs around each marker" (seed: u32, options: Options) {
+  var rng = random.new(seed)
+  tops: [u32; 8] = [20, 254, 255, 256, 65_534, 65_535, 65_536, 0xffff_ffff]
+  top = tops[rng.below(tops.size)]
+  spread = 2 + rng.below(18)
+  input = List.filled_by(rng.below(150), _ => top - u32(rng.below(spread)))
+  expect_agreement(input, options)
+  expect_agreement(input, Options { ..options, restart: :number(top - 1) })
+}

@@ -1,0 +1,75 @@
+// A plain version, written from OpenGL's definitions. It shares only types with the package.
+
+import ../triangles { ColorCorner, Options, Topology }
+
+pub data Triangle { corners: List<u32> }
+
+// A face's corners in the order that gives its facing, and its color corner, all as positions.
+data Face { corners: List<Int>, color: Int }
+
+pub fn triangles(input: [u32], marker: u32?, options: Options) -> List<Triangle> {
+  var found = List<Triangle>()
+  for vertices in shapes(input, marker) {
+    for face in faces(options.topology, options.input_color, vertices.size) {
+      for positions in cut(face, options.output_color) {
+        corners = positions.map(position => vertices[position])
+        if Set.of(corners).size == 3 { found.push(Triangle { corners }) }
+      }
+    }
+  }
+
+  found
+}
+
+// Returns none if no width will do.
+pub fn bytes_per_index(vertices: [u32]) -> Int? {
+  if vertices.all(vertex => vertex < 255) { return 1 }
+  if vertices.all(vertex => vertex < 65_535) { return 2 }
+  if vertices.all(vertex => vertex < 4_294_967_295) { return 4 }
+  none
+}
+
+fn shapes(input: [u32], marker: u32?) -> List<List<u32>> {
+  var found = List<List<u32>>(), current = List<u32>()
+  for index in input {
+    if index == marker { found.push(current.take()) } else { current.push(index) }
+  }
+
+  if not current.is_empty() { found.push(current) }
+  found
+}
+
+fn faces(topology: Topology, color: ColorCorner, size: Int) -> List<Face> {
+  var found = List<Face>()
+  for i in 0..size {
+    corners: List<Int> = match topology {
+      :strip => if i % 2 == 0 { [i, i + 1, i + 2] } else { [i + 1, i, i + 2] }
+      :fan => [0, i + 1, i + 2]
+      :quads => [4 * i, 4 * i + 1, 4 * i + 2, 4 * i + 3]
+      :quad_strip => [2 * i, 2 * i + 1, 2 * i + 3, 2 * i + 2]
+    }
+
+    if corners.any(position => position >= size) { break }
+
+    // The first or the last corner to appear in the input, though never a fan's hub.
+    in_order = corners.sorted()
+    first = if topology is :fan { in_order[1] } else { in_order[0] }
+    found.push(Face {
+      corners,
+      color: if color is :first { first } else { in_order[in_order.size - 1] },
+    })
+  }
+
+  found
+}
+
+fn cut(face: Face, output_color: ColorCorner) -> List<List<Int>> {
+  var ring = copy face.corners
+  while ring[0] != face.color { ring.rotate_left(1) }
+
+  List.filled_by(ring.size - 2, i => {
+    var corners: List<Int> = [ring[0], ring[i + 1], ring[i + 2]]
+    if output_color is :last { corners.rotate_left(1) }
+    corners
+  })
+}

@@ -1,0 +1,48 @@
+const strip = Options { topology: :strip, input_color: :last, output_color: :last }
+
+test "a strip's flips start again after a marker" {
+  input: List<u16> = [0, 1, 2, 0xffff, 3, 4, 5, 6]
+  expect translate(input, strip).triangles == :bits8([0, 1, 2, 3, 4, 5, 5, 4, 6])
+}
+
+test "a fan gets a new hub after a marker" {
+  input: List<u8> = [0, 1, 2, 3, 0xff, 4, 5, 6, 7]
+  mesh = translate(input, Options { ..strip, topology: :fan })
+  expect mesh.triangles == :bits8([0, 1, 2, 0, 2, 3, 4, 5, 6, 4, 6, 7])
+}
+
+test "strips that are stitched by repeated indices come apart, and keep their facing" {
+  input: List<u8> = [0, 1, 2, 2, 3, 3, 4, 5]
+  expect translate(input, strip).triangles == :bits8([0, 1, 2, 4, 3, 5])
+}
+
+test "a quadrilateral with a repeated corner becomes one triangle" {
+  input: List<u8> = [0, 1, 2, 2]
+  mesh = translate(input, Options { topology: :quads, input_color: :last, output_color: :first })
+  expect mesh.triangles == :bits8([2, 0, 1])
+}
+
+test "an input with no faces gives an empty list" {
+  input: List<u32> = each([], [70_000, 70_001], [0xffff_ffff, 0xffff_ffff, 0xffff_ffff])
+  expect translate(input, strip).triangles == :bits8([])
+}
+
+test "the output is wider than the input if a vertex would become a marker" {
+  bytes: List<u8> = [0, 1, 0xff]
+  expect translate(bytes, Options { ..strip, restart: :off }).triangles == :bits16([0, 1, 0xff])
+
+  shorts: List<u16> = [0, 1, 0xffff]
+  expect translate(shorts, Options { ..strip, restart: :number(7) }).triangles
+    == :bits32([0, 1, 0xffff])
+}
+
+test "a marker that's too large for the input's type isn't cut down to fit" {
+  input: List<u8> = [0, 1, 2]
+  expect translate(input, Options { ..strip, restart: :number(0x101) }).triangles
+    == :bits8([0, 1, 2])
+}
+
+test "a vertex that no width can hold is refused" {
+  input: List<u32> = [0, 1, 0xffff_ffff]
+  expect translate(input, Options { ..strip, restart: :off }) fails :vertex_too_large
+}
