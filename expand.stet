@@ -31,6 +31,24 @@ simd fn triangles_as<In: IndexType, Out: IndexType>(
   out
 }
 
+// Returns the number of each kept triangle's face, within its shape.
+pub simd fn face_numbers(plan: Plan, found: Survey) -> List<u32> {
+  var out = List.filled(found.triangle_count + window_size, u32(0)), size: Size = 0
+  for block in found.blocks {
+    edit room = out[size..size + window_size]
+
+    // This can't wrap, since a shape has fewer faces than indices.
+    for k in 0..window_size {
+      room[k] = block.first_face +% u32(plan.packed_faces[block.kept][k])
+    }
+
+    size += block.kept.count_ones()
+  }
+
+  out.truncate(size)
+  out
+}
+
 inline fn window_of<In: IndexType>(input: [In], plan: Plan, block: Block) -> Window {
   windows.with_hub(windows.load(input, block.at), plan, input[block.shape_start].widen())
 }

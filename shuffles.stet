@@ -21,6 +21,7 @@ pub type TriangleSet = u8 where it < 1 << max_triangles
 pub data Plan {
   // How many indices there are from the start of one window to the start of the next.
   step: u8,
+  faces_per_window: u8,
   has_hub: Bool,
 
   // Lane t of `corners[c]` picks corner c of triangle t.
@@ -31,6 +32,9 @@ pub data Plan {
 
   // For each set, the corners of just its triangles, one after another.
   packed_corners: [[Shuffle; 3]; 1 << max_triangles],
+
+  // For each set, which of the window's faces each of its triangles is from.
+  packed_faces: [Shuffle; 1 << max_triangles],
 }
 
 const plans: List<Plan> = Topology.all.flat_map(topology => {
@@ -51,6 +55,7 @@ fn make_plan(layout: Layout) -> Plan {
 
   Plan {
     step: u8(face_count * topology.stride),
+    faces_per_window: u8(face_count),
     has_hub: topology is :fan,
     corners: arrays.filled_by(corner => shuffles_of<1>(triangles.map(each => each[corner]))[0]),
     complete: arrays.filled_by(
@@ -58,6 +63,9 @@ fn make_plan(layout: Layout) -> Plan {
     ),
     packed_corners: arrays.filled_by(set => {
       shuffles_of<3>(members(set, triangles.size).flat_map(number => triangles[number].list()))
+    }),
+    packed_faces: arrays.filled_by(set => {
+      shuffles_of<1>(members(set, triangles.size).map(number => number / per_face))[0]
     }),
   }
 }

@@ -17,6 +17,7 @@ pub type ColorCorner = faces.ColorCorner
 
 pub type Width = indices.Width
 pub type Indices = indices.Indices
+pub type Shape = survey.Shape
 
 // Which index ends a shape and starts another. `:all_ones` is the largest number of the input's
 // type. A `:number` that's too large for that type matches nothing.
@@ -35,6 +36,24 @@ pub data Options {
 pub type Mesh {
   // Three vertex numbers for each triangle, in the order of the input.
   pub readonly triangles: Indices,
+
+  // One for each run of indices that a marker ends, even an empty one, and one for any indices
+  // after the last marker.
+  pub readonly shapes: List<Shape>,
+
+  // For each triangle, the number of its face within its shape. Removed faces count too.
+  pub readonly faces: List<u32>,
+}
+
+// Where a triangle came from. Both numbers count from 0.
+pub data Origin { shape: Int, face: Int }
+
+pub fn Mesh.triangle_count(self) -> Size { @faces.size }
+
+// Returns none if there's no such triangle. It takes a binary search of the shapes.
+pub fn Mesh.origin(self, triangle: Int) -> Origin? {
+  face = try @faces.get(triangle)
+  Origin { shape: @shapes.partition_point(shape => shape.end_triangle <= triangle), face }
 }
 
 pub type Problem = too_many_indices | vertex_too_large
@@ -58,7 +77,11 @@ pub fn translate<In: IndexType>(input: [In], options: Options) -> Mesh fails Pro
   plan = shuffles.plan_for(Layout { topology, input_color, output_color })
   found = survey.survey(input, marker_of(options.restart, In.width), plan)
   width = indices.narrowest_width(found.largest_vertex) else fail :vertex_too_large
-  Mesh { triangles: expand.triangles(input, plan, found, width) }
+  Mesh {
+    triangles: expand.triangles(input, plan, found, width),
+    faces: expand.face_numbers(plan, found),
+    shapes: take found.shapes,
+  }
 }
 
 fn marker_of(restart: Restart, input_width: Width) -> u32? {

@@ -46,3 +46,17 @@ test "a vertex that no width can hold is refused" {
   input: List<u32> = [0, 1, 0xffff_ffff]
   expect translate(input, Options { ..strip, restart: :off }) fails :vertex_too_large
 }
+
+test "the map counts the shapes and faces that gave no triangle" {
+  input: List<u8> = [0, 1, 2, 0xff, 0xff, 3, 4, 0xff, 5, 5, 6, 7, 0xff]
+  mesh = translate(input, strip)
+  expect mesh.shapes.map(shape => (shape.start, shape.end)) == [(0, 3), (4, 4), (5, 7), (8, 12)]
+  expect mesh.origin(0) == Origin { shape: 0, face: 0 }
+  expect mesh.origin(1) == Origin { shape: 3, face: 1 }
+  expect mesh.origin(each(-1, 2)) is none
+}
+
+test "both halves of a quadrilateral map to one face" {
+  input: List<u8> = [0, 1, 2, 3, 4, 5, 6, 7, 8, 9, 10, 11]
+  expect translate(input, Options { ..strip, topology: :quads }).faces == [0, 0, 1, 1, 2, 2]
+}

@@ -38,6 +38,15 @@ fn expect_agreement_as(
   mesh = translate()
   expect mesh.triangles.to_u32() == corners
   expect mesh.triangles.width().bytes == bytes
+
+  expect mesh.triangle_count() == expected.size
+  for number, triangle in expected { expect mesh.origin(number) == triangle.origin }
+
+  expect mesh.shapes.map(shape => copy input[shape.start..shape.end]) == plain.shapes(input, marker)
+  for number, shape in mesh.shapes {
+    expect shape.first_triangle == expected.count(triangle => triangle.origin.shape < number)
+    expect shape.end_triangle == expected.count(triangle => triangle.origin.shape <= number)
+  }
 }
 
 fn each_layout(restart: Restart) -> Options {

@@ -1,19 +1,21 @@
 // A plain version, written from OpenGL's definitions. It shares only types with the package.
 
-import ../triangles { ColorCorner, Options, Topology }
+import ../triangles { ColorCorner, Options, Origin, Topology }
 
-pub data Triangle { corners: List<u32> }
+pub data Triangle { corners: List<u32>, origin: Origin }
 
 // A face's corners in the order that gives its facing, and its color corner, all as positions.
 data Face { corners: List<Int>, color: Int }
 
 pub fn triangles(input: [u32], marker: u32?, options: Options) -> List<Triangle> {
   var found = List<Triangle>()
-  for vertices in shapes(input, marker) {
-    for face in faces(options.topology, options.input_color, vertices.size) {
+  for shape, vertices in shapes(input, marker) {
+    for number, face in faces(options.topology, options.input_color, vertices.size) {
       for positions in cut(face, options.output_color) {
         corners = positions.map(position => vertices[position])
-        if Set.of(corners).size == 3 { found.push(Triangle { corners }) }
+        if Set.of(corners).size == 3 {
+          found.push(Triangle { corners, origin: Origin { shape, face: number } })
+        }
       }
     }
   }
@@ -29,7 +31,7 @@ pub fn bytes_per_index(vertices: [u32]) -> Int? {
   none
 }
 
-fn shapes(input: [u32], marker: u32?) -> List<List<u32>> {
+pub fn shapes(input: [u32], marker: u32?) -> List<List<u32>> {
   var found = List<List<u32>>(), current = List<u32>()
   for index in input {
     if index == marker { found.push(current.take()) } else { current.push(index) }
