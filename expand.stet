@@ -3,7 +3,7 @@
 // last one land in some spare room that's then cut off.
 
 import ./indices { IndexType, Indices, Width }
-import ./shuffles { Plan, Shuffle, window_size }
+import ./shuffles { PackedEdges, Plan, Shuffle, window_size }
 import ./survey { Block, Survey }
 import ./windows { Window }
 
@@ -29,6 +29,36 @@ simd fn triangles_as<In: IndexType, Out: IndexType>(
 
   out.truncate(size)
   out
+}
+
+// Returns two vertex numbers for each edge of the wireframe. They have to fit `width`.
+pub fn edges<In: IndexType>(input: [In], plan: Plan, found: Survey, width: Width) -> Indices {
+  match width {
+    :bits8 => :bits8(edges_as<In, u8>(input, plan, found))
+    :bits16 => :bits16(edges_as<In, u16>(input, plan, found))
+    :bits32 => :bits32(edges_as<In, u32>(input, plan, found))
+  }
+}
+
+simd fn edges_as<In: IndexType, Out: IndexType>(
+  input: [In],
+  plan: Plan,
+  found: Survey,
+) -> List<Out> {
+  edge_count = found.blocks.sum(block => Int(edges_of(plan, block).count))
+  var out = List.filled(2 * edge_count + 4 * window_size, Out.narrow(0)), size: Size = 0
+  for block in found.blocks {
+    packed = edges_of(plan, block)
+    store(window_of(input, plan, block), packed.ends, edit out, size)
+    size += 2 * Int(packed.count)
+  }
+
+  out.truncate(size)
+  out
+}
+
+inline fn edges_of(plan: Plan, block: Block) -> read PackedEdges {
+  plan.packed_edges[Int(block.is_joined)][block.kept]
 }
 
 // Returns the number of each kept triangle's face, within its shape.

@@ -18,6 +18,9 @@ pub type Shuffle = [Lane; window_size]
 // Some of a window's triangles, with a bit for each.
 pub type TriangleSet = u8 where it < 1 << max_triangles
 
+// The ends of some edges, one after another. Six triangles that share sides have 13 edges.
+pub data PackedEdges { ends: [Shuffle; 4], count: u8 }
+
 pub data Plan {
   // How many indices there are from the start of one window to the start of the next.
   step: u8,
@@ -35,6 +38,13 @@ pub data Plan {
 
   // For each set, which of the window's faces each of its triangles is from.
   packed_faces: [Shuffle; 1 << max_triangles],
+
+  // The seam is the side that a window shares with the next one, where it's in lanes 0 and 1. This
+  // is the triangle before it. Separate quadrilaterals have no seam.
+  before_seam: TriangleSet,
+
+  // For each set, the wireframe of its triangles. The second table leaves out the seam.
+  packed_edges: [[PackedEdges; 1 << max_triangles]; 2],
 }
 
 const plans: List<Plan> = Topology.all.flat_map(topology => {
@@ -52,9 +62,11 @@ fn make_plan(layout: Layout) -> Plan {
   per_face = faces.triangles_per_face(topology)
   face_count = faces_within(topology, window_size)
   triangles = List.filled_by(face_count * per_face, number => faces.triangle(layout, number))
+  step = face_count * topology.stride
+  seam = (if topology is :fan { 0 } else { step }, step + 1)
 
   Plan {
-    step: u8(face_count * topology.stride),
+    step: u8(step),
     faces_per_window: u8(face_count),
     has_hub: topology is :fan,
     corners: arrays.filled_by(corner => shuffles_of<1>(triangles.map(each => each[corner]))[0]),
@@ -67,7 +79,44 @@ fn make_plan(layout: Layout) -> Plan {
     packed_faces: arrays.filled_by(set => {
       shuffles_of<1>(members(set, triangles.size).map(number => number / per_face))[0]
     }),
+    before_seam: triangles
+        .find_where(each => has_side(each, seam))
+        .map(number => TriangleSet(1 << number))
+      else 0,
+    packed_edges: arrays.filled_by(table_number => {
+      arrays.filled_by(
+        set => pack_edges(triangles, per_face, members(set, triangles.size), table_number == 1)
+      )
+    }),
   }
+}
+
+fn pack_edges(
+  triangles: [[Int; 3]],
+  per_face: Int,
+  kept: [Int],
+  is_seam_listed: Bool,
+) -> PackedEdges {
+  var ends = List<Int>()
+  for number in kept {
+    for corner in 0..3 {
+      side = (triangles[number][corner], triangles[number][(corner + 1) % 3])
+      neighbor = kept.first_where(other => other != number and has_side(triangles[other], side))
+      is_skipped = match neighbor {
+        // It's either the cut through a quadrilateral, or the earlier triangle has listed it.
+        some(other) => other / per_face == number / per_face or other < number
+        none => is_seam_listed and side is (0, 1) | (1, 0)
+      }
+
+      if not is_skipped { ends.extend([side.0, side.1]) }
+    }
+  }
+
+  PackedEdges { ends: shuffles_of(ends), count: u8(ends.size / 2) }
+}
+
+fn has_side(triangle: [Int; 3], side: (Int, Int)) -> Bool {
+  triangle.has(side.0) and triangle.has(side.1)
 }
 
 fn faces_within(topology: Topology, index_count: Int) -> Int {

@@ -6,7 +6,15 @@ import ./shuffles { Plan, TriangleSet, window_size }
 import ./windows
 
 // A window of the input that has triangles to keep.
-pub data Block { at: u32, shape_start: u32, first_face: u32, kept: TriangleSet }
+pub data Block {
+  at: u32,
+  shape_start: u32,
+  first_face: u32,
+  kept: TriangleSet,
+
+  // Whether the window before it kept the triangle on the other side of their seam.
+  is_joined: Bool,
+}
 
 // The indices `input[start..end]`, which became the triangles `first_triangle..end_triangle`.
 pub data Shape { start: u32, end: u32, first_triangle: u32, end_triangle: u32 }
@@ -34,7 +42,7 @@ pub simd fn survey<In: IndexType>(input: [In], marker: u32?, plan: Plan) -> Surv
     shape_start = u32(at)
     first_triangle = u32(triangle_count)
     hub = input[at].widen()
-    var first_face: u32 = 0
+    var first_face: u32 = 0, is_joined = false
     loop {
       loaded = windows.load(input, at)
       markers = windows.lanes_where(k => loaded[k] == marker_value) & marker_lanes
@@ -48,7 +56,7 @@ pub simd fn survey<In: IndexType>(input: [In], marker: u32?, plan: Plan) -> Surv
       kept = TriangleSet(distinct & plan.complete[lanes_in_shape])
 
       if kept != 0 {
-        blocks.push(Block { at: u32(at), shape_start, first_face, kept })
+        blocks.push(Block { at: u32(at), shape_start, first_face, kept, is_joined })
         triangle_count += kept.count_ones()
         for k in 0..window_size {
           is_kept = u32(kept) & (u32(1) << k) != 0
@@ -63,6 +71,7 @@ pub simd fn survey<In: IndexType>(input: [In], marker: u32?, plan: Plan) -> Surv
 
       at += plan.step
       first_face += plan.faces_per_window
+      is_joined = kept & plan.before_seam != 0
     }
 
     shapes.push(Shape {

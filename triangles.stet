@@ -31,11 +31,16 @@ pub data Options {
   output_color: ColorCorner,
 
   restart: Restart = :all_ones,
+  wireframe: Bool = false,
 }
 
 pub type Mesh {
   // Three vertex numbers for each triangle, in the order of the input.
   pub readonly triangles: Indices,
+
+  // With `wireframe`, two vertex numbers for each side of a face that's drawn, at the same width. A
+  // side that neighboring faces of a shape share is listed once.
+  pub readonly edges: Indices?,
 
   // One for each run of indices that a marker ends, even an empty one, and one for any indices
   // after the last marker.
@@ -79,6 +84,7 @@ pub fn translate<In: IndexType>(input: [In], options: Options) -> Mesh fails Pro
   width = indices.narrowest_width(found.largest_vertex) else fail :vertex_too_large
   Mesh {
     triangles: expand.triangles(input, plan, found, width),
+    edges: if options.wireframe { expand.edges(input, plan, found, width) } else { none },
     faces: expand.face_numbers(plan, found),
     shapes: take found.shapes,
   }

@@ -60,3 +60,18 @@ test "both halves of a quadrilateral map to one face" {
   input: List<u8> = [0, 1, 2, 3, 4, 5, 6, 7, 8, 9, 10, 11]
   expect translate(input, Options { ..strip, topology: :quads }).faces == [0, 0, 1, 1, 2, 2]
 }
+
+test "a wireframe lists a shared side once, and leaves out a quadrilateral's cut" {
+  input: List<u8> = [0, 1, 2, 3]
+  options = Options { topology: :strip, input_color: :first, output_color: :first, wireframe: true }
+  expect translate(input, options).edges == :bits8([0, 1, 1, 2, 2, 0, 1, 3, 3, 2])
+  expect translate(input, Options { ..options, topology: :quads }).edges
+    == :bits8([0, 1, 1, 2, 2, 3, 3, 0])
+  expect translate(input, strip).edges is none
+}
+
+test "a wireframe doesn't show the stitch between two strips" {
+  input: List<u8> = [0, 1, 2, 2, 3, 3, 4, 5]
+  mesh = translate(input, Options { ..strip, wireframe: true })
+  expect mesh.edges == :bits8([0, 1, 1, 2, 2, 0, 4, 3, 3, 5, 5, 4])
+}

@@ -39,6 +39,12 @@ fn expect_agreement_as(
   expect mesh.triangles.to_u32() == corners
   expect mesh.triangles.width().bytes == bytes
 
+  expect (mesh.edges is not none) == options.wireframe
+  if mesh.edges is some(edges) {
+    expect edges.to_u32() == plain.edges(expected)
+    expect edges.width().bytes == bytes
+  }
+
   expect mesh.triangle_count() == expected.size
   for number, triangle in expected { expect mesh.origin(number) == triangle.origin }
 
@@ -55,6 +61,7 @@ fn each_layout(restart: Restart) -> Options {
     input_color: each(ColorCorner.all),
     output_color: each(ColorCorner.all),
     restart,
+    wireframe: true,
   }
 }
 
@@ -75,6 +82,42 @@ test "two markers in every pair of places" {
       )
     }
   }
+}
+
+// Each of these indices either repeats the one before it or is new, in every combination.
+test "every pattern of repeats across a seam" {
+  options = each_layout(:off)
+  for repeats in 0..1 << 9 {
+    var input: List<u32> = [0, 1, 2]
+    for bit in 0..9 {
+      input.push(input[input.size - 1] + u32((repeats >> bit) & 1))
+    }
+
+    expect_agreement_as(input, options, 0xffff_ffff, () => triangles.translate(input, options))
+  }
+}
+
+// This goes by the faces alone, so it doesn't share the plain version's rule for sides.
+test "the wireframe is the outline of the faces that are drawn" (seed: u32, settings: Options) {
+  var rng = random.new(seed)
+  input = List.filled_by(rng.below(40), _ => u32(rng.below(12)))
+  options = Options { ..settings, restart: :number(0), wireframe: true }
+  mesh = triangles.translate(input, options)
+
+  var outline = Set<(u32, u32)>()
+  for triangle in 0..mesh.triangle_count() {
+    origin = mesh.origin(triangle) else panic("each triangle has an origin")
+    shape = input[mesh.shapes[origin.shape].start..mesh.shapes[origin.shape].end]
+    ring = plain.faces(options.topology, options.input_color, shape.size)[origin.face].corners
+    for at, position in ring {
+      (from, to) = (shape[position], shape[ring[(at + 1) % ring.size]])
+      if from != to { outline.add((min(from, to), max(from, to))) }
+    }
+  }
+
+  ends = (mesh.edges else panic("a wireframe was asked for")).to_u32()
+  expect Set.of(ends.chunks(2).map(edge => (min(edge[0], edge[1]), max(edge[0], edge[1]))))
+    == outline
 }
 
 // Draws from a few neighboring numbers, so that corners repeat and the width is a close call.

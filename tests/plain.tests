@@ -2,10 +2,12 @@
 
 import ../triangles { ColorCorner, Options, Origin, Topology }
 
-pub data Triangle { corners: List<u32>, origin: Origin }
+pub data Triangle { corners: List<u32>, positions: List<Int>, origin: Origin }
 
 // A face's corners in the order that gives its facing, and its color corner, all as positions.
-data Face { corners: List<Int>, color: Int }
+pub data Face { corners: List<Int>, color: Int }
+
+data Side { ends: [u32; 2], faces: List<Int> = [] }
 
 pub fn triangles(input: [u32], marker: u32?, options: Options) -> List<Triangle> {
   var found = List<Triangle>()
@@ -14,13 +16,31 @@ pub fn triangles(input: [u32], marker: u32?, options: Options) -> List<Triangle>
       for positions in cut(face, options.output_color) {
         corners = positions.map(position => vertices[position])
         if Set.of(corners).size == 3 {
-          found.push(Triangle { corners, origin: Origin { shape, face: number } })
+          found.push(Triangle { corners, positions, origin: Origin { shape, face: number } })
         }
       }
     }
   }
 
   found
+}
+
+// Lists each side of the triangles once, apart from those that two halves of a face share.
+pub fn edges(triangles: [Triangle]) -> List<u32> {
+  // A side is known by its shape and the positions of its ends.
+  var sides = Map<(Int, Int, Int), Side>()
+  for triangle in triangles {
+    for (from, to) in [(0, 1), (1, 2), (2, 0)] {
+      (p, q) = (triangle.positions[from], triangle.positions[to])
+      ends = [triangle.corners[from], triangle.corners[to]]
+      edit side = sides.get_or_insert((triangle.origin.shape, min(p, q), max(p, q)), Side { ends })
+      side.faces.push(triangle.origin.face)
+    }
+  }
+
+  sides.values()
+    .filter(side => Set.of(side.faces).size == side.faces.size)
+    .flat_map(side => side.ends.list())
 }
 
 // Returns none if no width will do.
@@ -41,7 +61,7 @@ pub fn shapes(input: [u32], marker: u32?) -> List<List<u32>> {
   found
 }
 
-fn faces(topology: Topology, color: ColorCorner, size: Int) -> List<Face> {
+pub fn faces(topology: Topology, color: ColorCorner, size: Int) -> List<Face> {
   var found = List<Face>()
   for i in 0..size {
     corners: List<Int> = match topology {
