@@ -53,6 +53,8 @@ pub type Mesh {
 // Where a triangle came from. Both numbers count from 0.
 pub data Origin { shape: Int, face: Int }
 
+pub Mesh is Equal
+
 pub fn Mesh.triangle_count(self) -> Size { @faces.size }
 
 // Returns none if there's no such triangle. It takes a binary search of the shapes.
