@@ -1,6 +1,6 @@
-// The passes that write the output. Each visits the blocks that the survey found, and stores whole
-// rows without a branch. A block's unused lanes are overwritten by the next block, and those of the
-// last one land in some spare room that's then cut off.
+// The passes that write the output, a block at a time. Each appends whole rows, and then cuts off
+// the lanes that it didn't need. That takes no branch on the data, and unlike storing into a list
+// that's already full size, it doesn't have to zero the list first.
 
 import ./indices { IndexType, Indices, Width }
 import ./shuffles { PackedEdges, Plan, Shuffle, window_size }
@@ -21,13 +21,17 @@ simd fn triangles_as<In: IndexType, Out: IndexType>(
   plan: Plan,
   found: Survey,
 ) -> List<Out> {
-  var out = List.filled(3 * found.triangle_count + 3 * window_size, Out.narrow(0)), size: Size = 0
+  var out = List<Out>()
+  out.reserve_exact(3 * found.triangle_count + 3 * window_size)
   for block in found.blocks {
-    store(window_of(input, plan, block), plan.packed_corners[block.kept], edit out, size)
-    size += 3 * block.kept.count_ones()
+    append(
+      edit out,
+      window_of(input, plan, block),
+      plan.packed_corners[block.kept],
+      3 * block.kept.count_ones(),
+    )
   }
 
-  out.truncate(size)
   out
 }
 
@@ -46,14 +50,13 @@ simd fn edges_as<In: IndexType, Out: IndexType>(
   found: Survey,
 ) -> List<Out> {
   edge_count = found.blocks.sum(block => Int(edges_of(plan, block).count))
-  var out = List.filled(2 * edge_count + 4 * window_size, Out.narrow(0)), size: Size = 0
+  var out = List<Out>()
+  out.reserve_exact(2 * edge_count + 4 * window_size)
   for block in found.blocks {
     packed = edges_of(plan, block)
-    store(window_of(input, plan, block), packed.ends, edit out, size)
-    size += 2 * Int(packed.count)
+    append(edit out, window_of(input, plan, block), packed.ends, 2 * Int(packed.count))
   }
 
-  out.truncate(size)
   out
 }
 
@@ -63,19 +66,19 @@ inline fn edges_of(plan: Plan, block: Block) -> read PackedEdges {
 
 // Returns the number of each kept triangle's face, within its shape.
 pub simd fn face_numbers(plan: Plan, found: Survey) -> List<u32> {
-  var out = List.filled(found.triangle_count + window_size, u32(0)), size: Size = 0
+  var out = List<u32>()
+  out.reserve_exact(found.triangle_count + window_size)
   for block in found.blocks {
-    edit room = out[size..size + window_size]
+    first_face = (block.at - block.shape_start) >> plan.stride_bits
 
     // This can't wrap, since a shape has fewer faces than indices.
-    for k in 0..window_size {
-      room[k] = block.first_face +% u32(plan.packed_faces[block.kept][k])
-    }
-
-    size += block.kept.count_ones()
+    var row = [u32(0); window_size]
+    for k in 0..window_size { row[k] = first_face +% u32(plan.packed_faces[block.kept][k]) }
+    size = out.size + block.kept.count_ones()
+    out.extend(row)
+    out.truncate(size)
   }
 
-  out.truncate(size)
   out
 }
 
@@ -83,16 +86,20 @@ inline fn window_of<In: IndexType>(input: [In], plan: Plan, block: Block) -> Win
   windows.with_hub(windows.load(input, block.at), plan, input[block.shape_start].widen())
 }
 
-// Stores a row for each shuffle of the window, starting at `at`.
-inline fn store<Out: IndexType, rows>(
+// Appends the first `count` lanes of some shuffles of the window.
+inline fn append<Out: IndexType, rows>(
+  edit out: List<Out>,
   window: Window,
   shuffles: [Shuffle; rows],
-  edit out: [Out],
-  at: Size,
+  count: Size,
 ) {
-  edit room = out[at..at + rows * window_size]
+  var lanes = [Out.narrow(0); rows * window_size]
   for r in 0..rows {
     row = windows.shuffle(window, shuffles[r])
-    for k in 0..window_size { room[r * window_size + k] = Out.narrow(row[k]) }
+    for k in 0..window_size { lanes[r * window_size + k] = Out.narrow(row[k]) }
   }
+
+  size = out.size + count
+  out.extend(lanes)
+  out.truncate(size)
 }

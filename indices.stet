@@ -20,7 +20,7 @@ pub fn narrowest_width(largest_vertex: u32) -> Width? {
 }
 
 // The types that an index can have: u8, u16 and u32.
-pub trait IndexType: Plain {
+pub trait IndexType: Plain + Equal {
   const width: Width
   widen(self) -> u32
 

@@ -12,6 +12,9 @@ pub const max_triangles = window_size - 2
 
 pub type Lane = u8 where it < window_size
 
+type Step = u8 where 1 <= it <= window_size
+type StrideBits = u8 where it <= 2
+
 // The lane of the window that each lane of a result is taken from.
 pub type Shuffle = [Lane; window_size]
 
@@ -23,8 +26,11 @@ pub data PackedEdges { ends: [Shuffle; 4], count: u8 }
 
 pub data Plan {
   // How many indices there are from the start of one window to the start of the next.
-  step: u8,
-  faces_per_window: u8,
+  step: Step,
+  face_size: u8,
+
+  // A face starts `1 << stride_bits` indices after the one before it.
+  stride_bits: StrideBits,
   has_hub: Bool,
 
   // Lane t of `corners[c]` picks corner c of triangle t.
@@ -32,6 +38,9 @@ pub data Plan {
 
   // The triangles whose faces lie wholly in the first n lanes, for each n.
   complete: [TriangleSet; window_size + 1],
+
+  // For each set, all ones in the lanes that its triangles use.
+  used_lanes: [[u32; window_size]; 1 << max_triangles],
 
   // For each set, the corners of just its triangles, one after another.
   packed_corners: [[Shuffle; 3]; 1 << max_triangles],
@@ -64,25 +73,28 @@ fn make_plan(layout: Layout) -> Plan {
   triangles = List.filled_by(face_count * per_face, number => faces.triangle(layout, number))
   step = face_count * topology.stride
   seam = (if topology is :fan { 0 } else { step }, step + 1)
+  before_seam = triangles.find_where(triangle => has_side(triangle, seam))
 
   Plan {
-    step: u8(step),
-    faces_per_window: u8(face_count),
+    step: Step(step),
+    face_size: u8(topology.corners),
+    stride_bits: StrideBits(u8(topology.stride).trailing_zeros()),
     has_hub: topology is :fan,
     corners: arrays.filled_by(corner => shuffles_of<1>(triangles.map(each => each[corner]))[0]),
     complete: arrays.filled_by(
       lanes => TriangleSet((1 << (faces_within(topology, lanes) * per_face)) - 1)
     ),
+    used_lanes: arrays.filled_by(set => {
+      used = members(set, triangles.size).flat_map(number => triangles[number].list())
+      arrays.filled_by(lane => if used.has(lane) { u32.max_value() } else { 0 })
+    }),
     packed_corners: arrays.filled_by(set => {
       shuffles_of<3>(members(set, triangles.size).flat_map(number => triangles[number].list()))
     }),
     packed_faces: arrays.filled_by(set => {
       shuffles_of<1>(members(set, triangles.size).map(number => number / per_face))[0]
     }),
-    before_seam: triangles
-        .find_where(each => has_side(each, seam))
-        .map(number => TriangleSet(1 << number))
-      else 0,
+    before_seam: if before_seam is some(number) { TriangleSet(1 << number) } else { 0 },
     packed_edges: arrays.filled_by(table_number => {
       arrays.filled_by(
         set => pack_edges(triangles, per_face, members(set, triangles.size), table_number == 1)

@@ -1,15 +1,15 @@
 // The first pass over the input. It finds the markers, and decides which triangles to keep, so that
 // the output's size and width are known before any of it is written.
 
+import masks
 import ./indices { IndexType }
 import ./shuffles { Plan, TriangleSet, window_size }
-import ./windows
+import ./windows { Window }
 
 // A window of the input that has triangles to keep.
 pub data Block {
   at: u32,
   shape_start: u32,
-  first_face: u32,
   kept: TriangleSet,
 
   // Whether the window before it kept the triangle on the other side of their seam.
@@ -34,57 +34,73 @@ pub const max_indices = 0xffff_ffff
 pub simd fn survey<In: IndexType>(input: [In], marker: u32?, plan: Plan) -> Survey {
   require input.size <= max_indices
 
-  marker_value = marker else 0
-  marker_lanes: u32 = if marker is none { 0 } else { 0xff }
-  var blocks = List<Block>(), shapes = List<Shape>(), largest = [u32(0); window_size]
-  var at: Size = 0, triangle_count: Size = 0
-  while at < input.size {
-    shape_start = u32(at)
+  // Finding the markers first keeps the next window's position from waiting on this one's load.
+  ends = shape_ends(input, marker)
+  var shapes = List<Shape>(), blocks = List<Block>()
+  shapes.reserve(ends.size)
+  blocks.reserve(ends.size + input.size / plan.step)
+
+  var largest = [u32(0); window_size], start: Size = 0, triangle_count: Size = 0
+  for end in ends {
     first_triangle = u32(triangle_count)
-    hub = input[at].widen()
-    var first_face: u32 = 0, is_joined = false
-    loop {
-      loaded = windows.load(input, at)
-      markers = windows.lanes_where(k => loaded[k] == marker_value) & marker_lanes
-      lanes_in_shape = min(markers.trailing_zeros(), min(input.size - at, window_size))
-
-      window = windows.with_hub(loaded, plan, hub)
-      a = windows.shuffle(window, plan.corners[0])
-      b = windows.shuffle(window, plan.corners[1])
-      c = windows.shuffle(window, plan.corners[2])
-      distinct = windows.lanes_where(k => (a[k] != b[k]) & (b[k] != c[k]) & (c[k] != a[k]))
-      kept = TriangleSet(distinct & plan.complete[lanes_in_shape])
-
+    hub = input[start].widen()
+    var at = start, is_joined = false
+    while at + plan.face_size <= end {
+      window = windows.with_hub(windows.load(input, at), plan, hub)
+      kept = without_repeats(window, plan, plan.complete[min(end - at, window_size)])
       if kept != 0 {
-        blocks.push(Block { at: u32(at), shape_start, first_face, kept, is_joined })
-        triangle_count += kept.count_ones()
-        for k in 0..window_size {
-          is_kept = u32(kept) & (u32(1) << k) != 0
-          largest[k] = max(largest[k], if is_kept { max(a[k], max(b[k], c[k])) } else { 0 })
-        }
+        blocks.push(Block { at: u32(at), shape_start: u32(start), kept, is_joined })
       }
 
-      if lanes_in_shape < window_size {
-        at += lanes_in_shape
-        break
+      for k in 0..window_size {
+        largest[k] = max(largest[k], window[k] & plan.used_lanes[kept][k])
       }
 
-      at += plan.step
-      first_face += plan.faces_per_window
+      triangle_count += kept.count_ones()
       is_joined = kept & plan.before_seam != 0
+      at += plan.step
     }
 
-    shapes.push(Shape {
-      start: shape_start,
-      end: u32(at),
-      first_triangle,
-      end_triangle: u32(triangle_count),
-    })
-
-    at += 1  // This passes the marker.
+    shapes.push(Shape { start: u32(start), end, first_triangle, end_triangle: u32(triangle_count) })
+    start = end + 1
   }
 
   var largest_vertex: u32 = 0
   for k in 0..window_size { largest_vertex = max(largest_vertex, largest[k]) }
   Survey { blocks, shapes, triangle_count, largest_vertex }
+}
+
+// Returns the position of each marker, and then the input's size if any indices follow the last.
+simd fn shape_ends<In: IndexType>(input: [In], marker: u32?) -> List<u32> {
+  require input.size <= max_indices
+
+  var ends = List<u32>()
+  if marker is some(number) and number <= In.width.marker {
+    wanted = In.narrow(number)
+    var at: Size = 0
+    while at + 64 <= input.size {
+      var found = masks.bitmask_x64(k => input[at + k] == wanted)
+      while found != 0 {
+        ends.push(u32(at + masks.first_set_bit(found)))
+        found = masks.clear_first_set_bit(found)
+      }
+
+      at += 64
+    }
+
+    for position in at..input.size {
+      if input[position] == wanted { ends.push(u32(position)) }
+    }
+  }
+
+  if input.last() is some(index) and index.widen() != marker { ends.push(u32(input.size)) }
+  ends
+}
+
+inline fn without_repeats(window: Window, plan: Plan, triangles: TriangleSet) -> TriangleSet {
+  a = windows.shuffle(window, plan.corners[0])
+  b = windows.shuffle(window, plan.corners[1])
+  c = windows.shuffle(window, plan.corners[2])
+  repeats = windows.lanes_where(k => (a[k] == b[k]) | (b[k] == c[k]) | (c[k] == a[k]))
+  TriangleSet(~repeats & triangles)
 }

@@ -84,6 +84,21 @@ test "two markers in every pair of places" {
   }
 }
 
+// Markers are searched for 64 indices at a time, and then singly.
+test "a marker in each place of a longer input" {
+  options = Options {
+    topology: :strip,
+    input_color: :last,
+    output_color: :first,
+    restart: :number(200),
+  }
+
+  size = each(64, 65, 128, 135)
+  for place in 0..size {
+    expect_agreement(List.filled_by(size, at => if at == place { 200 } else { u32(at) }), options)
+  }
+}
+
 // Each of these indices either repeats the one before it or is new, in every combination.
 test "every pattern of repeats across a seam" {
   options = each_layout(:off)
