@@ -78,6 +78,14 @@ Problem is Shown {
 // Expands a list of u8, u16 or u32 indices into triangles. It leaves out those that have a repeated
 // corner, and any indices at the end of a shape that don't complete a face.
 pub fn translate<In: IndexType>(input: [In], options: Options) -> Mesh fails Problem {
+  tested claim if succeeds {
+    result.triangles.to_u32().all(vertex => vertex < result.triangles.width().marker)
+  }
+
+  tested claim if succeeds {
+    result.triangles.to_u32().chunks(3).all(corners => Set.of(corners).size == 3)
+  }
+
   if input.size > survey.max_indices { fail :too_many_indices }
 
   Options { topology, input_color, output_color, .. } = options

@@ -1,0 +1,66 @@
+// Looks for what a user would see go wrong, without the plain version. Each vertex number here is
+// its own position in the input, so an output says exactly which indices it was made from.
+
+import ../triangles { Options, Topology }
+
+const marker: u16 = 0xffff
+
+// Shapes of up to 31 indices each, with a marker after each one.
+fn numbered_shapes(sizes: [u8]) -> List<u16> {
+  var input = List<u16>()
+  for size in sizes.first_items(100) {
+    for _ in 0..size % 32 { input.push(u16(input.size)) }
+    input.push(marker)
+  }
+
+  input
+}
+
+fn mesh_of(input: [u16], options: Options) -> triangles.Mesh {
+  triangles.translate(input, Options { ..options, restart: :all_ones, wireframe: true })
+}
+
+fn is_unbroken(input: [u16], vertices: [u32]) -> Bool {
+  in_order = vertices.sorted()
+  not input[in_order[0]..in_order[in_order.size - 1] + 1].has(marker)
+}
+
+test "nothing is drawn across a marker" (sizes: List<u8>, options: Options) {
+  input = numbered_shapes(sizes)
+  mesh = mesh_of(input, options)
+  for corners in mesh.triangles.to_u32().chunks(3) { expect is_unbroken(input, corners) }
+
+  edges = mesh.edges else panic("a wireframe was asked for")
+  for ends in edges.to_u32().chunks(2) { expect is_unbroken(input, ends) }
+}
+
+// Lays a shape flat, so that its first face goes counterclockwise and none overlaps another.
+fn point(topology: Topology, position: Int) -> (Int, Int) {
+  match topology {
+    :strip | :quad_strip => (position / 2, -(position % 2))
+    :fan => if position == 0 { (0, 0) } else { (1, position) }
+    :quads => (2 * (position / 4) + [0, 1, 1, 0][position % 4], position % 4 / 2)
+  }
+}
+
+// Each triangle of these drawings has an area of a half, which would be negative if it had flipped.
+test "no triangle is turned away from the viewer" (sizes: List<u8>, options: Options) {
+  input = numbered_shapes(sizes)
+  for corners in mesh_of(input, options).triangles.to_u32().chunks(3) {
+    start = (input[..corners[0]].find_last(marker) else -1) + 1
+    [a, b, c] =
+      corners.map(vertex => point(options.topology, vertex - start)) else panic("3 corners")
+    expect (b.0 - a.0) * (c.1 - a.1) - (b.1 - a.1) * (c.0 - a.0) == 1
+  }
+}
+
+test "the halves of a quadrilateral never differ in color" (sizes: List<u8>, options: Options) {
+  mesh = mesh_of(numbered_shapes(sizes), options)
+  colors = mesh.triangles.to_u32()
+    .chunks(3)
+    .map(corners => corners[2 * Int(options.output_color is :last)])
+  for triangle in 1..colors.size {
+    is_same_face = mesh.origin(triangle) == mesh.origin(triangle - 1)
+    expect (colors[triangle] == colors[triangle - 1]) == is_same_face
+  }
+}
