@@ -14,3 +14,12 @@
 5. The output has the narrowest width that holds its vertex numbers, and none of them is that width's marker.
 6. The map leads from each triangle to the shape and the face that it came from.
 7. The wireframe outlines what's drawn, and doesn't show where a quadrilateral was cut.
+
+## Other rules
+- A quadrilateral is cut along the diagonal through its input color corner, so the two conventions cut separate quadrilaterals differently.
+- Corners are repeated if they have the same vertex number. Vertices that are only in the same place aren't noticed.
+- Indices at the end of a shape that don't complete a face are ignored, as in OpenGL.
+- Shapes and faces that give no triangle still count in the map. Two markers in a row have an empty shape between them, but a marker at the very end doesn't start one.
+- A marker that's too large for the input's type matches nothing.
+- An output with no triangles has a width of 8 bits.
+- An edge runs the way that it does in the first triangle that has it. It has no color corner.
