@@ -4,11 +4,11 @@
 // One set serves all of a shape's windows. A strip's windows start an even number of faces apart,
 // so each has the same pattern of flips, and a fan's hub is put in the first lane of each.
 
-import arrays
 import ./faces { ColorCorner, Layout, Topology }
 
 pub const window_size = 8
-pub const max_triangles = window_size - 2
+const max_triangles = window_size - 2
+const set_count = 1 << max_triangles
 
 pub type Lane = u8 where it < window_size
 
@@ -18,11 +18,13 @@ type StrideBits = u8 where it <= 2
 // The lane of the window that each lane of a result is taken from.
 pub type Shuffle = [Lane; window_size]
 
+const blank: Shuffle = [0; window_size]
+
 // Some of a window's triangles, with a bit for each.
-pub type TriangleSet = u8 where it < 1 << max_triangles
+pub type TriangleSet = u8 where it < set_count
 
 // The ends of some edges, one after another. Six triangles that share sides have 13 edges.
-pub data PackedEdges { ends: [Shuffle; 4], count: u8 }
+pub data PackedEdges { ends: [Shuffle; 4] = [blank; 4], count: u8 = 0 }
 
 pub data Plan {
   // How many indices there are from the start of one window to the start of the next.
@@ -34,26 +36,26 @@ pub data Plan {
   has_hub: Bool,
 
   // Lane t of `corners[c]` picks corner c of triangle t.
-  corners: [Shuffle; 3],
+  corners: [Shuffle; 3] = [blank; 3],
 
   // The triangles whose faces lie wholly in the first n lanes, for each n.
-  complete: [TriangleSet; window_size + 1],
+  complete: [TriangleSet; window_size + 1] = [0; window_size + 1],
 
   // For each set, all ones in the lanes that its triangles use.
-  used_lanes: [[u32; window_size]; 1 << max_triangles],
+  used_lanes: [[u32; window_size]; set_count] = [[0; window_size]; set_count],
 
   // For each set, the corners of just its triangles, one after another.
-  packed_corners: [[Shuffle; 3]; 1 << max_triangles],
+  packed_corners: [[Shuffle; 3]; set_count] = [[blank; 3]; set_count],
 
   // For each set, which of the window's faces each of its triangles is from.
-  packed_faces: [Shuffle; 1 << max_triangles],
+  packed_faces: [Shuffle; set_count] = [blank; set_count],
 
   // The seam is the side that a window shares with the next one, where it's in lanes 0 and 1. This
   // is the triangle before it. Separate quadrilaterals have no seam.
   before_seam: TriangleSet,
 
   // For each set, the wireframe of its triangles. The second table leaves out the seam.
-  packed_edges: [[PackedEdges; 1 << max_triangles]; 2],
+  packed_edges: [[PackedEdges; set_count]; 2] = [[PackedEdges {}; set_count]; 2],
 }
 
 const plans: List<Plan> = Topology.all.flat_map(topology => {
@@ -75,32 +77,33 @@ fn make_plan(layout: Layout) -> Plan {
   seam = (if topology is :fan { 0 } else { step }, step + 1)
   before_seam = triangles.find_where(triangle => has_side(triangle, seam))
 
-  Plan {
+  var plan = Plan {
     step: Step(step),
     face_size: u8(topology.corners),
     stride_bits: StrideBits(u8(topology.stride).trailing_zeros()),
     has_hub: topology is :fan,
-    corners: arrays.filled_by(corner => shuffles_of<1>(triangles.map(each => each[corner]))[0]),
-    complete: arrays.filled_by(
-      lanes => TriangleSet((1 << (faces_within(topology, lanes) * per_face)) - 1)
-    ),
-    used_lanes: arrays.filled_by(set => {
-      used = members(set, triangles.size).flat_map(number => triangles[number].list())
-      arrays.filled_by(lane => if used.has(lane) { u32.max_value() } else { 0 })
-    }),
-    packed_corners: arrays.filled_by(set => {
-      shuffles_of<3>(members(set, triangles.size).flat_map(number => triangles[number].list()))
-    }),
-    packed_faces: arrays.filled_by(set => {
-      shuffles_of<1>(members(set, triangles.size).map(number => number / per_face))[0]
-    }),
     before_seam: if before_seam is some(number) { TriangleSet(1 << number) } else { 0 },
-    packed_edges: arrays.filled_by(table_number => {
-      arrays.filled_by(
-        set => pack_edges(triangles, per_face, members(set, triangles.size), table_number == 1)
-      )
-    }),
   }
+
+  for corner in 0..3 {
+    plan.corners[corner] = shuffles_of<1>(triangles.map(triangle => triangle[corner]))[0]
+  }
+
+  for lanes in 0..=window_size {
+    plan.complete[lanes] = TriangleSet((1 << (faces_within(topology, lanes) * per_face)) - 1)
+  }
+
+  for set in 0..set_count {
+    kept = members(set, triangles.size)
+    corners = kept.flat_map(number => triangles[number].list())
+    for lane in corners { plan.used_lanes[set][lane] = u32.max_value() }
+    plan.packed_corners[set] = shuffles_of(corners)
+    plan.packed_faces[set] = shuffles_of<1>(kept.map(number => number / per_face))[0]
+    plan.packed_edges[0][set] = pack_edges(triangles, per_face, kept, is_seam_listed: false)
+    plan.packed_edges[1][set] = pack_edges(triangles, per_face, kept, is_seam_listed: true)
+  }
+
+  plan
 }
 
 fn pack_edges(
@@ -143,7 +146,7 @@ fn members(set: Int, limit: Int) -> List<Int> {
 
 // Spreads lanes over `count` shuffles. What's left over picks lane 0.
 fn shuffles_of<count>(lanes: [Int]) -> [Shuffle; count] {
-  var shuffles = [[Lane(0); window_size]; count]
+  var shuffles = [blank; count]
   for at, lane in lanes { shuffles[at / window_size][at % window_size] = Lane(lane) }
   shuffles
 }

@@ -1,7 +1,6 @@
 // The vector operations that every pass shares. A window is eight neighboring indices, widened to
 // 32 bits, so that one instruction can shuffle it.
 
-import hint
 import ./indices { IndexType }
 import ./shuffles { Plan, Shuffle, window_size }
 
@@ -13,7 +12,6 @@ pub inline fn load<In: IndexType>(input: [In], at: Size) -> Window {
   if at + window_size <= input.size {
     for k in 0..window_size { window[k] = input[at + k].widen() }
   } else {
-    hint.cold_path()
     last = padded_tail(input, at)
     for k in 0..window_size { window[k] = last[k] }
   }
@@ -22,7 +20,6 @@ pub inline fn load<In: IndexType>(input: [In], at: Size) -> Window {
 }
 
 fn padded_tail<In: IndexType>(input: [In], at: Size) -> Window {
-  hint.no_inline()
   var window = [u32(0); window_size]
   for k, index in input[at..] { window[k] = index.widen() }
   window
@@ -31,12 +28,12 @@ fn padded_tail<In: IndexType>(input: [In], at: Size) -> Window {
 // Puts a fan's hub, which is the first index of its shape, in the first lane.
 pub inline fn with_hub(window: Window, plan: Plan, hub: u32) -> Window {
   lanes = Int(plan.has_hub)
-  var result_row = [u32(0); window_size]
+  var row = [u32(0); window_size]
   for k in 0..window_size {
-    result_row[k] = if k < lanes { hub } else { window[k] }
+    row[k] = if k < lanes { hub } else { window[k] }
   }
 
-  result_row
+  row
 }
 
 pub inline fn shuffle(window: Window, lanes: Shuffle) -> Window {
