@@ -20,7 +20,7 @@ pub fn triangles_per_face(topology: Topology) -> Int { topology.corners - 2 }
 // Returns the positions of the corners of a shape's triangle, given its number in the shape.
 pub fn triangle(layout: Layout, number: Size) -> [Int; 3] {
   spec topology = layout.topology
-  spec its_face = number / triangles_per_face(topology)
+  spec its_face = if topology is :strip | :fan { number } else { number / 2 }
 
   claim faces_front(topology, result)
   claim result[if layout.output_color is :first { 0 } else { 2 }]
