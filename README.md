@@ -45,7 +45,7 @@ A call fails only with `:vertex_too_large`, if a triangle uses vertex 4,294,967,
 ## Speed
 The input is read in windows of eight indices. Fixed shuffles line up the corners of up to six triangles, and comparing them gives a mask of those to keep. The mask picks the shuffles that pack the kept triangles, or their edges, into the output. All the shuffles are worked out at build time.
 
-On one core of a shared Xeon server, a million 32-bit indices take 2 to 5 ms, and a wireframe adds about 2 ms. For strips that's 1.3 times as fast as a scalar loop if they're short, 1.7 times if they're long, and twice if they're stitched, though the scalar loop doesn't choose a width or list the shapes. To time it yourself, run `stet build bench/main.stet -o tmp/bench && tmp/bench`.
+On one core of a shared Xeon server, a million 32-bit indices take 1.5 to 5 ms, and a wireframe adds about 2 ms. For strips that's about 1.2 times as fast as a scalar loop if they're short, 1.6 times if they're long, and 1.9 times if they're stitched, though the scalar loop doesn't choose a width or list the shapes. To time it yourself, run `stet build bench/main.stet -o tmp/bench && tmp/bench`.
 
 ## What's proved and what's tested
 **Proved**
