@@ -20,30 +20,34 @@ pub fn narrowest_width(largest_vertex: u32) -> Width? {
 }
 
 // The types that an index can have: u8, u16 and u32.
-pub trait IndexType: Plain + Equal {
+pub trait IndexType: Plain + Equal + Ordered {
   const width: Width
   widen(self) -> u32
 
   // Keeps the low bits. Vector code narrows whole rows, whose unused lanes may not fit.
   narrow(vertex: u32) -> Self
+  indices_of(take numbers: List<Self>) -> Indices
 }
 
 pub u8 is IndexType {
   width = :bits8
   fn widen(self) -> u32 { self }
   fn narrow(vertex: u32) -> u8 { u8.wrap(vertex) }
+  fn indices_of(take numbers: List<u8>) -> Indices { :bits8(numbers) }
 }
 
 pub u16 is IndexType {
   width = :bits16
   fn widen(self) -> u32 { self }
   fn narrow(vertex: u32) -> u16 { u16.wrap(vertex) }
+  fn indices_of(take numbers: List<u16>) -> Indices { :bits16(numbers) }
 }
 
 pub u32 is IndexType {
   width = :bits32
   fn widen(self) -> u32 { self }
   fn narrow(vertex: u32) -> u32 { vertex }
+  fn indices_of(take numbers: List<u32>) -> Indices { :bits32(numbers) }
 }
 
 // A list of vertex numbers.

@@ -2,11 +2,11 @@
 
 pub module
 
-import ./expand
+import ./expand { Output }
 import ./faces { Layout }
 import ./indices { IndexType }
 import ./shuffles
-import ./survey
+import ./windows { Job }
 
 // `:strip`, `:fan`, `:quads` or `:quad_strip`, as OpenGL defines them.
 pub type Topology = faces.Topology
@@ -17,7 +17,7 @@ pub type ColorCorner = faces.ColorCorner
 
 pub type Width = indices.Width
 pub type Indices = indices.Indices
-pub type Shape = survey.Shape
+pub type Shape = windows.Shape
 
 // Which index ends a shape and starts another. `:all_ones` is the largest number of the input's
 // type. A `:number` that's too large for that type matches nothing.
@@ -86,24 +86,57 @@ pub fn translate<In: IndexType>(input: [In], options: Options) -> Mesh fails Pro
     result.triangles.to_u32().chunks(3).all(corners => Set.of(corners).size == 3)
   }
 
-  if input.size > survey.max_indices { fail :too_many_indices }
+  if input.size > windows.max_indices { fail :too_many_indices }
 
   Options { topology, input_color, output_color, .. } = options
   plan = shuffles.plan_for(Layout { topology, input_color, output_color })
-  found = survey.survey(input, marker_of(options.restart, In.width), plan)
-  width = indices.narrowest_width(found.largest_vertex) else fail :vertex_too_large
-  Mesh {
-    triangles: expand.triangles(input, plan, found, width),
-    edges: if options.wireframe { expand.edges(input, plan, found, width) } else { none },
-    faces: expand.face_numbers(plan, found),
-    shapes: take found.shapes,
+  job = Job {
+    input,
+    marker: marker_of<In>(options.restart),
+    plan,
+    has_wireframe: options.wireframe,
+  }
+
+  // The width isn't known until the walk has ended. Guessing it is nearly always right, and saves a
+  // pass over the input.
+  guess = guess_width(job)
+  (mesh, largest_vertex) = mesh_at(guess, job)
+  width = indices.narrowest_width(largest_vertex) else fail :vertex_too_large
+  if width == guess { mesh } else { mesh_at(width, job).0 }
+}
+
+// Goes by a few indices. The last may well be a marker, so the one before it is among them.
+inline fn guess_width<In: IndexType>(job: Job<In>) -> Width {
+  size = job.input.size
+  if size < 2 { return :bits8 }
+
+  var largest: u32 = 0
+  for at in [0, size / 2, size - 2, size - 1] {
+    if job.input[at] != job.marker { largest = max(largest, job.input[at].widen()) }
+  }
+
+  indices.narrowest_width(largest) else :bits32
+}
+
+// Returns a mesh and its largest vertex number. The mesh is only right if that fits `width`.
+inline fn mesh_at<In: IndexType>(width: Width, job: Job<In>) -> (Mesh, u32) {
+  match width {
+    :bits8 => mesh_of(expand.expand<In, u8>(job), job.has_wireframe)
+    :bits16 => mesh_of(expand.expand<In, u16>(job), job.has_wireframe)
+    :bits32 => mesh_of(expand.expand<In, u32>(job), job.has_wireframe)
   }
 }
 
-fn marker_of(restart: Restart, input_width: Width) -> u32? {
+inline fn mesh_of<Out: IndexType>(take output: Output<Out>, has_wireframe: Bool) -> (Mesh, u32) {
+  Output { corners, face_numbers, edge_ends, shapes, largest_vertex } = take output
+  edges: Indices? = if has_wireframe { Out.indices_of(edge_ends) } else { none }
+  (Mesh { triangles: Out.indices_of(corners), edges, shapes, faces: face_numbers }, largest_vertex)
+}
+
+fn marker_of<In: IndexType>(restart: Restart) -> In? {
   match restart {
-    :off => none
-    :all_ones => input_width.marker
-    :number(marker) => marker
+    :all_ones => In.narrow(In.width.marker)
+    :number(marker) if marker <= In.width.marker => In.narrow(marker)
+    :off | :number(_) => none
   }
 }

@@ -69,7 +69,7 @@ test "any input" (input: List<u32>, options: Options) { expect_agreement(input, 
 
 test "one shape of each length, up to several windows" {
   options = each_layout(:off)
-  for size in 0..40 { expect_agreement(List.filled_by(size, u32), options) }
+  for size in 0..100 { expect_agreement(List.filled_by(size, u32), options) }
 }
 
 test "two markers in every pair of places" {
@@ -84,7 +84,16 @@ test "two markers in every pair of places" {
   }
 }
 
-// Markers are searched for 64 indices at a time, and then singly.
+test "a shape that ends at each place around the end of a window" {
+  options = each_layout(:number(99))
+  for place in 26..38 {
+    for size in [place + 1, place + 2, 70] {
+      expect_agreement(List.filled_by(size, at => if at == place { 99 } else { u32(at) }), options)
+    }
+  }
+}
+
+// The last 128 indices are read from a copy.
 test "a marker in each place of a longer input" {
   options = Options {
     topology: :strip,
@@ -93,17 +102,21 @@ test "a marker in each place of a longer input" {
     restart: :number(200),
   }
 
-  size = each(64, 65, 128, 135)
+  size = each(64, 65, 128, 135, 170)
   for place in 0..size {
     expect_agreement(List.filled_by(size, at => if at == place { 200 } else { u32(at) }), options)
   }
 }
 
-// Each of these indices either repeats the one before it or is new, in every combination.
+// Each of these indices either repeats the one before it or is new, in every combination. The first
+// seam is between groups, and the second is between windows.
 test "every pattern of repeats across a seam" {
+  set_time_limit(120s)
+
   options = each_layout(:off)
+  lead = each(3, 27)
   for repeats in 0..1 << 9 {
-    var input: List<u32> = [0, 1, 2]
+    var input = List.filled_by(lead, u32)
     for bit in 0..9 {
       input.push(input[input.size - 1] + u32((repeats >> bit) & 1))
     }
@@ -141,7 +154,28 @@ test "crowded inputs around each marker" (seed: u32, options: Options) {
   tops: [u32; 8] = [20, 254, 255, 256, 65_534, 65_535, 65_536, 0xffff_ffff]
   top = tops[rng.below(tops.size)]
   spread = 2 + rng.below(18)
-  input = List.filled_by(rng.below(150), _ => top - u32(rng.below(spread)))
+  input = List.filled_by(rng.below(300), _ => top - u32(rng.below(spread)))
   expect_agreement(input, options)
   expect_agreement(input, Options { ..options, restart: :number(top - 1) })
+}
+
+// The width is guessed from a few indices, so this one is sometimes missed and sometimes misleads.
+test "one large vertex in each place, whether or not it's drawn" {
+  options = Options {
+    topology: each(Topology.all),
+    input_color: :last,
+    output_color: :first,
+    wireframe: true,
+  }
+
+  large: u32 = each(255, 65_535, 65_536)
+  for place in 0..39 {
+    var input = List.filled_by(39, at => if at == place { large } else { u32(at) })
+    expect_agreement(input, options)
+
+    // Between markers, it's in no triangle.
+    if place > 0 { input[place - 1] = 99 }
+    if place < 38 { input[place + 1] = 99 }
+    expect_agreement(input, Options { ..options, restart: :number(99) })
+  }
 }

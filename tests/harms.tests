@@ -5,11 +5,11 @@ import ../triangles { Options, Topology }
 
 const marker: u16 = 0xffff
 
-// Shapes of up to 31 indices each, with a marker after each one.
+// Shapes of up to 79 indices each, with a marker after each one.
 fn numbered_shapes(sizes: [u8]) -> List<u16> {
   var input = List<u16>()
   for size in sizes.first_items(100) {
-    for _ in 0..size % 32 { input.push(u16(input.size)) }
+    for _ in 0..size % 80 { input.push(u16(input.size)) }
     input.push(marker)
   }
 
