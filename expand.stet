@@ -32,9 +32,8 @@ pub simd fn expand<In: IndexType, Out: IndexType>(job: Job<In>) -> Output<Out> {
 
   largest_vertex = shuffles.with_topology(plan.layout.topology, topology => {
     windows.walk(job, topology, tail, edit shapes, window => {
-      corners.prefetch(corners.size + 6 * window_size)
-      corners.prefetch(corners.size + 7 * window_size)
-      face_numbers.prefetch(face_numbers.size + 2 * window_size)
+      prefetch_ahead(corners, 3 * window_size)
+      prefetch_ahead(face_numbers, window_size)
       if not window.is_whole {
         append_packed(edit corners, edit face_numbers, window, topology, plan)
       } else if topology is :quads {
@@ -126,6 +125,7 @@ inline fn append_edges<In: IndexType, Out: IndexType>(
   topology: Topology,
   plan: Plan,
 ) {
+  prefetch_ahead(edge_ends, 4 * window_size)
   for group in 0..windows.group_count(topology) {
     edges = window.edges_in(plan, group)
     row = windows.load_group<In, Out>(window, topology, group)
@@ -147,4 +147,10 @@ inline fn append<T: Plain, size>(edit out: List<T>, lanes: [T; size], count: Siz
   new_size = out.size + count
   out.extend(lanes)
   out.truncate(new_size)
+}
+
+// Asks for the memory that a list will grow into some windows from now, if each adds `count` items.
+// Without this, the stores of a large output wait for it.
+inline fn prefetch_ahead<T: IndexType>(list: [T], count: Size) {
+  windows.prefetch(list, list.size + 8 * count, count)
 }

@@ -66,7 +66,7 @@ pub inline fn walk<In: IndexType>(
   var first_triangle: u32 = 0, end_triangle: u32 = 0
   while at < input.size {
     indices = if at < tail_start { input[at..at + reach] } else { tail[at - tail_start..][..reach] }
-    input.prefetch(at + 512)
+    prefetch(input, at + 32 * window_size, window_size)
 
     // How many indices the shape has left, or 33 if it goes on past this window.
     markers = masks.bitmask_x32(k => indices[k] == marker) & marker_lanes
@@ -116,6 +116,12 @@ pub inline fn walk<In: IndexType>(
   var largest_vertex = In.narrow(0)
   for k in 0..window_size { largest_vertex = max(largest_vertex, largest[k]) }
   largest_vertex.widen()
+}
+
+// Asks for each cache line of `count` items, which may be past the end.
+pub inline fn prefetch<T: IndexType>(items: [T], at: Int, count: Size) {
+  per_line = 64 / T.width.bytes
+  for line in 0..count.ceil_div(per_line) { items.prefetch(at + line * per_line) }
 }
 
 // Loads the first indices as `Out`, with a fan's hub in the first lane.
