@@ -2,67 +2,162 @@
 // the lanes that it didn't need. That takes no branch on the data, and unlike storing into a list
 // that's already full size, it doesn't have to zero the list first.
 
+import parallel
 import ./faces { Layout, Topology }
 import ./indices { IndexType }
 import ./shuffles { GroupLane, Plan, group_size, group_triangles, packed_end_lanes, window_size }
-import ./windows { Job, Shape, Window }
+import ./windows { Job, Shape, Tail, Window }
 
 pub data Output<Out: IndexType> {
-  corners: List<Out>,
-  face_numbers: List<u32>,
-  edge_ends: List<Out>,
-  shapes: List<Shape>,
+  corners: List<Out> = [],
+  face_numbers: List<u32> = [],
+  edge_ends: List<Out> = [],
+  shapes: List<Shape> = [],
 
   // Of the corners, before they were cut down to `Out`. They're only right if this fits it.
-  largest_vertex: u32,
+  largest_vertex: u32 = 0,
 }
 
-pub simd fn expand<In: IndexType, Out: IndexType>(job: Job<In>) -> Output<Out> {
+// Which lists a walk writes. The map is the face numbers and the shapes.
+table Part | has_corners: Bool | has_map: Bool | has_edges: Bool {
+  all      | true              | true          | true
+  corners  | true              | false         | false
+  map      | false             | true          | false
+  edges    | false             | false         | true
+}
+
+// From this many indices, the output is several times as large as a core's own cache.
+const large_input = 1 << 18
+
+pub inline fn expand<In: IndexType, Out: IndexType>(job: Job<In>) -> Output<Out> {
+  // Real lists only get that large with 32-bit numbers, so the others are spared the extra code.
+  if In.width is :bits32 and Out.width is :bits32 and job.input.size >= large_input {
+    on_several_cores<In, Out>(job)
+  } else {
+    on_one_core<In, Out>(job)
+  }
+}
+
+simd fn on_one_core<In: IndexType, Out: IndexType>(job: Job<In>) -> Output<Out> {
   // The copy comes first, since a load from it would stall if it had only just been stored.
   tail = windows.copy_tail(job.input)
-  plan = job.plan
-
-  // There's room for all that the input could make, and for the last rows. Shapes are only guessed.
-  most_triangles = if plan.layout.topology is :quads { job.input.size / 2 } else { job.input.size }
-  face_room = most_triangles + window_size
-  end_room = if job.has_wireframe { 4 * most_triangles + packed_end_lanes } else { 0 }
-  shape_room = 1 + job.input.size / window_size
-  var corners = with_room<Out>(3 * face_room), face_numbers = with_room<u32>(face_room)
-  var edge_ends = with_room<Out>(end_room), shapes = with_room<Shape>(shape_room)
-
-  largest_vertex = shuffles.with_topology(plan.layout.topology, topology => {
-    windows.walk(job, topology, tail, edit shapes, window => {
-      prefetch_ahead(corners, 3 * window_size)
-      prefetch_ahead(face_numbers, window_size)
-      if not window.is_whole {
-        append_packed(edit corners, edit face_numbers, window, topology, plan)
-      } else if topology is :quads {
-        append_whole<In, Out, window_size / 2>(
-          edit corners,
-          edit face_numbers,
-          window,
-          topology,
-          plan,
-        )
-      } else {
-        append_whole<In, Out, window_size>(edit corners, edit face_numbers, window, topology, plan)
-      }
-
-      if job.has_wireframe { append_edges(edit edge_ends, window, topology, plan) }
-    })
-  })
-
-  trim(edit corners, 3 * face_room)
-  trim(edit face_numbers, face_room)
-  trim(edit edge_ends, end_room)
-  trim(edit shapes, shape_room)
-  Output { corners, face_numbers, edge_ends, shapes, largest_vertex }
+  var output = with_room<In, Out>(job, :all)
+  write(edit output, job, tail, :all)
+  output
 }
 
-inline fn with_room<T: Plain>(room: Size) -> List<T> {
-  var list = List<T>()
-  list.reserve_exact(room)
-  list
+// A core can only store so fast, so each list gets its own. Giving each core a range of the input
+// was slower, since the lists then have to be counted and zeroed first.
+fn on_several_cores<In: IndexType, Out: IndexType>(job: Job<In>) -> Output<Out> {
+  // They're all allocated here, or each thread would keep freed memory of its own.
+  var corners = with_room<In, Out>(job, :corners), map = with_room<In, Out>(job, :map)
+  var edges = with_room<In, Out>(job, :edges)
+
+  // The longest list is written by this thread, which doesn't have to be woken.
+  if job.has_wireframe {
+    _ = parallel.both_complete(
+      () => write_edges(edit edges, job),
+      () => write_triangles(edit corners, edit map, job),
+    )
+  } else {
+    write_triangles(edit corners, edit map, job)
+  }
+
+  Output {
+    corners: take corners.corners,
+    face_numbers: take map.face_numbers,
+    edge_ends: take edges.edge_ends,
+    shapes: take map.shapes,
+    largest_vertex: corners.largest_vertex,
+  }
+}
+
+fn write_triangles<In: IndexType, Out: IndexType>(
+  edit corners: Output<Out>,
+  edit map: Output<Out>,
+  job: Job<In>,
+) {
+  _ = parallel.both_complete(() => write_corners(edit corners, job), () => write_map(edit map, job))
+}
+
+simd fn write_corners<In: IndexType, Out: IndexType>(edit output: Output<Out>, job: Job<In>) {
+  write(edit output, job, windows.copy_tail(job.input), :corners)
+}
+
+simd fn write_map<In: IndexType, Out: IndexType>(edit output: Output<Out>, job: Job<In>) {
+  write(edit output, job, windows.copy_tail(job.input), :map)
+}
+
+simd fn write_edges<In: IndexType, Out: IndexType>(edit output: Output<Out>, job: Job<In>) {
+  write(edit output, job, windows.copy_tail(job.input), :edges)
+}
+
+// The lists of a larger input grow as they go, since most of it might make no triangles.
+const most_reserved_for = 1 << 24
+
+// How many items to reserve for each list.
+data Room { corners: Size, face_numbers: Size, edge_ends: Size, shapes: Size }
+
+// That's all that the input could make, and the last rows. Shapes are only guessed.
+inline fn room_for<In: IndexType>(job: Job<In>, part: Part) -> Room {
+  size = min(job.input.size, most_reserved_for)
+  triangles = if job.plan.layout.topology is :quads { size / 2 } else { size }
+  Room {
+    corners: if part.has_corners { 3 * (triangles + window_size) } else { 0 },
+    face_numbers: if part.has_map { triangles + window_size } else { 0 },
+    edge_ends: if part.has_edges and job.has_wireframe {
+      4 * triangles + packed_end_lanes
+    } else {
+      0
+    },
+    shapes: if part.has_map { 1 + size / window_size } else { 0 },
+  }
+}
+
+inline fn with_room<In: IndexType, Out: IndexType>(job: Job<In>, part: Part) -> Output<Out> {
+  room = room_for(job, part)
+  var output = Output<Out> {}
+  output.corners.reserve_exact(room.corners)
+  output.face_numbers.reserve_exact(room.face_numbers)
+  output.edge_ends.reserve_exact(room.edge_ends)
+  output.shapes.reserve_exact(room.shapes)
+  output
+}
+
+// `part` has to be a constant, so that the loop is left with only what it needs.
+inline fn write<In: IndexType, Out: IndexType>(
+  edit output: Output<Out>,
+  job: Job<In>,
+  tail: Tail<In>,
+  part: Part,
+) {
+  // As locals, the lists can stay in registers.
+  var corners = output.corners.take(), face_numbers = output.face_numbers.take()
+  var edge_ends = output.edge_ends.take(), shapes = output.shapes.take()
+  plan = job.plan
+  largest_vertex = shuffles.with_topology(plan.layout.topology, topology => {
+    windows.walk(
+      job,
+      topology,
+      tail,
+      window => {
+        append_triangles(edit corners, edit face_numbers, window, topology, plan, part)
+        if part.has_edges and job.has_wireframe {
+          append_edges(edit edge_ends, window, topology, plan)
+        }
+      },
+      shape => {
+        if part.has_map { shapes.push(shape) }
+      },
+    )
+  })
+
+  room = room_for(job, part)
+  trim(edit corners, room.corners)
+  trim(edit face_numbers, room.face_numbers)
+  trim(edit edge_ends, room.edge_ends)
+  trim(edit shapes, room.shapes)
+  output = Output { corners, face_numbers, edge_ends, shapes, largest_vertex }
 }
 
 // Gives back the room that a list didn't use, if there's enough of it to be worth a copy.
@@ -70,53 +165,104 @@ inline fn trim<T: Plain>(edit list: List<T>, room: Size) {
   if room - list.size > list.size / 2 + 256 { list.shrink_to_fit() }
 }
 
-// Expands a window that lost no triangle, and has at most `size`, by one fixed shuffle.
-inline fn append_whole<In: IndexType, Out: IndexType, size>(
+inline fn append_triangles<In: IndexType, Out: IndexType>(
   edit corners: List<Out>,
   edit face_numbers: List<u32>,
   window: Window<In>,
   topology: Topology,
   plan: Plan,
+  part: Part,
 ) {
-  count = window.kept.count_ones()
+  if part.has_corners { prefetch_ahead(corners, 3 * window_size) }
+  if part.has_map { prefetch_ahead(face_numbers, window_size) }
+
+  if not window.is_whole {
+    for group in 0..windows.group_count(topology) {
+      if part.has_corners {
+        append_packed_corners(edit corners, window, topology, plan, group)
+      }
+
+      if part.has_map {
+        append_packed_faces(edit face_numbers, window, topology, plan, group)
+      }
+    }
+  } else if topology is :quads {
+    if part.has_corners {
+      append_corners<In, Out, window_size / 2>(edit corners, window, topology, plan)
+    }
+
+    if part.has_map {
+      append_faces<In, window_size / 2>(edit face_numbers, window, topology)
+    }
+  } else {
+    if part.has_corners {
+      append_corners<In, Out, window_size>(edit corners, window, topology, plan)
+    }
+
+    if part.has_map {
+      append_faces<In, window_size>(edit face_numbers, window, topology)
+    }
+  }
+}
+
+// Expands a window that lost no triangle, and has at most `size`, by one fixed shuffle.
+inline fn append_corners<In: IndexType, Out: IndexType, size>(
+  edit corners: List<Out>,
+  window: Window<In>,
+  topology: Topology,
+  plan: Plan,
+) {
   row = windows.load<In, Out, window_size>(window.indices, topology, window.hub)
   shuffles.with_color(plan.layout.input_color, input_color => {
     shuffles.with_color(plan.layout.output_color, output_color => {
       layout = Layout { topology, input_color, output_color }
       var lanes = [Out.narrow(0); 3 * size]
       for k in 0..3 * size { lanes[k] = row[shuffles.lane_of(layout, k)] }
-      append(edit corners, lanes, 3 * count)
+      append(edit corners, lanes, 3 * window.kept.count_ones())
     })
   })
+}
 
-  // Only a lane that's cut off can wrap, since a shape has fewer faces than indices.
+// Only a lane that's cut off can wrap, here or below, since a shape has fewer faces than indices.
+inline fn append_faces<In: IndexType, size>(
+  edit face_numbers: List<u32>,
+  window: Window<In>,
+  topology: Topology,
+) {
   var numbers = [u32(0); size]
   for k in 0..size {
     numbers[k] = window.first_face +% u32(k / faces.triangles_per_face(topology))
   }
 
-  append(edit face_numbers, numbers, count)
+  append(edit face_numbers, numbers, window.kept.count_ones())
 }
 
-// Each byte of the mask picks the shuffle that packs the kept triangles of its group.
-inline fn append_packed<In: IndexType, Out: IndexType>(
+// A group's byte of the mask picks the shuffle that packs its kept triangles.
+inline fn append_packed_corners<In: IndexType, Out: IndexType>(
   edit corners: List<Out>,
+  window: Window<In>,
+  topology: Topology,
+  plan: Plan,
+  group: Size,
+) {
+  kept = window.kept_in(group)
+  row = windows.load_group<In, Out>(window, topology, group)
+  append(edit corners, shuffle(row, plan.packed_corners[kept]), 3 * kept.count_ones())
+}
+
+inline fn append_packed_faces<In: IndexType>(
   edit face_numbers: List<u32>,
   window: Window<In>,
   topology: Topology,
   plan: Plan,
+  group: Size,
 ) {
-  for group in 0..windows.group_count(topology) {
-    kept = window.kept_in(group)
-    row = windows.load_group<In, Out>(window, topology, group)
-    append(edit corners, shuffle(row, plan.packed_corners[kept]), 3 * kept.count_ones())
-
-    first_face =
-      window.first_face +% u32(group * group_triangles / faces.triangles_per_face(topology))
-    var numbers = [u32(0); group_triangles]
-    for k in 0..group_triangles { numbers[k] = first_face +% u32(plan.packed_faces[kept][k]) }
-    append(edit face_numbers, numbers, kept.count_ones())
-  }
+  kept = window.kept_in(group)
+  first_face =
+    window.first_face +% u32(group * group_triangles / faces.triangles_per_face(topology))
+  var numbers = [u32(0); group_triangles]
+  for k in 0..group_triangles { numbers[k] = first_face +% u32(plan.packed_faces[kept][k]) }
+  append(edit face_numbers, numbers, kept.count_ones())
 }
 
 inline fn append_edges<In: IndexType, Out: IndexType>(

@@ -22,10 +22,10 @@ pub fn narrowest_width(largest_vertex: u32) -> Width? {
 // The types that an index can have: u8, u16 and u32.
 pub trait IndexType: Plain + Equal + Ordered {
   const width: Width
-  widen(self) -> u32
+  pure widen(self) -> u32
 
   // Keeps the low bits. Vector code narrows whole rows, whose unused lanes may not fit.
-  narrow(vertex: u32) -> Self
+  pure narrow(vertex: u32) -> Self
   indices_of(take numbers: List<Self>) -> Indices
 }
 

@@ -44,14 +44,14 @@ pub inline fn copy_tail<In: IndexType>(input: [In]) -> Tail<In> {
   tail
 }
 
-// Visits each window, and appends each shape. Returns the largest of the kept triangles' corners,
-// or 0 if there are none. `topology` is the job's, as a constant.
+// Visits each window, and each shape as it ends. Returns the largest of the kept triangles'
+// corners, or 0 if there are none. `topology` is the job's, as a constant.
 pub inline fn walk<In: IndexType>(
   job: Job<In>,
   topology: Topology,
   tail: Tail<In>,
-  edit shapes: List<Shape>,
   visit: fn(Window<In>),
+  end_shape: fn(Shape),
 ) -> u32 {
   require job.input.size <= max_indices
 
@@ -107,7 +107,7 @@ pub inline fn walk<In: IndexType>(
       at += shuffles.window_step(topology)
       is_joined = (kept >> (triangles_per_window - plan.seam_distance)) & 1 == 1
     } else {
-      shapes.push(Shape { start: u32(start), end: u32(at + size), first_triangle, end_triangle })
+      end_shape(Shape { start: u32(start), end: u32(at + size), first_triangle, end_triangle })
       at += size + 1
       (start, first_triangle, is_joined) = (at, end_triangle, false)
     }

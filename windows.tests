@@ -4,10 +4,14 @@ data Walked { windows: List<(u32, u32)>, largest_vertex: u32 }
 fn walked(topology: Topology, input: [u16], marker: u16?) -> Walked {
   plan = shuffles.plan_for(Layout { topology, input_color: :last, output_color: :last })
   job = Job { input, marker, plan, has_wireframe: false }
-  var windows = List<(u32, u32)>(), shapes = List<Shape>()
-  largest_vertex = walk(job, topology, copy_tail(input), edit shapes, window => {
-    windows.push((window.first_face, window.kept))
-  })
+  var windows = List<(u32, u32)>()
+  largest_vertex = walk(
+    job,
+    topology,
+    copy_tail(input),
+    window => windows.push((window.first_face, window.kept)),
+    _ => {},
+  )
 
   Walked { windows, largest_vertex }
 }

@@ -6,13 +6,14 @@ import triangles { ColorCorner, Mesh, Options, Topology }
 
 const marker: u32 = 7
 
-// Shapes of any length, in which about one index in eight repeats a recent one.
+// Shapes of any length. In every other stretch of them, about one index in eight repeats a recent
+// one. The rest have few repeats, so that most of their windows are expanded whole.
 fn make_input(size: Int, vertex_count: Int) -> List<u32> {
   var rng = random.new(size), input = List<u32>()
   for at in 0..size {
     input.push(match rng.below(40) {
       0 => marker
-      1..=5 if at >= 3 => input[at - 1 - rng.below(3)]
+      1..=5 if at >= 3 and at / 1000 % 2 == 0 => input[at - 1 - rng.below(3)]
       else => u32(rng.below(vertex_count))
     })
   }
@@ -109,14 +110,16 @@ fn check_each_input_type(input: [u32], options: Options, width: triangles.Width)
 }
 
 fn main() {
-  widths: [(Int, triangles.Width); 4] = [
-    (255, :bits8),
-    (256, :bits16),
-    (65_536, :bits32),
-    (0xffff_ffff, :bits32),
+  // The last is large enough to be written by several cores.
+  cases: [(Int, Int, triangles.Width); 5] = [
+    (100_003, 255, :bits8),
+    (100_003, 256, :bits16),
+    (100_003, 65_536, :bits32),
+    (100_003, 0xffff_ffff, :bits32),
+    (300_007, 1_000_000, :bits32),
   ]
-  for (vertex_count, width) in widths {
-    input = make_input(100_003, vertex_count)
+  for (size, vertex_count, width) in cases {
+    input = make_input(size, vertex_count)
     input_with_top = input + [marker, 1, 2, u32(vertex_count - 1), 3]
     for topology in Topology.all {
       for input_color in ColorCorner.all {
