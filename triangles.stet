@@ -100,9 +100,15 @@ pub fn translate<In: IndexType>(input: [In], options: Options) -> Mesh fails Pro
   // The width isn't known until the walk has ended. Guessing it is nearly always right, and saves a
   // pass over the input.
   guess = guess_width(job)
-  (mesh, largest_vertex) = mesh_at(guess, job)
-  width = indices.narrowest_width(largest_vertex) else fail :vertex_too_large
-  if width == guess { mesh } else { mesh_at(width, job).0 }
+  width = {
+    (mesh, largest_vertex) = mesh_at(guess, job)
+    needed = indices.narrowest_width(largest_vertex) else fail :vertex_too_large
+    if needed == guess { return mesh }
+    needed
+  }
+
+  // The first mesh has been freed by now.
+  mesh_at(width, job).0
 }
 
 // Goes by a few indices. The last may well be a marker, so the one before it is among them.

@@ -109,6 +109,19 @@ pub inline fn walk<In: IndexType>(
     } else {
       end_shape(Shape { start: u32(start), end: u32(at + size), first_triangle, end_triangle })
       at += size + 1
+
+      // A buffer may be padded with markers, so those after an empty shape don't each get a window.
+      while size == 0 and at < input.size and input[at] == marker {
+        end_shape(Shape {
+          start: u32(at),
+          end: u32(at),
+          first_triangle: end_triangle,
+          end_triangle,
+        })
+
+        at += 1
+      }
+
       (start, first_triangle, is_joined) = (at, end_triangle, false)
     }
   }

@@ -93,6 +93,24 @@ test "a shape that ends at each place around the end of a window" {
   }
 }
 
+test "a run of markers of each length, at the start, in the middle or at the end" {
+  options = Options {
+    topology: each(Topology.all),
+    input_color: :last,
+    output_color: :first,
+    restart: :number(0),
+    wireframe: true,
+  }
+
+  shape: List<u32> = [1, 2, 3, 4, 5]
+  for count in 1..70 {
+    markers = List.filled(count, u32(0))
+    for input in [markers + shape, shape + markers + shape, shape + markers] {
+      expect_agreement(input, options)
+    }
+  }
+}
+
 // The last 128 indices are read from a copy.
 test "a marker in each place of a longer input" {
   options = Options {
