@@ -2,7 +2,7 @@
 // keep. A window is 32 neighboring indices, and each shape starts a new one.
 
 import masks
-import ./faces { Layout, Topology }
+import ./faces { ColorCorner, Layout, Topology }
 import ./indices { IndexType }
 import ./shuffles { PackedEdges, Plan, group_size, group_triangles, window_size }
 
@@ -61,68 +61,59 @@ pub inline fn walk<In: IndexType>(
   tail_start = max(input.size - tail_size, 0)
   triangles_per_window = shuffles.triangles_within(topology, window_size)
 
+  // The color corner decides a quadrilateral's halves, but only turns a triangle's corners.
+  cut_by: ColorCorner = if topology.corners == 4 { plan.layout.input_color } else { :last }
+
   var largest = [In.narrow(0); window_size]
   var at: Size = 0, start: Size = 0, is_joined = false
   var first_triangle: u32 = 0, end_triangle: u32 = 0
   while at < input.size {
-    indices = if at < tail_start { input[at..at + reach] } else { tail[at - tail_start..][..reach] }
-    prefetch(input, at + 32 * window_size, window_size)
+    // The source is chosen out here, since each window's position waits on the last one's load.
+    source = if at < tail_start { input } else { tail[..] }
+    (offset, stop) = if at < tail_start { (0, tail_start) } else { (tail_start, input.size) }
+    while at < stop {
+      indices = source[at - offset..at - offset + reach]
+      prefetch(input, at + 32 * window_size, window_size)
 
-    // How many indices the shape has left, or 33 if it goes on past this window.
-    markers = masks.bitmask_x32(k => indices[k] == marker) & marker_lanes
-    size = (u64(markers) | (u64(1) << min(input.size - at, window_size + 1))).trailing_zeros()
+      // How many indices the shape has left, or 33 if it goes on past this window.
+      markers = masks.bitmask_x32(k => indices[k] == marker) & marker_lanes
+      size = (u64(markers) | (u64(1) << min(input.size - at, window_size + 1))).trailing_zeros()
 
-    hub = if topology is :fan { input[start] } else { In.narrow(0) }
-    complete = plan.complete[size]
-    row = load<In, In, window_size>(indices, topology, hub)
+      hub = if topology is :fan { input[start] } else { In.narrow(0) }
+      complete = plan.complete[size]
+      row = load<In, In, window_size>(indices, topology, hub)
 
-    // The order of a triangle's corners doesn't matter here, but how a quadrilateral is cut does.
-    kept = if topology is :quads | :quad_strip and plan.layout.input_color is :first {
-      without_repeats(
-        row,
-        Layout { topology, input_color: :first, output_color: :first },
-        complete,
-        edit largest,
-      )
-    } else {
-      without_repeats(
-        row,
-        Layout { topology, input_color: :last, output_color: :last },
-        complete,
-        edit largest,
-      )
-    }
+      kept = shuffles.with_color(cut_by, color => {
+        layout = Layout { topology, input_color: color, output_color: color }
+        without_repeats(row, layout, complete, edit largest)
+      })
 
-    visit(Window {
-      indices,
-      hub,
-      first_face: u32((at - start) / topology.stride),
-      kept,
-      is_whole: kept.count_ones() == complete,
-      is_joined,
-    })
+      visit(Window {
+        indices,
+        hub,
+        first_face: u32((at - start) / topology.stride),
+        kept,
+        is_whole: kept.count_ones() == complete,
+        is_joined,
+      })
 
-    end_triangle += u32(kept.count_ones())
-    if size > window_size {
-      at += shuffles.window_step(topology)
-      is_joined = (kept >> (triangles_per_window - plan.seam_distance)) & 1 == 1
-    } else {
-      end_shape(Shape { start: u32(start), end: u32(at + size), first_triangle, end_triangle })
-      at += size + 1
+      end_triangle += u32(kept.count_ones())
+      if size > window_size {
+        at += shuffles.window_step(topology)
+        is_joined = (kept >> (triangles_per_window - plan.seam_distance)) & 1 == 1
+      } else {
+        end_shape(Shape { start: u32(start), end: u32(at + size), first_triangle, end_triangle })
+        at += size + 1
 
-      // A buffer may be padded with markers, so those after an empty shape don't each get a window.
-      while size == 0 and at < input.size and input[at] == marker {
-        end_shape(Shape {
-          start: u32(at),
-          end: u32(at),
-          first_triangle: end_triangle,
-          end_triangle,
-        })
+        // A buffer may be padded with markers, so a run of them doesn't take a window for each.
+        while size == 0 and at < input.size and input[at] == marker {
+          end = u32(at)
+          end_shape(Shape { start: end, end, first_triangle: end_triangle, end_triangle })
+          at += 1
+        }
 
-        at += 1
+        (start, first_triangle, is_joined) = (at, end_triangle, false)
       }
-
-      (start, first_triangle, is_joined) = (at, end_triangle, false)
     }
   }
 
