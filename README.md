@@ -43,18 +43,31 @@ The width is 8 bits if the output's vertex numbers are all at most 254, 16 bits 
 A call fails only with `:vertex_too_large`, if a triangle uses vertex 4,294,967,295, or with `:too_many_indices`, if the input has more indices than that.
 
 ## Speed
-The input is read in windows of eight indices. Fixed shuffles line up the corners of up to six triangles, and comparing them gives a mask of those to keep. The mask picks the shuffles that pack the kept triangles, or their edges, into the output. All the shuffles are worked out at build time.
+The input is read once, in windows of 32 indices. Fixed shuffles line up the corners of up to 30 triangles, and comparing them gives a mask of those to keep. If that's all of them, one more fixed shuffle expands the window. Otherwise each byte of the mask picks a shuffle that packs the kept triangles. Edges are packed in the same way, and all the shuffles are worked out at build time.
 
-On one core of a shared Xeon server, a million 32-bit indices take 1.5 to 5 ms, and a wireframe adds about 2 ms. For strips that's about 1.2 times as fast as a scalar loop if they're short, 1.6 times if they're long, and 1.9 times if they're stitched, though the scalar loop doesn't choose a width or list the shapes. To time it yourself, run `stet build bench/main.stet -o tmp/bench && tmp/bench`.
+- The output's width is guessed from four indices. If the guess was wrong, the input is read again, so the call takes about twice as long.
+- A list of 262,144 or more 32-bit indices, with a 32-bit output, uses two cores, or three with a wireframe. That takes more CPU time, and `STET_CORES=1` turns it off.
+- A mesh's lists may have spare capacity, usually of under half their size plus 256 items.
+- The code is specialized for each layout and width. That adds 2 to 3.5 MB to a program, and about ten seconds to a fresh build.
+
+bench/scene.stet translates an old program's scene of about 10 million indices, in 20,304 calls. These are typical times for one pass on a shared Xeon server with four cores, where they vary by a quarter or more.
+
+| Part of the scene | AVX-512 | AVX2 |
+|-|-|-|
+| 20,000 lists of 4 to 100 indices | 2.5 ms | 3.5 ms |
+| 300 models in short strips, 4.6 million indices | 4.5 ms | 8 ms |
+| 4 terrain grids, 3.9 million indices | 4.5 ms | 7 ms |
+
+To time it yourself, run `stet build bench/scene.stet -o tmp/scene && tmp/scene`. bench/main.stet times each topology on a million indices, beside a scalar loop.
 
 ## What's proved and what's tested
 **Proved**
 - The rule that the shuffles are made from takes each triangle's corners from its own face, keeps the face's facing, and puts OpenGL's provoking vertex in the place that you asked for (faces.stet).
 - Given the largest vertex number, the width that's chosen is the narrowest whose marker is above it. Only 4,294,967,295 has none (indices.stet).
 
-**Only tested:** making the shuffles from that rule, and all the vector code. That covers finding markers, removing triangles, finding the largest vertex number, the map and the wireframe, and so the output as a whole.
+**Only tested:** making the shuffles from that rule, and all the vector code. That covers finding markers, removing triangles, finding the largest vertex number, mending a wrong guess at the width, the map and the wireframe, and so the output as a whole.
 - It's compared exactly with a plain version (tests/plain.tests), for every topology, color convention and width.
 - Other tests look directly for flipped triangles, faces of two colors, and anything that spans a marker.
-- test/large.sh checks optimized builds on up to ten million indices, and slow/limit.sh tries the largest input that's allowed. They've only been run on x86-64.
+- test/large.sh checks optimized builds on up to ten million indices, which includes the use of several cores, and slow/limit.sh tries the largest input that's allowed. They've only been run on x86-64.
 
 **Checked at run time:** the few indexes and conversions that the compiler couldn't prove to be in range.
