@@ -2,7 +2,7 @@
 // time, so this is what tries the real instructions, for each width of input and output.
 
 import random
-import triangles { ColorCorner, Mesh, Options, Topology }
+import triangles { ColorCorner, Mesh, Options, Origin, Shape, Topology, Width }
 
 const marker: u32 = 7
 
@@ -34,46 +34,114 @@ fn ring(options: Options, face: Int) -> List<Int> {
   corners[color..] + corners[..color]
 }
 
-fn check(input: [u32], options: Options, mesh: Mesh, width: triangles.Width) {
-  var corners = List<u32>(), faces = List<u32>(), outline = Set<(u32, u32)>(), start = 0
-  for end in 0..=input.size {
-    if end < input.size and input[end] != marker { continue }
+// Returns the triangles of a face that have three different corners, as positions in the shape.
+fn drawn_halves(shape: [u32], positions: [Int], output_color: ColorCorner) -> List<[Int; 3]> {
+  var halves = List<[Int; 3]>()
+  for half in 0..positions.size - 2 {
+    (a, b, c) = (positions[0], positions[half + 1], positions[half + 2])
+    if shape[a] == shape[b] or shape[b] == shape[c] or shape[c] == shape[a] { continue }
+    halves.push(if output_color is :first { [a, b, c] } else { [b, c, a] })
+  }
 
-    for face in 0..end - start {
-      positions = ring(options, face)
-      if positions.any(position => start + position >= end) { break }
+  halves
+}
 
-      drawn_before = faces.size
-      for half in 0..positions.size - 2 {
-        (a, b, c) = (
-          input[start + positions[0]],
-          input[start + positions[half + 1]],
-          input[start + positions[half + 2]],
-        )
-        if a == b or b == c or c == a { continue }
-        corners.extend(if options.output_color is :first { [a, b, c] } else { [b, c, a] })
-        faces.push(u32(face))
-      }
+// Two triangles that face the same way go along the side that they share in opposite directions.
+fn any_goes_along(halves: [[Int; 3]], from: Int, to: Int) -> Bool {
+  halves.any(half => [0, 1, 2].any(at => half[at] == from and half[(at + 1) % 3] == to))
+}
 
-      if options.wireframe and faces.size > drawn_before {
-        for at, position in positions {
-          (from, to) =
-            (input[start + position], input[start + positions[(at + 1) % positions.size]])
-          if from != to { outline.add(undirected(from, to)) }
+// What a mesh should hold. `origins` has each triangle's shape.
+data Expected {
+  corners: List<u32> = [],
+  faces: List<u32> = [],
+  origins: List<u32> = [],
+  shapes: List<Shape> = [],
+  ends: List<u32> = [],
+}
+
+fn Expected.add_shape(edit self, input: [u32], start: Int, end: Int, options: Options) {
+  shape = input[start..end]
+  first_triangle = u32(@faces.size)
+  var before = List<[Int; 3]>()
+  for face in 0..shape.size {
+    positions = ring(options, face)
+    if positions.any(position => position >= shape.size) { break }
+
+    halves = drawn_halves(shape, positions, options.output_color)
+    for half in halves {
+      @faces.push(u32(face))
+      @origins.push(u32(@shapes.size))
+      for at, from in half {
+        @corners.push(shape[from])
+        to = half[(at + 1) % 3]
+        if options.wireframe
+            and not (any_goes_along(halves, to, from) or any_goes_along(before, to, from)) {
+          @ends.extend([shape[from], shape[to]])
         }
       }
     }
 
-    start = end + 1
+    before = halves
   }
 
-  if mesh.triangles.width() != width { panic("{options} gave the wrong width") }
-  if mesh.triangles.to_u32() != corners { panic("{options} gave the wrong triangles") }
-  if mesh.faces != faces { panic("{options} gave the wrong faces") }
+  @shapes.push(Shape {
+    start: u32(start),
+    end: u32(end),
+    first_triangle,
+    end_triangle: u32(@faces.size),
+  })
+}
 
-  ends = mesh.edges?.to_u32() else []
-  if Set.of(ends.chunks(2).map(edge => undirected(edge[0], edge[1]))) != outline {
-    panic("{options} gave the wrong wireframe")
+fn expected_of(input: [u32], restart: u32?, options: Options) -> Expected {
+  var expected = Expected {}, start = 0
+  for at, index in input {
+    if index == restart {
+      expected.add_shape(input, start, at, options)
+      start = at + 1
+    }
+  }
+
+  if start < input.size { expected.add_shape(input, start, input.size, options) }
+  expected
+}
+
+// The sides of the faces that are drawn. This goes by the faces alone, and not by their halves.
+fn outline_of(input: [u32], options: Options, expected: Expected) -> Set<(u32, u32)> {
+  var outline = Set<(u32, u32)>()
+  for triangle, face in expected.faces {
+    shape = input[expected.shapes[expected.origins[triangle]].start..]
+    positions = ring(options, face)
+    for at, position in positions {
+      (from, to) = (shape[position], shape[positions[(at + 1) % positions.size]])
+      if from != to { outline.add(undirected(from, to)) }
+    }
+  }
+
+  outline
+}
+
+fn check(input: [u32], options: Options, expected: Expected, mesh: Mesh, width: Width) {
+  what = "{options} on {input.size} indices"
+  if mesh.triangles.width() != width { panic("{what} gave the wrong width") }
+  if mesh.triangles.to_u32() != expected.corners { panic("{what} gave the wrong triangles") }
+  if mesh.faces != expected.faces { panic("{what} gave the wrong faces") }
+  if mesh.shapes != expected.shapes { panic("{what} gave the wrong shapes") }
+  for triangle, shape in expected.origins {
+    if mesh.origin(triangle) != Origin { shape, face: expected.faces[triangle] } {
+      panic("{what} gave the wrong origin for triangle {triangle}")
+    }
+  }
+
+  if (mesh.edges is not none) != options.wireframe { panic("{what} ignored `wireframe`") }
+  if mesh.edges is some(edges) {
+    ends = edges.to_u32()
+    if edges.width() != width { panic("{what} gave edges of the wrong width") }
+    if ends != expected.ends { panic("{what} gave the wrong edges") }
+    if Set.of(ends.chunks(2).map(edge => undirected(edge[0], edge[1])))
+        != outline_of(input, options, expected) {
+      panic("{what} gave the wrong outline")
+    }
   }
 }
 
@@ -98,20 +166,21 @@ fn check_wireframe(size: Int) {
   }
 }
 
-fn check_each_input_type(input: [u32], options: Options, width: triangles.Width) {
-  check(input, options, triangles.translate(input, options), width)
+fn check_each_input_type(input: [u32], options: Options, width: Width) {
+  expected = expected_of(input, marker, options)
+  check(input, options, expected, triangles.translate(input, options), width)
   if input.all(index => index <= 0xffff) {
-    check(input, options, triangles.translate(input.map(u16), options), width)
+    check(input, options, expected, triangles.translate(input.map(u16), options), width)
   }
 
   if input.all(index => index <= 0xff) {
-    check(input, options, triangles.translate(input.map(u8), options), width)
+    check(input, options, expected, triangles.translate(input.map(u8), options), width)
   }
 }
 
 fn main() {
   // The last is large enough to be written by several cores.
-  cases: [(Int, Int, triangles.Width); 5] = [
+  cases: [(Int, Int, Width); 5] = [
     (100_003, 255, :bits8),
     (100_003, 256, :bits16),
     (100_003, 65_536, :bits32),
