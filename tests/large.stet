@@ -1,8 +1,8 @@
-// Checks an optimized build on large inputs, for test/large.sh. Tests run vector code a lane at a
-// time, so this is what tries the real instructions, for each width of input and output.
+// Checks an optimized build, for test/large.sh. Tests run vector code a lane at a time, so this is
+// what tries the real instructions, on lists of every size and for each width of input and output.
 
 import random
-import triangles { ColorCorner, Mesh, Options, Origin, Shape, Topology, Width }
+import triangles { ColorCorner, Mesh, Options, Origin, Restart, Shape, Topology, Width }
 
 const marker: u32 = 7
 
@@ -166,19 +166,91 @@ fn check_wireframe(size: Int) {
   }
 }
 
-fn check_each_input_type(input: [u32], options: Options, width: Width) {
-  expected = expected_of(input, marker, options)
-  check(input, options, expected, triangles.translate(input, options), width)
-  if input.all(index => index <= 0xffff) {
-    check(input, options, expected, triangles.translate(input.map(u16), options), width)
+// Returns the width that the mesh had, or none if the input was rightly refused.
+fn check_as(
+  input: [u32],
+  options: Options,
+  all_ones: u32,
+  translate: fn() -> Mesh fails triangles.Problem,
+) -> Width? {
+  restart: u32? = match options.restart {
+    :off => none
+    :all_ones => all_ones
+    :number(number) => number
   }
 
+  expected = expected_of(input, restart, options)
+  width: Width? = match expected.corners.max() else 0 {
+    0..=254 => :bits8
+    255..=65_534 => :bits16
+    65_535..=4_294_967_294 => :bits32
+    else => none
+  }
+
+  mesh = translate() catch problem {
+    if problem is :vertex_too_large and width is none { return none }
+    panic("{options} on {input.size} indices was refused: {problem}")
+  }
+
+  check(input, options, expected, mesh, width else panic("the widest marker was used as a vertex"))
+  width
+}
+
+// Returns what `check_as` did for the input as u32s.
+fn check_each_input_type(input: [u32], options: Options) -> Width? {
   if input.all(index => index <= 0xff) {
-    check(input, options, expected, triangles.translate(input.map(u8), options), width)
+    _ = check_as(input, options, 0xff, () => triangles.translate(input.map(u8), options))
+  }
+
+  if input.all(index => index <= 0xffff) {
+    _ = check_as(input, options, 0xffff, () => triangles.translate(input.map(u16), options))
+  }
+
+  check_as(input, options, 0xffff_ffff, () => triangles.translate(input, options))
+}
+
+fn expect_width(input: [u32], options: Options, width: Width?) {
+  if check_each_input_type(input, options) != width { panic("an input isn't as it was meant") }
+}
+
+fn each_layout(restart: Restart) -> List<Options> {
+  Topology.all.flat_map(topology => {
+    ColorCorner.all.flat_map(input_color => {
+      ColorCorner.all.map(output_color => {
+        Options { topology, input_color, output_color, restart, wireframe: true }
+      })
+    })
+  })
+}
+
+const strip = Options {
+  topology: :strip,
+  input_color: :last,
+  output_color: :first,
+  restart: :number(marker),
+}
+
+// Up to 128 indices are read wholly from a copy that's padded with zeros, so 0 is tried as a marker
+// too. About one index in twenty is `top`, which is a marker or a vertex, as the options say.
+fn check_short_lists() {
+  restarts: [Restart; 3] = [:off, :all_ones, :number(0)]
+  tops: [u32; 4] = [254, 0xff, 0xffff, 0xffff_ffff]
+  var rng = random.new(1)
+  for restart in restarts {
+    for options in each_layout(restart) {
+      for top in tops {
+        for size in 0..=200 {
+          spread = if rng.below(2) == 0 { 8 } else { 250 }
+          input =
+            List.filled_by(size, _ => if rng.below(20) == 0 { top } else { u32(rng.below(spread)) })
+          _ = check_each_input_type(input, Options { ..options, wireframe: rng.below(4) > 0 })
+        }
+      }
+    }
   }
 }
 
-fn main() {
+fn check_long_lists() {
   // The last is large enough to be written by several cores.
   cases: [(Int, Int, Width); 5] = [
     (100_003, 255, :bits8),
@@ -188,32 +260,71 @@ fn main() {
     (300_007, 1_000_000, :bits32),
   ]
   for (size, vertex_count, width) in cases {
-    input = make_input(size, vertex_count)
-    input_with_top = input + [marker, 1, 2, u32(vertex_count - 1), 3]
-    for topology in Topology.all {
-      for input_color in ColorCorner.all {
-        for output_color in ColorCorner.all {
-          options = Options {
-            topology,
-            input_color,
-            output_color,
-            restart: :number(marker),
-            wireframe: true,
-          }
+    input = make_input(size, vertex_count) + [marker, 1, 2, u32(vertex_count - 1), 3]
+    for options in each_layout(:number(marker)) { expect_width(input, options, width) }
+  }
 
-          check_each_input_type(input_with_top, options, width)
-        }
+  expect_width(make_input(10_000_000, 1_000_000), strip, :bits32)
+  for size in [200, 60_000, 10_000_000] { check_wireframe(size) }
+}
+
+// With restarting off, each of these is one shape, in which the markers are vertices.
+fn check_all_ones_markers() {
+  restarts: [Restart; 2] = [:off, :all_ones]
+  cases: [(Int, u32); 3] = [(20_011, 0xff), (20_011, 0xffff), (300_007, 0xffff_ffff)]
+  for (size, all_ones) in cases {
+    input = make_input(size, all_ones).map(index => if index == marker { all_ones } else { index })
+    for restart in restarts {
+      for topology in Topology.all {
+        _ = check_each_input_type(input, Options { ..strip, topology, restart, wireframe: true })
       }
     }
   }
+}
 
-  options = Options {
-    topology: :strip,
-    input_color: :last,
-    output_color: :first,
-    restart: :number(marker),
+// The width is guessed from the first, the middle and the last two indices. These lists are long
+// enough for several cores, which are used for the wrong guess or for the second try.
+fn check_wrong_guesses() {
+  for topology in Topology.all {
+    for wireframe in [false, true] {
+      options = Options { ..strip, topology, wireframe }
+      var too_narrow = make_input(300_007, 255)
+      too_narrow[1000..1005].copy_from([marker, 1, 2, 70_000, 3])
+      expect_width(too_narrow, options, :bits32)
+
+      too_narrow[1003] = 0xffff_ffff
+      expect_width(too_narrow, options, none)
+
+      // The last index is alone in its shape, so it's in no triangle.
+      expect_width(make_input(300_007, 255) + [marker, 70_000], options, :bits8)
+      expect_width(make_input(300_007, 60_000) + [marker, 0xffff_ffff], options, :bits16)
+    }
   }
+}
 
-  check_each_input_type(make_input(10_000_000, 1_000_000), options, :bits32)
-  for size in [200, 60_000, 10_000_000] { check_wireframe(size) }
+// Room is only reserved for what 2^24 indices could make, so each list of these strips has to grow.
+// The first is written by one core, and the second by three.
+fn check_outgrown_room() {
+  size = (1 << 24) + 100_003
+  options = Options { ..strip, restart: :off, wireframe: true }
+  cases: [(Int, Width); 2] = [(251, :bits8), (70_001, :bits32)]
+  for (vertex_count, width) in cases {
+    // The width is guessed from the end, which is given the largest numbers.
+    input = List.filled_by(size, at => u32((at - size).floor_mod(vertex_count)))
+    check(
+      input,
+      options,
+      expected_of(input, none, options),
+      triangles.translate(input, options),
+      width,
+    )
+  }
+}
+
+fn main() {
+  check_short_lists()
+  check_long_lists()
+  check_all_ones_markers()
+  check_wrong_guesses()
+  check_outgrown_room()
 }
