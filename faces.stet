@@ -26,6 +26,7 @@ pub fn triangle(layout: Layout, number: Size) -> [Int; 3] {
   claim result[if layout.output_color is :first { 0 } else { 2 }]
     == provoking_vertex(topology, layout.input_color, its_face)
   claim every position in result { is_corner_of(topology, its_face, position) }
+  claim every corner in 0..3 { result[corner] == position_of(layout, number, corner) }
 
   per_face = triangles_per_face(layout.topology)
   ring = ring_from_color(layout.topology, layout.input_color, number / per_face)
@@ -52,6 +53,68 @@ fn ring_from_color(topology: Topology, color: ColorCorner, face: Size) -> [Int; 
     (:quads, :last) => [at + 3, at, at + 1, at + 2]
     (:quad_strip, :first) => [at, at + 1, at + 3, at + 2]
     (:quad_strip, :last) => [at + 3, at + 2, at, at + 1]
+  }
+}
+
+// A quadrilateral's halves cover it and don't overlap. Each of its four sides is a side of just one
+// of them, and their third sides are the same cut, in opposite directions.
+pub proof fn halves_cover_their_face(layout: Layout, face: Int) {
+  require layout.topology is :quads | :quad_strip, face >= 0
+
+  claim every k in 0..4 {
+    from = around(layout.topology, face, k)
+    to = around(layout.topology, face, (k + 1) % 4)
+    goes_along(layout, 2 * face, from, to) != goes_along(layout, 2 * face + 1, from, to)
+  }
+
+  spec color = provoking_vertex(layout.topology, layout.input_color, face)
+  spec opposite = around(layout.topology, face, (color_place(layout, face) + 2) % 4)
+  claim goes_along(layout, 2 * face, opposite, color)
+  claim goes_along(layout, 2 * face + 1, color, opposite)
+}
+
+// What `triangle` gives for one corner, in the form that the other claims use. It goes around the
+// face from the color corner, and a quadrilateral's second half skips a corner.
+pub spec fn position_of(layout: Layout, number: Int, corner: Int) -> Int {
+  opaque
+
+  face = face_of(layout.topology, number)
+  turn = if layout.output_color is :first { corner } else { (corner + 1) % 3 }
+  place = color_place(layout, face) + turn
+  if layout.topology is :strip | :fan { return around(layout.topology, face, place % 3) }
+  around(layout.topology, face, (place + if turn == 0 { 0 } else { number % 2 }) % 4)
+}
+
+pub spec fn face_of(topology: Topology, number: Int) -> Int {
+  if topology is :strip | :fan { number } else { number / 2 }
+}
+
+// Whether one of a triangle's sides runs from one position to the other.
+pub spec fn goes_along(layout: Layout, number: Int, from: Int, to: Int) -> Bool {
+  a = position_of(layout, number, 0)
+  b = position_of(layout, number, 1)
+  c = position_of(layout, number, 2)
+  a == from and b == to or b == from and c == to or c == from and a == to
+}
+
+// A face's corners in OpenGL's order, which gives its facing.
+spec fn around(topology: Topology, face: Int, k: Int) -> Int {
+  match topology {
+    :strip => if k == 2 or face % 2 == 0 { face + k } else { face + 1 - k }
+    :fan => if k == 0 { 0 } else { face + k }
+    :quads => 4 * face + k
+    :quad_strip => if k < 2 { 2 * face + k } else { 2 * face + 5 - k }
+  }
+}
+
+// Where the color corner is in that order.
+spec fn color_place(layout: Layout, face: Int) -> Int {
+  match (layout.topology, layout.input_color) {
+    (:strip, :first) => face % 2
+    (:fan, :first) => 1
+    (_, :first) => 0
+    (:quads, :last) => 3
+    (_, :last) => 2
   }
 }
 
