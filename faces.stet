@@ -89,8 +89,33 @@ pub spec fn face_of(topology: Topology, number: Int) -> Int {
   if topology is :strip | :fan { number } else { number / 2 }
 }
 
+// How many triangles the complete faces of a shape of `size` indices are cut into.
+pub spec fn triangle_count(topology: Topology, size: Int) -> Int {
+  match topology {
+    :strip | :fan => max(size - 2, 0)
+    :quads => 2 * (size / 4)
+    :quad_strip => 2 * max(size / 2 - 1, 0)
+  }
+}
+
+// Whether the side that leaves a corner of the triangle `number` is also a side of `other`.
+spec fn shares_side(layout: Layout, number: Int, corner: Int, other: Int) -> Bool {
+  from = position_of(layout, number, corner)
+  to = position_of(layout, number, (corner + 1) % 3)
+  goes_along(layout, other, from, to) or goes_along(layout, other, to, from)
+}
+
+// Whether `other`, if it's drawn, keeps a side of `number` out of the wireframe. Either it has
+// listed that side already, or the side is the cut through their quadrilateral.
+pub spec fn hides_side(layout: Layout, number: Int, corner: Int, other: Int) -> Bool {
+  opaque
+
+  is_same_face = face_of(layout.topology, other) == face_of(layout.topology, number)
+  (other < number or other > number and is_same_face) and shares_side(layout, number, corner, other)
+}
+
 // Whether one of a triangle's sides runs from one position to the other.
-pub spec fn goes_along(layout: Layout, number: Int, from: Int, to: Int) -> Bool {
+spec fn goes_along(layout: Layout, number: Int, from: Int, to: Int) -> Bool {
   a = position_of(layout, number, 0)
   b = position_of(layout, number, 1)
   c = position_of(layout, number, 2)

@@ -5,7 +5,8 @@
 // even number of faces apart, so each has the same pattern of flips, and a fan's hub is put in the
 // first lane of each.
 
-import ./faces { ColorCorner, Layout, Topology }
+import masks
+import ./faces { ColorCorner, Layout, Topology, face_of, position_of }
 
 pub const window_size = 32
 
@@ -24,6 +25,8 @@ pub type GroupLane = u8 where it < group_size
 
 type WindowLane = u8 where it < window_size
 type Count = u8 where it <= window_size
+type GroupTriangle = Int where 0 <= it < group_triangles
+type Corner = Int where 0 <= it < 3
 type SeamDistance = u8 where it <= 2
 
 // The shuffle that expands a whole window. Lane `3 * t + c` picks corner c of triangle t.
@@ -34,26 +37,42 @@ type PackedCorners = [GroupLane; packed_corner_lanes]
 // The ends of some edges, one after another.
 pub data PackedEdges { ends: [GroupLane; packed_end_lanes] = [0; packed_end_lanes], count: u8 = 0 }
 
-pub data Plan {
-  layout: Layout,
+pub type Plan {
+  pub readonly layout: Layout,
 
   // The seam is the side that a group or a window shares with the one before it, and is in lanes 0
   // and 1. The triangle across it is this far back. It's 0 for quadrilaterals that share no sides.
-  seam_distance: SeamDistance,
+  pub readonly seam_distance: SeamDistance,
 
   // How many of a window's triangles are complete if its shape has n indices left, for each n. The
   // last entry is for a shape that goes on past the window.
-  complete: [Count; window_size + 2] = [0; window_size + 2],
+  pub readonly complete: [Count; window_size + 2],
 
   // For each set of a group's triangles, the corners of just those, one after another.
-  packed_corners: [PackedCorners; set_count] = [[0; packed_corner_lanes]; set_count],
+  pub readonly packed_corners: [PackedCorners; set_count],
 
   // For each set, which of the group's faces each of its triangles is from.
-  packed_faces: [[u8; group_triangles]; set_count] = [[0; group_triangles]; set_count],
+  pub readonly packed_faces: [[u8; group_triangles]; set_count],
 
   // For each set, the wireframe of its triangles. The second table leaves out the seam.
-  packed_edges: [[PackedEdges; set_count]; 2] = [[PackedEdges {}; set_count]; 2],
+  pub readonly packed_edges: [[PackedEdges; set_count]; 2],
 }
+  claim @seam_distance == seam_distance_of(@layout)
+  claim every size, count in @complete {
+    count == faces.triangle_count(@layout.topology, min(size, window_size))
+  }
+  claim every set, picks in @packed_corners {
+    begins_with(picks, corner_lanes(@layout, set, group_triangles))
+  }
+  claim every set, picks in @packed_faces {
+    begins_with(picks, face_lanes(@layout.topology, set, group_triangles))
+  }
+  claim every set, edges in @packed_edges[0] {
+    lists(edges, edge_lanes(@layout, set, false, group_triangles))
+  }
+  claim every set, edges in @packed_edges[1] {
+    lists(edges, edge_lanes(@layout, set, @seam_distance > 0, group_triangles))
+  }
 
 const layouts: List<Layout> = Topology.all.flat_map(topology => {
   ColorCorner.all.flat_map(input_color => {
@@ -64,10 +83,19 @@ const layouts: List<Layout> = Topology.all.flat_map(topology => {
 const plans: List<Plan> = layouts.map(make_plan)
 const expansions: [Expansion; layout_count] = make_expansions()
 
-pub fn plan_for(layout: Layout) -> read Plan { plans[number_of(layout)] }
+pub fn plan_for(layout: Layout) -> read Plan {
+  claim result.layout == layout
+
+  plans[number_of(layout)]
+}
 
 // This is only fast for a constant layout, for which the compiler chooses the best instructions.
 pub inline fn lane_of(layout: Layout, corner: Size) -> WindowLane {
+  require corner < 3 * window_size
+  claim if corner < 3 * faces.triangle_count(layout.topology, window_size) {
+    result == position_of(layout, corner / 3, corner % 3)
+  }
+
   expansions[number_of(layout)][corner]
 }
 
@@ -116,78 +144,273 @@ fn make_expansions() -> [Expansion; layout_count] {
 }
 
 fn make_plan(layout: Layout) -> Plan {
-  topology = layout.topology
-  per_face = faces.triangles_per_face(topology)
-  triangles = List.filled_by(group_triangles, number => faces.triangle(layout, number))
-  step = group_step(topology)
-  seam = (if topology is :fan { 0 } else { step }, step + 1)
-  before_seam = triangles.find_where(triangle => has_side(triangle, seam))
-
-  var plan = Plan {
-    layout,
-    seam_distance: if before_seam is some(number) {
-      SeamDistance(group_triangles - number)
-    } else {
-      0
-    },
+  var complete = [Count(0); window_size + 2]
+  for size in 0..complete.size {
+    complete[size] = Count(triangles_within(layout.topology, min(size, window_size)))
   }
 
-  for size in 0..plan.complete.size {
-    plan.complete[size] = Count(triangles_within(topology, min(size, window_size)))
-  }
-
+  group = make_group(layout)
+  seam_distance = seam_distance_of(layout)
+  var packed_corners = [[GroupLane(0); packed_corner_lanes]; set_count]
+  var packed_faces = [[u8(0); group_triangles]; set_count]
+  var with_seam = [PackedEdges {}; set_count], without_seam = [PackedEdges {}; set_count]
   for set in 0..set_count {
-    kept = members(set)
-    plan.packed_corners[set] = shuffle_of(kept.flat_map(number => triangles[number].list()))
-    for at, number in kept { plan.packed_faces[set][at] = u8(number / per_face) }
-    plan.packed_edges[0][set] = pack_edges(triangles, per_face, kept, is_seam_listed: false)
-    plan.packed_edges[1][set] = pack_edges(triangles, per_face, kept, before_seam is not none)
+    invariant every done in 0..set {
+      begins_with(packed_corners[done], corner_lanes(layout, done, group_triangles))
+    }
+
+    invariant every done in 0..set {
+      begins_with(packed_faces[done], face_lanes(layout.topology, done, group_triangles))
+    }
+
+    invariant every done in 0..set {
+      lists(with_seam[done], edge_lanes(layout, done, false, group_triangles))
+    }
+
+    invariant every done in 0..set {
+      lists(without_seam[done], edge_lanes(layout, done, seam_distance > 0, group_triangles))
+    }
+
+    packed_corners[set] = pack_corners(group, u8(set))
+    packed_faces[set] = pack_faces(layout.topology, u8(set))
+    with_seam[set] = pack_edges(group, u8(set), is_seam_listed: false)
+    without_seam[set] = pack_edges(group, u8(set), seam_distance > 0)
   }
 
-  plan
+  Plan {
+    layout,
+    seam_distance,
+    complete,
+    packed_corners,
+    packed_faces,
+    packed_edges: [with_seam, without_seam],
+  }
 }
 
-fn pack_edges(
-  triangles: [[Int; 3]],
-  per_face: Int,
-  kept: [Int],
-  is_seam_listed: Bool,
-) -> PackedEdges {
-  var ends = List<Int>()
-  for number in kept {
-    for corner in 0..3 {
-      side = (triangles[number][corner], triangles[number][(corner + 1) % 3])
-      neighbor = kept.first_where(other => other != number and has_side(triangles[other], side))
-      is_skipped = match neighbor {
-        // It's either the cut through a quadrilateral, or the earlier triangle has listed it.
-        some(other) => other / per_face == number / per_face or other < number
-        none => is_seam_listed and side is (0, 1) | (1, 0)
-      }
+// For each corner of each of a group's triangles, its lane, and the set of the triangles that keep
+// the side which leaves it out of the wireframe.
+type Group {
+  layout: Layout,
+  lanes: [[GroupLane; 3]; group_triangles],
+  hidden_by: [[u8; 3]; group_triangles],
+}
+  claim every number in 0..group_triangles {
+    describes(@layout, number, @lanes[number], @hidden_by[number])
+  }
 
-      if not is_skipped { ends.extend([side.0, side.1]) }
+spec fn describes(layout: Layout, number: Int, lanes: [GroupLane; 3], hidden_by: [u8; 3]) -> Bool {
+  every corner in 0..3 {
+    lanes[corner] == position_of(layout, number, corner)
+      and are_hiders(layout, number, corner, hidden_by[corner])
+  }
+}
+
+spec fn are_hiders(layout: Layout, number: Int, corner: Int, set: u8) -> Bool {
+  every other in 0..group_triangles {
+    has_bit(set, other) == faces.hides_side(layout, number, corner, other)
+  }
+}
+
+fn make_group(layout: Layout) -> Group {
+  claim result.layout == layout
+
+  var lanes = [[GroupLane(0); 3]; group_triangles], hidden_by = [[u8(0); 3]; group_triangles]
+  for number in 0..group_triangles {
+    invariant every done in 0..number { describes(layout, done, lanes[done], hidden_by[done]) }
+
+    [a, b, c] = faces.triangle(layout, number)
+    lanes[number] = [GroupLane(a), GroupLane(b), GroupLane(c)]
+    hidden_by[number] = [
+      hiders(layout, number, 0),
+      hiders(layout, number, 1),
+      hiders(layout, number, 2),
+    ]
+  }
+
+  Group { layout, lanes, hidden_by }
+}
+
+fn hiders(layout: Layout, number: GroupTriangle, corner: Corner) -> u8 {
+  claim are_hiders(layout, number, corner, result)
+
+  u8.wrap(masks.bitmask_x16(other => hides(layout, number, corner, other)))
+}
+
+fn hides(layout: Layout, number: GroupTriangle, corner: Corner, other: Size) -> Bool {
+  claim result == faces.hides_side(layout, number, corner, other)
+
+  per_face = faces.triangles_per_face(layout.topology)
+  (own, neighbor) = (faces.triangle(layout, number), faces.triangle(layout, other))
+
+  // Either the earlier triangle has listed it, or it's the cut through a quadrilateral.
+  (other < number or other > number and other / per_face == number / per_face)
+    and has_corner(neighbor, own[corner])
+    and has_corner(neighbor, own[(corner + 1) % 3])
+}
+
+pub fn seam_distance_of(layout: Layout) -> SeamDistance {
+  match (layout.topology, layout.input_color) {
+    (:quads, _) => 0
+    (:quad_strip, :last) => 2
+    else => 1
+  }
+}
+
+fn pack_corners(group: Group, set: u8) -> PackedCorners {
+  spec layout = group.layout
+
+  claim begins_with(result, corner_lanes(layout, set, group_triangles))
+
+  var lanes = [GroupLane(0); packed_corner_lanes], size = 0
+  for number in 0..group_triangles {
+    invariant 0 <= size <= 3 * number
+    invariant size == corner_lanes(layout, set, number).size
+      and begins_with(lanes, corner_lanes(layout, set, number))
+
+    if is_member(set, number) {
+      lanes[size] = group.lanes[number][0]
+      lanes[size + 1] = group.lanes[number][1]
+      lanes[size + 2] = group.lanes[number][2]
+      size += 3
     }
   }
 
-  PackedEdges { ends: shuffle_of(ends), count: u8(ends.size / 2) }
+  lanes
 }
 
-fn has_side(triangle: [Int; 3], side: (Int, Int)) -> Bool {
-  triangle.has(side.0) and triangle.has(side.1)
+fn pack_faces(topology: Topology, set: u8) -> [u8; group_triangles] {
+  claim begins_with(result, face_lanes(topology, set, group_triangles))
+
+  var lanes = [u8(0); group_triangles], size = 0
+  for number in 0..group_triangles {
+    invariant 0 <= size <= number
+    invariant size == face_lanes(topology, set, number).size
+      and begins_with(lanes, face_lanes(topology, set, number))
+
+    if is_member(set, number) {
+      lanes[size] = u8(number / faces.triangles_per_face(topology))
+      size += 1
+    }
+  }
+
+  lanes
 }
 
-pub inline fn triangles_within(topology: Topology, index_count: Int) -> Int {
+fn pack_edges(group: Group, set: u8, is_seam_listed: Bool) -> PackedEdges {
+  spec layout = group.layout
+
+  claim lists(result, edge_lanes(layout, set, is_seam_listed, group_triangles))
+
+  var edges = PackedEdges {}
+  for number in 0..group_triangles {
+    invariant edges.count <= 3 * number
+    invariant lists(edges, edge_lanes(layout, set, is_seam_listed, number))
+
+    if not is_member(set, number) { continue }
+    spec before = edge_lanes(layout, set, is_seam_listed, number)
+    for corner in 0..3 {
+      invariant edges.count <= 3 * number + corner
+      invariant lists(edges, before + side_lanes(layout, set, is_seam_listed, number, corner))
+
+      (from, to) = (group.lanes[number][corner], group.lanes[number][(corner + 1) % 3])
+      is_skipped =
+        set & group.hidden_by[number][corner] != 0 or is_seam_listed and max(from, to) == 1
+      proof common_member(set, group.hidden_by[number][corner])
+      prove is_skipped == is_hidden(layout, set, is_seam_listed, number, corner)
+      if is_skipped { continue }
+      edges.ends[2 * edges.count] = from
+      edges.ends[2 * edges.count + 1] = to
+      edges.count += 1
+    }
+  }
+
+  edges
+}
+
+fn has_corner(triangle: [Int; 3], position: Int) -> Bool {
+  triangle[0] == position or triangle[1] == position or triangle[2] == position
+}
+
+fn is_member(set: u8, number: GroupTriangle) -> Bool {
+  claim result == has_bit(set, number)
+
+  (set >> number) & 1 == 1
+}
+
+pub inline fn triangles_within(topology: Topology, index_count: Size) -> Int {
+  claim result == faces.triangle_count(topology, index_count)
+
   if index_count < topology.corners { return 0 }
   ((index_count - topology.corners) / topology.stride + 1) * faces.triangles_per_face(topology)
 }
 
-// Returns the numbers of a group's triangles whose bits are set.
-fn members(set: Int) -> List<Int> {
-  List.filled_by(group_triangles, number => number).filter(number => (set >> number) & 1 == 1)
+// What the tables have to hold. Lanes past those that are named may pick anything.
+pub spec fn begins_with(shuffle: [Int], lanes: [Int]) -> Bool {
+  opaque
+
+  lanes.size <= shuffle.size and every k, lane in lanes { shuffle[k] == lane }
 }
 
-// What's left over picks lane 0.
-fn shuffle_of<size>(lanes: [Int]) -> [GroupLane; size] {
-  var shuffle = [GroupLane(0); size]
-  for at, lane in lanes { shuffle[at] = GroupLane(lane) }
-  shuffle
+pub spec fn lists(edges: PackedEdges, lanes: [Int]) -> Bool {
+  2 * edges.count == lanes.size and begins_with(edges.ends, lanes)
+}
+
+// These three are about the members of `set` among a group's first `count` triangles.
+pub spec fn corner_lanes(layout: Layout, set: Int, count: Int) -> [Int] {
+  if count <= 0 { return [] }
+  last = count - 1
+  before = corner_lanes(layout, set, last)
+  if not has_bit(u8.wrap(set), last) { return before }
+  before
+    + [position_of(layout, last, 0), position_of(layout, last, 1), position_of(layout, last, 2)]
+}
+
+pub spec fn face_lanes(topology: Topology, set: Int, count: Int) -> [Int] {
+  if count <= 0 { return [] }
+  before = face_lanes(topology, set, count - 1)
+  if has_bit(u8.wrap(set), count - 1) { before + [face_of(topology, count - 1)] } else { before }
+}
+
+pub spec fn edge_lanes(layout: Layout, set: Int, is_seam_listed: Bool, count: Int) -> [Int] {
+  if count <= 0 { return [] }
+  before = edge_lanes(layout, set, is_seam_listed, count - 1)
+  if not has_bit(u8.wrap(set), count - 1) { return before }
+  before + side_lanes(layout, set, is_seam_listed, count - 1, 3)
+}
+
+// The ends of those of a triangle's first `count` sides that are listed.
+pub spec fn side_lanes(
+  layout: Layout,
+  set: Int,
+  is_seam_listed: Bool,
+  number: Int,
+  count: Int,
+) -> [Int] {
+  if count <= 0 { return [] }
+  before = side_lanes(layout, set, is_seam_listed, number, count - 1)
+  if is_hidden(layout, set, is_seam_listed, number, count - 1) { return before }
+  before + [position_of(layout, number, count - 1), position_of(layout, number, count % 3)]
+}
+
+pub spec fn is_hidden(
+  layout: Layout,
+  set: Int,
+  is_seam_listed: Bool,
+  number: Int,
+  corner: Int,
+) -> Bool {
+  opaque
+
+  is_seam_listed and is_seam(layout, number, corner) or any other in 0..group_triangles {
+    has_bit(u8.wrap(set), other) and faces.hides_side(layout, number, corner, other)
+  }
+}
+
+// No side but the seam has both of its ends in lanes 0 and 1.
+pub spec fn is_seam(layout: Layout, number: Int, corner: Int) -> Bool {
+  max(position_of(layout, number, corner), position_of(layout, number, (corner + 1) % 3)) == 1
+}
+
+proof fn common_member(a: u8, b: u8) {
+  claim (a & b != 0) == any k in 0..8 { has_bit(a, k) and has_bit(b, k) }
 }
