@@ -1,0 +1,143 @@
+// What a translation should give, for the claims to use. None of this is compiled.
+
+import ./faces { Layout, face_of, position_of, triangle_count }
+
+// A call's arguments, with each index widened to 32 bits.
+pub spec data Input { indices: [u32], marker: u32?, layout: Layout }
+
+// A triangle is known by where its shape starts in the input, and by its number in that shape.
+pub spec data Triangle { start: Int, number: Int }
+
+// It's 0 outside the input.
+pub spec fn Input.index(self, at: Int) -> u32 {
+  if 0 <= at < @indices.size { @indices[at] } else { 0 }
+}
+
+pub spec fn Input.is_marker(self, at: Int) -> Bool {
+  0 <= at < @indices.size and @indices[at] == @marker
+}
+
+pub spec fn Input.starts_shape(self, at: Int) -> Bool {
+  0 <= at < @indices.size and (at == 0 or @is_marker(at - 1))
+}
+
+// A shape ends at the next marker, or with the input.
+pub spec fn Input.shape_end(self, start: Int) -> Int {
+  decreases @indices.size - start
+  claim start <= result <= max(start, @indices.size)
+  claim result >= @indices.size or @is_marker(result)
+  claim every at in start..result { not @is_marker(at) }
+
+  if start >= @indices.size or @is_marker(start) { start } else { @shape_end(start + 1) }
+}
+
+pub spec fn Input.triangles_in_shape(self, start: Int) -> Int {
+  triangle_count(@layout.topology, @shape_end(start) - start)
+}
+
+pub spec fn Input.vertex(self, triangle: Triangle, corner: Int) -> u32 {
+  @index(triangle.start + position_of(@layout, triangle.number, corner))
+}
+
+// A triangle is drawn if its face is complete, and it has three different corners.
+pub spec fn Input.is_drawn(self, triangle: Triangle) -> Bool {
+  opaque
+
+  (a, b, c) = (@vertex(triangle, 0), @vertex(triangle, 1), @vertex(triangle, 2))
+  0 <= triangle.number < @triangles_in_shape(triangle.start) and a != b and b != c and c != a
+}
+
+// The triangles that are drawn, of `count` neighbors in one shape.
+pub spec fn Input.drawn_from(self, first: Triangle, count: Int) -> [Triangle] {
+  if count <= 0 { return [] }
+  last = Triangle { ..first, number: first.number + count - 1 }
+  @drawn_from(first, count - 1) + if @is_drawn(last) { [last] } else { [] }
+}
+
+// The triangles that are drawn, of the shapes that start before `end`.
+pub spec fn Input.drawn_before(self, end: Int) -> [Triangle] {
+  if end <= 0 { return [] }
+  start = end - 1
+  if not @starts_shape(start) { return @drawn_before(start) }
+  @drawn_before(start) + @drawn_from(Triangle { start, number: 0 }, @triangles_in_shape(start))
+}
+
+pub spec fn Input.drawn(self) -> [Triangle] { @drawn_before(@indices.size) }
+
+pub spec fn Input.corners_of(self, triangles: [Triangle]) -> [u32] {
+  claim result.size == 3 * triangles.size
+
+  last = triangles.last() else return []
+  @corners_of(triangles[..triangles.size - 1])
+    + [@vertex(last, 0), @vertex(last, 1), @vertex(last, 2)]
+}
+
+pub spec fn Input.faces_of(self, triangles: [Triangle]) -> [Int] {
+  claim result.size == triangles.size
+
+  last = triangles.last() else return []
+  @faces_of(triangles[..triangles.size - 1]) + [face_of(@layout.topology, last.number)]
+}
+
+// The ends of each edge of the wireframe, one after another.
+pub spec fn Input.edges_of(self, triangles: [Triangle]) -> [u32] {
+  last = triangles.last() else return []
+  @edges_of(triangles[..triangles.size - 1]) + @edge(last, 0) + @edge(last, 1) + @edge(last, 2)
+}
+
+// The ends of the side that leaves a corner, or nothing if that side isn't listed.
+pub spec fn Input.edge(self, triangle: Triangle, corner: Int) -> [u32] {
+  if @is_side_hidden(triangle, corner) { return [] }
+  [@vertex(triangle, corner), @vertex(triangle, (corner + 1) % 3)]
+}
+
+pub spec fn Input.is_side_hidden(self, triangle: Triangle, corner: Int) -> Bool {
+  opaque
+
+  any other in 0..@triangles_in_shape(triangle.start) {
+    @is_drawn(Triangle { ..triangle, number: other })
+      and faces.hides_side(@layout, triangle.number, corner, other)
+  }
+}
+
+// It's 0 if there are none.
+pub spec fn largest_of(vertices: [u32]) -> u32 {
+  claim every vertex in vertices { vertex <= result }
+  claim result == 0 or vertices.has(result)
+
+  last = vertices.last() else return 0
+  max(largest_of(vertices[..vertices.size - 1]), last)
+}
+
+pub proof fn lists_join(input: Input, a: [Triangle], b: [Triangle]) {
+  claim input.corners_of(a + b) == input.corners_of(a) + input.corners_of(b)
+  claim input.faces_of(a + b) == input.faces_of(a) + input.faces_of(b)
+  claim input.edges_of(a + b) == input.edges_of(a) + input.edges_of(b)
+}
+
+pub proof fn largest_joins(a: [u32], b: [u32]) {
+  claim largest_of(a + b) == max(largest_of(a), largest_of(b))
+}
+
+pub proof fn drawn_joins(input: Input, first: Triangle, count: Int, more: Int) {
+  require count >= 0, more >= 0
+  claim input.drawn_from(first, count + more)
+    == input.drawn_from(first, count)
+      + input.drawn_from(Triangle { ..first, number: first.number + count }, more)
+}
+
+// Counting past the end of a shape adds nothing, and nor does any place before the next one starts.
+pub proof fn shape_is_done(input: Input, start: Int, count: Int) {
+  require input.starts_shape(start), count >= input.triangles_in_shape(start)
+  claim input.drawn_before(input.shape_end(start) + 1)
+    == input.drawn_before(start) + input.drawn_from(Triangle { start, number: 0 }, count)
+
+  first = Triangle { start, number: 0 }
+  prove every n in input.triangles_in_shape(start)..count + 1 {
+    input.drawn_from(first, n) == input.drawn_from(first, input.triangles_in_shape(start))
+  }
+
+  prove every at in start + 1..input.shape_end(start) + 2 {
+    input.drawn_before(at) == input.drawn_before(start + 1)
+  }
+}

@@ -1,0 +1,243 @@
+// Proves that the shuffles, which are made for the start of a shape, serve all along it.
+
+import ../faces { Layout, Topology, face_of, hides_side, position_of }
+import ../model { Input, Triangle }
+import ../shuffles {
+  corner_lanes, edge_lanes, face_lanes, group_triangles, is_hidden, is_seam, seam_distance_of,
+  side_lanes,
+}
+
+// A window or a group can start at such a triangle.
+pub spec fn is_aligned(first: Triangle) -> Bool { first.number >= 0 and first.number % 2 == 0 }
+
+// Where in its shape the window or the group starts that has this triangle first.
+pub spec fn offset_of(topology: Topology, number: Int) -> Int {
+  if topology is :quads { 2 * number } else { number }
+}
+
+spec fn lane_position(topology: Topology, number: Int, lane: Int) -> Int {
+  if topology is :fan and lane == 0 { 0 } else { offset_of(topology, number) + lane }
+}
+
+// What a window or a group has in a lane.
+pub spec fn lane_vertex(input: Input, first: Triangle, lane: Int) -> u32 {
+  input.index(first.start + lane_position(input.layout.topology, first.number, lane))
+}
+
+pub spec fn after(first: Triangle, count: Int) -> Triangle {
+  Triangle { ..first, number: first.number + count }
+}
+
+// Whether `mask` has a bit for each of `count` triangles that's drawn, and no others.
+pub spec fn marks_drawn(input: Input, first: Triangle, count: Int, mask: u32) -> Bool {
+  opaque
+
+  every k in 0..32 {
+    has_bit32(mask, k) == (k < count and input.is_drawn(after(first, k)))
+  }
+}
+
+// Whether the triangle across the seam is drawn.
+pub spec fn is_joined(input: Input, first: Triangle) -> Bool {
+  distance = seam_distance_of(input.layout)
+  distance > 0 and input.is_drawn(after(first, -distance))
+}
+
+pub proof fn pattern_repeats(layout: Layout, first: Int, k: Int, corner: Int) {
+  require first >= 0, first % 2 == 0, k >= 0, 0 <= corner < 3
+  claim position_of(layout, first + k, corner)
+      == lane_position(layout.topology, first, position_of(layout, k, corner)) by {
+    unfold position_of(layout, first + k, corner)
+    unfold position_of(layout, k, corner)
+    cases layout.topology, layout.input_color, layout.output_color
+  }
+
+  claim position_of(layout, k, corner) >= 0
+}
+
+pub proof fn lanes_hold_corners(input: Input, first: Triangle, k: Int) {
+  require is_aligned(first), k >= 0
+  claim every corner in 0..3 {
+    input.vertex(after(first, k), corner)
+      == lane_vertex(input, first, position_of(input.layout, k, corner))
+  } by {
+    pattern_repeats(input.layout, first.number, k, corner)
+  }
+}
+
+proof fn hiding_repeats(layout: Layout, first: Int, k: Int, corner: Int, other: Int) {
+  require first >= 0, first % 2 == 0, k >= 0, 0 <= corner < 3, other >= 0
+  claim hides_side(layout, first + k, corner, first + other) == hides_side(layout, k, corner, other)
+
+  prove every c in 0..3 {
+    position_of(layout, first + k, c)
+        == lane_position(layout.topology, first, position_of(layout, k, c))
+      and position_of(layout, k, c) >= 0
+  } by {
+    pattern_repeats(layout, first, k, c)
+  }
+
+  prove every c in 0..3 {
+    position_of(layout, first + other, c)
+        == lane_position(layout.topology, first, position_of(layout, other, c))
+      and position_of(layout, other, c) >= 0
+  } by {
+    pattern_repeats(layout, first, other, c)
+  }
+
+  unfold hides_side(layout, first + k, corner, first + other)
+  unfold hides_side(layout, k, corner, other)
+}
+
+// Of the triangles before a group, only the one across the seam shares a side with it.
+proof fn only_seam_is_shared(layout: Layout, first: Int, k: Int, corner: Int, other: Int) {
+  require first % 2 == 0, k >= 0, 0 <= corner < 3, 0 <= other < first
+  claim hides_side(layout, first + k, corner, other)
+      == (other == first - seam_distance_of(layout) and is_seam(layout, k, corner)) by {
+    unfold hides_side(layout, first + k, corner, other)
+    cases layout.topology, layout.input_color, layout.output_color, corner
+  }
+}
+
+proof fn hides_alike(input: Input, first: Triangle, count: Int, set: u8, k: Int, corner: Int) {
+  require is_aligned(first), count % 2 == 0, 0 <= k < count <= group_triangles, 0 <= corner < 3
+  require marks_drawn(input, first, count, set)
+  claim input.is_side_hidden(after(first, k), corner)
+    == is_hidden(input.layout, set, is_joined(input, first), k, corner)
+
+  layout = input.layout
+  n = first.number
+  unfold marks_drawn(input, first, count, set)
+  unfold is_hidden(layout, set, is_joined(input, first), k, corner)
+  unfold input.is_side_hidden(after(first, k), corner)
+  prove every other in 0..group_triangles {
+    hides_side(layout, n + k, corner, n + other) == hides_side(layout, k, corner, other)
+  } by {
+    hiding_repeats(layout, n, k, corner, other)
+  }
+
+  prove every other in 0..group_triangles {
+    if has_bit(set, other) and hides_side(layout, k, corner, other) {
+      input.is_side_hidden(after(first, k), corner)
+    }
+  } by {
+    prove input.is_drawn(after(first, other))
+    prove n + other < input.triangles_in_shape(first.start)
+  }
+
+  if is_joined(input, first) and is_seam(layout, k, corner) {
+    other = n - seam_distance_of(layout)
+    prove 0 <= other < input.triangles_in_shape(first.start)
+    only_seam_is_shared(layout, n, k, corner, other)
+    prove input.is_side_hidden(after(first, k), corner)
+  }
+
+  prove every other in 0..input.triangles_in_shape(first.start) {
+    if input.is_drawn(Triangle { ..first, number: other })
+        and hides_side(layout, n + k, corner, other) {
+      is_hidden(layout, set, is_joined(input, first), k, corner)
+    }
+  } by {
+    if other < n {
+      only_seam_is_shared(layout, n, k, corner, other)
+    } else {
+      hiding_repeats(layout, n, k, corner, other - n)
+      prove other - n < count by { unfold hides_side(layout, k, corner, other - n) }
+      prove has_bit32(set, other - n)
+      prove has_bit(set, other - n)
+    }
+  }
+}
+
+pub spec fn picked(input: Input, first: Triangle, lanes: [Int]) -> [u32] {
+  lanes.map(lane => lane_vertex(input, first, lane))
+}
+
+pub spec fn faces_from(topology: Topology, first: Triangle, lanes: [Int]) -> [Int] {
+  lanes.map(face => face_of(topology, first.number) + face)
+}
+
+// A group's byte of the mask picks just what the model has for its triangles.
+pub proof fn group_is_packed(input: Input, first: Triangle, count: Int, set: u8, n: Int) {
+  require is_aligned(first),
+    count % 2 == 0,
+    0 <= count <= group_triangles,
+    0 <= n <= group_triangles
+  require marks_drawn(input, first, count, set)
+  decreases n
+
+  spec drawn = input.drawn_from(first, min(n, count))
+  claim input.corners_of(drawn) == picked(input, first, corner_lanes(input.layout, set, n))
+  claim input.faces_of(drawn)
+    == faces_from(input.layout.topology, first, face_lanes(input.layout.topology, set, n))
+  claim input.edges_of(drawn)
+    == picked(input, first, edge_lanes(input.layout, set, is_joined(input, first), n))
+
+  if n == 0 { return }
+  k = n - 1
+  group_is_packed(input, first, count, set, k)
+  prove has_bit32(set, k) == (k < count and input.is_drawn(after(first, k))) by {
+    unfold marks_drawn(input, first, count, set)
+  }
+
+  prove has_bit(u8.wrap(set), k) == has_bit32(set, k)
+  if has_bit(set, k) {
+    last = after(first, k)
+    prove drawn == input.drawn_from(first, k) + [last]
+    model.lists_join(input, input.drawn_from(first, k), [last])
+    lanes_hold_corners(input, first, k)
+    hides_alike(input, first, count, set, k, 0)
+    hides_alike(input, first, count, set, k, 1)
+    hides_alike(input, first, count, set, k, 2)
+    prove input.edges_of([last])
+        == picked(input, first, side_lanes(input.layout, set, is_joined(input, first), k, 3)) by {
+      unfold side_lanes(input.layout, set, is_joined(input, first), k, 3) 4
+    }
+  } else {
+    prove drawn == input.drawn_from(first, min(k, count))
+  }
+}
+
+pub proof fn count_is_drawn(input: Input, first: Triangle, count: Int, mask: u32) {
+  require 0 <= count <= 32, marks_drawn(input, first, count, mask)
+  claim mask.count_ones() == input.drawn_from(first, count).size
+
+  unfold marks_drawn(input, first, count, mask)
+  prove every n in 0..33 {
+    bits_below(mask, n) == input.drawn_from(first, min(n, count)).size
+  }
+
+  ones_are_bits(mask)
+}
+
+spec fn bits_below(mask: u32, count: Int) -> Int {
+  if count <= 0 {
+    0
+  } else {
+    bits_below(mask, count - 1) + Int(has_bit32(mask, count - 1))
+  }
+}
+
+spec fn low_bits(mask: u32, count: Int) -> u32 {
+  require 0 <= count <= 32
+
+  mask & u32((u64(1) << count) - 1)
+}
+
+proof fn one_more_bit(mask: u32, count: Int) {
+  require 0 <= count < 32
+  claim low_bits(mask, count + 1).count_ones()
+      == low_bits(mask, count).count_ones() + Int(has_bit32(mask, count)) by {
+    cases count
+  }
+}
+
+proof fn ones_are_bits(mask: u32) {
+  claim mask.count_ones() == bits_below(mask, 32)
+
+  prove every n in 0..33 { low_bits(mask, n).count_ones() == bits_below(mask, n) } by {
+    if n > 0 { one_more_bit(mask, n - 1) }
+  }
+
+  prove low_bits(mask, 32) == mask
+}
