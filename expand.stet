@@ -4,9 +4,11 @@
 
 import parallel
 import ./faces { Layout, Topology }
-import ./indices { IndexType }
+import ./indices { IndexType, narrowed, widened }
+import ./model { largest_of }
+import ./proofs/groups
 import ./shuffles { GroupLane, Plan, group_size, group_triangles, packed_end_lanes, window_size }
-import ./windows { Job, Shape, Tail, Window }
+import ./windows { Job, Shape, Tail, Walk, Window }
 
 pub data Output<Out: IndexType> {
   corners: List<Out> = [],
@@ -26,10 +28,44 @@ table Part | has_corners: Bool | has_map: Bool | has_edges: Bool {
   edges    | false             | false         | true
 }
 
+// Whether the part's lists are as the model has them, apart from being cut down to `Out`.
+spec fn has_part<In: IndexType, Out: IndexType>(
+  output: Output<Out>,
+  job: Job<In>,
+  part: Part,
+) -> Bool {
+  input = job.model()
+  output.largest_vertex == largest_of(input.corners_of(input.drawn()))
+    and has_lists(job, part, input.drawn(), output.corners, output.face_numbers, output.edge_ends)
+    and (not part.has_map or input.has_shapes(output.shapes))
+}
+
+spec fn Output.is_empty(self) -> Bool {
+  @corners.size == 0 and @face_numbers.size == 0 and @edge_ends.size == 0 and @shapes.size == 0
+}
+
+spec fn has_lists<In: IndexType, Out: IndexType>(
+  job: Job<In>,
+  part: Part,
+  drawn: [model.Triangle],
+  corners: [Out],
+  face_numbers: [u32],
+  edge_ends: [Out],
+) -> Bool {
+  input = job.model()
+  (not part.has_corners or corners == narrowed<Out>(input.corners_of(drawn)))
+    and (not part.has_map or face_numbers == input.faces_of(drawn))
+    and (not (part.has_edges and job.has_wireframe)
+      or edge_ends == narrowed<Out>(input.edges_of(drawn)))
+}
+
 // From this many indices, the output is several times as large as a core's own cache.
 const large_input = 1 << 18
 
 pub inline fn expand<In: IndexType, Out: IndexType>(job: Job<In>) -> Output<Out> {
+  require job.input.size <= windows.max_indices
+  claim has_part(result, job, :all)
+
   // Real lists only get that large with 32-bit numbers, so the others are spared the extra code.
   if In.width is :bits32 and Out.width is :bits32 and job.input.size >= large_input {
     on_several_cores<In, Out>(job)
@@ -39,6 +75,9 @@ pub inline fn expand<In: IndexType, Out: IndexType>(job: Job<In>) -> Output<Out>
 }
 
 simd fn on_one_core<In: IndexType, Out: IndexType>(job: Job<In>) -> Output<Out> {
+  require job.input.size <= windows.max_indices
+  claim has_part(result, job, :all)
+
   // The copy comes first, since a load from it would stall if it had only just been stored.
   tail = windows.copy_tail(job.input)
   var output = with_room<In, Out>(job, :all)
@@ -49,6 +88,9 @@ simd fn on_one_core<In: IndexType, Out: IndexType>(job: Job<In>) -> Output<Out> 
 // A core can only store so fast, so each list gets its own. Giving each core a range of the input
 // was slower, since the lists then have to be counted and zeroed first.
 fn on_several_cores<In: IndexType, Out: IndexType>(job: Job<In>) -> Output<Out> {
+  require job.input.size <= windows.max_indices
+  claim has_part(result, job, :all)
+
   // They're all allocated here, or each thread would keep freed memory of its own.
   var corners = with_room<In, Out>(job, :corners), map = with_room<In, Out>(job, :map)
   var edges = with_room<In, Out>(job, :edges)
@@ -77,18 +119,34 @@ fn write_triangles<In: IndexType, Out: IndexType>(
   edit map: Output<Out>,
   job: Job<In>,
 ) {
+  require job.input.size <= windows.max_indices
+  proved require corners.is_empty(), map.is_empty()
+  claim has_part(corners, job, :corners), has_part(map, job, :map)
+
   _ = parallel.both_complete(() => write_corners(edit corners, job), () => write_map(edit map, job))
 }
 
 simd fn write_corners<In: IndexType, Out: IndexType>(edit output: Output<Out>, job: Job<In>) {
+  require job.input.size <= windows.max_indices
+  proved require output.is_empty()
+  claim has_part(output, job, :corners)
+
   write(edit output, job, windows.copy_tail(job.input), :corners)
 }
 
 simd fn write_map<In: IndexType, Out: IndexType>(edit output: Output<Out>, job: Job<In>) {
+  require job.input.size <= windows.max_indices
+  proved require output.is_empty()
+  claim has_part(output, job, :map)
+
   write(edit output, job, windows.copy_tail(job.input), :map)
 }
 
 simd fn write_edges<In: IndexType, Out: IndexType>(edit output: Output<Out>, job: Job<In>) {
+  require job.input.size <= windows.max_indices
+  proved require output.is_empty()
+  claim has_part(output, job, :edges)
+
   write(edit output, job, windows.copy_tail(job.input), :edges)
 }
 
@@ -115,6 +173,8 @@ inline fn room_for<In: IndexType>(job: Job<In>, part: Part) -> Room {
 }
 
 inline fn with_room<In: IndexType, Out: IndexType>(job: Job<In>, part: Part) -> Output<Out> {
+  claim result.is_empty()
+
   room = room_for(job, part)
   var output = Output<Out> {}
   output.corners.reserve_exact(room.corners)
@@ -131,24 +191,23 @@ inline fn write<In: IndexType, Out: IndexType>(
   tail: Tail<In>,
   part: Part,
 ) {
+  require job.input.size <= windows.max_indices
+  proved require output.is_empty(), windows.is_tail_of(tail, job.input)
+  claim has_part(output, job, part)
+
   // As locals, the lists can stay in registers.
   var corners = output.corners.take(), face_numbers = output.face_numbers.take()
   var edge_ends = output.edge_ends.take(), shapes = output.shapes.take()
-  plan = job.plan
-  largest_vertex = shuffles.with_topology(plan.layout.topology, topology => {
-    windows.walk(
+  largest_vertex = shuffles.with_topology(job.plan.layout.topology, topology => {
+    write_windows(
+      edit corners,
+      edit face_numbers,
+      edit edge_ends,
+      edit shapes,
       job,
       topology,
       tail,
-      window => {
-        append_triangles(edit corners, edit face_numbers, window, topology, plan, part)
-        if part.has_edges and job.has_wireframe {
-          append_edges(edit edge_ends, window, topology, plan)
-        }
-      },
-      shape => {
-        if part.has_map { shapes.push(shape) }
-      },
+      part,
     )
   })
 
@@ -160,8 +219,70 @@ inline fn write<In: IndexType, Out: IndexType>(
   output = Output { corners, face_numbers, edge_ends, shapes, largest_vertex }
 }
 
+// Returns the largest of the kept triangles' corners, or 0 if there are none. `topology` is the
+// job's, as a constant.
+inline fn write_windows<In: IndexType, Out: IndexType>(
+  edit corners: List<Out>,
+  edit face_numbers: List<u32>,
+  edit edge_ends: List<Out>,
+  edit shapes: List<Shape>,
+  job: Job<In>,
+  topology: Topology,
+  tail: Tail<In>,
+  part: Part,
+) -> u32 {
+  spec whole = job.model()
+  require job.input.size <= windows.max_indices
+  proved require topology == job.plan.layout.topology, windows.is_tail_of(tail, job.input)
+  proved require corners.size == 0, face_numbers.size == 0, edge_ends.size == 0, shapes.size == 0
+  claim result == largest_of(whole.corners_of(whole.drawn()))
+  claim has_lists(job, part, whole.drawn(), corners, face_numbers, edge_ends)
+  claim if part.has_map { whole.has_shapes(shapes) }
+
+  Job { input, plan, .. } = job
+  tail_start = windows.tail_start(input.size)
+  var walk = Walk {}, largest = [In.narrow(0); window_size]
+  proof windows.walk_begins(whole, walk)
+  while walk.at < input.size {
+    invariant walk.start <= walk.at
+    invariant walk.is_in_step(whole)
+    invariant largest_of(widened(largest)) == largest_of(whole.corners_of(walk.done(whole)))
+    invariant has_lists(job, part, walk.done(whole), corners, face_numbers, edge_ends)
+    invariant if part.has_map { windows.has_shapes(whole, shapes, walk.start) }
+
+    // The source is chosen out here, since each window's position waits on the last one's load.
+    source = if walk.at < tail_start { input } else { tail[..] }
+    (offset, stop) = if walk.at < tail_start { (0, tail_start) } else { (tail_start, input.size) }
+    while walk.at < stop {
+      invariant offset <= walk.at
+      invariant walk.start <= walk.at
+      invariant walk.is_in_step(whole)
+      invariant largest_of(widened(largest)) == largest_of(whole.corners_of(walk.done(whole)))
+      invariant has_lists(job, part, walk.done(whole), corners, face_numbers, edge_ends)
+      invariant if part.has_map { windows.has_shapes(whole, shapes, walk.start) }
+
+      at = walk.at - offset
+      indices = source[at..at + windows.reach]
+      prove windows.shows(whole, indices, walk.at)
+      window = walk.look(job, topology, indices, edit largest)
+      proof lists_grow<Out>(whole, walk.done(whole), window.drawn())
+      append_triangles(edit corners, edit face_numbers, window, topology, plan, part)
+      if part.has_edges and job.has_wireframe {
+        append_edges(edit edge_ends, window, topology, plan)
+      }
+
+      walk.pass(job, topology, window, edit shapes, part.has_map)
+    }
+  }
+
+  proof windows.walk_ends(whole, walk, shapes)
+  windows.largest_lane(largest)
+}
+
 // Gives back the room that a list didn't use, if there's enough of it to be worth a copy.
 inline fn trim<T: Plain>(edit list: List<T>, room: Size) {
+  claim identical(list, old list)
+
   if room - list.size > list.size / 2 + 256 { list.shrink_to_fit() }
 }
 
@@ -173,11 +294,30 @@ inline fn append_triangles<In: IndexType, Out: IndexType>(
   plan: Plan,
   part: Part,
 ) {
+  spec input = window.input
+  proved require plan.layout == input.layout, topology == plan.layout.topology
+  claim if part.has_corners {
+    corners == old corners + narrowed<Out>(input.corners_of(window.drawn()))
+  }
+
+  claim if part.has_map {
+    face_numbers == old face_numbers + input.faces_of(window.drawn())
+  }
+
   if part.has_corners { prefetch_ahead(corners, 3 * window_size) }
   if part.has_map { prefetch_ahead(face_numbers, window_size) }
 
   if not window.is_whole {
     for group in 0..windows.group_count(topology) {
+      invariant if part.has_corners {
+        corners == old corners + narrowed<Out>(input.corners_of(window.drawn_before(group)))
+      }
+
+      invariant if part.has_map {
+        face_numbers == old face_numbers + input.faces_of(window.drawn_before(group))
+      }
+
+      proof group_follows<In, Out>(window, group)
       if part.has_corners {
         append_packed_corners(edit corners, window, topology, plan, group)
       }
@@ -212,15 +352,38 @@ inline fn append_corners<In: IndexType, Out: IndexType, size>(
   topology: Topology,
   plan: Plan,
 ) {
+  spec input = window.input
+  proved require plan.layout == input.layout, topology == plan.layout.topology
+  proved require window.is_whole, windows.per_window(input) <= size <= window_size
+  claim corners == old corners + narrowed<Out>(input.corners_of(window.drawn()))
+
   row = windows.load<In, Out, window_size>(window.indices, topology, window.hub)
+  prove every k in 0..window_size {
+    row[k] == Out.narrow(groups.lane_vertex(input, window.first, k))
+  }
+
+  spec expected = input.corners_of(window.drawn())
+  proof groups.whole_is_expanded(input, window.first, windows.per_window(input))
   shuffles.with_color(plan.layout.input_color, input_color => {
     shuffles.with_color(plan.layout.output_color, output_color => {
       layout = Layout { topology, input_color, output_color }
-      var lanes = [Out.narrow(0); 3 * size]
-      for k in 0..3 * size { lanes[k] = row[shuffles.lane_of(layout, k)] }
+      lanes = expanded<Out, size>(row, layout)
+      prove lanes[..expected.size] == narrowed<Out>(expected)
       append(edit corners, lanes, 3 * window.kept.count_ones())
     })
   })
+}
+
+inline fn expanded<Out: IndexType, size>(
+  row: [Out; window_size],
+  layout: Layout,
+) -> [Out; 3 * size] {
+  require size <= window_size
+  claim every k in 0..3 * size { result[k] == row[shuffles.lane_of(layout, k)] }
+
+  var lanes = [Out.narrow(0); 3 * size]
+  for k in 0..3 * size { lanes[k] = row[shuffles.lane_of(layout, k)] }
+  lanes
 }
 
 // Only a lane that's cut off can wrap, here or below, since a shape has fewer faces than indices.
@@ -229,11 +392,25 @@ inline fn append_faces<In: IndexType, size>(
   window: Window<In>,
   topology: Topology,
 ) {
+  spec input = window.input
+  proved require topology == input.layout.topology,
+    window.is_whole,
+    windows.per_window(input) <= size <= window_size
+  claim face_numbers == old face_numbers + input.faces_of(window.drawn())
+
   var numbers = [u32(0); size]
   for k in 0..size {
+    invariant every j in 0..k {
+      numbers[j] == u32.wrap(window.first_face + faces.face_of(topology, j))
+    }
+
     numbers[k] = window.first_face +% u32(k / faces.triangles_per_face(topology))
   }
 
+  spec expected = input.faces_of(window.drawn())
+  proof groups.whole_is_expanded(input, window.first, windows.per_window(input))
+  proof model.faces_fit(input, window.first, windows.per_window(input))
+  prove numbers[..expected.size] == expected
   append(edit face_numbers, numbers, window.kept.count_ones())
 }
 
@@ -245,8 +422,21 @@ inline fn append_packed_corners<In: IndexType, Out: IndexType>(
   plan: Plan,
   group: Size,
 ) {
+  spec input = window.input
+  require group < windows.group_count(topology)
+  proved require plan.layout == input.layout, topology == plan.layout.topology
+  claim corners == old corners + narrowed<Out>(input.corners_of(window.drawn_in(group)))
+
   kept = window.kept_in(group)
   row = windows.load_group<In, Out>(window, topology, group)
+  proof group_is_packed(window, group, kept)
+  proof shuffle_picks<Out, shuffles.packed_corner_lanes>(
+    input,
+    window.first_in(group),
+    row,
+    plan.packed_corners[kept],
+    shuffles.corner_lanes(plan.layout, kept, group_triangles),
+  )
   append(edit corners, shuffle(row, plan.packed_corners[kept]), 3 * kept.count_ones())
 }
 
@@ -257,11 +447,28 @@ inline fn append_packed_faces<In: IndexType>(
   plan: Plan,
   group: Size,
 ) {
+  spec input = window.input
+  require group < windows.group_count(topology)
+  proved require plan.layout == input.layout, topology == plan.layout.topology
+  claim face_numbers == old face_numbers + input.faces_of(window.drawn_in(group))
+
   kept = window.kept_in(group)
   first_face =
     window.first_face +% u32(group * group_triangles / faces.triangles_per_face(topology))
   var numbers = [u32(0); group_triangles]
   for k in 0..group_triangles { numbers[k] = first_face +% u32(plan.packed_faces[kept][k]) }
+
+  spec expected = input.faces_of(window.drawn_in(group))
+  spec lanes = shuffles.face_lanes(topology, kept, group_triangles)
+  proof group_is_packed(window, group, kept)
+  proof model.faces_fit(input, window.first_in(group), window.count_in(group))
+  prove first_face == u32.wrap(faces.face_of(topology, window.first_in(group).number)) by {
+    cases topology
+  }
+
+  prove shuffles.begins_with(plan.packed_faces[kept], lanes)
+  proof unfold shuffles.begins_with(plan.packed_faces[kept], lanes)
+  prove numbers[..expected.size] == expected
   append(edit face_numbers, numbers, kept.count_ones())
 }
 
@@ -271,18 +478,52 @@ inline fn append_edges<In: IndexType, Out: IndexType>(
   topology: Topology,
   plan: Plan,
 ) {
+  spec input = window.input
+  proved require plan.layout == input.layout, topology == plan.layout.topology
+  claim edge_ends == old edge_ends + narrowed<Out>(input.edges_of(window.drawn()))
+
   prefetch_ahead(edge_ends, 4 * window_size)
   for group in 0..windows.group_count(topology) {
-    edges = window.edges_in(plan, group)
-    row = windows.load_group<In, Out>(window, topology, group)
-    append(edit edge_ends, shuffle(row, edges.ends), 2 * Int(edges.count))
+    invariant edge_ends == old edge_ends + narrowed<Out>(input.edges_of(window.drawn_before(group)))
+
+    proof group_follows<In, Out>(window, group)
+    append_packed_edges(edit edge_ends, window, topology, plan, group)
   }
+}
+
+inline fn append_packed_edges<In: IndexType, Out: IndexType>(
+  edit edge_ends: List<Out>,
+  window: Window<In>,
+  topology: Topology,
+  plan: Plan,
+  group: Size,
+) {
+  spec input = window.input
+  require group < windows.group_count(topology)
+  proved require plan.layout == input.layout, topology == plan.layout.topology
+  claim edge_ends == old edge_ends + narrowed<Out>(input.edges_of(window.drawn_in(group)))
+
+  edges = window.edges_in(plan, group)
+  row = windows.load_group<In, Out>(window, topology, group)
+  spec first = window.first_in(group)
+  spec kept = window.kept_in(group)
+  proof group_is_packed(window, group, kept)
+  proof shuffle_picks<Out, packed_end_lanes>(
+    input,
+    first,
+    row,
+    edges.ends,
+    shuffles.edge_lanes(plan.layout, kept, groups.is_joined(input, first), group_triangles),
+  )
+  append(edit edge_ends, shuffle(row, edges.ends), 2 * Int(edges.count))
 }
 
 inline fn shuffle<Out: IndexType, size>(
   row: [Out; group_size],
   picks: [GroupLane; size],
 ) -> [Out; size] {
+  claim every k in 0..size { result[k] == row[picks[k]] }
+
   var lanes = [Out.narrow(0); size]
   for k in 0..size { lanes[k] = row[picks[k]] }
   lanes
@@ -290,6 +531,9 @@ inline fn shuffle<Out: IndexType, size>(
 
 // Appends the first `count` lanes.
 inline fn append<T: Plain, size>(edit out: List<T>, lanes: [T; size], count: Size) {
+  proved require count <= size
+  claim identical(out, old out + lanes[..count])
+
   new_size = out.size + count
   out.extend(lanes)
   out.truncate(new_size)
@@ -299,4 +543,74 @@ inline fn append<T: Plain, size>(edit out: List<T>, lanes: [T; size], count: Siz
 // Without this, the stores of a large output wait for it.
 inline fn prefetch_ahead<T: IndexType>(list: [T], count: Size) {
   windows.prefetch(list, list.size + 8 * count, count)
+}
+
+proof fn lists_grow<Out: IndexType>(input: model.Input, a: [model.Triangle], b: [model.Triangle]) {
+  claim narrowed<Out>(input.corners_of(a + b))
+    == narrowed<Out>(input.corners_of(a)) + narrowed<Out>(input.corners_of(b))
+  claim input.faces_of(a + b) == input.faces_of(a) + input.faces_of(b)
+  claim narrowed<Out>(input.edges_of(a + b))
+    == narrowed<Out>(input.edges_of(a)) + narrowed<Out>(input.edges_of(b))
+  claim largest_of(input.corners_of(a + b))
+    == max(largest_of(input.corners_of(a)), largest_of(input.corners_of(b)))
+
+  model.lists_join(input, a, b)
+  model.largest_joins(input.corners_of(a), input.corners_of(b))
+}
+
+proof fn group_follows<In: IndexType, Out: IndexType>(window: Window<In>, group: Int) {
+  require window.has_group(group)
+
+  spec input = window.input
+  spec (before, own, both) =
+    (window.drawn_before(group), window.drawn_in(group), window.drawn_before(group + 1))
+  claim narrowed<Out>(input.corners_of(both))
+    == narrowed<Out>(input.corners_of(before)) + narrowed<Out>(input.corners_of(own))
+  claim input.faces_of(both) == input.faces_of(before) + input.faces_of(own)
+  claim narrowed<Out>(input.edges_of(both))
+    == narrowed<Out>(input.edges_of(before)) + narrowed<Out>(input.edges_of(own))
+
+  model.drawn_joins(input, window.first, group * group_triangles, window.count_in(group))
+  prove both == before + own
+  lists_grow<Out>(input, before, own)
+}
+
+proof fn group_is_packed<In: IndexType>(window: Window<In>, group: Int, set: u8) {
+  require window.has_group(group),
+    groups.marks_drawn(window.input, window.first_in(group), window.count_in(group), set)
+
+  spec (input, first, drawn) = (window.input, window.first_in(group), window.drawn_in(group))
+  spec layout = input.layout
+  claim set.count_ones() == drawn.size
+  claim input.corners_of(drawn)
+    == groups.picked(input, first, shuffles.corner_lanes(layout, set, group_triangles))
+  claim input.faces_of(drawn) == groups.faces_from(
+    layout.topology,
+    first,
+    shuffles.face_lanes(layout.topology, set, group_triangles),
+  )
+  claim input.edges_of(drawn) == groups.picked(
+    input,
+    first,
+    shuffles.edge_lanes(layout, set, groups.is_joined(input, first), group_triangles),
+  )
+
+  groups.group_is_packed(input, first, window.count_in(group), set, group_triangles)
+  groups.count_is_drawn(input, first, window.count_in(group), set)
+  prove set.count_ones() == u32(set).count_ones()
+}
+
+proof fn shuffle_picks<Out: IndexType, size>(
+  input: model.Input,
+  first: model.Triangle,
+  row: [Out; group_size],
+  picks: [GroupLane; size],
+  lanes: [Int],
+) {
+  require every k in 0..group_size { row[k] == Out.narrow(groups.lane_vertex(input, first, k)) }
+  require shuffles.begins_with(picks, lanes)
+  claim lanes.size <= size
+  claim shuffle(row, picks)[..lanes.size] == narrowed<Out>(groups.picked(input, first, lanes))
+
+  unfold shuffles.begins_with(picks, lanes)
 }

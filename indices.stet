@@ -50,6 +50,12 @@ pub u32 is IndexType {
   fn indices_of(take numbers: List<u32>) -> Indices { :bits32(numbers) }
 }
 
+pub spec fn widened<T: IndexType>(numbers: [T]) -> [u32] { numbers.map(number => number.widen()) }
+
+pub spec fn narrowed<T: IndexType>(vertices: [u32]) -> [T] {
+  vertices.map(vertex => T.narrow(vertex))
+}
+
 // A list of vertex numbers.
 pub type Indices = bits8(List<u8>) | bits16(List<u16>) | bits32(List<u32>)
 
@@ -61,8 +67,18 @@ pub fn Indices.width(self) -> Width {
   }
 }
 
+pub spec fn Indices.numbers(self) -> [u32] {
+  match self {
+    :bits8(numbers) => widened(numbers)
+    :bits16(numbers) => widened(numbers)
+    :bits32(numbers) => widened(numbers)
+  }
+}
+
 // Returns a copy with 32 bits for each number, for code that would rather not handle three widths.
 pub fn Indices.to_u32(self) -> List<u32> {
+  claim result == @numbers()
+
   match self {
     :bits8(numbers) => numbers.map(u32)
     :bits16(numbers) => numbers.map(u32)

@@ -1,6 +1,7 @@
 // What a translation should give, for the claims to use. None of this is compiled.
 
 import ./faces { Layout, face_of, position_of, triangle_count }
+import ./windows { Shape }
 
 // A call's arguments, with each index widened to 32 bits.
 pub spec data Input { indices: [u32], marker: u32?, layout: Layout }
@@ -100,6 +101,28 @@ pub spec fn Input.is_side_hidden(self, triangle: Triangle, corner: Int) -> Bool 
   }
 }
 
+pub spec fn Input.has_shapes(self, shapes: [Shape]) -> Bool {
+  @begins_with_shapes(shapes) and next_start(shapes) >= @indices.size
+}
+
+// Whether these are the input's first shapes, with none left out, and their ranges are right.
+pub spec fn Input.begins_with_shapes(self, shapes: [Shape]) -> Bool {
+  every number, shape in shapes {
+    @is_shape(shape) and shape.start == if number == 0 { 0 } else { shapes[number - 1].end + 1 }
+  }
+}
+
+pub spec fn Input.is_shape(self, shape: Shape) -> Bool {
+  @starts_shape(shape.start)
+    and shape.end == @shape_end(shape.start)
+    and shape.first_triangle == @drawn_before(shape.start).size
+    and shape.end_triangle == @drawn_before(shape.end + 1).size
+}
+
+pub spec fn next_start(shapes: [Shape]) -> Int {
+  if shapes.size == 0 { 0 } else { shapes[shapes.size - 1].end + 1 }
+}
+
 // It's 0 if there are none.
 pub spec fn largest_of(vertices: [u32]) -> u32 {
   claim every vertex in vertices { vertex <= result }
@@ -139,5 +162,51 @@ pub proof fn shape_is_done(input: Input, start: Int, count: Int) {
 
   prove every at in start + 1..input.shape_end(start) + 2 {
     input.drawn_before(at) == input.drawn_before(start + 1)
+  }
+}
+
+pub proof fn lists_follow_triangles(input: Input, triangles: [Triangle]) {
+  claim every k, vertex in input.corners_of(triangles) {
+    vertex == input.vertex(triangles[k / 3], k % 3)
+  }
+
+  claim every k, face in input.faces_of(triangles) {
+    face == face_of(input.layout.topology, triangles[k].number)
+  }
+}
+
+pub proof fn faces_fit(input: Input, first: Triangle, count: Int) {
+  require first.start >= 0
+  claim every face in input.faces_of(input.drawn_from(first, count)) {
+    0 <= face < input.indices.size
+  }
+
+  drawn = input.drawn_from(first, count)
+  prove every triangle in drawn { input.is_drawn(triangle) and triangle.start == first.start } by {
+    are_drawn(input, first, count)
+  }
+
+  lists_follow_triangles(input, drawn)
+}
+
+proof fn are_drawn(input: Input, first: Triangle, count: Int) {
+  claim every triangle in input.drawn_from(first, count) {
+    input.is_drawn(triangle) and triangle.start == first.start
+  }
+}
+
+pub proof fn edges_are_corners(input: Input, triangles: [Triangle]) {
+  claim every vertex in input.edges_of(triangles) {
+    vertex <= largest_of(input.corners_of(triangles))
+  }
+
+  if triangles.last() is some(last) {
+    rest = triangles[..triangles.size - 1]
+    edges_are_corners(input, rest)
+    largest_joins(input.corners_of(rest), [
+      input.vertex(last, 0),
+      input.vertex(last, 1),
+      input.vertex(last, 2),
+    ])
   }
 }

@@ -4,7 +4,8 @@ pub module
 
 import ./expand { Output }
 import ./faces { Layout }
-import ./indices { IndexType }
+import ./indices { IndexType, widened }
+import ./model { Input, largest_of }
 import ./shuffles
 import ./windows { Job }
 
@@ -78,6 +79,13 @@ Problem is Shown {
 // Expands a list of u8, u16 or u32 indices into triangles. It leaves out those that have a repeated
 // corner, and any indices at the end of a shape that don't complete a face.
 pub fn translate<In: IndexType>(input: [In], options: Options) -> Mesh fails Problem {
+  spec call = input_of(input, options)
+  spec uses_last_marker = call.corners_of(call.drawn()).has(4_294_967_295)
+
+  claim if succeeds { is_translation(result, call, options.wireframe) }
+  claim (fails :too_many_indices) == (input.size > 4_294_967_295)
+  claim (fails :vertex_too_large) == (input.size <= 4_294_967_295 and uses_last_marker)
+
   tested claim if succeeds {
     result.triangles.to_u32().all(vertex => vertex < result.triangles.width().marker)
   }
@@ -97,6 +105,8 @@ pub fn translate<In: IndexType>(input: [In], options: Options) -> Mesh fails Pro
     has_wireframe: options.wireframe,
   }
 
+  prove job.model() == call
+
   // The width isn't known until the walk has ended. Guessing it is nearly always right, and saves a
   // pass over the input.
   guess = guess_width(job)
@@ -109,6 +119,35 @@ pub fn translate<In: IndexType>(input: [In], options: Options) -> Mesh fails Pro
 
   // The first mesh has been freed by now.
   mesh_at(width, job).0
+}
+
+spec fn input_of<In: IndexType>(input: [In], options: Options) -> Input {
+  Options { topology, input_color, output_color, .. } = options
+  marker: u32? = match options.restart {
+    :off => none
+    :all_ones => u32(256.power(In.width.bytes) - 1)
+    :number(number) => if number < 256.power(In.width.bytes) { number } else { none }
+  }
+
+  Input { indices: widened(input), marker, layout: Layout { topology, input_color, output_color } }
+}
+
+spec fn is_translation(mesh: Mesh, input: Input, has_wireframe: Bool) -> Bool {
+  indices.narrowest_width(largest_of(input.corners_of(input.drawn()))) == mesh.triangles.width()
+    and has_contents(mesh, input, has_wireframe)
+}
+
+spec fn has_contents(mesh: Mesh, input: Input, has_wireframe: Bool) -> Bool {
+  drawn = input.drawn()
+  mesh.triangles.numbers() == input.corners_of(drawn)
+    and mesh.faces == input.faces_of(drawn)
+    and input.has_shapes(mesh.shapes)
+    and match mesh.edges {
+      some(edges) => has_wireframe
+        and edges.numbers() == input.edges_of(drawn)
+        and edges.width() == mesh.triangles.width()
+      none => not has_wireframe
+    }
 }
 
 // Goes by a few indices. The last may well be a marker, so the one before it is among them.
@@ -126,17 +165,46 @@ inline fn guess_width<In: IndexType>(job: Job<In>) -> Width {
 
 // Returns a mesh and its largest vertex number. The mesh is only right if that fits `width`.
 inline fn mesh_at<In: IndexType>(width: Width, job: Job<In>) -> (Mesh, u32) {
+  require job.input.size <= windows.max_indices
+  claim is_attempt(result.0, result.1, width, job)
+
   match width {
-    :bits8 => mesh_of(expand.expand<In, u8>(job), job.has_wireframe)
-    :bits16 => mesh_of(expand.expand<In, u16>(job), job.has_wireframe)
-    :bits32 => mesh_of(expand.expand<In, u32>(job), job.has_wireframe)
+    :bits8 => mesh_of<In, u8>(job)
+    :bits16 => mesh_of<In, u16>(job)
+    :bits32 => mesh_of<In, u32>(job)
   }
 }
 
-inline fn mesh_of<Out: IndexType>(take output: Output<Out>, has_wireframe: Bool) -> (Mesh, u32) {
+inline fn mesh_of<In: IndexType, Out: IndexType>(job: Job<In>) -> (Mesh, u32) {
+  require job.input.size <= windows.max_indices
+  claim is_attempt(result.0, result.1, Out.width, job)
+
+  output = expand.expand<In, Out>(job)
   Output { corners, face_numbers, edge_ends, shapes, largest_vertex } = take output
-  edges: Indices? = if has_wireframe { Out.indices_of(edge_ends) } else { none }
+  spec input = job.model()
+  proof model.edges_are_corners(input, input.drawn())
+  prove if largest_vertex <= Out.width.marker {
+    widened(corners) == input.corners_of(input.drawn())
+  }
+
+  prove if largest_vertex <= Out.width.marker and job.has_wireframe {
+    widened(edge_ends) == input.edges_of(input.drawn())
+  }
+
+  edges: Indices? = if job.has_wireframe { Out.indices_of(edge_ends) } else { none }
   (Mesh { triangles: Out.indices_of(corners), edges, shapes, faces: face_numbers }, largest_vertex)
+}
+
+spec fn is_attempt<In: IndexType>(
+  mesh: Mesh,
+  largest_vertex: u32,
+  width: Width,
+  job: Job<In>,
+) -> Bool {
+  input = job.model()
+  largest_vertex == largest_of(input.corners_of(input.drawn()))
+    and mesh.triangles.width() == width
+    and (largest_vertex > width.marker or has_contents(mesh, input, job.has_wireframe))
 }
 
 fn marker_of<In: IndexType>(restart: Restart) -> In? {

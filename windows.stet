@@ -3,14 +3,16 @@
 
 import masks
 import ./faces { ColorCorner, Layout, Topology }
-import ./indices { IndexType }
+import ./indices { IndexType, widened }
+import ./model { Input, Triangle, largest_of }
+import ./proofs/groups { after, lane_vertex, marks_drawn }
 import ./shuffles { PackedEdges, Plan, group_size, group_triangles, window_size }
 
 // Positions in the input are kept in 32 bits, as a draw call's count is.
 pub const max_indices = 0xffff_ffff
 
 // How far a load can go from the start of its window. The last group is loaded whole.
-const reach = window_size + group_size
+pub const reach = window_size + group_size
 
 // This many indices at the end of the input are read from a padded copy. A short list fits whole,
 // so its walk never has to change over.
@@ -20,106 +22,336 @@ pub type Tail<In: IndexType> = [In; tail_size + reach]
 
 pub data Job<In: IndexType> { input: [In], marker: In?, plan: read Plan, has_wireframe: Bool }
 
+pub spec fn Job.model(self) -> Input {
+  Input {
+    indices: widened(@input),
+    marker: @marker.map(marker => marker.widen()),
+    layout: @plan.layout,
+  }
+}
+
 // The indices `input[start..end]`, which became the triangles `first_triangle..end_triangle`.
 pub data Shape { start: u32, end: u32, first_triangle: u32, end_triangle: u32 }
 
-pub data Window<In: IndexType> {
+// How far a walk has got. Its next window is at `at`, in the shape that begins at `start`.
+pub data Walk {
+  at: Size = 0,
+  start: Size = 0,
+  is_joined: Bool = false,
+
+  // The triangles that this shape has given so far.
+  first_triangle: u32 = 0,
+  end_triangle: u32 = 0,
+}
+
+// The first triangle of the next window.
+pub spec fn Walk.next(self, input: Input) -> Triangle {
+  Triangle {
+    start: @start,
+    number: if input.layout.topology is :quads { (@at - @start) / 2 } else { @at - @start },
+  }
+}
+
+// The triangles that have been kept so far.
+pub spec fn Walk.done(self, input: Input) -> [Triangle] {
+  opaque
+
+  input.drawn_before(@start)
+    + input.drawn_from(Triangle { start: @start, number: 0 }, @next(input).number)
+}
+
+pub spec fn Walk.is_in_step(self, input: Input) -> Bool {
+  opaque
+
+  size = input.indices.size
+  (if @at < size {
+    input.starts_shape(@start) and @start <= @at <= input.shape_end(@start)
+  } else {
+    @at == @start and @at <= size + 1
+  })
+    and (@at - @start) % (if input.layout.topology is :quads { 4 } else { 2 }) == 0
+    and @is_joined == groups.is_joined(input, @next(input))
+    and @first_triangle == input.drawn_before(@start).size
+    and @end_triangle == @done(input).size
+}
+
+pub type Window<In: IndexType> {
   // The input from the window's start on, and in a fan, the first index of its shape.
-  indices: [In],
-  hub: In,
-  first_face: u32,
+  pub readonly indices: [In],
+  pub readonly hub: In,
+  pub readonly first_face: u32,
+
+  // How many indices the shape has left, or 33 if it goes on past this window.
+  pub readonly size: Size,
 
   // A bit for each triangle to keep, and whether those are all that the window has.
-  kept: u32,
-  is_whole: Bool,
+  pub readonly kept: u32,
+  pub readonly is_whole: Bool,
 
   // Whether the window before it kept the triangle on the other side of their seam.
-  is_joined: Bool,
+  pub readonly is_joined: Bool,
+
+  pub readonly input: ProofOnly<Input>,
+  pub readonly first: ProofOnly<Triangle>,
+} where indices.size == reach
+  claim groups.is_aligned(@first), @input.indices.size <= max_indices
+  claim shows(
+    @input,
+    @indices,
+    @first.start + groups.offset_of(@input.layout.topology, @first.number),
+  )
+  claim if @input.layout.topology is :fan { @hub.widen() == @input.index(@first.start) }
+  claim @first_face == faces.face_of(@input.layout.topology, @first.number)
+  claim marks_drawn(@input, @first, per_window(@input), @kept)
+  claim @kept.count_ones() == drawn_in_window(@input, @first).size
+  claim if @is_whole {
+    every k, triangle in drawn_in_window(@input, @first) { triangle == after(@first, k) }
+  }
+  claim @is_joined == groups.is_joined(@input, @first)
+
+pub spec fn per_window(input: Input) -> Int {
+  if input.layout.topology is :quads { 16 } else { 30 }
+}
+
+pub spec fn drawn_in_window(input: Input, first: Triangle) -> [Triangle] {
+  input.drawn_from(first, per_window(input))
+}
+
+pub spec fn Window.drawn(self) -> [Triangle] { drawn_in_window(@input, @first) }
+
+// Whether `indices` has all that a window at `at` can load.
+pub spec fn shows<In: IndexType>(input: Input, indices: [In], at: Int) -> Bool {
+  indices.size == reach and every k in 0..reach { indices[k].widen() == input.index(at + k) }
+}
+
+pub spec fn is_tail_of<In: IndexType>(tail: Tail<In>, input: [In]) -> Bool {
+  start = max(input.size - tail_size, 0)
+  every k, index in tail {
+    index == if start + k < input.size { input[start + k] } else { In.narrow(0) }
+  }
 }
 
 pub inline fn copy_tail<In: IndexType>(input: [In]) -> Tail<In> {
+  claim is_tail_of(result, input)
+
   var tail = [In.narrow(0); tail_size + reach]
   last = input.last_items(tail_size)
   tail[..last.size].copy_from(last)
   tail
 }
 
-// Visits each window, and each shape as it ends. Returns the largest of the kept triangles'
-// corners, or 0 if there are none. `topology` is the job's, as a constant.
-pub inline fn walk<In: IndexType>(
+pub inline fn tail_start(input_size: Size) -> Size { max(input_size - tail_size, 0) }
+
+// Reads the walk's next window from `indices`, and raises lanes of `largest` to the corners that it
+// keeps. `topology` is the job's, as a constant.
+pub inline fn Walk.look<In: IndexType>(
+  self,
   job: Job<In>,
   topology: Topology,
-  tail: Tail<In>,
-  visit: fn(Window<In>),
-  end_shape: fn(Shape),
-) -> u32 {
-  require job.input.size <= max_indices
+  indices: [In],
+  edit largest: [In; window_size],
+) -> Window<In> {
+  from indices
 
-  Job { input, plan, .. } = job
-  marker = job.marker else In.narrow(0)
-  marker_lanes = if job.marker is none { 0 } else { u32.max_value() }
-  tail_start = max(input.size - tail_size, 0)
-  triangles_per_window = shuffles.triangles_within(topology, window_size)
+  spec input = job.model()
+  require @start <= @at < job.input.size <= max_indices, indices.size == reach
+  proved require topology == job.plan.layout.topology
+  proved require @is_in_step(input), shows(input, indices, @at)
+  claim result.input == input and result.first == @next(input)
+  claim is_size_left(input, self, result.size)
+  claim largest_of(widened(largest))
+    == max(largest_of(widened(old largest)), largest_of(input.corners_of(result.drawn())))
 
-  // The color corner decides a quadrilateral's halves, but only turns a triangle's corners.
-  cut_by: ColorCorner = if topology.corners == 4 { plan.layout.input_color } else { :last }
+  proof unfold @is_in_step(input)
+  whole: ProofOnly<Input> = proof_only(input)
+  first: ProofOnly<Triangle> = proof_only(@next(input))
+  prefetch(job.input, @at + 32 * window_size, window_size)
 
-  var largest = [In.narrow(0); window_size]
-  var at: Size = 0, start: Size = 0, is_joined = false
-  var first_triangle: u32 = 0, end_triangle: u32 = 0
-  while at < input.size {
-    // The source is chosen out here, since each window's position waits on the last one's load.
-    source = if at < tail_start { input } else { tail[..] }
-    (offset, stop) = if at < tail_start { (0, tail_start) } else { (tail_start, input.size) }
-    while at < stop {
-      indices = source[at - offset..at - offset + reach]
-      prefetch(input, at + 32 * window_size, window_size)
-
-      // How many indices the shape has left, or 33 if it goes on past this window.
-      markers = masks.bitmask_x32(k => indices[k] == marker) & marker_lanes
-      size = (u64(markers) | (u64(1) << min(input.size - at, window_size + 1))).trailing_zeros()
-
-      hub = if topology is :fan { input[start] } else { In.narrow(0) }
-      complete = plan.complete[size]
-      row = load<In, In, window_size>(indices, topology, hub)
-
-      kept = shuffles.with_color(cut_by, color => {
-        layout = Layout { topology, input_color: color, output_color: color }
-        without_repeats(row, layout, complete, edit largest)
-      })
-
-      visit(Window {
-        indices,
-        hub,
-        first_face: u32((at - start) / topology.stride),
-        kept,
-        is_whole: kept.count_ones() == complete,
-        is_joined,
-      })
-
-      end_triangle += u32(kept.count_ones())
-      if size > window_size {
-        at += shuffles.window_step(topology)
-        is_joined = (kept >> (triangles_per_window - plan.seam_distance)) & 1 == 1
-      } else {
-        end_shape(Shape { start: u32(start), end: u32(at + size), first_triangle, end_triangle })
-        at += size + 1
-
-        // A buffer may be padded with markers, so a run of them doesn't take a window for each.
-        while size == 0 and at < input.size and input[at] == marker {
-          end = u32(at)
-          end_shape(Shape { start: end, end, first_triangle: end_triangle, end_triangle })
-          at += 1
-        }
-
-        (start, first_triangle, is_joined) = (at, end_triangle, false)
-      }
-    }
+  size = size_left(job, indices, @at)
+  prove is_size_left(input, self, size)
+  hub = if topology is :fan { job.input[@start] } else { In.narrow(0) }
+  complete = job.plan.complete[size]
+  prove complete
+      == min(per_window(input), max(input.triangles_in_shape(@start) - first.number, 0)) by {
+    cases topology
   }
 
-  var largest_vertex = In.narrow(0)
-  for k in 0..window_size { largest_vertex = max(largest_vertex, largest[k]) }
-  largest_vertex.widen()
+  row = load<In, In, window_size>(indices, topology, hub)
+  prove every k in 0..window_size { row[k].widen() == lane_vertex(input, first, k) }
+
+  // The color corner decides a quadrilateral's halves, but only turns a triangle's corners.
+  cut_by: ColorCorner = if topology.corners == 4 { job.plan.layout.input_color } else { :last }
+  kept = shuffles.with_color(cut_by, color => {
+    layout = Layout { topology, input_color: color, output_color: color }
+    without_repeats(row, layout, complete, edit largest, whole, first)
+  })
+
+  proof groups.count_is_drawn(input, first, per_window(input), kept)
+  proof groups.none_is_missing(input, first, per_window(input))
+  Window {
+    indices,
+    hub,
+    first_face: u32((@at - @start) / topology.stride),
+    size,
+    kept,
+    is_whole: kept.count_ones() == complete,
+    is_joined: @is_joined,
+    input: whole,
+    first,
+  }
+}
+
+spec fn is_size_left(input: Input, walk: Walk, size: Int) -> Bool {
+  left = input.shape_end(walk.start) - walk.at
+  if size > window_size {
+    size == window_size + 1 and left >= window_size and walk.at + size <= input.indices.size
+  } else {
+    size == left
+  }
+}
+
+inline fn size_left<In: IndexType>(job: Job<In>, indices: [In], at: Size) -> Size {
+  spec input = job.model()
+  require at < job.input.size, indices.size == reach
+  proved require shows(input, indices, at)
+  claim result <= min(job.input.size - at, window_size + 1)
+  claim every k in at..at + min(result, window_size) { not input.is_marker(k) }
+  claim result > window_size or at + result == job.input.size or input.is_marker(at + result)
+
+  marker = job.marker else In.narrow(0)
+  marker_lanes = if job.marker is none { 0 } else { u32.max_value() }
+  markers = masks.bitmask_x32(k => indices[k] == marker) & marker_lanes
+  prove every k in 0..window_size {
+    if at + k < job.input.size { has_bit(markers, k) == input.is_marker(at + k) }
+  }
+
+  first_bit(markers, min(job.input.size - at, window_size + 1))
+}
+
+// Returns the lowest bit that's set, or `limit` if that's lower.
+inline fn first_bit(mask: u32, limit: Size) -> Size {
+  require limit <= window_size + 1
+  claim result <= limit
+  claim result == limit or has_bit(mask, result)
+  claim every k in 0..window_size { k >= result or not has_bit(mask, k) }
+
+  (u64(mask) | (u64(1) << limit)).trailing_zeros()
+}
+
+// Moves past the window that `look` gave. With `has_map`, it adds any shapes that end to `shapes`.
+pub inline fn Walk.pass<In: IndexType>(
+  edit self,
+  job: Job<In>,
+  topology: Topology,
+  window: Window<In>,
+  edit shapes: List<Shape>,
+  has_map: Bool,
+) {
+  spec input = job.model()
+  spec before = old self
+  require @start <= @at < job.input.size <= max_indices
+  proved require topology == job.plan.layout.topology
+  proved require @is_in_step(input), is_size_left(input, self, window.size)
+  proved require window.input == input, window.first == @next(input)
+  proved require if has_map { has_shapes(input, shapes, @start) }
+  claim @start <= @at, @at > before.at
+  claim @is_in_step(input)
+  claim @done(input) == before.done(input) + window.drawn()
+  claim if has_map { has_shapes(input, shapes, @start) }
+
+  proof unfold before.is_in_step(input)
+  proof unfold before.done(input)
+  spec whole = Triangle { start: @start, number: 0 }
+  spec count = window.first.number + per_window(input)
+  proof model.drawn_joins(input, whole, window.first.number, per_window(input))
+  spec done = before.done(input) + window.drawn()
+  prove done == input.drawn_before(@start) + input.drawn_from(whole, count)
+
+  @end_triangle += u32(window.kept.count_ones())
+  if window.size > window_size {
+    @at += shuffles.window_step(topology)
+    triangles_per_window = shuffles.triangles_within(topology, window_size)
+    @is_joined = (window.kept >> (triangles_per_window - job.plan.seam_distance)) & 1 == 1
+    prove @next(input) == after(window.first, per_window(input)) by { cases topology }
+    prove @is_joined == groups.is_joined(input, @next(input)) by {
+      unfold marks_drawn(input, window.first, per_window(input), window.kept)
+      prove @is_joined == has_bit32(window.kept, triangles_per_window - job.plan.seam_distance)
+    }
+
+    prove @done(input) == done by { unfold @done(input) }
+    return
+  }
+
+  prove count >= input.triangles_in_shape(@start) by { cases topology }
+  proof model.shape_is_done(input, @start, count)
+  if has_map {
+    add_shape(
+      edit shapes,
+      Shape {
+        start: u32(@start),
+        end: u32(@at + window.size),
+        first_triangle: @first_triangle,
+        end_triangle: @end_triangle,
+      },
+      proof_only(input),
+    )
+  }
+
+  @at += window.size + 1
+
+  // A buffer may be padded with markers, so a run of them doesn't take a window for each.
+  while window.size == 0
+      and @at < job.input.size
+      and job.input[@at] == (job.marker else In.narrow(0)) {
+    invariant before.at < @at <= job.input.size + 1
+    invariant @at >= job.input.size or input.is_marker(@at - 1)
+    invariant input.drawn_before(@at) == done and @end_triangle == done.size
+    invariant if has_map { has_shapes(input, shapes, @at) }
+
+    prove input.is_marker(@at) and input.shape_end(@at) == @at
+    proof model.shape_is_done(input, @at, 0)
+    end = u32(@at)
+    if has_map {
+      add_shape(
+        edit shapes,
+        Shape { start: end, end, first_triangle: @end_triangle, end_triangle: @end_triangle },
+        proof_only(input),
+      )
+    }
+
+    @at += 1
+  }
+
+  (@start, @first_triangle, @is_joined) = (@at, @end_triangle, false)
+  prove @done(input) == done by { unfold @done(input) }
+  prove not groups.is_joined(input, @next(input))
+}
+
+// Whether these are just the shapes that start before `end`.
+pub spec fn has_shapes(input: Input, shapes: [Shape], end: Int) -> Bool {
+  opaque
+
+  input.begins_with_shapes(shapes) and model.next_start(shapes) == end
+}
+
+inline fn add_shape(edit shapes: List<Shape>, shape: Shape, _input: ProofOnly<Input>) {
+  proved require has_shapes(_input, shapes, shape.start), _input.is_shape(shape)
+  claim has_shapes(_input, shapes, shape.end + 1)
+
+  shapes.push(shape)
+}
+
+pub inline fn largest_lane<In: IndexType>(lanes: [In; window_size]) -> u32 {
+  claim result == largest_of(widened(lanes))
+
+  var largest = In.narrow(0)
+  for k in 0..window_size {
+    invariant largest.widen() == largest_of(widened(lanes)[..k])
+
+    largest = max(largest, lanes[k])
+  }
+
+  largest.widen()
 }
 
 // Asks for each cache line of `count` items, which may be past the end.
@@ -134,6 +366,11 @@ pub inline fn load<In: IndexType, Out: IndexType, size>(
   topology: Topology,
   hub: In,
 ) -> [Out; size] {
+  require size <= indices.size
+  claim every k in 0..size {
+    result[k] == Out.narrow((if topology is :fan and k == 0 { hub } else { indices[k] }).widen())
+  }
+
   var row = [Out.narrow(0); size]
   for k in 0..size { row[k] = Out.narrow(indices[k].widen()) }
   if topology is :fan {
@@ -152,16 +389,61 @@ inline fn without_repeats<In: IndexType>(
   layout: Layout,
   count: u8,
   edit largest: [In; window_size],
+  _input: ProofOnly<Input>,
+  _first: ProofOnly<Triangle>,
 ) -> u32 {
   require count <= window_size
+  proved require groups.is_aligned(_first), groups.cuts_alike(_input.layout, layout)
+  proved require count
+    == min(per_window(_input), max(_input.triangles_in_shape(_first.start) - _first.number, 0))
+  proved require every k in 0..window_size { row[k].widen() == lane_vertex(_input, _first, k) }
+  claim marks_drawn(_input, _first, per_window(_input), result)
+  claim largest_of(widened(largest)) == max(
+    largest_of(widened(old largest)),
+    largest_of(_input.corners_of(drawn_in_window(_input, _first))),
+  )
 
   (a, b, c) = (corners(row, layout, 0), corners(row, layout, 1), corners(row, layout, 2))
+  prove every k in 0..count {
+    _input.is_drawn(after(_first, k)) == all_differ(a[k], b[k], c[k])
+      and groups.top_corner(_input, after(_first, k)) == max(a[k], max(b[k], c[k])).widen()
+  } by {
+    groups.lanes_decide(_input, _first, layout, k, a[k].widen(), b[k].widen(), c[k].widen())
+  }
+
+  prove every k in count..per_window(_input) { not _input.is_drawn(after(_first, k)) }
+
+  spec before = largest
   for k in 0..window_size {
+    invariant every j in 0..window_size {
+      largest[j]
+        == if j < k and j < count and all_differ(a[j], b[j], c[j]) {
+          max(before[j], max(a[j], max(b[j], c[j])))
+        } else {
+          before[j]
+        }
+    }
+
     is_kept = all_differ(a[k], b[k], c[k]) & (In.narrow(u32(k)) < In.narrow(count))
     largest[k] = if is_kept { max(largest[k], max(a[k], max(b[k], c[k]))) } else { largest[k] }
   }
 
-  masks.bitmask_x32(k => all_differ(a[k], b[k], c[k])) & u32((u64(1) << count) - 1)
+  proof groups.lanes_are_raised(
+    _input,
+    _first,
+    per_window(_input),
+    widened(before),
+    widened(largest),
+    window_size,
+  )
+  first_bits(masks.bitmask_x32(k => all_differ(a[k], b[k], c[k])), count)
+}
+
+inline fn first_bits(mask: u32, count: u8) -> u32 {
+  require count <= window_size
+  claim every k in 0..window_size { has_bit32(result, k) == (k < count and has_bit(mask, k)) }
+
+  mask & u32((u64(1) << count) - 1)
 }
 
 // Lines up the same corner of each triangle.
@@ -170,6 +452,12 @@ inline fn corners<In: IndexType>(
   layout: Layout,
   corner: Size,
 ) -> [In; window_size] {
+  require corner < 3
+  claim every k in 0..faces.triangle_count(layout.topology, window_size) {
+    0 <= faces.position_of(layout, k, corner) < window_size
+      and result[k] == row[faces.position_of(layout, k, corner)]
+  }
+
   var lanes = [In.narrow(0); window_size]
   for k in 0..window_size { lanes[k] = row[shuffles.lane_of(layout, 3 * k + corner)] }
   lanes
@@ -178,7 +466,28 @@ inline fn corners<In: IndexType>(
 inline fn all_differ<In: IndexType>(a: In, b: In, c: In) -> Bool { (a != b) & (b != c) & (c != a) }
 
 pub inline fn group_count(topology: Topology) -> Size {
+  claim result == if topology is :quads { 2 } else { 4 }
+
   window_size / shuffles.group_step(topology)
+}
+
+pub spec fn Window.first_in(self, group: Int) -> Triangle { after(@first, group * group_triangles) }
+
+// A window's last group may have fewer triangles than the others.
+pub spec fn Window.count_in(self, group: Int) -> Int {
+  min(group_triangles, per_window(@input) - group * group_triangles)
+}
+
+pub spec fn Window.drawn_in(self, group: Int) -> [Triangle] {
+  @input.drawn_from(@first_in(group), @count_in(group))
+}
+
+pub spec fn Window.drawn_before(self, group: Int) -> [Triangle] {
+  @input.drawn_from(@first, min(group * group_triangles, per_window(@input)))
+}
+
+pub spec fn Window.has_group(self, group: Int) -> Bool {
+  0 <= group * group_triangles < per_window(@input)
 }
 
 pub inline fn load_group<In: IndexType, Out: IndexType>(
@@ -186,6 +495,14 @@ pub inline fn load_group<In: IndexType, Out: IndexType>(
   topology: Topology,
   group: Size,
 ) -> [Out; group_size] {
+  require group < group_count(topology)
+  proved require topology == window.input.layout.topology
+  claim every k in 0..group_size {
+    result[k] == Out.narrow(lane_vertex(window.input, window.first_in(group), k))
+  } by {
+    cases topology
+  }
+
   load<In, Out, group_size>(
     window.indices[group * shuffles.group_step(topology)..],
     topology,
@@ -195,12 +512,59 @@ pub inline fn load_group<In: IndexType, Out: IndexType>(
 
 // Returns the part of `kept` that belongs to a group.
 pub inline fn Window.kept_in(self, group: Size) -> u8 {
-  u8.wrap(@kept >> (group * group_triangles))
+  require group < 4
+  proved require @has_group(group)
+  claim marks_drawn(@input, @first_in(group), @count_in(group), result)
+
+  kept = u8.wrap(@kept >> (group * group_triangles))
+  proof groups.byte_marks_group(@input, @first, per_window(@input), @kept, group)
+  kept
 }
 
 pub inline fn Window.edges_in(self, plan: Plan, group: Size) -> read PackedEdges {
   from plan
+  require group < 4
+  proved require @has_group(group), plan.layout == @input.layout
+  claim shuffles.lists(
+    result,
+    shuffles.edge_lanes(
+      plan.layout,
+      @kept_in(group),
+      groups.is_joined(@input, @first_in(group)),
+      group_triangles,
+    ),
+  )
 
   joined = (u64(@kept) << plan.seam_distance) | u64(Int(@is_joined))
-  plan.packed_edges[(joined >> (group * group_triangles)) & 1][@kept_in(group)]
+  table = (joined >> (group * group_triangles)) & 1
+  prove if plan.seam_distance > 0 {
+    (table == 1)
+      == if group == 0 {
+        @is_joined
+      } else {
+        has_bit32(@kept, group * group_triangles - plan.seam_distance)
+      }
+  } by {
+    cases group, plan.seam_distance
+  }
+
+  prove (table == 1 and plan.seam_distance > 0) == groups.is_joined(@input, @first_in(group)) by {
+    unfold marks_drawn(@input, @first, per_window(@input), @kept)
+  }
+
+  plan.packed_edges[table][@kept_in(group)]
+}
+
+pub proof fn walk_begins(input: Input, walk: Walk) {
+  require walk == Walk {}
+  claim walk.is_in_step(input), walk.done(input).size == 0, has_shapes(input, [], 0)
+}
+
+pub proof fn walk_ends(input: Input, walk: Walk, shapes: [Shape]) {
+  require walk.is_in_step(input), walk.at >= input.indices.size
+  claim walk.done(input) == input.drawn()
+  claim if has_shapes(input, shapes, walk.start) { input.has_shapes(shapes) }
+
+  unfold walk.is_in_step(input)
+  unfold walk.done(input)
 }

@@ -4,16 +4,16 @@ data Walked { windows: List<(u32, u32)>, largest_vertex: u32 }
 fn walked(topology: Topology, input: [u16], marker: u16?) -> Walked {
   plan = shuffles.plan_for(Layout { topology, input_color: :last, output_color: :last })
   job = Job { input, marker, plan, has_wireframe: false }
-  var windows = List<(u32, u32)>()
-  largest_vertex = walk(
-    job,
-    topology,
-    copy_tail(input),
-    window => windows.push((window.first_face, window.kept)),
-    _ => {},
-  )
+  padded = input + List.filled(reach, u16(0))
+  var walk = Walk {}, largest = [u16(0); window_size]
+  var windows = List<(u32, u32)>(), shapes = List<Shape>()
+  while walk.at < input.size {
+    window = walk.look(job, topology, padded[walk.at..walk.at + reach], edit largest)
+    windows.push((window.first_face, window.kept))
+    walk.pass(job, topology, window, edit shapes, has_map: false)
+  }
 
-  Walked { windows, largest_vertex }
+  Walked { windows, largest_vertex: largest_lane(largest) }
 }
 
 test "a long strip is covered by overlapping windows" {

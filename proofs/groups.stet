@@ -1,14 +1,16 @@
 // Proves that the shuffles, which are made for the start of a shape, serve all along it.
 
 import ../faces { Layout, Topology, face_of, hides_side, position_of }
-import ../model { Input, Triangle }
+import ../model { Input, Triangle, largest_of }
 import ../shuffles {
   corner_lanes, edge_lanes, face_lanes, group_triangles, is_hidden, is_seam, seam_distance_of,
   side_lanes,
 }
 
 // A window or a group can start at such a triangle.
-pub spec fn is_aligned(first: Triangle) -> Bool { first.number >= 0 and first.number % 2 == 0 }
+pub spec fn is_aligned(first: Triangle) -> Bool {
+  first.start >= 0 and first.number >= 0 and first.number % 2 == 0
+}
 
 // Where in its shape the window or the group starts that has this triangle first.
 pub spec fn offset_of(topology: Topology, number: Int) -> Int {
@@ -240,4 +242,138 @@ proof fn ones_are_bits(mask: u32) {
   }
 
   prove low_bits(mask, 32) == mask
+}
+
+// Whether the two have the same triangles, though perhaps with their corners turned.
+pub spec fn cuts_alike(a: Layout, b: Layout) -> Bool {
+  a.topology == b.topology and (a.topology is :strip | :fan or a.input_color == b.input_color)
+}
+
+proof fn corners_are_turned(a: Layout, b: Layout, k: Int) {
+  require cuts_alike(a, b), k >= 0
+
+  spec (p, q, r) = (position_of(a, k, 0), position_of(a, k, 1), position_of(a, k, 2))
+  spec turned = (position_of(b, k, 0), position_of(b, k, 1), position_of(b, k, 2))
+  claim turned == (p, q, r) or turned == (q, r, p) or turned == (r, p, q) by {
+    cases a.topology, a.input_color, a.output_color, b.input_color, b.output_color
+  }
+}
+
+pub spec fn top_corner(input: Input, triangle: Triangle) -> u32 {
+  max(input.vertex(triangle, 0), max(input.vertex(triangle, 1), input.vertex(triangle, 2)))
+}
+
+// Lanes that were lined up for one layout serve for any that cuts alike.
+pub proof fn lanes_decide(
+  input: Input,
+  first: Triangle,
+  layout: Layout,
+  k: Int,
+  a: u32,
+  b: u32,
+  c: u32,
+) {
+  require is_aligned(first), k >= 0, cuts_alike(input.layout, layout)
+  require first.number + k < input.triangles_in_shape(first.start)
+  require a == lane_vertex(input, first, position_of(layout, k, 0))
+  require b == lane_vertex(input, first, position_of(layout, k, 1))
+  require c == lane_vertex(input, first, position_of(layout, k, 2))
+  claim input.is_drawn(after(first, k)) == (a != b and b != c and c != a)
+  claim top_corner(input, after(first, k)) == max(a, max(b, c))
+
+  corners_are_turned(input.layout, layout, k)
+  lanes_hold_corners(input, first, k)
+  unfold input.is_drawn(after(first, k))
+}
+
+// Raising each lane to its own triangle's top corner raises the largest lane to the largest corner.
+pub proof fn lanes_are_raised(
+  input: Input,
+  first: Triangle,
+  count: Int,
+  before: [u32],
+  now: [u32],
+  n: Int,
+) {
+  require 0 <= n <= before.size, before.size == now.size, count >= 0
+  require every k in 0..now.size {
+    now[k]
+      == if k < count and input.is_drawn(after(first, k)) {
+        max(before[k], top_corner(input, after(first, k)))
+      } else {
+        before[k]
+      }
+  }
+
+  decreases n
+  claim largest_of(now[..n]) == max(
+    largest_of(before[..n]),
+    largest_of(input.corners_of(input.drawn_from(first, min(n, count)))),
+  )
+
+  if n == 0 { return }
+  lanes_are_raised(input, first, count, before, now, n - 1)
+  prove largest_of(now[..n]) == max(largest_of(now[..n - 1]), now[n - 1])
+  prove largest_of(before[..n]) == max(largest_of(before[..n - 1]), before[n - 1])
+  last = after(first, n - 1)
+  if n <= count and input.is_drawn(last) {
+    drawn = input.drawn_from(first, n - 1)
+    prove input.drawn_from(first, n) == drawn + [last]
+    model.lists_join(input, drawn, [last])
+    model.largest_joins(input.corners_of(drawn), input.corners_of([last]))
+    prove largest_of(input.corners_of([last])) == top_corner(input, last)
+  } else {
+    prove input.drawn_from(first, min(n, count)) == input.drawn_from(first, min(n - 1, count))
+  }
+}
+
+// If as many are drawn as are complete, then those are the first ones.
+pub proof fn none_is_missing(input: Input, first: Triangle, count: Int) {
+  require count >= 0, first.number >= 0
+
+  spec drawn = input.drawn_from(first, count)
+  spec complete = min(count, max(input.triangles_in_shape(first.start) - first.number, 0))
+  claim drawn.size <= complete
+  claim if drawn.size == complete {
+    every k, triangle in drawn { triangle == after(first, k) }
+  }
+}
+
+pub proof fn byte_marks_group(input: Input, first: Triangle, count: Int, mask: u32, group: Int) {
+  require 0 <= group < 4, marks_drawn(input, first, count, mask)
+
+  spec set = u8.wrap(mask >> (group * group_triangles))
+  claim marks_drawn(input, after(first, 8 * group), min(8, count - 8 * group), set)
+
+  prove every k in 0..32 {
+    has_bit32(set, k) == (k < 8 and has_bit32(mask, 8 * group + k))
+  } by {
+    cases group
+  }
+
+  unfold marks_drawn(input, first, count, mask)
+  unfold marks_drawn(input, after(first, 8 * group), min(8, count - 8 * group), set)
+}
+
+pub proof fn whole_is_expanded(input: Input, first: Triangle, count: Int) {
+  spec drawn = input.drawn_from(first, count)
+  spec topology = input.layout.topology
+
+  require is_aligned(first), count >= 0
+  require every k, triangle in input.drawn_from(first, count) { triangle == after(first, k) }
+
+  claim drawn.size <= count
+  claim every k, vertex in input.corners_of(drawn) {
+    vertex == lane_vertex(input, first, position_of(input.layout, k / 3, k % 3))
+  } by {
+    lanes_hold_corners(input, first, k / 3)
+    model.lists_follow_triangles(input, drawn)
+  }
+
+  claim every k, face in input.faces_of(drawn) {
+    face == face_of(topology, first.number) + face_of(topology, k)
+  }
+
+  none_is_missing(input, first, count)
+  model.lists_follow_triangles(input, drawn)
 }
