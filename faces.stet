@@ -99,7 +99,7 @@ pub spec fn triangle_count(topology: Topology, size: Int) -> Int {
 }
 
 // Whether the side that leaves a corner of the triangle `number` is also a side of `other`.
-spec fn shares_side(layout: Layout, number: Int, corner: Int, other: Int) -> Bool {
+pub spec fn shares_side(layout: Layout, number: Int, corner: Int, other: Int) -> Bool {
   from = position_of(layout, number, corner)
   to = position_of(layout, number, (corner + 1) % 3)
   goes_along(layout, other, from, to) or goes_along(layout, other, to, from)
@@ -144,7 +144,7 @@ spec fn color_place(layout: Layout, face: Int) -> Int {
 }
 
 // OpenGL's table of provoking vertices, counting from 0.
-spec fn provoking_vertex(topology: Topology, color: ColorCorner, face: Int) -> Int {
+pub spec fn provoking_vertex(topology: Topology, color: ColorCorner, face: Int) -> Int {
   match topology {
     :strip => if color is :first { face } else { face + 2 }
     :fan => if color is :first { face + 1 } else { face + 2 }
@@ -153,7 +153,7 @@ spec fn provoking_vertex(topology: Topology, color: ColorCorner, face: Int) -> I
   }
 }
 
-spec fn is_corner_of(topology: Topology, face: Int, position: Int) -> Bool {
+pub spec fn is_corner_of(topology: Topology, face: Int, position: Int) -> Bool {
   match topology {
     :strip => face <= position <= face + 2
     :fan => position == 0 or face + 1 <= position <= face + 2
@@ -164,7 +164,9 @@ spec fn is_corner_of(topology: Topology, face: Int, position: Int) -> Bool {
 
 // A triangle faces the same way as its shape if its corners come in the order of the shape's rim,
 // starting from any of them.
-spec fn faces_front(topology: Topology, corners: [Int; 3]) -> Bool {
+pub spec fn faces_front(topology: Topology, corners: [Int]) -> Bool {
+  require corners.size == 3
+
   a = place_on_rim(topology, corners[0])
   b = place_on_rim(topology, corners[1])
   c = place_on_rim(topology, corners[2])

@@ -1,13 +1,32 @@
 // What a translation should give, for the claims to use. None of this is compiled.
 
 import ./faces { Layout, face_of, position_of, triangle_count }
-import ./windows { Shape }
+import ./indices
+import ./triangles { Mesh, Shape }
 
 // A call's arguments, with each index widened to 32 bits.
 pub spec data Input { indices: [u32], marker: u32?, layout: Layout }
 
 // A triangle is known by where its shape starts in the input, and by its number in that shape.
 pub spec data Triangle { start: Int, number: Int }
+
+pub spec fn is_translation(mesh: Mesh, input: Input, has_wireframe: Bool) -> Bool {
+  indices.narrowest_width(largest_of(input.corners_of(input.drawn()))) == mesh.triangles.width()
+    and has_contents(mesh, input, has_wireframe)
+}
+
+pub spec fn has_contents(mesh: Mesh, input: Input, has_wireframe: Bool) -> Bool {
+  drawn = input.drawn()
+  mesh.triangles.numbers() == input.corners_of(drawn)
+    and mesh.faces == input.faces_of(drawn)
+    and input.has_shapes(mesh.shapes)
+    and match mesh.edges {
+      some(edges) => has_wireframe
+        and edges.numbers() == input.edges_of(drawn)
+        and edges.width() == mesh.triangles.width()
+      none => not has_wireframe
+    }
+}
 
 // It's 0 outside the input.
 pub spec fn Input.index(self, at: Int) -> u32 {
@@ -132,6 +151,15 @@ pub spec fn largest_of(vertices: [u32]) -> u32 {
   max(largest_of(vertices[..vertices.size - 1]), last)
 }
 
+pub spec fn has_no_repeats(corners: [u32]) -> Bool {
+  opaque
+
+  corners.size % 3 == 0 and every number in 0..corners.size / 3 {
+    (a, b, c) = (corners[3 * number], corners[3 * number + 1], corners[3 * number + 2])
+    a != b and b != c and c != a
+  }
+}
+
 pub proof fn lists_join(input: Input, a: [Triangle], b: [Triangle]) {
   claim input.corners_of(a + b) == input.corners_of(a) + input.corners_of(b)
   claim input.faces_of(a + b) == input.faces_of(a) + input.faces_of(b)
@@ -208,5 +236,132 @@ pub proof fn edges_are_corners(input: Input, triangles: [Triangle]) {
       input.vertex(last, 1),
       input.vertex(last, 2),
     ])
+  }
+}
+
+proof fn drawn_from_is_exact(input: Input, first: Triangle, count: Int, triangle: Triangle) {
+  claim input.drawn_from(first, count).has(triangle)
+    == (triangle.start == first.start
+      and first.number <= triangle.number < first.number + count
+      and input.is_drawn(triangle))
+}
+
+pub proof fn drawn_before_is_exact(input: Input, end: Int, triangle: Triangle) {
+  decreases end
+  claim input.drawn_before(end).has(triangle)
+    == (triangle.start < end and input.starts_shape(triangle.start) and input.is_drawn(triangle))
+
+  if end <= 0 { return }
+  drawn_before_is_exact(input, end - 1, triangle)
+  drawn_from_is_exact(
+    input,
+    Triangle { start: end - 1, number: 0 },
+    input.triangles_in_shape(end - 1),
+    triangle,
+  )
+  unfold input.is_drawn(triangle)
+}
+
+pub spec fn is_in_order(triangles: [Triangle]) -> Bool {
+  every k in 1..triangles.size {
+    (a, b) = (triangles[k - 1], triangles[k])
+    a.start < b.start or a.start == b.start and a.number < b.number
+  }
+}
+
+proof fn drawn_from_is_in_order(input: Input, first: Triangle, count: Int) {
+  decreases count
+  claim is_in_order(input.drawn_from(first, count))
+  claim every triangle in input.drawn_from(first, count) {
+    triangle.start == first.start and triangle.number < first.number + count
+  }
+
+  if count > 0 { drawn_from_is_in_order(input, first, count - 1) }
+}
+
+pub proof fn drawn_before_is_in_order(input: Input, end: Int) {
+  decreases end
+  claim is_in_order(input.drawn_before(end))
+  claim every triangle in input.drawn_before(end) { triangle.start < end }
+
+  if end <= 0 { return }
+  drawn_before_is_in_order(input, end - 1)
+  drawn_from_is_in_order(
+    input,
+    Triangle { start: end - 1, number: 0 },
+    input.triangles_in_shape(end - 1),
+  )
+}
+
+// The triangles of the shapes that start before `end` come first.
+pub proof fn drawn_before_is_prefix(input: Input, end: Int, later: Int) {
+  require end <= later
+  decreases later - end
+  claim input.drawn_before(end).size <= input.drawn_before(later).size
+  claim every k, triangle in input.drawn_before(later) {
+    (k < input.drawn_before(end).size) == (triangle.start < end)
+  }
+
+  if end == later {
+    drawn_before_is_in_order(input, end)
+  } else {
+    drawn_before_is_prefix(input, end, later - 1)
+    drawn_from_is_in_order(
+      input,
+      Triangle { start: later - 1, number: 0 },
+      input.triangles_in_shape(later - 1),
+    )
+  }
+}
+
+pub proof fn edges_are_sides(input: Input, triangles: [Triangle]) {
+  spec ends = input.edges_of(triangles)
+
+  decreases triangles.size
+
+  claim ends.size % 2 == 0
+  claim every k in 0..ends.size / 2 {
+    any triangle in triangles { input.has_side(triangle, ends[2 * k], ends[2 * k + 1]) }
+  }
+
+  if triangles.last() is some(last) {
+    rest = triangles[..triangles.size - 1]
+    edges_are_sides(input, rest)
+    before = input.edges_of(rest)
+    own = input.edge(last, 0) + input.edge(last, 1) + input.edge(last, 2)
+    prove ends == before + own
+    prove own.size % 2 == 0
+    prove every k in 0..own.size / 2 { input.has_side(last, own[2 * k], own[2 * k + 1]) }
+    prove every k in before.size / 2..ends.size / 2 {
+      input.has_side(last, ends[2 * k], ends[2 * k + 1])
+    } by {
+      prove input.has_side(last, own[2 * (k - before.size / 2)], own[2 * (k - before.size / 2) + 1])
+    }
+
+    prove every k in 0..before.size / 2 {
+      any triangle in rest { input.has_side(triangle, ends[2 * k], ends[2 * k + 1]) }
+    }
+  }
+}
+
+pub spec fn Input.has_side(self, triangle: Triangle, from: u32, to: u32) -> Bool {
+  opaque
+
+  (a, b, c) = (@vertex(triangle, 0), @vertex(triangle, 1), @vertex(triangle, 2))
+  (from, to) == (a, b) or (from, to) == (b, c) or (from, to) == (c, a)
+}
+
+pub proof fn corners_differ(input: Input) {
+  claim has_no_repeats(input.corners_of(input.drawn()))
+
+  drawn = input.drawn()
+  corners = input.corners_of(drawn)
+  lists_follow_triangles(input, drawn)
+  prove every number in 0..drawn.size {
+    (a, b, c) = (corners[3 * number], corners[3 * number + 1], corners[3 * number + 2])
+    a != b and b != c and c != a
+  } by {
+    drawn_before_is_exact(input, input.indices.size, drawn[number])
+    unfold input.is_drawn(drawn[number])
   }
 }

@@ -1,7 +1,275 @@
-// Has `translate` proved for each type of index.
+// Proves the rules in NOTES.md of any mesh that `translate` claims to give. They're worded apart
+// from the model, so that a mistake in it would show here.
 
+import ./faces { Layout, face_of, hides_side, is_corner_of, position_of, shares_side }
+import ./indices { Width }
+import ./model { Input, Triangle, is_translation }
 import ./triangles { Mesh, Options }
 
+// A generic function is proved for the types that it's given, so these give it all three.
 pub fn translate_u8(input: [u8], options: Options) -> Mesh { triangles.translate(input, options) }
 pub fn translate_u16(input: [u16], options: Options) -> Mesh { triangles.translate(input, options) }
 pub fn translate_u32(input: [u32], options: Options) -> Mesh { triangles.translate(input, options) }
+
+// Rules 1 and 2. A mesh's triangle has three corners of its face, in an order that keeps its
+// facing, with the color corner where the renderer looks for it.
+pub proof fn keeps_facing_and_color(mesh: Mesh, input: Input, has_wireframe: Bool, number: Int) {
+  require is_translation(mesh, input, has_wireframe), 0 <= number < mesh.faces.size
+
+  spec (layout, triangle, face) = (input.layout, input.drawn()[number], mesh.faces[number])
+  spec positions = [
+    position_of(layout, triangle.number, 0),
+    position_of(layout, triangle.number, 1),
+    position_of(layout, triangle.number, 2),
+  ]
+  claim every corner, position in positions {
+    is_corner_of(layout.topology, face, position)
+      and mesh.triangles.numbers()[3 * number + corner] == input.indices[triangle.start + position]
+  }
+
+  claim faces.faces_front(layout.topology, positions)
+  claim positions[if layout.output_color is :first { 0 } else { 2 }]
+    == faces.provoking_vertex(layout.topology, layout.input_color, face)
+
+  model.lists_follow_triangles(input, input.drawn())
+  model.drawn_before_is_exact(input, input.indices.size, triangle)
+  unfold input.is_drawn(triangle)
+  positions_are_right(layout, triangle.number, input.shape_end(triangle.start) - triangle.start)
+}
+
+// Rule 3. There's no marker from the start of a triangle's shape up to any of its corners, and
+// every edge is a side of a triangle.
+pub proof fn nothing_spans_a_marker(mesh: Mesh, input: Input, has_wireframe: Bool) {
+  require is_translation(mesh, input, has_wireframe)
+
+  claim every triangle in input.drawn() { is_unbroken(input, triangle) } by {
+    stays_in_its_shape(input, triangle)
+  }
+
+  claim if mesh.edges is some(edges) {
+    ends = edges.numbers()
+    ends.size % 2 == 0 and every k in 0..ends.size / 2 {
+      any triangle in input.drawn() { input.has_side(triangle, ends[2 * k], ends[2 * k + 1]) }
+    }
+  }
+
+  model.edges_are_sides(input, input.drawn())
+}
+
+spec fn is_unbroken(input: Input, triangle: Triangle) -> Bool {
+  every corner in 0..3 {
+    last = triangle.start + position_of(input.layout, triangle.number, corner)
+    0 <= triangle.start <= last < input.indices.size
+      and every at in triangle.start..=last { input.indices[at] != input.marker }
+  }
+}
+
+// Rule 4. A triangle is drawn just if its shape has all the corners of its face, and its own three
+// are different vertices. None is drawn twice, or out of order.
+pub proof fn draws_every_proper_triangle(input: Input, triangle: Triangle) {
+  spec topology = input.layout.topology
+  spec size = input.shape_end(triangle.start) - triangle.start
+  spec (a, b, c) = (input.vertex(triangle, 0), input.vertex(triangle, 1), input.vertex(triangle, 2))
+  claim input.drawn().has(triangle)
+    == (input.starts_shape(triangle.start)
+      and triangle.number >= 0
+      and last_corner(topology, face_of(topology, triangle.number)) < size
+      and a != b
+      and b != c
+      and c != a)
+  claim model.is_in_order(input.drawn())
+
+  model.drawn_before_is_exact(input, input.indices.size, triangle)
+  model.drawn_before_is_in_order(input, input.indices.size)
+  unfold input.is_drawn(triangle)
+}
+
+spec fn last_corner(topology: faces.Topology, face: Int) -> Int {
+  claim if face >= 0 {
+    is_corner_of(topology, face, result) and not is_corner_of(topology, face, result + 1)
+  }
+
+  faces.provoking_vertex(topology, :last, face)
+}
+
+// Rule 5. No vertex number is the marker or above it, and each narrower width would have one that
+// is.
+pub proof fn width_is_narrowest(mesh: Mesh, input: Input, has_wireframe: Bool) {
+  require is_translation(mesh, input, has_wireframe)
+
+  spec (width, vertices) = (mesh.triangles.width(), mesh.triangles.numbers())
+  claim every vertex in vertices { vertex < 256.power(width.bytes) - 1 }
+  claim every other: Width {
+    other.bytes >= width.bytes or any vertex in vertices { vertex >= 256.power(other.bytes) - 1 }
+  }
+
+  claim if mesh.edges is some(edges) {
+    edges.width() == width
+      and every vertex in edges.numbers() { vertex < 256.power(width.bytes) - 1 }
+  }
+
+  model.edges_are_corners(input, input.drawn())
+}
+
+// Rule 6. Each triangle has an origin, which names its own shape and face, and nothing else has
+// one.
+pub proof fn map_leads_back(mesh: Mesh, input: Input, has_wireframe: Bool, number: Int) {
+  require is_translation(mesh, input, has_wireframe)
+
+  claim (mesh.origin(number) is not none) == (0 <= number < input.drawn().size)
+  claim if mesh.origin(number) is some(origin) {
+    (shape, triangle) = (mesh.shapes[origin.shape], input.drawn()[number])
+    shape.start == triangle.start
+      and shape.first_triangle <= number < shape.end_triangle
+      and origin.face == face_of(input.layout.topology, triangle.number)
+  }
+
+  if mesh.origin(number) is some(origin) {
+    drawn = input.drawn()
+    size = input.indices.size
+    triangle = drawn[number]
+    model.lists_follow_triangles(input, drawn)
+    model.drawn_before_is_exact(input, size, triangle)
+    prove input.drawn_before(size + 1) == drawn
+    prove mesh.shapes.size > 0
+    last = mesh.shapes[mesh.shapes.size - 1]
+    prove input.is_shape(last) and last.end_triangle == drawn.size
+    prove origin.shape < mesh.shapes.size
+    shape = mesh.shapes[origin.shape]
+    prove input.is_shape(shape)
+    prove if origin.shape > 0 { input.is_shape(mesh.shapes[origin.shape - 1]) }
+    prove shape.first_triangle <= number < shape.end_triangle
+    model.drawn_before_is_prefix(input, shape.start, size + 1)
+    model.drawn_before_is_prefix(input, shape.end + 1, size + 1)
+    prove shape.start <= triangle.start <= shape.end
+    prove triangle.start == 0 or input.is_marker(triangle.start - 1)
+  }
+}
+
+// Rule 7. A side of a drawn triangle is listed if no other drawn triangle of its shape has it.
+pub proof fn outer_side_is_listed(input: Input, triangle: Triangle, corner: Int) {
+  require every other in 0..input.triangles_in_shape(triangle.start) {
+    other == triangle.number
+      or not input.is_drawn(Triangle { ..triangle, number: other })
+      or not shares_side(input.layout, triangle.number, corner, other)
+  }
+
+  claim input.edge(triangle, corner)
+    == [input.vertex(triangle, corner), input.vertex(triangle, (corner + 1) % 3)]
+}
+
+// If two have it, then the first lists it and the second doesn't, unless it's the cut between a
+// quadrilateral's halves, which neither lists.
+pub proof fn inner_side_is_listed_once(
+  input: Input,
+  first: Triangle,
+  its_corner: Int,
+  second: Triangle,
+  corner: Int,
+) {
+  spec layout = input.layout
+
+  require first.start == second.start,
+    first.number < second.number,
+    0 <= its_corner < 3,
+    0 <= corner < 3
+  require input.is_drawn(first), input.is_drawn(second)
+  require ends_of(layout, first.number, its_corner) == ends_of(layout, second.number, corner)
+
+  spec is_cut = face_of(layout.topology, first.number) == face_of(layout.topology, second.number)
+  claim input.edge(first, its_corner).size == if is_cut { 0 } else { 2 }
+  claim input.edge(second, corner).size == 0
+
+  unfold input.is_drawn(first)
+  unfold input.is_drawn(second)
+  prove hides_side(layout, second.number, corner, first.number)
+  prove hides_side(layout, first.number, its_corner, second.number) == is_cut
+  prove input.is_side_hidden(second, corner) by {
+    prove first == Triangle { ..second, number: first.number }
+  }
+
+  prove every other in 0..input.triangles_in_shape(first.start) {
+    other == second.number or not hides_side(layout, first.number, its_corner, other)
+  } by {
+    side_has_two_triangles(layout, first.number, its_corner, second.number)
+    if other != first.number {
+      side_has_two_triangles(layout, first.number, its_corner, other)
+    }
+  }
+
+  prove input.is_side_hidden(first, its_corner) == is_cut by {
+    prove second == Triangle { ..first, number: second.number }
+  }
+}
+
+// The positions of a side's ends, whichever way it runs.
+spec fn ends_of(layout: Layout, number: Int, corner: Int) -> (Int, Int) {
+  (from, to) = (position_of(layout, number, corner), position_of(layout, number, (corner + 1) % 3))
+  (min(from, to), max(from, to))
+}
+
+// The only other triangle that could have a side.
+spec fn across(layout: Layout, number: Int, corner: Int) -> Int {
+  (low, high) = ends_of(layout, number, corner)
+  rung_distance = if layout.input_color is :first { 1 } else { 3 }
+  match layout.topology {
+    :strip | :fan => if high == number + 1 { number - 1 } else { number + 1 }
+    :quad_strip if low / 2 == high / 2 => if low <= number {
+      number - rung_distance
+    } else {
+      number + rung_distance
+    }
+    :quads | :quad_strip => if number % 2 == 0 { number + 1 } else { number - 1 }
+  }
+}
+
+proof fn side_has_two_triangles(layout: Layout, number: Int, corner: Int, other: Int) {
+  require number >= 0, other >= 0, 0 <= corner < 3, other != number
+  claim if shares_side(layout, number, corner, other) {
+    other == across(layout, number, corner)
+  } by {
+    cases layout.topology,
+      layout.input_color,
+      layout.output_color,
+      corner,
+      number % 2 == 0,
+      other % 2 == 0
+  }
+}
+
+proof fn positions_are_right(layout: Layout, number: Int, size: Int) {
+  require 0 <= number < faces.triangle_count(layout.topology, size)
+
+  spec face = face_of(layout.topology, number)
+  spec positions = [
+    position_of(layout, number, 0),
+    position_of(layout, number, 1),
+    position_of(layout, number, 2),
+  ]
+  claim every corner in 0..3 {
+    0 <= position_of(layout, number, corner) < size
+      and is_corner_of(layout.topology, face, position_of(layout, number, corner))
+  }
+
+  claim faces.faces_front(layout.topology, positions)
+  claim positions[if layout.output_color is :first { 0 } else { 2 }]
+    == faces.provoking_vertex(layout.topology, layout.input_color, face)
+}
+
+proof fn stays_in_its_shape(input: Input, triangle: Triangle) {
+  require input.drawn().has(triangle)
+  claim is_unbroken(input, triangle)
+
+  model.drawn_before_is_exact(input, input.indices.size, triangle)
+  unfold input.is_drawn(triangle)
+  positions_are_right(
+    input.layout,
+    triangle.number,
+    input.shape_end(triangle.start) - triangle.start,
+  )
+  prove every at in triangle.start..input.shape_end(triangle.start) {
+    input.indices[at] != input.marker
+  } by {
+    prove not input.is_marker(at)
+  }
+}

@@ -82,17 +82,15 @@ pub fn translate<In: IndexType>(input: [In], options: Options) -> Mesh fails Pro
   spec call = input_of(input, options)
   spec uses_last_marker = call.corners_of(call.drawn()).has(4_294_967_295)
 
-  claim if succeeds { is_translation(result, call, options.wireframe) }
+  claim if succeeds { model.is_translation(result, call, options.wireframe) }
   claim (fails :too_many_indices) == (input.size > 4_294_967_295)
   claim (fails :vertex_too_large) == (input.size <= 4_294_967_295 and uses_last_marker)
 
-  tested claim if succeeds {
+  claim if succeeds {
     result.triangles.to_u32().all(vertex => vertex < result.triangles.width().marker)
   }
 
-  tested claim if succeeds {
-    result.triangles.to_u32().chunks(3).all(corners => Set.of(corners).size == 3)
-  }
+  claim if succeeds { model.has_no_repeats(result.triangles.to_u32()) }
 
   if input.size > windows.max_indices { fail :too_many_indices }
 
@@ -106,6 +104,7 @@ pub fn translate<In: IndexType>(input: [In], options: Options) -> Mesh fails Pro
   }
 
   prove job.model() == call
+  proof model.corners_differ(call)
 
   // The width isn't known until the walk has ended. Guessing it is nearly always right, and saves a
   // pass over the input.
@@ -130,24 +129,6 @@ spec fn input_of<In: IndexType>(input: [In], options: Options) -> Input {
   }
 
   Input { indices: widened(input), marker, layout: Layout { topology, input_color, output_color } }
-}
-
-spec fn is_translation(mesh: Mesh, input: Input, has_wireframe: Bool) -> Bool {
-  indices.narrowest_width(largest_of(input.corners_of(input.drawn()))) == mesh.triangles.width()
-    and has_contents(mesh, input, has_wireframe)
-}
-
-spec fn has_contents(mesh: Mesh, input: Input, has_wireframe: Bool) -> Bool {
-  drawn = input.drawn()
-  mesh.triangles.numbers() == input.corners_of(drawn)
-    and mesh.faces == input.faces_of(drawn)
-    and input.has_shapes(mesh.shapes)
-    and match mesh.edges {
-      some(edges) => has_wireframe
-        and edges.numbers() == input.edges_of(drawn)
-        and edges.width() == mesh.triangles.width()
-      none => not has_wireframe
-    }
 }
 
 // Goes by a few indices. The last may well be a marker, so the one before it is among them.
@@ -204,7 +185,7 @@ spec fn is_attempt<In: IndexType>(
   input = job.model()
   largest_vertex == largest_of(input.corners_of(input.drawn()))
     and mesh.triangles.width() == width
-    and (largest_vertex > width.marker or has_contents(mesh, input, job.has_wireframe))
+    and (largest_vertex > width.marker or model.has_contents(mesh, input, job.has_wireframe))
 }
 
 fn marker_of<In: IndexType>(restart: Restart) -> In? {
