@@ -26,6 +26,7 @@ pub fn triangle(layout: Layout, number: Size) -> [Int; 3] {
   claim result[if layout.output_color is :first { 0 } else { 2 }]
     == provoking_vertex(topology, layout.input_color, its_face)
   claim every position in result { is_corner_of(topology, its_face, position) }
+  claim every corner in 0..3 { 0 <= result[corner] < 4 * (number / 2 + 1) }
   claim every corner in 0..3 { result[corner] == position_of(layout, number, corner) }
 
   per_face = triangles_per_face(layout.topology)

@@ -365,3 +365,32 @@ pub proof fn corners_differ(input: Input) {
     unfold input.is_drawn(drawn[number])
   }
 }
+
+pub proof fn fewer_than_indices(input: Input, start: Int, count: Int) {
+  require input.starts_shape(start), count >= 0
+  claim input.drawn_before(start).size + input.drawn_from(Triangle { start, number: 0 }, count).size
+    <= input.indices.size
+
+  shape_has_fewer(input, start, count)
+  fewer_before(input, start)
+}
+
+proof fn shape_has_fewer(input: Input, start: Int, count: Int) {
+  decreases count
+  claim input.drawn_from(Triangle { start, number: 0 }, count).size
+    <= min(max(count, 0), input.triangles_in_shape(start))
+
+  if count <= 0 { return }
+  shape_has_fewer(input, start, count - 1)
+  unfold input.is_drawn(Triangle { start, number: count - 1 })
+}
+
+proof fn fewer_before(input: Input, end: Int) {
+  require 0 <= end <= input.indices.size
+  decreases end
+  claim input.drawn_before(end).size <= if end == 0 { 0 } else { input.shape_end(end - 1) }
+
+  if end == 0 { return }
+  fewer_before(input, end - 1)
+  shape_has_fewer(input, end - 1, input.triangles_in_shape(end - 1))
+}

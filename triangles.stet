@@ -82,6 +82,8 @@ pub fn translate<In: IndexType>(input: [In], options: Options) -> Mesh fails Pro
   spec call = input_of(input, options)
   spec uses_last_marker = call.corners_of(call.drawn()).has(4_294_967_295)
 
+  claim never panics
+  claim terminates
   claim if succeeds { model.is_translation(result, call, options.wireframe) }
   claim (fails :too_many_indices) == (input.size > 4_294_967_295)
   claim (fails :vertex_too_large) == (input.size <= 4_294_967_295 and uses_last_marker)

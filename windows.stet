@@ -267,7 +267,10 @@ pub inline fn Walk.pass<In: IndexType>(
   spec done = before.done(input) + window.drawn()
   prove done == input.drawn_before(@start) + input.drawn_from(whole, count)
 
-  @end_triangle += u32(window.kept.count_ones())
+  // The claims above show that neither this sum nor a shape's end ever wraps. Guards on them would
+  // stay, since a build doesn't search that far.
+  proof model.fewer_than_indices(input, @start, count)
+  @end_triangle +%= u32(window.kept.count_ones())
   if window.size > window_size {
     @at += shuffles.window_step(topology)
     triangles_per_window = shuffles.triangles_within(topology, window_size)
@@ -289,7 +292,7 @@ pub inline fn Walk.pass<In: IndexType>(
       edit shapes,
       Shape {
         start: u32(@start),
-        end: u32(@at + window.size),
+        end: u32.wrap(@at + window.size),
         first_triangle: @first_triangle,
         end_triangle: @end_triangle,
       },
@@ -355,7 +358,7 @@ pub inline fn largest_lane<In: IndexType>(lanes: [In; window_size]) -> u32 {
 }
 
 // Asks for each cache line of `count` items, which may be past the end.
-pub inline fn prefetch<T: IndexType>(items: [T], at: Int, count: Size) {
+pub inline fn prefetch<T: IndexType>(items: [T], at: Size, count: Size) {
   per_line = 64 / T.width.bytes
   for line in 0..count.ceil_div(per_line) { items.prefetch(at + line * per_line) }
 }
