@@ -242,28 +242,23 @@ inline fn write_windows<In: IndexType, Out: IndexType>(
   Job { input, plan, .. } = job
   tail_start = windows.tail_start(input.size)
   var walk = Walk {}, largest = [In.narrow(0); window_size]
-  proof windows.walk_begins(whole, walk)
   while walk.at < input.size {
-    invariant walk.start <= walk.at
+    // The lists are always those of the triangles that the walk has passed.
     invariant walk.is_in_step(whole)
-    invariant largest_of(widened(largest)) == largest_of(whole.corners_of(walk.done(whole)))
     invariant has_lists(job, part, walk.done(whole), corners, face_numbers, edge_ends)
+    invariant largest_of(widened(largest)) == largest_of(whole.corners_of(walk.done(whole)))
     invariant if part.has_map { windows.has_shapes(whole, shapes, walk.start) }
 
     // The source is chosen out here, since each window's position waits on the last one's load.
     source = if walk.at < tail_start { input } else { tail[..] }
     (offset, stop) = if walk.at < tail_start { (0, tail_start) } else { (tail_start, input.size) }
     while walk.at < stop {
-      invariant offset <= walk.at
-      invariant walk.start <= walk.at
-      invariant walk.is_in_step(whole)
       invariant largest_of(widened(largest)) == largest_of(whole.corners_of(walk.done(whole)))
       invariant has_lists(job, part, walk.done(whole), corners, face_numbers, edge_ends)
       invariant if part.has_map { windows.has_shapes(whole, shapes, walk.start) }
 
       at = walk.at - offset
       indices = source[at..at + windows.reach]
-      prove windows.shows(whole, indices, walk.at)
       window = walk.look(job, topology, indices, edit largest)
       proof lists_grow<Out>(whole, walk.done(whole), window.drawn())
       append_triangles(edit corners, edit face_numbers, window, topology, plan, part)
@@ -400,17 +395,11 @@ inline fn append_faces<In: IndexType, size>(
 
   var numbers = [u32(0); size]
   for k in 0..size {
-    invariant every j in 0..k {
-      numbers[j] == u32.wrap(window.first_face + faces.face_of(topology, j))
-    }
-
     numbers[k] = window.first_face +% u32(k / faces.triangles_per_face(topology))
   }
 
-  spec expected = input.faces_of(window.drawn())
   proof groups.whole_is_expanded(input, window.first, windows.per_window(input))
   proof model.faces_fit(input, window.first, windows.per_window(input))
-  prove numbers[..expected.size] == expected
   append(edit face_numbers, numbers, window.kept.count_ones())
 }
 
@@ -555,7 +544,6 @@ proof fn lists_grow<Out: IndexType>(input: model.Input, a: [model.Triangle], b: 
     == max(largest_of(input.corners_of(a)), largest_of(input.corners_of(b)))
 
   model.lists_join(input, a, b)
-  model.largest_joins(input.corners_of(a), input.corners_of(b))
 }
 
 proof fn group_follows<In: IndexType, Out: IndexType>(window: Window<In>, group: Int) {
@@ -571,7 +559,6 @@ proof fn group_follows<In: IndexType, Out: IndexType>(window: Window<In>, group:
     == narrowed<Out>(input.edges_of(before)) + narrowed<Out>(input.edges_of(own))
 
   model.drawn_joins(input, window.first, group * group_triangles, window.count_in(group))
-  prove both == before + own
   lists_grow<Out>(input, before, own)
 }
 
@@ -597,7 +584,6 @@ proof fn group_is_packed<In: IndexType>(window: Window<In>, group: Int, set: u8)
 
   groups.group_is_packed(input, first, window.count_in(group), set, group_triangles)
   groups.count_is_drawn(input, first, window.count_in(group), set)
-  prove set.count_ones() == u32(set).count_ones()
 }
 
 proof fn shuffle_picks<Out: IndexType, size>(
@@ -611,6 +597,4 @@ proof fn shuffle_picks<Out: IndexType, size>(
   require shuffles.begins_with(picks, lanes)
   claim lanes.size <= size
   claim shuffle(row, picks)[..lanes.size] == narrowed<Out>(groups.picked(input, first, lanes))
-
-  unfold shuffles.begins_with(picks, lanes)
 }

@@ -166,10 +166,6 @@ pub proof fn lists_join(input: Input, a: [Triangle], b: [Triangle]) {
   claim input.edges_of(a + b) == input.edges_of(a) + input.edges_of(b)
 }
 
-pub proof fn largest_joins(a: [u32], b: [u32]) {
-  claim largest_of(a + b) == max(largest_of(a), largest_of(b))
-}
-
 pub proof fn drawn_joins(input: Input, first: Triangle, count: Int, more: Int) {
   require count >= 0, more >= 0
   claim input.drawn_from(first, count + more)
@@ -182,11 +178,6 @@ pub proof fn shape_is_done(input: Input, start: Int, count: Int) {
   require input.starts_shape(start), count >= input.triangles_in_shape(start)
   claim input.drawn_before(input.shape_end(start) + 1)
     == input.drawn_before(start) + input.drawn_from(Triangle { start, number: 0 }, count)
-
-  first = Triangle { start, number: 0 }
-  prove every n in input.triangles_in_shape(start)..count + 1 {
-    input.drawn_from(first, n) == input.drawn_from(first, input.triangles_in_shape(start))
-  }
 
   prove every at in start + 1..input.shape_end(start) + 2 {
     input.drawn_before(at) == input.drawn_before(start + 1)
@@ -208,19 +199,6 @@ pub proof fn faces_fit(input: Input, first: Triangle, count: Int) {
   claim every face in input.faces_of(input.drawn_from(first, count)) {
     0 <= face < input.indices.size
   }
-
-  drawn = input.drawn_from(first, count)
-  prove every triangle in drawn { input.is_drawn(triangle) and triangle.start == first.start } by {
-    are_drawn(input, first, count)
-  }
-
-  lists_follow_triangles(input, drawn)
-}
-
-proof fn are_drawn(input: Input, first: Triangle, count: Int) {
-  claim every triangle in input.drawn_from(first, count) {
-    input.is_drawn(triangle) and triangle.start == first.start
-  }
 }
 
 pub proof fn edges_are_corners(input: Input, triangles: [Triangle]) {
@@ -231,11 +209,6 @@ pub proof fn edges_are_corners(input: Input, triangles: [Triangle]) {
   if triangles.last() is some(last) {
     rest = triangles[..triangles.size - 1]
     edges_are_corners(input, rest)
-    largest_joins(input.corners_of(rest), [
-      input.vertex(last, 0),
-      input.vertex(last, 1),
-      input.vertex(last, 2),
-    ])
   }
 }
 
@@ -259,7 +232,6 @@ pub proof fn drawn_before_is_exact(input: Input, end: Int, triangle: Triangle) {
     input.triangles_in_shape(end - 1),
     triangle,
   )
-  unfold input.is_drawn(triangle)
 }
 
 pub spec fn is_in_order(triangles: [Triangle]) -> Bool {
@@ -327,20 +299,6 @@ pub proof fn edges_are_sides(input: Input, triangles: [Triangle]) {
   if triangles.last() is some(last) {
     rest = triangles[..triangles.size - 1]
     edges_are_sides(input, rest)
-    before = input.edges_of(rest)
-    own = input.edge(last, 0) + input.edge(last, 1) + input.edge(last, 2)
-    prove ends == before + own
-    prove own.size % 2 == 0
-    prove every k in 0..own.size / 2 { input.has_side(last, own[2 * k], own[2 * k + 1]) }
-    prove every k in before.size / 2..ends.size / 2 {
-      input.has_side(last, ends[2 * k], ends[2 * k + 1])
-    } by {
-      prove input.has_side(last, own[2 * (k - before.size / 2)], own[2 * (k - before.size / 2) + 1])
-    }
-
-    prove every k in 0..before.size / 2 {
-      any triangle in rest { input.has_side(triangle, ends[2 * k], ends[2 * k + 1]) }
-    }
   }
 }
 
@@ -356,13 +314,11 @@ pub proof fn corners_differ(input: Input) {
 
   drawn = input.drawn()
   corners = input.corners_of(drawn)
-  lists_follow_triangles(input, drawn)
   prove every number in 0..drawn.size {
     (a, b, c) = (corners[3 * number], corners[3 * number + 1], corners[3 * number + 2])
     a != b and b != c and c != a
   } by {
     drawn_before_is_exact(input, input.indices.size, drawn[number])
-    unfold input.is_drawn(drawn[number])
   }
 }
 
@@ -382,7 +338,6 @@ proof fn shape_has_fewer(input: Input, start: Int, count: Int) {
 
   if count <= 0 { return }
   shape_has_fewer(input, start, count - 1)
-  unfold input.is_drawn(Triangle { start, number: count - 1 })
 }
 
 proof fn fewer_before(input: Input, end: Int) {

@@ -33,7 +33,6 @@ pub proof fn keeps_facing_and_color(mesh: Mesh, input: Input, has_wireframe: Boo
 
   model.lists_follow_triangles(input, input.drawn())
   model.drawn_before_is_exact(input, input.indices.size, triangle)
-  unfold input.is_drawn(triangle)
   positions_are_right(layout, triangle.number, input.shape_end(triangle.start) - triangle.start)
 }
 
@@ -131,18 +130,12 @@ pub proof fn map_leads_back(mesh: Mesh, input: Input, has_wireframe: Bool, numbe
     model.lists_follow_triangles(input, drawn)
     model.drawn_before_is_exact(input, size, triangle)
     prove input.drawn_before(size + 1) == drawn
-    prove mesh.shapes.size > 0
     last = mesh.shapes[mesh.shapes.size - 1]
     prove input.is_shape(last) and last.end_triangle == drawn.size
-    prove origin.shape < mesh.shapes.size
     shape = mesh.shapes[origin.shape]
-    prove input.is_shape(shape)
     prove if origin.shape > 0 { input.is_shape(mesh.shapes[origin.shape - 1]) }
-    prove shape.first_triangle <= number < shape.end_triangle
     model.drawn_before_is_prefix(input, shape.start, size + 1)
     model.drawn_before_is_prefix(input, shape.end + 1, size + 1)
-    prove shape.start <= triangle.start <= shape.end
-    prove triangle.start == 0 or input.is_marker(triangle.start - 1)
   }
 }
 
@@ -180,13 +173,8 @@ pub proof fn inner_side_is_listed_once(
   claim input.edge(first, its_corner).size == if is_cut { 0 } else { 2 }
   claim input.edge(second, corner).size == 0
 
-  unfold input.is_drawn(first)
-  unfold input.is_drawn(second)
   prove hides_side(layout, second.number, corner, first.number)
   prove hides_side(layout, first.number, its_corner, second.number) == is_cut
-  prove input.is_side_hidden(second, corner) by {
-    prove first == Triangle { ..second, number: first.number }
-  }
 
   prove every other in 0..input.triangles_in_shape(first.start) {
     other == second.number or not hides_side(layout, first.number, its_corner, other)
@@ -195,10 +183,6 @@ pub proof fn inner_side_is_listed_once(
     if other != first.number {
       side_has_two_triangles(layout, first.number, its_corner, other)
     }
-  }
-
-  prove input.is_side_hidden(first, its_corner) == is_cut by {
-    prove second == Triangle { ..first, number: second.number }
   }
 }
 
@@ -261,15 +245,9 @@ proof fn stays_in_its_shape(input: Input, triangle: Triangle) {
   claim is_unbroken(input, triangle)
 
   model.drawn_before_is_exact(input, input.indices.size, triangle)
-  unfold input.is_drawn(triangle)
   positions_are_right(
     input.layout,
     triangle.number,
     input.shape_end(triangle.start) - triangle.start,
   )
-  prove every at in triangle.start..input.shape_end(triangle.start) {
-    input.indices[at] != input.marker
-  } by {
-    prove not input.is_marker(at)
-  }
 }

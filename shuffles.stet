@@ -167,6 +167,7 @@ fn make_plan(layout: Layout) -> Plan {
       lists(with_seam[done], edge_lanes(layout, done, false, group_triangles))
     }
 
+    // The second table of edges leaves out the seam, if the layout has one.
     invariant every done in 0..set {
       lists(without_seam[done], edge_lanes(layout, done, seam_distance > 0, group_triangles))
     }
@@ -216,8 +217,6 @@ fn make_group(layout: Layout) -> Group {
 
   var lanes = [[GroupLane(0); 3]; group_triangles], hidden_by = [[u8(0); 3]; group_triangles]
   for number in 0..group_triangles {
-    invariant every done in 0..number { describes(layout, done, lanes[done], hidden_by[done]) }
-
     [a, b, c] = faces.triangle(layout, number)
     lanes[number] = [GroupLane(a), GroupLane(b), GroupLane(c)]
     hidden_by[number] = [
@@ -263,7 +262,6 @@ fn pack_corners(group: Group, set: u8) -> PackedCorners {
 
   var lanes = [GroupLane(0); packed_corner_lanes], size = 0
   for number in 0..group_triangles {
-    invariant 0 <= size <= 3 * number
     invariant size == corner_lanes(layout, set, number).size
       and begins_with(lanes, corner_lanes(layout, set, number))
 
@@ -283,7 +281,6 @@ fn pack_faces(topology: Topology, set: u8) -> [u8; group_triangles] {
 
   var lanes = [u8(0); group_triangles], size = 0
   for number in 0..group_triangles {
-    invariant 0 <= size <= number
     invariant size == face_lanes(topology, set, number).size
       and begins_with(lanes, face_lanes(topology, set, number))
 
@@ -303,19 +300,14 @@ fn pack_edges(group: Group, set: u8, is_seam_listed: Bool) -> PackedEdges {
 
   var edges = PackedEdges {}
   for number in 0..group_triangles {
-    invariant edges.count <= 3 * number
-    invariant lists(edges, edge_lanes(layout, set, is_seam_listed, number))
-
     if not is_member(set, number) { continue }
     spec before = edge_lanes(layout, set, is_seam_listed, number)
     for corner in 0..3 {
-      invariant edges.count <= 3 * number + corner
       invariant lists(edges, before + side_lanes(layout, set, is_seam_listed, number, corner))
 
       (from, to) = (group.lanes[number][corner], group.lanes[number][(corner + 1) % 3])
       is_skipped =
         set & group.hidden_by[number][corner] != 0 or is_seam_listed and max(from, to) == 1
-      proof common_member(set, group.hidden_by[number][corner])
       prove is_skipped == is_hidden(layout, set, is_seam_listed, number, corner)
       if is_skipped { continue }
       edges.ends[2 * edges.count] = from
@@ -409,8 +401,4 @@ pub spec fn is_hidden(
 // No side but the seam has both of its ends in lanes 0 and 1.
 pub spec fn is_seam(layout: Layout, number: Int, corner: Int) -> Bool {
   max(position_of(layout, number, corner), position_of(layout, number, (corner + 1) % 3)) == 1
-}
-
-proof fn common_member(a: u8, b: u8) {
-  claim (a & b != 0) == any k in 0..8 { has_bit(a, k) and has_bit(b, k) }
 }

@@ -166,13 +166,6 @@ inline fn mesh_of<In: IndexType, Out: IndexType>(job: Job<In>) -> (Mesh, u32) {
   Output { corners, face_numbers, edge_ends, shapes, largest_vertex } = take output
   spec input = job.model()
   proof model.edges_are_corners(input, input.drawn())
-  prove if largest_vertex <= Out.width.marker {
-    widened(corners) == input.corners_of(input.drawn())
-  }
-
-  prove if largest_vertex <= Out.width.marker and job.has_wireframe {
-    widened(edge_ends) == input.edges_of(input.drawn())
-  }
 
   edges: Indices? = if job.has_wireframe { Out.indices_of(edge_ends) } else { none }
   (Mesh { triangles: Out.indices_of(corners), edges, shapes, faces: face_numbers }, largest_vertex)

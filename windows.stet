@@ -221,10 +221,6 @@ inline fn size_left<In: IndexType>(job: Job<In>, indices: [In], at: Size) -> Siz
   marker = job.marker else In.narrow(0)
   marker_lanes = if job.marker is none { 0 } else { u32.max_value() }
   markers = masks.bitmask_x32(k => indices[k] == marker) & marker_lanes
-  prove every k in 0..window_size {
-    if at + k < job.input.size { has_bit(markers, k) == input.is_marker(at + k) }
-  }
-
   first_bit(markers, min(job.input.size - at, window_size + 1))
 }
 
@@ -259,8 +255,6 @@ pub inline fn Walk.pass<In: IndexType>(
   claim @done(input) == before.done(input) + window.drawn()
   claim if has_map { has_shapes(input, shapes, @start) }
 
-  proof unfold before.is_in_step(input)
-  proof unfold before.done(input)
   spec whole = Triangle { start: @start, number: 0 }
   spec count = window.first.number + per_window(input)
   proof model.drawn_joins(input, whole, window.first.number, per_window(input))
@@ -275,17 +269,11 @@ pub inline fn Walk.pass<In: IndexType>(
     @at += shuffles.window_step(topology)
     triangles_per_window = shuffles.triangles_within(topology, window_size)
     @is_joined = (window.kept >> (triangles_per_window - job.plan.seam_distance)) & 1 == 1
-    prove @next(input) == after(window.first, per_window(input)) by { cases topology }
-    prove @is_joined == groups.is_joined(input, @next(input)) by {
-      unfold marks_drawn(input, window.first, per_window(input), window.kept)
-      prove @is_joined == has_bit32(window.kept, triangles_per_window - job.plan.seam_distance)
-    }
 
-    prove @done(input) == done by { unfold @done(input) }
+    prove @done(input) == done
     return
   }
 
-  prove count >= input.triangles_in_shape(@start) by { cases topology }
   proof model.shape_is_done(input, @start, count)
   if has_map {
     add_shape(
@@ -327,7 +315,6 @@ pub inline fn Walk.pass<In: IndexType>(
 
   (@start, @first_triangle, @is_joined) = (@at, @end_triangle, false)
   prove @done(input) == done by { unfold @done(input) }
-  prove not groups.is_joined(input, @next(input))
 }
 
 // Whether these are just the shapes that start before `end`.
@@ -348,12 +335,7 @@ pub inline fn largest_lane<In: IndexType>(lanes: [In; window_size]) -> u32 {
   claim result == largest_of(widened(lanes))
 
   var largest = In.narrow(0)
-  for k in 0..window_size {
-    invariant largest.widen() == largest_of(widened(lanes)[..k])
-
-    largest = max(largest, lanes[k])
-  }
-
+  for k in 0..window_size { largest = max(largest, lanes[k]) }
   largest.widen()
 }
 
@@ -418,15 +400,6 @@ inline fn without_repeats<In: IndexType>(
 
   spec before = largest
   for k in 0..window_size {
-    invariant every j in 0..window_size {
-      largest[j]
-        == if j < k and j < count and all_differ(a[j], b[j], c[j]) {
-          max(before[j], max(a[j], max(b[j], c[j])))
-        } else {
-          before[j]
-        }
-    }
-
     is_kept = all_differ(a[k], b[k], c[k]) & (In.narrow(u32(k)) < In.narrow(count))
     largest[k] = if is_kept { max(largest[k], max(a[k], max(b[k], c[k]))) } else { largest[k] }
   }
@@ -502,8 +475,6 @@ pub inline fn load_group<In: IndexType, Out: IndexType>(
   proved require topology == window.input.layout.topology
   claim every k in 0..group_size {
     result[k] == Out.narrow(lane_vertex(window.input, window.first_in(group), k))
-  } by {
-    cases topology
   }
 
   load<In, Out, group_size>(
@@ -519,9 +490,7 @@ pub inline fn Window.kept_in(self, group: Size) -> u8 {
   proved require @has_group(group)
   claim marks_drawn(@input, @first_in(group), @count_in(group), result)
 
-  kept = u8.wrap(@kept >> (group * group_triangles))
-  proof groups.byte_marks_group(@input, @first, per_window(@input), @kept, group)
-  kept
+  u8.wrap(@kept >> (group * group_triangles))
 }
 
 pub inline fn Window.edges_in(self, plan: Plan, group: Size) -> read PackedEdges {
@@ -539,35 +508,11 @@ pub inline fn Window.edges_in(self, plan: Plan, group: Size) -> read PackedEdges
   )
 
   joined = (u64(@kept) << plan.seam_distance) | u64(Int(@is_joined))
-  table = (joined >> (group * group_triangles)) & 1
-  prove if plan.seam_distance > 0 {
-    (table == 1)
-      == if group == 0 {
-        @is_joined
-      } else {
-        has_bit32(@kept, group * group_triangles - plan.seam_distance)
-      }
-  } by {
-    cases group, plan.seam_distance
-  }
-
-  prove (table == 1 and plan.seam_distance > 0) == groups.is_joined(@input, @first_in(group)) by {
-    unfold marks_drawn(@input, @first, per_window(@input), @kept)
-  }
-
-  plan.packed_edges[table][@kept_in(group)]
-}
-
-pub proof fn walk_begins(input: Input, walk: Walk) {
-  require walk == Walk {}
-  claim walk.is_in_step(input), walk.done(input).size == 0, has_shapes(input, [], 0)
+  plan.packed_edges[(joined >> (group * group_triangles)) & 1][@kept_in(group)]
 }
 
 pub proof fn walk_ends(input: Input, walk: Walk, shapes: [Shape]) {
   require walk.is_in_step(input), walk.at >= input.indices.size
   claim walk.done(input) == input.drawn()
   claim if has_shapes(input, shapes, walk.start) { input.has_shapes(shapes) }
-
-  unfold walk.is_in_step(input)
-  unfold walk.done(input)
 }

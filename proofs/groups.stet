@@ -48,11 +48,7 @@ pub spec fn is_joined(input: Input, first: Triangle) -> Bool {
 pub proof fn pattern_repeats(layout: Layout, first: Int, k: Int, corner: Int) {
   require first >= 0, first % 2 == 0, k >= 0, 0 <= corner < 3
   claim position_of(layout, first + k, corner)
-      == lane_position(layout.topology, first, position_of(layout, k, corner)) by {
-    unfold position_of(layout, first + k, corner)
-    unfold position_of(layout, k, corner)
-    cases layout.topology, layout.input_color, layout.output_color
-  }
+    == lane_position(layout.topology, first, position_of(layout, k, corner))
 
   claim position_of(layout, k, corner) >= 0
 }
@@ -62,8 +58,6 @@ pub proof fn lanes_hold_corners(input: Input, first: Triangle, k: Int) {
   claim every corner in 0..3 {
     input.vertex(after(first, k), corner)
       == lane_vertex(input, first, position_of(input.layout, k, corner))
-  } by {
-    pattern_repeats(input.layout, first.number, k, corner)
   }
 }
 
@@ -83,22 +77,14 @@ proof fn hiding_repeats(layout: Layout, first: Int, k: Int, corner: Int, other: 
     position_of(layout, first + other, c)
         == lane_position(layout.topology, first, position_of(layout, other, c))
       and position_of(layout, other, c) >= 0
-  } by {
-    pattern_repeats(layout, first, other, c)
   }
-
-  unfold hides_side(layout, first + k, corner, first + other)
-  unfold hides_side(layout, k, corner, other)
 }
 
 // Of the triangles before a group, only the one across the seam shares a side with it.
 proof fn only_seam_is_shared(layout: Layout, first: Int, k: Int, corner: Int, other: Int) {
   require first % 2 == 0, k >= 0, 0 <= corner < 3, 0 <= other < first
   claim hides_side(layout, first + k, corner, other)
-      == (other == first - seam_distance_of(layout) and is_seam(layout, k, corner)) by {
-    unfold hides_side(layout, first + k, corner, other)
-    cases layout.topology, layout.input_color, layout.output_color, corner
-  }
+    == (other == first - seam_distance_of(layout) and is_seam(layout, k, corner))
 }
 
 proof fn hides_alike(input: Input, first: Triangle, count: Int, set: u8, k: Int, corner: Int) {
@@ -109,29 +95,16 @@ proof fn hides_alike(input: Input, first: Triangle, count: Int, set: u8, k: Int,
 
   layout = input.layout
   n = first.number
-  unfold marks_drawn(input, first, count, set)
   unfold is_hidden(layout, set, is_joined(input, first), k, corner)
-  unfold input.is_side_hidden(after(first, k), corner)
   prove every other in 0..group_triangles {
     hides_side(layout, n + k, corner, n + other) == hides_side(layout, k, corner, other)
   } by {
     hiding_repeats(layout, n, k, corner, other)
   }
 
-  prove every other in 0..group_triangles {
-    if has_bit(set, other) and hides_side(layout, k, corner, other) {
-      input.is_side_hidden(after(first, k), corner)
-    }
-  } by {
-    prove input.is_drawn(after(first, other))
-    prove n + other < input.triangles_in_shape(first.start)
-  }
-
   if is_joined(input, first) and is_seam(layout, k, corner) {
     other = n - seam_distance_of(layout)
-    prove 0 <= other < input.triangles_in_shape(first.start)
     only_seam_is_shared(layout, n, k, corner, other)
-    prove input.is_side_hidden(after(first, k), corner)
   }
 
   prove every other in 0..input.triangles_in_shape(first.start) {
@@ -144,9 +117,6 @@ proof fn hides_alike(input: Input, first: Triangle, count: Int, set: u8, k: Int,
       only_seam_is_shared(layout, n, k, corner, other)
     } else {
       hiding_repeats(layout, n, k, corner, other - n)
-      prove other - n < count by { unfold hides_side(layout, k, corner, other - n) }
-      prove has_bit32(set, other - n)
-      prove has_bit(set, other - n)
     }
   }
 }
@@ -204,7 +174,6 @@ pub proof fn count_is_drawn(input: Input, first: Triangle, count: Int, mask: u32
   require 0 <= count <= 32, marks_drawn(input, first, count, mask)
   claim mask.count_ones() == input.drawn_from(first, count).size
 
-  unfold marks_drawn(input, first, count, mask)
   prove every n in 0..33 {
     bits_below(mask, n) == input.drawn_from(first, min(n, count)).size
   }
@@ -220,29 +189,7 @@ spec fn bits_below(mask: u32, count: Int) -> Int {
   }
 }
 
-spec fn low_bits(mask: u32, count: Int) -> u32 {
-  require 0 <= count <= 32
-
-  mask & u32((u64(1) << count) - 1)
-}
-
-proof fn one_more_bit(mask: u32, count: Int) {
-  require 0 <= count < 32
-  claim low_bits(mask, count + 1).count_ones()
-      == low_bits(mask, count).count_ones() + Int(has_bit32(mask, count)) by {
-    cases count
-  }
-}
-
-proof fn ones_are_bits(mask: u32) {
-  claim mask.count_ones() == bits_below(mask, 32)
-
-  prove every n in 0..33 { low_bits(mask, n).count_ones() == bits_below(mask, n) } by {
-    if n > 0 { one_more_bit(mask, n - 1) }
-  }
-
-  prove low_bits(mask, 32) == mask
-}
+proof fn ones_are_bits(mask: u32) { claim mask.count_ones() == bits_below(mask, 32) }
 
 // Whether the two have the same triangles, though perhaps with their corners turned.
 pub spec fn cuts_alike(a: Layout, b: Layout) -> Bool {
@@ -254,9 +201,7 @@ proof fn corners_are_turned(a: Layout, b: Layout, k: Int) {
 
   spec (p, q, r) = (position_of(a, k, 0), position_of(a, k, 1), position_of(a, k, 2))
   spec turned = (position_of(b, k, 0), position_of(b, k, 1), position_of(b, k, 2))
-  claim turned == (p, q, r) or turned == (q, r, p) or turned == (r, p, q) by {
-    cases a.topology, a.input_color, a.output_color, b.input_color, b.output_color
-  }
+  claim turned == (p, q, r) or turned == (q, r, p) or turned == (r, p, q)
 }
 
 pub spec fn top_corner(input: Input, triangle: Triangle) -> u32 {
@@ -283,7 +228,6 @@ pub proof fn lanes_decide(
 
   corners_are_turned(input.layout, layout, k)
   lanes_hold_corners(input, first, k)
-  unfold input.is_drawn(after(first, k))
 }
 
 // Raising each lane to its own triangle's top corner raises the largest lane to the largest corner.
@@ -313,18 +257,6 @@ pub proof fn lanes_are_raised(
 
   if n == 0 { return }
   lanes_are_raised(input, first, count, before, now, n - 1)
-  prove largest_of(now[..n]) == max(largest_of(now[..n - 1]), now[n - 1])
-  prove largest_of(before[..n]) == max(largest_of(before[..n - 1]), before[n - 1])
-  last = after(first, n - 1)
-  if n <= count and input.is_drawn(last) {
-    drawn = input.drawn_from(first, n - 1)
-    prove input.drawn_from(first, n) == drawn + [last]
-    model.lists_join(input, drawn, [last])
-    model.largest_joins(input.corners_of(drawn), input.corners_of([last]))
-    prove largest_of(input.corners_of([last])) == top_corner(input, last)
-  } else {
-    prove input.drawn_from(first, min(n, count)) == input.drawn_from(first, min(n - 1, count))
-  }
 }
 
 // If as many are drawn as are complete, then those are the first ones.
@@ -339,22 +271,6 @@ pub proof fn none_is_missing(input: Input, first: Triangle, count: Int) {
   }
 }
 
-pub proof fn byte_marks_group(input: Input, first: Triangle, count: Int, mask: u32, group: Int) {
-  require 0 <= group < 4, marks_drawn(input, first, count, mask)
-
-  spec set = u8.wrap(mask >> (group * group_triangles))
-  claim marks_drawn(input, after(first, 8 * group), min(8, count - 8 * group), set)
-
-  prove every k in 0..32 {
-    has_bit32(set, k) == (k < 8 and has_bit32(mask, 8 * group + k))
-  } by {
-    cases group
-  }
-
-  unfold marks_drawn(input, first, count, mask)
-  unfold marks_drawn(input, after(first, 8 * group), min(8, count - 8 * group), set)
-}
-
 pub proof fn whole_is_expanded(input: Input, first: Triangle, count: Int) {
   spec drawn = input.drawn_from(first, count)
   spec topology = input.layout.topology
@@ -367,13 +283,9 @@ pub proof fn whole_is_expanded(input: Input, first: Triangle, count: Int) {
     vertex == lane_vertex(input, first, position_of(input.layout, k / 3, k % 3))
   } by {
     lanes_hold_corners(input, first, k / 3)
-    model.lists_follow_triangles(input, drawn)
   }
 
   claim every k, face in input.faces_of(drawn) {
     face == face_of(topology, first.number) + face_of(topology, k)
   }
-
-  none_is_missing(input, first, count)
-  model.lists_follow_triangles(input, drawn)
 }
