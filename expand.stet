@@ -2,6 +2,8 @@
 // the lanes that it didn't need. That takes no branch on the data, and unlike storing into a list
 // that's already full size, it doesn't have to zero the list first.
 
+part proofs/expand
+
 import parallel
 import ./faces { Layout, Topology }
 import ./indices { IndexType, narrowed, widened }
@@ -26,37 +28,6 @@ table Part | has_corners: Bool | has_map: Bool | has_edges: Bool {
   corners  | true              | false         | false
   map      | false             | true          | false
   edges    | false             | false         | true
-}
-
-// Whether the part's lists are as the model has them, apart from being cut down to `Out`.
-spec fn has_part<In: IndexType, Out: IndexType>(
-  output: Output<Out>,
-  job: Job<In>,
-  part: Part,
-) -> Bool {
-  input = job.model()
-  output.largest_vertex == largest_of(input.corners_of(input.drawn()))
-    and has_lists(job, part, input.drawn(), output.corners, output.face_numbers, output.edge_ends)
-    and (not part.has_map or input.has_shapes(output.shapes))
-}
-
-spec fn Output.is_empty(self) -> Bool {
-  @corners.size == 0 and @face_numbers.size == 0 and @edge_ends.size == 0 and @shapes.size == 0
-}
-
-spec fn has_lists<In: IndexType, Out: IndexType>(
-  job: Job<In>,
-  part: Part,
-  drawn: [model.Triangle],
-  corners: [Out],
-  face_numbers: [u32],
-  edge_ends: [Out],
-) -> Bool {
-  input = job.model()
-  (not part.has_corners or corners == narrowed<Out>(input.corners_of(drawn)))
-    and (not part.has_map or face_numbers == input.faces_of(drawn))
-    and (not (part.has_edges and job.has_wireframe)
-      or edge_ends == narrowed<Out>(input.edges_of(drawn)))
 }
 
 // From this many indices, the output is several times as large as a core's own cache.
@@ -532,69 +503,4 @@ inline fn append<T: Plain, size>(edit out: List<T>, lanes: [T; size], count: Siz
 // Without this, the stores of a large output wait for it.
 inline fn prefetch_ahead<T: IndexType>(list: [T], count: Size) {
   windows.prefetch(list, list.size + 8 * count, count)
-}
-
-proof fn lists_grow<Out: IndexType>(input: model.Input, a: [model.Triangle], b: [model.Triangle]) {
-  claim narrowed<Out>(input.corners_of(a + b))
-    == narrowed<Out>(input.corners_of(a)) + narrowed<Out>(input.corners_of(b))
-  claim input.faces_of(a + b) == input.faces_of(a) + input.faces_of(b)
-  claim narrowed<Out>(input.edges_of(a + b))
-    == narrowed<Out>(input.edges_of(a)) + narrowed<Out>(input.edges_of(b))
-  claim largest_of(input.corners_of(a + b))
-    == max(largest_of(input.corners_of(a)), largest_of(input.corners_of(b)))
-
-  model.lists_join(input, a, b)
-}
-
-proof fn group_follows<In: IndexType, Out: IndexType>(window: Window<In>, group: Int) {
-  require window.has_group(group)
-
-  spec input = window.input
-  spec (before, own, both) =
-    (window.drawn_before(group), window.drawn_in(group), window.drawn_before(group + 1))
-  claim narrowed<Out>(input.corners_of(both))
-    == narrowed<Out>(input.corners_of(before)) + narrowed<Out>(input.corners_of(own))
-  claim input.faces_of(both) == input.faces_of(before) + input.faces_of(own)
-  claim narrowed<Out>(input.edges_of(both))
-    == narrowed<Out>(input.edges_of(before)) + narrowed<Out>(input.edges_of(own))
-
-  model.drawn_joins(input, window.first, group * group_triangles, window.count_in(group))
-  lists_grow<Out>(input, before, own)
-}
-
-proof fn group_is_packed<In: IndexType>(window: Window<In>, group: Int, set: u8) {
-  require window.has_group(group),
-    groups.marks_drawn(window.input, window.first_in(group), window.count_in(group), set)
-
-  spec (input, first, drawn) = (window.input, window.first_in(group), window.drawn_in(group))
-  spec layout = input.layout
-  claim set.count_ones() == drawn.size
-  claim input.corners_of(drawn)
-    == groups.picked(input, first, shuffles.corner_lanes(layout, set, group_triangles))
-  claim input.faces_of(drawn) == groups.faces_from(
-    layout.topology,
-    first,
-    shuffles.face_lanes(layout.topology, set, group_triangles),
-  )
-  claim input.edges_of(drawn) == groups.picked(
-    input,
-    first,
-    shuffles.edge_lanes(layout, set, groups.is_joined(input, first), group_triangles),
-  )
-
-  groups.group_is_packed(input, first, window.count_in(group), set, group_triangles)
-  groups.count_is_drawn(input, first, window.count_in(group), set)
-}
-
-proof fn shuffle_picks<Out: IndexType, size>(
-  input: model.Input,
-  first: model.Triangle,
-  row: [Out; group_size],
-  picks: [GroupLane; size],
-  lanes: [Int],
-) {
-  require every k in 0..group_size { row[k] == Out.narrow(groups.lane_vertex(input, first, k)) }
-  require shuffles.begins_with(picks, lanes)
-  claim lanes.size <= size
-  claim shuffle(row, picks)[..lanes.size] == narrowed<Out>(groups.picked(input, first, lanes))
 }

@@ -84,6 +84,8 @@ pub fn translate<In: IndexType>(input: [In], options: Options) -> Mesh fails Pro
 
   claim never panics
   claim terminates
+
+  // proved.stet shows that such a mesh keeps each rule in NOTES.md.
   claim if succeeds { model.is_translation(result, call, options.wireframe) }
   claim (fails :too_many_indices) == (input.size > 4_294_967_295)
   claim (fails :vertex_too_large) == (input.size <= 4_294_967_295 and uses_last_marker)
@@ -171,6 +173,7 @@ inline fn mesh_of<In: IndexType, Out: IndexType>(job: Job<In>) -> (Mesh, u32) {
   (Mesh { triangles: Out.indices_of(corners), edges, shapes, faces: face_numbers }, largest_vertex)
 }
 
+// What `mesh_at` gives, whether or not `width` is the right one.
 spec fn is_attempt<In: IndexType>(
   mesh: Mesh,
   largest_vertex: u32,

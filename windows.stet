@@ -1,6 +1,8 @@
 // Walks over the input a window at a time. It finds the markers, and decides which triangles to
 // keep. A window is 32 neighboring indices, and each shape starts a new one.
 
+part proofs/windows
+
 import masks
 import ./faces { ColorCorner, Layout, Topology }
 import ./indices { IndexType, widened }
@@ -22,14 +24,6 @@ pub type Tail<In: IndexType> = [In; tail_size + reach]
 
 pub data Job<In: IndexType> { input: [In], marker: In?, plan: read Plan, has_wireframe: Bool }
 
-pub spec fn Job.model(self) -> Input {
-  Input {
-    indices: widened(@input),
-    marker: @marker.map(marker => marker.widen()),
-    layout: @plan.layout,
-  }
-}
-
 // The indices `input[start..end]`, which became the triangles `first_triangle..end_triangle`.
 pub data Shape { start: u32, end: u32, first_triangle: u32, end_triangle: u32 }
 
@@ -42,37 +36,6 @@ pub data Walk {
   // The triangles that this shape has given so far.
   first_triangle: u32 = 0,
   end_triangle: u32 = 0,
-}
-
-// The first triangle of the next window.
-pub spec fn Walk.next(self, input: Input) -> Triangle {
-  Triangle {
-    start: @start,
-    number: if input.layout.topology is :quads { (@at - @start) / 2 } else { @at - @start },
-  }
-}
-
-// The triangles that have been kept so far.
-pub spec fn Walk.done(self, input: Input) -> [Triangle] {
-  opaque
-
-  input.drawn_before(@start)
-    + input.drawn_from(Triangle { start: @start, number: 0 }, @next(input).number)
-}
-
-pub spec fn Walk.is_in_step(self, input: Input) -> Bool {
-  opaque
-
-  size = input.indices.size
-  (if @at < size {
-    input.starts_shape(@start) and @start <= @at <= input.shape_end(@start)
-  } else {
-    @at == @start and @at <= size + 1
-  })
-    and (@at - @start) % (if input.layout.topology is :quads { 4 } else { 2 }) == 0
-    and @is_joined == groups.is_joined(input, @next(input))
-    and @first_triangle == input.drawn_before(@start).size
-    and @end_triangle == @done(input).size
 }
 
 pub type Window<In: IndexType> {
@@ -91,6 +54,7 @@ pub type Window<In: IndexType> {
   // Whether the window before it kept the triangle on the other side of their seam.
   pub readonly is_joined: Bool,
 
+  // For proofs: the whole input, and the first triangle that this window could have.
   pub readonly input: ProofOnly<Input>,
   pub readonly first: ProofOnly<Triangle>,
 } where indices.size == reach
@@ -109,28 +73,6 @@ pub type Window<In: IndexType> {
   }
   claim @is_joined == groups.is_joined(@input, @first)
 
-pub spec fn per_window(input: Input) -> Int {
-  if input.layout.topology is :quads { 16 } else { 30 }
-}
-
-pub spec fn drawn_in_window(input: Input, first: Triangle) -> [Triangle] {
-  input.drawn_from(first, per_window(input))
-}
-
-pub spec fn Window.drawn(self) -> [Triangle] { drawn_in_window(@input, @first) }
-
-// Whether `indices` has all that a window at `at` can load.
-pub spec fn shows<In: IndexType>(input: Input, indices: [In], at: Int) -> Bool {
-  indices.size == reach and every k in 0..reach { indices[k].widen() == input.index(at + k) }
-}
-
-pub spec fn is_tail_of<In: IndexType>(tail: Tail<In>, input: [In]) -> Bool {
-  start = max(input.size - tail_size, 0)
-  every k, index in tail {
-    index == if start + k < input.size { input[start + k] } else { In.narrow(0) }
-  }
-}
-
 pub inline fn copy_tail<In: IndexType>(input: [In]) -> Tail<In> {
   claim is_tail_of(result, input)
 
@@ -140,6 +82,7 @@ pub inline fn copy_tail<In: IndexType>(input: [In]) -> Tail<In> {
   tail
 }
 
+// Where in the input its copy begins.
 pub inline fn tail_start(input_size: Size) -> Size { max(input_size - tail_size, 0) }
 
 // Reads the walk's next window from `indices`, and raises lanes of `largest` to the corners that it
@@ -201,15 +144,7 @@ pub inline fn Walk.look<In: IndexType>(
   }
 }
 
-spec fn is_size_left(input: Input, walk: Walk, size: Int) -> Bool {
-  left = input.shape_end(walk.start) - walk.at
-  if size > window_size {
-    size == window_size + 1 and left >= window_size and walk.at + size <= input.indices.size
-  } else {
-    size == left
-  }
-}
-
+// Returns how many indices from `at` on come before a marker or the end, or 33 if it can't see one.
 inline fn size_left<In: IndexType>(job: Job<In>, indices: [In], at: Size) -> Size {
   spec input = job.model()
   require at < job.input.size, indices.size == reach
@@ -315,13 +250,6 @@ pub inline fn Walk.pass<In: IndexType>(
 
   (@start, @first_triangle, @is_joined) = (@at, @end_triangle, false)
   prove @done(input) == done by { unfold @done(input) }
-}
-
-// Whether these are just the shapes that start before `end`.
-pub spec fn has_shapes(input: Input, shapes: [Shape], end: Int) -> Bool {
-  opaque
-
-  input.begins_with_shapes(shapes) and model.next_start(shapes) == end
 }
 
 inline fn add_shape(edit shapes: List<Shape>, shape: Shape, _input: ProofOnly<Input>) {
@@ -447,25 +375,6 @@ pub inline fn group_count(topology: Topology) -> Size {
   window_size / shuffles.group_step(topology)
 }
 
-pub spec fn Window.first_in(self, group: Int) -> Triangle { after(@first, group * group_triangles) }
-
-// A window's last group may have fewer triangles than the others.
-pub spec fn Window.count_in(self, group: Int) -> Int {
-  min(group_triangles, per_window(@input) - group * group_triangles)
-}
-
-pub spec fn Window.drawn_in(self, group: Int) -> [Triangle] {
-  @input.drawn_from(@first_in(group), @count_in(group))
-}
-
-pub spec fn Window.drawn_before(self, group: Int) -> [Triangle] {
-  @input.drawn_from(@first, min(group * group_triangles, per_window(@input)))
-}
-
-pub spec fn Window.has_group(self, group: Int) -> Bool {
-  0 <= group * group_triangles < per_window(@input)
-}
-
 pub inline fn load_group<In: IndexType, Out: IndexType>(
   window: Window<In>,
   topology: Topology,
@@ -509,10 +418,4 @@ pub inline fn Window.edges_in(self, plan: Plan, group: Size) -> read PackedEdges
 
   joined = (u64(@kept) << plan.seam_distance) | u64(Int(@is_joined))
   plan.packed_edges[(joined >> (group * group_triangles)) & 1][@kept_in(group)]
-}
-
-pub proof fn walk_ends(input: Input, walk: Walk, shapes: [Shape]) {
-  require walk.is_in_step(input), walk.at >= input.indices.size
-  claim walk.done(input) == input.drawn()
-  claim if has_shapes(input, shapes, walk.start) { input.has_shapes(shapes) }
 }

@@ -1,0 +1,105 @@
+// The terms that windows.stet's claims use, and their lemmas.
+
+part of windows
+
+pub spec fn Job.model(self) -> Input {
+  Input {
+    indices: widened(@input),
+    marker: @marker.map(marker => marker.widen()),
+    layout: @plan.layout,
+  }
+}
+
+// The first triangle of the next window.
+pub spec fn Walk.next(self, input: Input) -> Triangle {
+  Triangle {
+    start: @start,
+    number: if input.layout.topology is :quads { (@at - @start) / 2 } else { @at - @start },
+  }
+}
+
+// The triangles that have been kept so far.
+pub spec fn Walk.done(self, input: Input) -> [Triangle] {
+  opaque
+
+  input.drawn_before(@start)
+    + input.drawn_from(Triangle { start: @start, number: 0 }, @next(input).number)
+}
+
+pub spec fn Walk.is_in_step(self, input: Input) -> Bool {
+  opaque
+
+  size = input.indices.size
+  (if @at < size {
+    input.starts_shape(@start) and @start <= @at <= input.shape_end(@start)
+  } else {
+    @at == @start and @at <= size + 1
+  })
+    and (@at - @start) % (if input.layout.topology is :quads { 4 } else { 2 }) == 0
+    and @is_joined == groups.is_joined(input, @next(input))
+    and @first_triangle == input.drawn_before(@start).size
+    and @end_triangle == @done(input).size
+}
+
+pub spec fn per_window(input: Input) -> Int {
+  if input.layout.topology is :quads { 16 } else { 30 }
+}
+
+pub spec fn drawn_in_window(input: Input, first: Triangle) -> [Triangle] {
+  input.drawn_from(first, per_window(input))
+}
+
+pub spec fn Window.drawn(self) -> [Triangle] { drawn_in_window(@input, @first) }
+
+// Whether `indices` has all that a window at `at` can load.
+pub spec fn shows<In: IndexType>(input: Input, indices: [In], at: Int) -> Bool {
+  indices.size == reach and every k in 0..reach { indices[k].widen() == input.index(at + k) }
+}
+
+pub spec fn is_tail_of<In: IndexType>(tail: Tail<In>, input: [In]) -> Bool {
+  start = max(input.size - tail_size, 0)
+  every k, index in tail {
+    index == if start + k < input.size { input[start + k] } else { In.narrow(0) }
+  }
+}
+
+spec fn is_size_left(input: Input, walk: Walk, size: Int) -> Bool {
+  left = input.shape_end(walk.start) - walk.at
+  if size > window_size {
+    size == window_size + 1 and left >= window_size and walk.at + size <= input.indices.size
+  } else {
+    size == left
+  }
+}
+
+// Whether these are just the shapes that start before `end`.
+pub spec fn has_shapes(input: Input, shapes: [Shape], end: Int) -> Bool {
+  opaque
+
+  input.begins_with_shapes(shapes) and model.next_start(shapes) == end
+}
+
+pub spec fn Window.first_in(self, group: Int) -> Triangle { after(@first, group * group_triangles) }
+
+// A window's last group may have fewer triangles than the others.
+pub spec fn Window.count_in(self, group: Int) -> Int {
+  min(group_triangles, per_window(@input) - group * group_triangles)
+}
+
+pub spec fn Window.drawn_in(self, group: Int) -> [Triangle] {
+  @input.drawn_from(@first_in(group), @count_in(group))
+}
+
+pub spec fn Window.drawn_before(self, group: Int) -> [Triangle] {
+  @input.drawn_from(@first, min(group * group_triangles, per_window(@input)))
+}
+
+pub spec fn Window.has_group(self, group: Int) -> Bool {
+  0 <= group * group_triangles < per_window(@input)
+}
+
+pub proof fn walk_ends(input: Input, walk: Walk, shapes: [Shape]) {
+  require walk.is_in_step(input), walk.at >= input.indices.size
+  claim walk.done(input) == input.drawn()
+  claim if has_shapes(input, shapes, walk.start) { input.has_shapes(shapes) }
+}
