@@ -52,6 +52,11 @@ pub u32 is IndexType {
 
 pub spec fn widened<T: IndexType>(numbers: [T]) -> [u32] { numbers.map(number => number.widen()) }
 
+// The claims read an input and an output through `widen`, so they'd share a mistake in it.
+pub proof fn widening_keeps_numbers(a: u8, b: u16, c: u32) {
+  claim a.widen() == a, b.widen() == b, c.widen() == c
+}
+
 pub spec fn narrowed<T: IndexType>(vertices: [u32]) -> [T] {
   vertices.map(vertex => T.narrow(vertex))
 }
@@ -60,6 +65,12 @@ pub spec fn narrowed<T: IndexType>(vertices: [u32]) -> [T] {
 pub type Indices = bits8(List<u8>) | bits16(List<u16>) | bits32(List<u32>)
 
 pub fn Indices.width(self) -> Width {
+  claim result.bytes == match self {
+    :bits8(_) => 1
+    :bits16(_) => 2
+    :bits32(_) => 4
+  }
+
   match self {
     :bits8(_) => :bits8
     :bits16(_) => :bits16
@@ -88,6 +99,14 @@ pub fn Indices.to_u32(self) -> List<u32> {
 
 // Returns the contents of a little-endian index buffer of this width.
 pub fn Indices.le_bytes(self) -> List<u8> {
+  spec size = @width().bytes
+  claim result.size == size * @numbers().size
+  claim every k, number in @numbers() {
+    little_endian(result[size * k..size * k + size]) == number
+  } by {
+    cases @width()
+  }
+
   var bytes = List<u8>()
   match self {
     :bits8(numbers) => bytes.extend(numbers)

@@ -115,6 +115,7 @@ pub proof fn width_is_narrowest(mesh: Mesh, input: Input, has_wireframe: Bool) {
 pub proof fn map_leads_back(mesh: Mesh, input: Input, has_wireframe: Bool, number: Int) {
   require is_translation(mesh, input, has_wireframe)
 
+  claim mesh.triangle_count() == input.drawn().size
   claim (mesh.origin(number) is not none) == (0 <= number < input.drawn().size)
   claim if mesh.origin(number) is some(origin) {
     (shape, triangle) = (mesh.shapes[origin.shape], input.drawn()[number])
