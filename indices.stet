@@ -12,7 +12,7 @@ pub fn narrowest_width(largest_vertex: u32) -> Width? {
   claim (result is none) == (largest_vertex == 4_294_967_295)
   claim if result is some(width) {
     every other: Width {
-      (largest_vertex < 256.pow(other.bytes) - 1) == (other.bytes >= width.bytes)
+      (largest_vertex < 256.power(other.bytes) - 1) == (other.bytes >= width.bytes)
     }
   }
 
