@@ -22,4 +22,5 @@
 - Shapes and faces that give no triangle still count in the map. Two markers in a row have an empty shape between them, but a marker at the very end doesn't start one.
 - A marker that's too large for the input's type matches nothing.
 - An output with no triangles has a width of 8 bits.
+- If one half of a quadrilateral is removed, the wireframe has all three sides of the other.
 - An edge runs the way that it does in the first triangle that has it. It has no color corner.

@@ -61,13 +61,28 @@ bench/scene.stet translates an old program's scene of about 10 million indices, 
 To time it yourself, run `stet build bench/scene.stet -o tmp/scene && tmp/scene`. bench/main.stet times each topology on a million indices, beside a scalar loop.
 
 ## What's proved and what's tested
-**Proved**
-- The rule that the shuffles are made from takes each triangle's corners from its own face, keeps the face's facing, and puts OpenGL's provoking vertex in the place that you asked for (faces.stet).
-- Given the largest vertex number, the width that's chosen is the narrowest whose marker is above it. Only 4,294,967,295 has none (indices.stet).
+**Proved,** for every list of u8, u16 or u32 indices and all options, on one core or several.
 
-**Only tested:** making the shuffles from that rule, and all the vector code. That covers finding markers, removing triangles, finding the largest vertex number, mending a wrong guess at the width, the map and the wireframe, and so the output as a whole.
-- It's compared exactly with a plain version (tests/plain.tests), for every topology, color convention and width.
-- Other tests look directly for flipped triangles, faces of two colors, and anything that spans a marker.
-- test/large.sh checks optimized builds on up to ten million indices, which includes the use of several cores, and slow/limit.sh tries the largest input that's allowed. They've only been run on x86-64.
+`translate` never panics and always ends. It fails in just the two cases above, and otherwise gives exactly the triangles, edges, width and map that model.stet describes. From that, proved.stet shows:
+- Each triangle has three corners of its own face. It keeps the face's facing, and has OpenGL's provoking vertex in the place that you asked for.
+- No triangle spans a marker, and each edge is a side of a triangle.
+- You get each triangle of a complete face that has three different corners, once and in order, and no other.
+- No vertex number reaches the marker of the output's width, and each narrower width would have one that did.
+- `origin` gives each triangle's own shape and face, and none for any other number.
+- The wireframe lists each side of a shape's triangles once, apart from the cut between two halves of a quadrilateral that are both drawn. Sides are told apart by their places in the input.
 
-**Checked at run time:** the few indexes and conversions that the compiler couldn't prove to be in range.
+It's also proved that a quadrilateral's two halves cover it without overlapping (faces.stet), and that `to_u32()` and `le_bytes()` keep every number (indices.stet).
+
+**Where the proofs stop**
+- They're about the source. They take it that the compiler turns it into the right vector instructions, that std keeps its claims, and that work on several cores gives what it would on one.
+- They take OpenGL's definitions from faces.stet. Tests compare those with a plain version that's written separately.
+- They say nothing about time or memory, or about whether the first guess at the width is a good one. A call can still run out of memory.
+
+**Tested**
+- The output is compared exactly with the plain version (tests/plain.tests), for every topology, color convention and width. Other tests look directly for flipped triangles, faces of two colors, and anything that spans a marker.
+- test/large.sh compares all of a mesh with another plain version, in optimized builds with and without AVX-512. It tries every length up to 200, each kind of marker, wrong guesses at the width, several cores, and 17 million indices, whose output outgrows the room that's reserved. It needs about 2 GB of memory.
+- slow/limit.sh tries the largest input that's allowed. Both scripts have only been run on x86-64.
+
+**Checked at run time:** only that an input isn't too long, and that no triangle uses vertex 4,294,967,295. The package has no unproved guards.
+
+A program's `stet release` proves some of these claims again, which takes about 15 seconds.
