@@ -71,6 +71,8 @@ To time it yourself, run `stet build bench/scene.stet -o tmp/scene && tmp/scene`
 - `origin` gives each triangle's own shape and face, and none for any other number.
 - The wireframe lists each side of a shape's triangles once, apart from the cut between two halves of a quadrilateral that are both drawn. Sides are told apart by their places in the input.
 
+Reading a mesh never panics either, whatever number you give `origin`.
+
 It's also proved that a quadrilateral's two halves cover it without overlapping (faces.stet), and that `to_u32()` and `le_bytes()` keep every number (indices.stet).
 
 **Where the proofs stop**

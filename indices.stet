@@ -65,6 +65,7 @@ pub spec fn narrowed<T: IndexType>(vertices: [u32]) -> [T] {
 pub type Indices = bits8(List<u8>) | bits16(List<u16>) | bits32(List<u32>)
 
 pub fn Indices.width(self) -> Width {
+  claim never panics
   claim result.bytes == match self {
     :bits8(_) => 1
     :bits16(_) => 2
@@ -88,6 +89,7 @@ pub spec fn Indices.numbers(self) -> [u32] {
 
 // Returns a copy with 32 bits for each number, for code that would rather not handle three widths.
 pub fn Indices.to_u32(self) -> List<u32> {
+  claim never panics
   claim result == @numbers()
 
   match self {
@@ -100,6 +102,7 @@ pub fn Indices.to_u32(self) -> List<u32> {
 // Returns the contents of a little-endian index buffer of this width.
 pub fn Indices.le_bytes(self) -> List<u8> {
   spec size = @width().bytes
+  claim never panics
   claim result.size == size * @numbers().size
   claim every k, number in @numbers() {
     little_endian(result[size * k..size * k + size]) == number

@@ -56,10 +56,16 @@ pub data Origin { shape: Int, face: Int }
 
 pub Mesh is Equal
 
-pub fn Mesh.triangle_count(self) -> Size { @faces.size }
+pub fn Mesh.triangle_count(self) -> Size {
+  claim never panics
+
+  @faces.size
+}
 
 // Returns none if there's no such triangle. It takes a binary search of the shapes.
 pub fn Mesh.origin(self, triangle: Int) -> Origin? {
+  claim never panics
+
   face = try @faces.get(triangle)
   Origin { shape: @shapes.partition_point(shape => shape.end_triangle <= triangle), face }
 }

@@ -53,7 +53,7 @@ test "the map counts the shapes and faces that gave no triangle" {
   expect mesh.shapes.map(shape => (shape.start, shape.end)) == [(0, 3), (4, 4), (5, 7), (8, 12)]
   expect mesh.origin(0) == Origin { shape: 0, face: 0 }
   expect mesh.origin(1) == Origin { shape: 3, face: 1 }
-  expect mesh.origin(each(-1, 2)) is none
+  expect mesh.origin(each(Int.min_value(), -1, 2, 3, 1 << 32, Int.max_value())) is none
 }
 
 test "both halves of a quadrilateral map to one face" {
