@@ -69,7 +69,7 @@ To time it yourself, run `stet build bench/scene.stet -o tmp/scene && tmp/scene`
 - You get each triangle of a complete face that has three different corners, once and in order, and no other.
 - No vertex number reaches the marker of the output's width, and each narrower width would have one that did.
 - `origin` gives each triangle's own shape and face, and none for any other number.
-- The wireframe lists each side of a shape's triangles once, apart from the cut between two halves of a quadrilateral that are both drawn. Sides are told apart by their places in the input.
+- There's a wireframe just if you asked for one. It lists each side of a shape's triangles once, apart from the cut between two halves of a quadrilateral that are both drawn. Sides are told apart by their places in the input.
 
 Reading a mesh never panics either, whatever number you give `origin`.
 

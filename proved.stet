@@ -187,6 +187,68 @@ pub proof fn inner_side_is_listed_once(
   }
 }
 
+// A mesh has a wireframe just if one was asked for, and it holds what those two say, and no more.
+pub proof fn wireframe_has_the_listed_sides(mesh: Mesh, input: Input, has_wireframe: Bool) {
+  require is_translation(mesh, input, has_wireframe)
+
+  claim (mesh.edges is not none) == has_wireframe
+  claim if mesh.edges is some(edges) { edges.numbers() == listed_sides(input, input.drawn()) }
+
+  edges_are_listed_sides(input, input.drawn())
+}
+
+spec fn listed_sides(input: Input, triangles: [Triangle]) -> [u32] {
+  triangles.flat_map(each => input.edge(each, 0) + input.edge(each, 1) + input.edge(each, 2))
+}
+
+// So the wireframe has no gaps. It joins each two corners of a mesh's triangle, unless the other
+// half of the same quadrilateral is drawn on the far side of them.
+pub proof fn wireframe_has_no_gaps(mesh: Mesh, input: Input, number: Int, corner: Int) {
+  require is_translation(mesh, input, true), 0 <= number < mesh.faces.size, 0 <= corner < 3
+
+  spec (layout, triangle, vertices) =
+    (input.layout, input.drawn()[number], mesh.triangles.numbers())
+  spec (from, to) = (vertices[3 * number + corner], vertices[3 * number + (corner + 1) % 3])
+  spec twin = Triangle { ..triangle, number: triangle.number + 1 - 2 * (triangle.number % 2) }
+  spec is_cut = layout.topology is :quads | :quad_strip
+    and input.is_drawn(twin)
+    and shares_side(layout, triangle.number, corner, twin.number)
+  claim is_cut
+    or mesh.edges is some(edges)
+      and (has_edge(edges.numbers(), from, to) or has_edge(edges.numbers(), to, from))
+
+  model.lists_follow_triangles(input, input.drawn())
+  model.drawn_before_is_exact(input, input.indices.size, triangle)
+  prove from == input.vertex(triangle, corner) and to == input.vertex(triangle, (corner + 1) % 3)
+  if is_cut { return }
+  if not input.is_side_hidden(triangle, corner) {
+    listed_side_is_an_edge(input, input.drawn(), triangle, corner)
+    return
+  }
+
+  other = Triangle { ..triangle, number: across(layout, triangle.number, corner) }
+  hidden_by_the_one_across(input, triangle, corner)
+  unfold hides_side(layout, triangle.number, corner, other.number)
+  prove other.number < triangle.number
+  its_corner = if ends_of(layout, other.number, 0) == ends_of(layout, triangle.number, corner) {
+    0
+  } else if ends_of(layout, other.number, 1) == ends_of(layout, triangle.number, corner) {
+    1
+  } else {
+    2
+  }
+
+  inner_side_is_listed_once(input, other, its_corner, triangle, corner)
+  model.drawn_before_is_exact(input, input.indices.size, other)
+  listed_side_is_an_edge(input, input.drawn(), other, its_corner)
+}
+
+spec fn has_edge(ends: [u32], from: u32, to: u32) -> Bool {
+  opaque
+
+  any k in 0..ends.size / 2 { ends[2 * k] == from and ends[2 * k + 1] == to }
+}
+
 // The positions of a side's ends, whichever way it runs.
 spec fn ends_of(layout: Layout, number: Int, corner: Int) -> (Int, Int) {
   (from, to) = (position_of(layout, number, corner), position_of(layout, number, (corner + 1) % 3))
@@ -219,6 +281,61 @@ proof fn side_has_two_triangles(layout: Layout, number: Int, corner: Int, other:
       corner,
       number % 2 == 0,
       other % 2 == 0
+  }
+}
+
+proof fn hidden_by_the_one_across(input: Input, triangle: Triangle, corner: Int) {
+  require triangle.number >= 0, 0 <= corner < 3, input.is_side_hidden(triangle, corner)
+
+  spec other = across(input.layout, triangle.number, corner)
+  claim input.is_drawn(Triangle { ..triangle, number: other })
+    and hides_side(input.layout, triangle.number, corner, other)
+
+  unfold input.is_side_hidden(triangle, corner)
+  prove every k in 0..input.triangles_in_shape(triangle.start) {
+    k == other or not hides_side(input.layout, triangle.number, corner, k)
+  } by {
+    if k != triangle.number {
+      side_has_two_triangles(input.layout, triangle.number, corner, k)
+    }
+  }
+}
+
+proof fn edges_are_listed_sides(input: Input, triangles: [Triangle]) {
+  claim input.edges_of(triangles) == listed_sides(input, triangles)
+}
+
+proof fn listed_side_is_an_edge(
+  input: Input,
+  triangles: [Triangle],
+  triangle: Triangle,
+  corner: Int,
+) {
+  require triangles.has(triangle), 0 <= corner < 3, not input.is_side_hidden(triangle, corner)
+  decreases triangles.size
+
+  spec (from, to) = (input.vertex(triangle, corner), input.vertex(triangle, (corner + 1) % 3))
+  claim has_edge(input.edges_of(triangles), from, to)
+
+  (rest, last) = (triangles[..triangles.size - 1], triangles[triangles.size - 1])
+  (before, a, b, c) =
+    (input.edges_of(rest), input.edge(last, 0), input.edge(last, 1), input.edge(last, 2))
+  model.edges_are_sides(input, rest)
+  if last != triangle { listed_side_is_an_edge(input, rest, triangle, corner) }
+  edge_stays(before, a, from, to)
+  edge_stays(before + a, b, from, to)
+  edge_stays(before + a + b, c, from, to)
+}
+
+proof fn edge_stays(ends: [u32], more: [u32], from: u32, to: u32) {
+  require ends.size % 2 == 0
+  claim if has_edge(ends, from, to) or more == [from, to] { has_edge(ends + more, from, to) }
+
+  unfold has_edge(ends, from, to)
+  unfold has_edge(ends + more, from, to)
+  k = ends.size / 2
+  prove if more == [from, to] {
+    (ends + more)[2 * k] == from and (ends + more)[2 * k + 1] == to
   }
 }
 
