@@ -219,7 +219,6 @@ pub proof fn wireframe_has_no_gaps(mesh: Mesh, input: Input, number: Int, corner
 
   model.lists_follow_triangles(input, input.drawn())
   model.drawn_before_is_exact(input, input.indices.size, triangle)
-  prove from == input.vertex(triangle, corner) and to == input.vertex(triangle, (corner + 1) % 3)
   if is_cut { return }
   if not input.is_side_hidden(triangle, corner) {
     listed_side_is_an_edge(input, input.drawn(), triangle, corner)
@@ -229,7 +228,6 @@ pub proof fn wireframe_has_no_gaps(mesh: Mesh, input: Input, number: Int, corner
   other = Triangle { ..triangle, number: across(layout, triangle.number, corner) }
   hidden_by_the_one_across(input, triangle, corner)
   unfold hides_side(layout, triangle.number, corner, other.number)
-  prove other.number < triangle.number
   its_corner = if ends_of(layout, other.number, 0) == ends_of(layout, triangle.number, corner) {
     0
   } else if ends_of(layout, other.number, 1) == ends_of(layout, triangle.number, corner) {
@@ -240,6 +238,8 @@ pub proof fn wireframe_has_no_gaps(mesh: Mesh, input: Input, number: Int, corner
 
   inner_side_is_listed_once(input, other, its_corner, triangle, corner)
   model.drawn_before_is_exact(input, input.indices.size, other)
+
+  // The earlier triangle across this side has listed it.
   listed_side_is_an_edge(input, input.drawn(), other, its_corner)
 }
 
@@ -291,7 +291,6 @@ proof fn hidden_by_the_one_across(input: Input, triangle: Triangle, corner: Int)
   claim input.is_drawn(Triangle { ..triangle, number: other })
     and hides_side(input.layout, triangle.number, corner, other)
 
-  unfold input.is_side_hidden(triangle, corner)
   prove every k in 0..input.triangles_in_shape(triangle.start) {
     k == other or not hides_side(input.layout, triangle.number, corner, k)
   } by {
@@ -318,25 +317,8 @@ proof fn listed_side_is_an_edge(
   claim has_edge(input.edges_of(triangles), from, to)
 
   (rest, last) = (triangles[..triangles.size - 1], triangles[triangles.size - 1])
-  (before, a, b, c) =
-    (input.edges_of(rest), input.edge(last, 0), input.edge(last, 1), input.edge(last, 2))
   model.edges_are_sides(input, rest)
   if last != triangle { listed_side_is_an_edge(input, rest, triangle, corner) }
-  edge_stays(before, a, from, to)
-  edge_stays(before + a, b, from, to)
-  edge_stays(before + a + b, c, from, to)
-}
-
-proof fn edge_stays(ends: [u32], more: [u32], from: u32, to: u32) {
-  require ends.size % 2 == 0
-  claim if has_edge(ends, from, to) or more == [from, to] { has_edge(ends + more, from, to) }
-
-  unfold has_edge(ends, from, to)
-  unfold has_edge(ends + more, from, to)
-  k = ends.size / 2
-  prove if more == [from, to] {
-    (ends + more)[2 * k] == from and (ends + more)[2 * k + 1] == to
-  }
 }
 
 proof fn positions_are_right(layout: Layout, number: Int, size: Int) {
