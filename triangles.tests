@@ -47,6 +47,12 @@ test "a vertex that no width can hold is refused" {
   expect translate(input, Options { ..strip, restart: :off }) fails :vertex_too_large
 }
 
+test "each refusal gives its own reason" {
+  expect "{Problem.too_many_indices}" == "the input has more than 4294967295 indices"
+  expect "{Problem.vertex_too_large}"
+    == "a triangle uses vertex 4294967295, which is the marker of the widest output"
+}
+
 test "the map counts the shapes and faces that gave no triangle" {
   input: List<u8> = [0, 1, 2, 0xff, 0xff, 3, 4, 0xff, 5, 5, 6, 7, 0xff]
   mesh = translate(input, strip)
