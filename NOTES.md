@@ -4,7 +4,7 @@
 - **Which vertex numbers decide the width?** Those in the output. A large number in a removed triangle, or in an unfinished face, doesn't widen it.
 - **Which marker must the output avoid?** The largest number of its own width (255, 65,535 or 4,294,967,295), since some renderers can't turn restarting off. That holds whatever the input's marker is.
 - **Which corner supplies the color?** The one in OpenGL's table of provoking vertices, by its first-vertex or its last-vertex convention. The caller names one convention for the input and one for the output.
-- **Is an edge that two shapes share listed once?** No. Edges are merged only within a shape, and by where their ends are in the input. Merging by vertex number would take a hash table or a sort.
+- **Is each edge listed only once?** No. Edges are merged only within a shape, and by where their ends are in the input. So one that two shapes share is listed twice, and so is one that a shape comes back to, as in the closed fan `0 1 2 3 1` or the turning strip `0 1 2 3 2 4`. That shows if lines are blended. Merging by vertex number would take a hash table or a sort.
 
 ## Rules that must always hold
 1. Every triangle faces the way that its face did.

@@ -33,7 +33,7 @@ demo/main.stet shows more. Build and run it with `stet build demo/main.stet -o t
 | A mesh's | Holds |
 |-|-|
 | `triangles` | Three vertex numbers for each triangle, as `:bits8`, `:bits16` or `:bits32` of a list. It has `width()`, `le_bytes()` and `to_u32()` |
-| `edges` | Two vertex numbers for each edge, at the same width, or none. The cut through a quadrilateral isn't an edge |
+| `edges` | Two vertex numbers for each edge, at the same width, or none. The cut through a quadrilateral isn't an edge. An edge is listed again if another shape has it, or its shape comes back to it |
 | `origin(triangle)` | The numbers of the shape and the face that a triangle came from |
 | `shapes` | Each shape's range of indices and its range of triangles |
 | `faces` | Each triangle's face number within its shape |

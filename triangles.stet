@@ -39,8 +39,9 @@ pub type Mesh {
   // Three vertex numbers for each triangle, in the order of the input.
   pub readonly triangles: Indices,
 
-  // With `wireframe`, two vertex numbers for each side of a face that's drawn, at the same width. A
-  // side that neighboring faces of a shape share is listed once.
+  // With `wireframe`, two vertex numbers for each side of a face that's drawn, at the same width.
+  // Sides are told apart by the places of their ends in the input, so two vertices can be joined
+  // more than once, as where a fan closes.
   pub readonly edges: Indices?,
 
   // One for each run of indices that a marker ends, even an empty one, and one for any indices

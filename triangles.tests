@@ -81,3 +81,20 @@ test "a wireframe doesn't show the stitch between two strips" {
   mesh = translate(input, Options { ..strip, wireframe: true })
   expect mesh.edges == :bits8([0, 1, 1, 2, 2, 0, 4, 3, 3, 5, 5, 4])
 }
+
+// NOTES.md asks the owner about this.
+test "a wireframe joins two vertices twice if a shape comes back to them" {
+  options = Options { topology: :fan, input_color: :last, output_color: :last, wireframe: true }
+  closed_fan: List<u8> = [0, 1, 2, 3, 1]
+  expect translate(closed_fan, options).edges == :bits8([0, 1, 1, 2, 2, 0, 2, 3, 3, 0, 3, 1, 1, 0])
+
+  // The second 2 makes the strip turn a corner.
+  turning: List<u8> = [0, 1, 2, 3, 2, 4]
+  expect translate(turning, Options { ..options, topology: :strip }).edges
+    == :bits8([0, 1, 1, 2, 2, 0, 1, 3, 3, 2, 2, 3, 3, 4, 4, 2])
+
+  // Each of these neighbors loses a half, and they share the side from 0 to 2.
+  pinched: List<u8> = [0, 1, 0, 2, 0, 3]
+  expect translate(pinched, Options { ..options, topology: :quad_strip }).edges
+    == :bits8([0, 1, 1, 2, 2, 0, 0, 2, 2, 3, 3, 0])
+}
