@@ -17,6 +17,7 @@
 
 ## Other rules
 - A quadrilateral is cut along the diagonal through its input color corner, so the two conventions cut separate quadrilaterals differently.
+- A quadrilateral that's folded flat, such as `0 1 0 2`, gives nothing if it's cut between its equal corners, and otherwise two triangles back to back.
 - Corners are repeated if they have the same vertex number. Vertices that are only in the same place aren't noticed.
 - Indices at the end of a shape that don't complete a face are ignored, as in OpenGL.
 - Shapes and faces that give no triangle still count in the map. Two markers in a row have an empty shape between them, but a marker at the very end doesn't start one.

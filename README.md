@@ -73,11 +73,12 @@ To time it yourself, run `stet build bench/scene.stet -o tmp/scene && tmp/scene`
 
 Reading a mesh never panics either, whatever number you give `origin`.
 
-It's also proved that a quadrilateral's two halves cover it without overlapping (faces.stet), and that `to_u32()` and `le_bytes()` keep every number (indices.stet).
+It's also proved that a quadrilateral's two halves have its four sides between them and meet along one cut (faces.stet), and that `to_u32()` and `le_bytes()` keep every number (indices.stet).
 
 **Where the proofs stop**
 - They're about the source. They take it that the compiler turns it into the right vector instructions, that std keeps its claims, and that work on several cores gives what it would on one.
 - They take OpenGL's definitions from faces.stet. Tests compare those with a plain version that's written separately.
+- They're about the order of corners, since the package never sees where a vertex is. Quadrilaterals have to be convex, as in OpenGL. If one isn't, its cut can fall outside it, and then one half faces backward and overlaps the other.
 - They say nothing about time or memory, or about whether the first guess at the width is a good one. A call can still run out of memory.
 
 **Tested**

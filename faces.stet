@@ -57,8 +57,8 @@ fn ring_from_color(topology: Topology, color: ColorCorner, face: Size) -> [Int; 
   }
 }
 
-// A quadrilateral's halves cover it and don't overlap. Each of its four sides is a side of just one
-// of them, and their third sides are the same cut, in opposite directions.
+// Each of a quadrilateral's four sides is a side of just one of its halves, and their third sides
+// are the same cut, in opposite directions. So if it's convex, they cover it and don't overlap.
 pub proof fn halves_cover_their_face(layout: Layout, face: Int) {
   require layout.topology is :quads | :quad_strip, face >= 0
 
