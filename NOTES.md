@@ -5,6 +5,8 @@
 - **Which marker must the output avoid?** The largest number of its own width (255, 65,535 or 4,294,967,295), since some renderers can't turn restarting off. That holds whatever the input's marker is.
 - **Which corner supplies the color?** The one in OpenGL's table of provoking vertices, by its first-vertex or its last-vertex convention. The caller names one convention for the input and one for the output.
 - **Is each edge listed only once?** No. Edges are merged only within a shape, and by where their ends are in the input. So one that two shapes share is listed twice, and so is one that a shape comes back to, as in the closed fan `0 1 2 3 1` or the turning strip `0 1 2 3 2 4`. That shows if lines are blended. Merging by vertex number would take a hash table or a sort.
+- **Does a run of markers belong in the map?** Yes. Each one after the first ends an empty shape, so a shape's number is the count of the markers before it. That takes 16 bytes for each, so 40 MB of 8-bit padding makes a map of 640 MB. Leaving empty shapes out would save that, but renumber the shapes after them.
+- **May a caller write code that's generic over the index type?** No, it needs a call for each of u8, u16 and u32. Exporting `IndexType` would allow it, but would also let in types that the proofs don't cover.
 
 ## Rules that must always hold
 1. Every triangle faces the way that its face did.

@@ -45,9 +45,10 @@ A call fails only with `:vertex_too_large`, if a triangle uses vertex 4,294,967,
 ## Speed
 The input is read once, in windows of 32 indices. Fixed shuffles line up the corners of up to 30 triangles, and comparing them gives a mask of those to keep. If that's all of them, one more fixed shuffle expands the window. Otherwise each byte of the mask picks a shuffle that packs the kept triangles. Edges are packed in the same way, and all the shuffles are worked out at build time.
 
-- The output's width is guessed from four indices. If the guess was wrong, the input is read again, so the call takes about twice as long.
+- The output's width is guessed from four indices. If the guess was wrong, the input is read again, so the call takes two or three times as long. A guess that's too wide also takes the memory of that wider output for a while.
 - A list of 262,144 or more 32-bit indices, with a 32-bit output, uses two cores, or three with a wireframe. That takes more CPU time, and `STET_CORES=1` turns it off.
-- A mesh's lists may have spare capacity, usually of under half their size plus 256 items.
+- A mesh's lists may have spare capacity, usually of under half their size plus 256 items. A list that outgrew its room can have as much again as it holds. That's common for `shapes` if they average under 32 indices, and can happen to any list past 16 million indices.
+- Each shape takes 16 bytes of the map, even an empty one. So cut off any markers that pad a buffer before you pass it.
 - The code is specialized for each layout and width. That adds 2 to 3.5 MB to a program, and about ten seconds to a fresh build.
 
 bench/scene.stet translates an old program's scene of about 10 million indices, in 20,304 calls. These are typical times for one pass on a shared Xeon server with four cores, where they vary by a quarter or more.
@@ -76,7 +77,7 @@ Reading a mesh never panics either, whatever number you give `origin`.
 It's also proved that a quadrilateral's two halves have its four sides between them and meet along one cut (faces.stet), and that `to_u32()` and `le_bytes()` keep every number (indices.stet).
 
 **Where the proofs stop**
-- They're about the source. They take it that the compiler turns it into the right vector instructions, that std keeps its claims, and that work on several cores gives what it would on one.
+- They're about the source. They take it that the compiler turns it into the right vector instructions and tables, that std keeps its claims, and that work on several cores gives what it would on one.
 - They take OpenGL's definitions from faces.stet. Tests compare those with a plain version that's written separately.
 - They're about the order of corners, since the package never sees where a vertex is. Quadrilaterals have to be convex, as in OpenGL. If one isn't, its cut can fall outside it, and then one half faces backward and overlaps the other.
 - They say nothing about time or memory, or about whether the first guess at the width is a good one. A call can still run out of memory.
