@@ -24,7 +24,7 @@ demo/main.stet shows more. Build and run it with `stet build demo/main.stet -o t
 
 | Option | Meaning |
 |-|-|
-| `topology` | `:strip`, `:fan`, `:quads` or `:quad_strip`, as OpenGL defines them |
+| `topology` | `:strip`, `:fan`, `:quads`, `:quad_strip` or plain `:triangles`, as OpenGL defines them |
 | `input_color` | Whether the `:first` or the `:last` corner colors a face of the input (its provoking vertex). OpenGL's default is `:last`. A fan's `:first` is the corner after its hub |
 | `output_color` | Where that corner goes in each triangle. Vulkan, Direct3D, Metal and WebGPU use `:first` |
 | `restart` | The index that starts a new shape: `:all_ones` (the default), `:number(n)` or `:off` |

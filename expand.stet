@@ -9,7 +9,9 @@ import ./faces { Layout, Topology }
 import ./indices { IndexType, narrowed, widened }
 import ./model { largest_of }
 import ./proofs/groups
-import ./shuffles { GroupLane, Plan, group_size, group_triangles, packed_end_lanes, window_size }
+import ./shuffles {
+  GroupLane, Plan, group_size, group_triangles, packed_end_lanes, per_group, window_size,
+}
 import ./windows { Job, Shape, Tail, Walk, Window }
 
 pub data Output<Out: IndexType> {
@@ -130,7 +132,7 @@ data Room { corners: Size, face_numbers: Size, edge_ends: Size, shapes: Size }
 // That's all that the input could make, and the last rows. Shapes are only guessed.
 inline fn room_for<In: IndexType>(job: Job<In>, part: Part) -> Room {
   size = min(job.input.size, most_reserved_for)
-  triangles = if job.plan.layout.topology is :quads { size / 2 } else { size }
+  triangles = if job.plan.layout.topology is :quads | :triangles { size / 2 } else { size }
   Room {
     corners: if part.has_corners { 3 * (triangles + window_size) } else { 0 },
     face_numbers: if part.has_map { triangles + window_size } else { 0 },
@@ -292,7 +294,7 @@ inline fn append_triangles<In: IndexType, Out: IndexType>(
         append_packed_faces(edit face_numbers, window, topology, plan, group)
       }
     }
-  } else if topology is :quads {
+  } else if topology is :quads | :triangles {
     if part.has_corners {
       append_corners<In, Out, window_size / 2>(edit corners, window, topology, plan)
     }
@@ -387,7 +389,7 @@ inline fn append_packed_corners<In: IndexType, Out: IndexType>(
   proved require plan.layout == input.layout, topology == plan.layout.topology
   claim corners == old corners + narrowed<Out>(input.corners_of(window.drawn_in(group)))
 
-  kept = window.kept_in(group)
+  kept = window.kept_in(topology, group)
   row = windows.load_group<In, Out>(window, topology, group)
   proof group_is_packed(window, group, kept)
   proof shuffle_picks<Out, shuffles.packed_corner_lanes>(
@@ -395,7 +397,7 @@ inline fn append_packed_corners<In: IndexType, Out: IndexType>(
     window.first_in(group),
     row,
     plan.packed_corners[kept],
-    shuffles.corner_lanes(plan.layout, kept, group_triangles),
+    shuffles.corner_lanes(plan.layout, kept, per_group(topology)),
   )
   append(edit corners, shuffle(row, plan.packed_corners[kept]), 3 * kept.count_ones())
 }
@@ -412,14 +414,14 @@ inline fn append_packed_faces<In: IndexType>(
   proved require plan.layout == input.layout, topology == plan.layout.topology
   claim face_numbers == old face_numbers + input.faces_of(window.drawn_in(group))
 
-  kept = window.kept_in(group)
+  kept = window.kept_in(topology, group)
   first_face =
-    window.first_face +% u32(group * group_triangles / faces.triangles_per_face(topology))
+    window.first_face +% u32(group * per_group(topology) / faces.triangles_per_face(topology))
   var numbers = [u32(0); group_triangles]
   for k in 0..group_triangles { numbers[k] = first_face +% u32(plan.packed_faces[kept][k]) }
 
   spec expected = input.faces_of(window.drawn_in(group))
-  spec lanes = shuffles.face_lanes(topology, kept, group_triangles)
+  spec lanes = shuffles.face_lanes(topology, kept, per_group(topology))
   proof group_is_packed(window, group, kept)
   proof model.faces_fit(input, window.first_in(group), window.count_in(group))
   prove first_face == u32.wrap(faces.face_of(topology, window.first_in(group).number)) by {
@@ -463,17 +465,17 @@ inline fn append_packed_edges<In: IndexType, Out: IndexType>(
   proved require plan.layout == input.layout, topology == plan.layout.topology
   claim edge_ends == old edge_ends + narrowed<Out>(input.edges_of(window.drawn_in(group)))
 
-  edges = window.edges_in(plan, group)
+  edges = window.edges_in(topology, plan, group)
   row = windows.load_group<In, Out>(window, topology, group)
   spec first = window.first_in(group)
-  spec kept = window.kept_in(group)
+  spec kept = window.kept_in(topology, group)
   proof group_is_packed(window, group, kept)
   proof shuffle_picks<Out, packed_end_lanes>(
     input,
     first,
     row,
     edges.ends,
-    shuffles.edge_lanes(plan.layout, kept, groups.is_joined(input, first), group_triangles),
+    shuffles.edge_lanes(plan.layout, kept, groups.is_joined(input, first), per_group(topology)),
   )
   append(edit edge_ends, shuffle(row, edges.ends), 2 * Int(edges.count))
 }

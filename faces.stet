@@ -7,6 +7,7 @@ pub table Topology | corners: Int | stride: Int {
   fan              | 3            | 1
   quads            | 4            | 4
   quad_strip       | 4            | 2
+  triangles        | 3            | 3
 }
 
 // Which corner supplies a face's color. Graphics APIs call it the provoking vertex.
@@ -20,13 +21,16 @@ pub fn triangles_per_face(topology: Topology) -> Int { topology.corners - 2 }
 // Returns the positions of the corners of a shape's triangle, given its number in the shape.
 pub fn triangle(layout: Layout, number: Size) -> [Int; 3] {
   spec topology = layout.topology
-  spec its_face = if topology is :strip | :fan { number } else { number / 2 }
+  spec its_face = if topology is :strip | :fan | :triangles { number } else { number / 2 }
 
   claim faces_front(topology, result)
   claim result[if layout.output_color is :first { 0 } else { 2 }]
     == provoking_vertex(topology, layout.input_color, its_face)
   claim every position in result { is_corner_of(topology, its_face, position) }
-  claim every corner in 0..3 { 0 <= result[corner] < 4 * (number / 2 + 1) }
+  claim every corner in 0..3 {
+    0 <= result[corner] <= provoking_vertex(topology, :last, its_face)
+  }
+
   claim every corner in 0..3 { result[corner] == position_of(layout, number, corner) }
 
   per_face = triangles_per_face(layout.topology)
@@ -54,6 +58,8 @@ fn ring_from_color(topology: Topology, color: ColorCorner, face: Size) -> [Int; 
     (:quads, :last) => [at + 3, at, at + 1, at + 2]
     (:quad_strip, :first) => [at, at + 1, at + 3, at + 2]
     (:quad_strip, :last) => [at + 3, at + 2, at, at + 1]
+    (:triangles, :first) => [at, at + 1, at + 2, at]
+    (:triangles, :last) => [at + 2, at, at + 1, at + 2]
   }
 }
 
@@ -82,12 +88,15 @@ pub spec fn position_of(layout: Layout, number: Int, corner: Int) -> Int {
   face = face_of(layout.topology, number)
   turn = if layout.output_color is :first { corner } else { (corner + 1) % 3 }
   place = color_place(layout, face) + turn
-  if layout.topology is :strip | :fan { return around(layout.topology, face, place % 3) }
+  if layout.topology is :strip | :fan | :triangles {
+    return around(layout.topology, face, place % 3)
+  }
+
   around(layout.topology, face, (place + if turn == 0 { 0 } else { number % 2 }) % 4)
 }
 
 pub spec fn face_of(topology: Topology, number: Int) -> Int {
-  if topology is :strip | :fan { number } else { number / 2 }
+  if topology is :strip | :fan | :triangles { number } else { number / 2 }
 }
 
 // How many triangles the complete faces of a shape of `size` indices are cut into.
@@ -96,6 +105,7 @@ pub spec fn triangle_count(topology: Topology, size: Int) -> Int {
     :strip | :fan => max(size - 2, 0)
     :quads => 2 * (size / 4)
     :quad_strip => 2 * max(size / 2 - 1, 0)
+    :triangles => size / 3
   }
 }
 
@@ -130,6 +140,7 @@ spec fn around(topology: Topology, face: Int, k: Int) -> Int {
     :fan => if k == 0 { 0 } else { face + k }
     :quads => 4 * face + k
     :quad_strip => if k < 2 { 2 * face + k } else { 2 * face + 5 - k }
+    :triangles => 3 * face + k
   }
 }
 
@@ -151,6 +162,7 @@ pub spec fn provoking_vertex(topology: Topology, color: ColorCorner, face: Int) 
     :fan => if color is :first { face + 1 } else { face + 2 }
     :quads => if color is :first { 4 * face } else { 4 * face + 3 }
     :quad_strip => if color is :first { 2 * face } else { 2 * face + 3 }
+    :triangles => if color is :first { 3 * face } else { 3 * face + 2 }
   }
 }
 
@@ -160,6 +172,7 @@ pub spec fn is_corner_of(topology: Topology, face: Int, position: Int) -> Bool {
     :fan => position == 0 or face + 1 <= position <= face + 2
     :quads => 4 * face <= position <= 4 * face + 3
     :quad_strip => 2 * face <= position <= 2 * face + 3
+    :triangles => 3 * face <= position <= 3 * face + 2
   }
 }
 

@@ -267,6 +267,7 @@ spec fn across(layout: Layout, number: Int, corner: Int) -> Int {
       number + rung_distance
     }
     :quads | :quad_strip => if number % 2 == 0 { number + 1 } else { number - 1 }
+    :triangles => number  // They share no sides.
   }
 }
 

@@ -12,7 +12,8 @@ import ./faces { ColorCorner, Layout, Topology, face_of, position_of }
 
 pub const window_size = 32
 
-// The sizes of a group, which is the part of a window that one byte of its mask stands for.
+// The most that a group can have. It's the part of a window that up to a byte of its mask stands
+// for.
 pub const group_triangles = 8
 pub const group_size = 16
 const set_count = 1 << group_triangles
@@ -21,7 +22,7 @@ const set_count = 1 << group_triangles
 pub const packed_corner_lanes = 32
 pub const packed_end_lanes = 48
 
-const layout_count = 16
+const layout_count = 20
 
 pub type GroupLane = u8 where it < group_size
 
@@ -43,7 +44,7 @@ pub type Plan {
   pub readonly layout: Layout,
 
   // The seam is the side that a group or a window shares with the one before it, and is in lanes 0
-  // and 1. The triangle across it is this far back. It's 0 for quadrilaterals that share no sides.
+  // and 1. The triangle across it is this far back. It's 0 for faces that share no sides.
   pub readonly seam_distance: SeamDistance,
 
   // How many of a window's triangles are complete if its shape has n indices left, for each n. The
@@ -64,16 +65,16 @@ pub type Plan {
     count == faces.triangle_count(@layout.topology, min(size, window_size))
   }
   claim every set, picks in @packed_corners {
-    begins_with(picks, corner_lanes(@layout, set, group_triangles))
+    begins_with(picks, corner_lanes(@layout, set, per_group(@layout.topology)))
   }
   claim every set, picks in @packed_faces {
-    begins_with(picks, face_lanes(@layout.topology, set, group_triangles))
+    begins_with(picks, face_lanes(@layout.topology, set, per_group(@layout.topology)))
   }
   claim every set, edges in @packed_edges[0] {
-    lists(edges, edge_lanes(@layout, set, false, group_triangles))
+    lists(edges, edge_lanes(@layout, set, false, per_group(@layout.topology)))
   }
   claim every set, edges in @packed_edges[1] {
-    lists(edges, edge_lanes(@layout, set, @seam_distance > 0, group_triangles))
+    lists(edges, edge_lanes(@layout, set, @seam_distance > 0, per_group(@layout.topology)))
   }
 
 const layouts: List<Layout> = Topology.all.flat_map(topology => {
@@ -112,6 +113,7 @@ pub inline fn with_topology<R: Any>(topology: Topology, f: fn(Topology) -> R) ->
     :fan => f(:fan)
     :quads => f(:quads)
     :quad_strip => f(:quad_strip)
+    :triangles => f(:triangles)
   }
 }
 
@@ -124,12 +126,17 @@ pub inline fn with_color<R: Any>(color: ColorCorner, f: fn(ColorCorner) -> R) ->
 
 // How many indices there are from the start of one window to the start of the next.
 pub inline fn window_step(topology: Topology) -> Size {
-  window_size - topology.corners + topology.stride
+  triangles_within(topology, window_size) / faces.triangles_per_face(topology) * topology.stride
 }
 
 // The same for groups.
 pub inline fn group_step(topology: Topology) -> Size {
-  group_triangles / faces.triangles_per_face(topology) * topology.stride
+  per_group(topology) / faces.triangles_per_face(topology) * topology.stride
+}
+
+// How many triangles a group has. Only five plain ones fit in its lanes.
+pub inline fn per_group(topology: Topology) -> Size {
+  if topology is :triangles { group_size / 3 } else { group_triangles }
 }
 
 fn make_expansions() -> [Expansion; layout_count] {
@@ -158,20 +165,23 @@ fn make_plan(layout: Layout) -> Plan {
   var with_seam = [PackedEdges {}; set_count], without_seam = [PackedEdges {}; set_count]
   for set in 0..set_count {
     invariant every done in 0..set {
-      begins_with(packed_corners[done], corner_lanes(layout, done, group_triangles))
+      begins_with(packed_corners[done], corner_lanes(layout, done, per_group(layout.topology)))
     }
 
     invariant every done in 0..set {
-      begins_with(packed_faces[done], face_lanes(layout.topology, done, group_triangles))
+      begins_with(packed_faces[done], face_lanes(layout.topology, done, per_group(layout.topology)))
     }
 
     invariant every done in 0..set {
-      lists(with_seam[done], edge_lanes(layout, done, false, group_triangles))
+      lists(with_seam[done], edge_lanes(layout, done, false, per_group(layout.topology)))
     }
 
     // The second table of edges leaves out the seam, if the layout has one.
     invariant every done in 0..set {
-      lists(without_seam[done], edge_lanes(layout, done, seam_distance > 0, group_triangles))
+      lists(
+        without_seam[done],
+        edge_lanes(layout, done, seam_distance > 0, per_group(layout.topology)),
+      )
     }
 
     packed_corners[set] = pack_corners(group, u8(set))
@@ -197,7 +207,7 @@ type Group {
   lanes: [[GroupLane; 3]; group_triangles],
   hidden_by: [[u8; 3]; group_triangles],
 }
-  claim every number in 0..group_triangles {
+  claim every number in 0..per_group(@layout.topology) {
     describes(@layout, number, @lanes[number], @hidden_by[number])
   }
 
@@ -205,7 +215,7 @@ fn make_group(layout: Layout) -> Group {
   claim result.layout == layout
 
   var lanes = [[GroupLane(0); 3]; group_triangles], hidden_by = [[u8(0); 3]; group_triangles]
-  for number in 0..group_triangles {
+  for number in 0..per_group(layout.topology) {
     [a, b, c] = faces.triangle(layout, number)
     lanes[number] = [GroupLane(a), GroupLane(b), GroupLane(c)]
     hidden_by[number] = [
@@ -238,7 +248,7 @@ fn hides(layout: Layout, number: GroupTriangle, corner: Corner, other: Size) -> 
 
 pub fn seam_distance_of(layout: Layout) -> SeamDistance {
   match (layout.topology, layout.input_color) {
-    (:quads, _) => 0
+    (:quads | :triangles, _) => 0
     (:quad_strip, :last) => 2
     else => 1
   }
@@ -247,10 +257,10 @@ pub fn seam_distance_of(layout: Layout) -> SeamDistance {
 fn pack_corners(group: Group, set: u8) -> PackedCorners {
   spec layout = group.layout
 
-  claim begins_with(result, corner_lanes(layout, set, group_triangles))
+  claim begins_with(result, corner_lanes(layout, set, per_group(layout.topology)))
 
   var lanes = [GroupLane(0); packed_corner_lanes], size = 0
-  for number in 0..group_triangles {
+  for number in 0..per_group(group.layout.topology) {
     invariant size == corner_lanes(layout, set, number).size
       and begins_with(lanes, corner_lanes(layout, set, number))
 
@@ -266,10 +276,10 @@ fn pack_corners(group: Group, set: u8) -> PackedCorners {
 }
 
 fn pack_faces(topology: Topology, set: u8) -> [u8; group_triangles] {
-  claim begins_with(result, face_lanes(topology, set, group_triangles))
+  claim begins_with(result, face_lanes(topology, set, per_group(topology)))
 
   var lanes = [u8(0); group_triangles], size = 0
-  for number in 0..group_triangles {
+  for number in 0..per_group(topology) {
     invariant size == face_lanes(topology, set, number).size
       and begins_with(lanes, face_lanes(topology, set, number))
 
@@ -285,10 +295,10 @@ fn pack_faces(topology: Topology, set: u8) -> [u8; group_triangles] {
 fn pack_edges(group: Group, set: u8, is_seam_listed: Bool) -> PackedEdges {
   spec layout = group.layout
 
-  claim lists(result, edge_lanes(layout, set, is_seam_listed, group_triangles))
+  claim lists(result, edge_lanes(layout, set, is_seam_listed, per_group(layout.topology)))
 
   var edges = PackedEdges {}
-  for number in 0..group_triangles {
+  for number in 0..per_group(group.layout.topology) {
     if not is_member(set, number) { continue }
     spec before = edge_lanes(layout, set, is_seam_listed, number)
     for corner in 0..3 {

@@ -9,7 +9,7 @@ import ./model { Input, largest_of }
 import ./shuffles
 import ./windows { Job }
 
-// `:strip`, `:fan`, `:quads` or `:quad_strip`, as OpenGL defines them.
+// `:strip`, `:fan`, `:quads`, `:quad_strip` or plain `:triangles`, as OpenGL defines them.
 pub type Topology = faces.Topology
 
 // `:first` or `:last`. OpenGL colors a face by its last corner unless it's told otherwise, and

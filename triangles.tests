@@ -82,7 +82,6 @@ test "a wireframe doesn't show the stitch between two strips" {
   expect mesh.edges == :bits8([0, 1, 1, 2, 2, 0, 4, 3, 3, 5, 5, 4])
 }
 
-// NOTES.md asks the owner about this.
 test "a wireframe joins two vertices twice if a shape comes back to them" {
   options = Options { topology: :fan, input_color: :last, output_color: :last, wireframe: true }
   closed_fan: List<u8> = [0, 1, 2, 3, 1]
@@ -97,4 +96,21 @@ test "a wireframe joins two vertices twice if a shape comes back to them" {
   pinched: List<u8> = [0, 1, 0, 2, 0, 3]
   expect translate(pinched, Options { ..options, topology: :quad_strip }).edges
     == :bits8([0, 1, 1, 2, 2, 0, 0, 2, 2, 3, 3, 0])
+}
+
+test "plain triangles follow the rules for markers, repeated corners and unfinished faces" {
+  input: List<u16> = [0, 1, 2, 3, 3, 4, 2, 1, 5, 6, 0xffff, 7, 8, 9]
+  options = Options {
+    topology: :triangles,
+    input_color: :last,
+    output_color: :first,
+    wireframe: true,
+  }
+
+  mesh = translate(input, options)
+  expect mesh.triangles == :bits8([2, 0, 1, 5, 2, 1, 9, 7, 8])
+  expect mesh.edges == :bits8([2, 0, 0, 1, 1, 2, 5, 2, 2, 1, 1, 5, 9, 7, 7, 8, 8, 9])
+  expect mesh.origin(0) == Origin { shape: 0, face: 0 }
+  expect mesh.origin(1) == Origin { shape: 0, face: 2 }
+  expect mesh.origin(2) == Origin { shape: 1, face: 0 }
 }

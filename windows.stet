@@ -8,7 +8,7 @@ import ./faces { ColorCorner, Layout, Topology }
 import ./indices { IndexType, widened }
 import ./model { Input, Triangle, largest_of }
 import ./proofs/groups { after, lane_vertex, marks_drawn }
-import ./shuffles { PackedEdges, Plan, group_size, group_triangles, window_size }
+import ./shuffles { PackedEdges, Plan, group_size, per_group, window_size }
 
 // Positions in the input are kept in 32 bits, as a draw call's count is.
 pub const max_indices = 0xffff_ffff
@@ -58,7 +58,7 @@ pub type Window<In: IndexType> {
   pub readonly input: ProofOnly<Input>,
   pub readonly first: ProofOnly<Triangle>,
 } where indices.size == reach
-  claim groups.is_aligned(@first), @input.indices.size <= max_indices
+  claim groups.is_aligned(@input.layout.topology, @first), @input.indices.size <= max_indices
   claim shows(
     @input,
     @indices,
@@ -306,7 +306,8 @@ inline fn without_repeats<In: IndexType>(
   _first: ProofOnly<Triangle>,
 ) -> u32 {
   require count <= window_size
-  proved require groups.is_aligned(_first), groups.cuts_alike(_input.layout, layout)
+  proved require groups.is_aligned(layout.topology, _first),
+    groups.cuts_alike(_input.layout, layout)
   proved require count
     == min(per_window(_input), max(_input.triangles_in_shape(_first.start) - _first.number, 0))
   proved require every k in 0..window_size { row[k].widen() == lane_vertex(_input, _first, k) }
@@ -370,7 +371,7 @@ inline fn corners<In: IndexType>(
 inline fn all_differ<In: IndexType>(a: In, b: In, c: In) -> Bool { (a != b) & (b != c) & (c != a) }
 
 pub inline fn group_count(topology: Topology) -> Size {
-  claim result == if topology is :quads { 2 } else { 4 }
+  claim result == if topology is :quads | :triangles { 2 } else { 4 }
 
   window_size / shuffles.group_step(topology)
 }
@@ -394,28 +395,33 @@ pub inline fn load_group<In: IndexType, Out: IndexType>(
 }
 
 // Returns the part of `kept` that belongs to a group.
-pub inline fn Window.kept_in(self, group: Size) -> u8 {
+pub inline fn Window.kept_in(self, topology: Topology, group: Size) -> u8 {
   require group < 4
-  proved require @has_group(group)
+  proved require @has_group(group), topology == @input.layout.topology
   claim marks_drawn(@input, @first_in(group), @count_in(group), result)
 
-  u8.wrap(@kept >> (group * group_triangles))
+  u8.wrap(@kept >> (group * per_group(topology))) & u8((1 << per_group(topology)) - 1)
 }
 
-pub inline fn Window.edges_in(self, plan: Plan, group: Size) -> read PackedEdges {
+pub inline fn Window.edges_in(
+  self,
+  topology: Topology,
+  plan: Plan,
+  group: Size,
+) -> read PackedEdges {
   from plan
   require group < 4
-  proved require @has_group(group), plan.layout == @input.layout
+  proved require @has_group(group), plan.layout == @input.layout, topology == plan.layout.topology
   claim shuffles.lists(
     result,
     shuffles.edge_lanes(
       plan.layout,
-      @kept_in(group),
+      @kept_in(topology, group),
       groups.is_joined(@input, @first_in(group)),
-      group_triangles,
+      per_group(topology),
     ),
   )
 
   joined = (u64(@kept) << plan.seam_distance) | u64(Int(@is_joined))
-  plan.packed_edges[(joined >> (group * group_triangles)) & 1][@kept_in(group)]
+  plan.packed_edges[(joined >> (group * per_group(topology))) & 1][@kept_in(topology, group)]
 }

@@ -57,7 +57,7 @@ proof fn group_follows<In: IndexType, Out: IndexType>(window: Window<In>, group:
   claim narrowed<Out>(input.edges_of(both))
     == narrowed<Out>(input.edges_of(before)) + narrowed<Out>(input.edges_of(own))
 
-  model.drawn_joins(input, window.first, group * group_triangles, window.count_in(group))
+  model.drawn_joins(input, window.first, window.count_before(group), window.count_in(group))
   lists_grow<Out>(input, before, own)
 }
 
@@ -69,19 +69,19 @@ proof fn group_is_packed<In: IndexType>(window: Window<In>, group: Int, set: u8)
   spec layout = input.layout
   claim set.count_ones() == drawn.size
   claim input.corners_of(drawn)
-    == groups.picked(input, first, shuffles.corner_lanes(layout, set, group_triangles))
+    == groups.picked(input, first, shuffles.corner_lanes(layout, set, per_group(layout.topology)))
   claim input.faces_of(drawn) == groups.faces_from(
     layout.topology,
     first,
-    shuffles.face_lanes(layout.topology, set, group_triangles),
+    shuffles.face_lanes(layout.topology, set, per_group(layout.topology)),
   )
   claim input.edges_of(drawn) == groups.picked(
     input,
     first,
-    shuffles.edge_lanes(layout, set, groups.is_joined(input, first), group_triangles),
+    shuffles.edge_lanes(layout, set, groups.is_joined(input, first), per_group(layout.topology)),
   )
 
-  groups.group_is_packed(input, first, window.count_in(group), set, group_triangles)
+  groups.group_is_packed(input, first, window.count_in(group), set, per_group(layout.topology))
   groups.count_is_drawn(input, first, window.count_in(group), set)
 }
 

@@ -8,13 +8,22 @@ import ../shuffles {
 }
 
 // A window or a group can start at such a triangle.
-pub spec fn is_aligned(first: Triangle) -> Bool {
-  first.start >= 0 and first.number >= 0 and first.number % 2 == 0
+pub spec fn is_aligned(topology: Topology, first: Triangle) -> Bool {
+  first.start >= 0 and first.number >= 0 and is_whole_pattern(topology, first.number)
+}
+
+// Flips and halves come in pairs, and plain triangles have neither.
+pub spec fn is_whole_pattern(topology: Topology, count: Int) -> Bool {
+  topology is :triangles or count % 2 == 0
 }
 
 // Where in its shape the window or the group starts that has this triangle first.
 pub spec fn offset_of(topology: Topology, number: Int) -> Int {
-  if topology is :quads { 2 * number } else { number }
+  match topology {
+    :strip | :fan | :quad_strip => number
+    :quads => 2 * number
+    :triangles => 3 * number
+  }
 }
 
 spec fn lane_position(topology: Topology, number: Int, lane: Int) -> Int {
@@ -46,7 +55,7 @@ pub spec fn is_joined(input: Input, first: Triangle) -> Bool {
 }
 
 pub proof fn pattern_repeats(layout: Layout, first: Int, k: Int, corner: Int) {
-  require first >= 0, first % 2 == 0, k >= 0, 0 <= corner < 3
+  require first >= 0, is_whole_pattern(layout.topology, first), k >= 0, 0 <= corner < 3
   claim position_of(layout, first + k, corner)
     == lane_position(layout.topology, first, position_of(layout, k, corner))
 
@@ -54,7 +63,7 @@ pub proof fn pattern_repeats(layout: Layout, first: Int, k: Int, corner: Int) {
 }
 
 pub proof fn lanes_hold_corners(input: Input, first: Triangle, k: Int) {
-  require is_aligned(first), k >= 0
+  require is_aligned(input.layout.topology, first), k >= 0
   claim every corner in 0..3 {
     input.vertex(after(first, k), corner)
       == lane_vertex(input, first, position_of(input.layout, k, corner))
@@ -62,7 +71,7 @@ pub proof fn lanes_hold_corners(input: Input, first: Triangle, k: Int) {
 }
 
 proof fn hiding_repeats(layout: Layout, first: Int, k: Int, corner: Int, other: Int) {
-  require first >= 0, first % 2 == 0, k >= 0, 0 <= corner < 3, other >= 0
+  require first >= 0, is_whole_pattern(layout.topology, first), k >= 0, 0 <= corner < 3, other >= 0
   claim hides_side(layout, first + k, corner, first + other) == hides_side(layout, k, corner, other)
 
   prove every c in 0..3 {
@@ -82,13 +91,16 @@ proof fn hiding_repeats(layout: Layout, first: Int, k: Int, corner: Int, other: 
 
 // Of the triangles before a group, only the one across the seam shares a side with it.
 proof fn only_seam_is_shared(layout: Layout, first: Int, k: Int, corner: Int, other: Int) {
-  require first % 2 == 0, k >= 0, 0 <= corner < 3, 0 <= other < first
+  require is_whole_pattern(layout.topology, first), k >= 0, 0 <= corner < 3, 0 <= other < first
   claim hides_side(layout, first + k, corner, other)
     == (other == first - seam_distance_of(layout) and is_seam(layout, k, corner))
 }
 
 proof fn hides_alike(input: Input, first: Triangle, count: Int, set: u8, k: Int, corner: Int) {
-  require is_aligned(first), count % 2 == 0, 0 <= k < count <= group_triangles, 0 <= corner < 3
+  require is_aligned(input.layout.topology, first),
+    is_whole_pattern(input.layout.topology, count),
+    0 <= k < count <= group_triangles,
+    0 <= corner < 3
   require marks_drawn(input, first, count, set)
   claim input.is_side_hidden(after(first, k), corner)
     == is_hidden(input.layout, set, is_joined(input, first), k, corner)
@@ -131,8 +143,8 @@ pub spec fn faces_from(topology: Topology, first: Triangle, lanes: [Int]) -> [In
 
 // A group's byte of the mask picks just what the model has for its triangles.
 pub proof fn group_is_packed(input: Input, first: Triangle, count: Int, set: u8, n: Int) {
-  require is_aligned(first),
-    count % 2 == 0,
+  require is_aligned(input.layout.topology, first),
+    is_whole_pattern(input.layout.topology, count),
     0 <= count <= group_triangles,
     0 <= n <= group_triangles
   require marks_drawn(input, first, count, set)
@@ -193,7 +205,8 @@ proof fn ones_are_bits(mask: u32) { claim mask.count_ones() == bits_below(mask, 
 
 // Whether the two have the same triangles, though perhaps with their corners turned.
 pub spec fn cuts_alike(a: Layout, b: Layout) -> Bool {
-  a.topology == b.topology and (a.topology is :strip | :fan or a.input_color == b.input_color)
+  a.topology == b.topology
+    and (a.topology is :strip | :fan | :triangles or a.input_color == b.input_color)
 }
 
 proof fn corners_are_turned(a: Layout, b: Layout, k: Int) {
@@ -218,7 +231,7 @@ pub proof fn lanes_decide(
   b: u32,
   c: u32,
 ) {
-  require is_aligned(first), k >= 0, cuts_alike(input.layout, layout)
+  require is_aligned(input.layout.topology, first), k >= 0, cuts_alike(input.layout, layout)
   require first.number + k < input.triangles_in_shape(first.start)
   require a == lane_vertex(input, first, position_of(layout, k, 0))
   require b == lane_vertex(input, first, position_of(layout, k, 1))
@@ -275,7 +288,7 @@ pub proof fn whole_is_expanded(input: Input, first: Triangle, count: Int) {
   spec drawn = input.drawn_from(first, count)
   spec topology = input.layout.topology
 
-  require is_aligned(first), count >= 0
+  require is_aligned(input.layout.topology, first), count >= 0
   require every k, triangle in input.drawn_from(first, count) { triangle == after(first, k) }
 
   claim drawn.size <= count

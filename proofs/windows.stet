@@ -14,7 +14,11 @@ pub spec fn Job.model(self) -> Input {
 pub spec fn Walk.next(self, input: Input) -> Triangle {
   Triangle {
     start: @start,
-    number: if input.layout.topology is :quads { (@at - @start) / 2 } else { @at - @start },
+    number: match input.layout.topology {
+      :strip | :fan | :quad_strip => @at - @start
+      :quads => (@at - @start) / 2
+      :triangles => (@at - @start) / 3
+    },
   }
 }
 
@@ -35,14 +39,19 @@ pub spec fn Walk.is_in_step(self, input: Input) -> Bool {
   } else {
     @at == @start and @at <= size + 1
   })
-    and (@at - @start) % (if input.layout.topology is :quads { 4 } else { 2 }) == 0
+    and groups.is_aligned(input.layout.topology, @next(input))
+    and @at - @start == groups.offset_of(input.layout.topology, @next(input).number)
     and @is_joined == groups.is_joined(input, @next(input))
     and @first_triangle == input.drawn_before(@start).size
     and @end_triangle == @done(input).size
 }
 
 pub spec fn per_window(input: Input) -> Int {
-  if input.layout.topology is :quads { 16 } else { 30 }
+  match input.layout.topology {
+    :strip | :fan | :quad_strip => 30
+    :quads => 16
+    :triangles => 10
+  }
 }
 
 pub spec fn drawn_in_window(input: Input, first: Triangle) -> [Triangle] {
@@ -79,11 +88,16 @@ pub spec fn has_shapes(input: Input, shapes: [Shape], end: Int) -> Bool {
   input.begins_with_shapes(shapes) and model.next_start(shapes) == end
 }
 
-pub spec fn Window.first_in(self, group: Int) -> Triangle { after(@first, group * group_triangles) }
+// How many of the window's triangles come before a group.
+pub spec fn Window.count_before(self, group: Int) -> Int {
+  if @input.layout.topology is :triangles { 5 * group } else { 8 * group }
+}
+
+pub spec fn Window.first_in(self, group: Int) -> Triangle { after(@first, @count_before(group)) }
 
 // A window's last group may have fewer triangles than the others.
 pub spec fn Window.count_in(self, group: Int) -> Int {
-  min(group_triangles, per_window(@input) - group * group_triangles)
+  min(per_group(@input.layout.topology), per_window(@input) - @count_before(group))
 }
 
 pub spec fn Window.drawn_in(self, group: Int) -> [Triangle] {
@@ -91,11 +105,11 @@ pub spec fn Window.drawn_in(self, group: Int) -> [Triangle] {
 }
 
 pub spec fn Window.drawn_before(self, group: Int) -> [Triangle] {
-  @input.drawn_from(@first, min(group * group_triangles, per_window(@input)))
+  @input.drawn_from(@first, min(@count_before(group), per_window(@input)))
 }
 
 pub spec fn Window.has_group(self, group: Int) -> Bool {
-  0 <= group * group_triangles < per_window(@input)
+  0 <= @count_before(group) < per_window(@input)
 }
 
 pub proof fn walk_ends(input: Input, walk: Walk, shapes: [Shape]) {

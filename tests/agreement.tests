@@ -197,3 +197,19 @@ test "one large vertex in each place, whether or not it's drawn" {
     expect_agreement(input, Options { ..options, restart: :number(99) })
   }
 }
+
+// A window has ten plain triangles, in two groups.
+test "every set of plain triangles that a window could lose" {
+  options = Options {
+    topology: :triangles,
+    input_color: :last,
+    output_color: :first,
+    wireframe: true,
+  }
+
+  for lost in 0..1 << 11 {
+    input =
+      List.filled_by(33, at => u32(if at % 3 == 1 { at - ((lost >> (at / 3)) & 1) } else { at }))
+    expect_agreement_as(input, options, 0xffff_ffff, () => triangles.translate(input, options))
+  }
+}

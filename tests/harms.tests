@@ -40,6 +40,7 @@ fn point(topology: Topology, position: Int) -> (Int, Int) {
     :strip | :quad_strip => (position / 2, -(position % 2))
     :fan => if position == 0 { (0, 0) } else { (1, position) }
     :quads => (2 * (position / 4) + [0, 1, 1, 0][position % 4], position % 4 / 2)
+    :triangles => (2 * (position / 3) + [0, 1, 0][position % 3], position % 3 / 2)
   }
 }
 

@@ -28,6 +28,7 @@ fn ring(options: Options, face: Int) -> List<Int> {
     :fan => ([0, face + 1, face + 2], 1, 2)
     :quads => ([4 * face, 4 * face + 1, 4 * face + 2, 4 * face + 3], 0, 3)
     :quad_strip => ([2 * face, 2 * face + 1, 2 * face + 3, 2 * face + 2], 0, 2)
+    :triangles => ([3 * face, 3 * face + 1, 3 * face + 2], 0, 2)
   }
 
   color = if options.input_color is :first { first } else { last }

@@ -69,6 +69,7 @@ pub fn faces(topology: Topology, color: ColorCorner, size: Int) -> List<Face> {
       :fan => [0, i + 1, i + 2]
       :quads => [4 * i, 4 * i + 1, 4 * i + 2, 4 * i + 3]
       :quad_strip => [2 * i, 2 * i + 1, 2 * i + 3, 2 * i + 2]
+      :triangles => [3 * i, 3 * i + 1, 3 * i + 2]
     }
 
     if corners.any(position => position >= size) { break }
