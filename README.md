@@ -29,6 +29,7 @@ demo/main.stet shows more. Build and run it with `stet build demo/main.stet -o t
 | `output_color` | Where that corner goes in each triangle. Vulkan, Direct3D, Metal and WebGPU use `:first` |
 | `restart` | The index that starts a new shape: `:all_ones` (the default), `:number(n)` or `:off` |
 | `wireframe` | Whether to list edges. The default is false |
+| `least_width` | The narrowest output that you allow: `:bits8` (the default), `:bits16` or `:bits32` |
 
 | A mesh's | Holds |
 |-|-|
@@ -38,7 +39,7 @@ demo/main.stet shows more. Build and run it with `stet build demo/main.stet -o t
 | `shapes` | Each shape's range of indices and its range of triangles |
 | `faces` | Each triangle's face number within its shape |
 
-The width is 8 bits if the output's vertex numbers are all at most 254, 16 bits up to 65,534, and otherwise 32 bits, so none of them can be taken for a marker. Some renderers can't read 8-bit indices, and need `to_u32()`.
+The width is 8 bits if the output's vertex numbers are all at most 254, 16 bits up to 65,534, and otherwise 32 bits, so none of them can be taken for a marker. It's never below `least_width`, even for an empty output. Most renderers can't read 8-bit indices, so ask for `:bits16`.
 
 A call fails only with `:vertex_too_large`, if a triangle uses vertex 4,294,967,295, or with `:too_many_indices`, if the input has more indices than that.
 

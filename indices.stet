@@ -7,16 +7,17 @@ pub table Width | bytes: Int | marker: u32 {
   bits32        | 4          | 0xffff_ffff
 }
 
-// Returns the narrowest width whose marker is above `largest_vertex`.
-pub fn narrowest_width(largest_vertex: u32) -> Width? {
+// Returns the narrowest width, from `least` up, whose marker is above `largest_vertex`.
+pub fn narrowest_width(largest_vertex: u32, least: Width = :bits8) -> Width? {
   claim (result is none) == (largest_vertex == 4_294_967_295)
   claim if result is some(width) {
     every other: Width {
-      (largest_vertex < 256.power(other.bytes) - 1) == (other.bytes >= width.bytes)
+      (other.bytes >= least.bytes and largest_vertex < 256.power(other.bytes) - 1)
+        == (other.bytes >= width.bytes)
     }
   }
 
-  Width.all.first_where(width => largest_vertex < width.marker)
+  Width.all.first_where(width => width.bytes >= least.bytes and largest_vertex < width.marker)
 }
 
 // The types that an index can have: u8, u16 and u32.

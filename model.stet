@@ -3,7 +3,7 @@
 part proofs/model
 
 import ./faces { Layout, face_of, position_of, triangle_count }
-import ./indices
+import ./indices { Width }
 import ./triangles { Mesh, Shape }
 
 // A call's arguments, with each index widened to 32 bits.
@@ -13,11 +13,13 @@ pub spec data Input { indices: [u32], marker: u32?, layout: Layout }
 pub spec data Triangle { start: Int, number: Int }
 
 // Whether a mesh is exactly what an input should give.
-pub spec fn is_translation(mesh: Mesh, input: Input, has_wireframe: Bool) -> Bool {
-  indices.narrowest_width(largest_of(input.corners_of(input.drawn()))) == mesh.triangles.width()
+pub spec fn is_translation(mesh: Mesh, input: Input, has_wireframe: Bool, least: Width) -> Bool {
+  indices.narrowest_width(largest_of(input.corners_of(input.drawn())), least)
+      == mesh.triangles.width()
     and has_contents(mesh, input, has_wireframe)
 }
 
+// The same, at whatever width.
 pub spec fn has_contents(mesh: Mesh, input: Input, has_wireframe: Bool) -> Bool {
   drawn = input.drawn()
   mesh.triangles.numbers() == input.corners_of(drawn)

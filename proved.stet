@@ -3,7 +3,7 @@
 
 import ./faces { Layout, face_of, hides_side, is_corner_of, position_of, shares_side }
 import ./indices { Width }
-import ./model { Input, Triangle, is_translation }
+import ./model { Input, Triangle, has_contents, is_translation }
 import ./triangles { Mesh, Options }
 
 // A generic function is proved for the types that it's given, so these give it all three.
@@ -14,7 +14,7 @@ pub fn translate_u32(input: [u32], options: Options) -> Mesh { triangles.transla
 // Rules 1 and 2. A mesh's triangle has three corners of its face, in an order that keeps its
 // facing, with the color corner where the renderer looks for it.
 pub proof fn keeps_facing_and_color(mesh: Mesh, input: Input, has_wireframe: Bool, number: Int) {
-  require is_translation(mesh, input, has_wireframe), 0 <= number < mesh.faces.size
+  require has_contents(mesh, input, has_wireframe), 0 <= number < mesh.faces.size
 
   spec (layout, triangle, face) = (input.layout, input.drawn()[number], mesh.faces[number])
   spec positions = [
@@ -39,7 +39,7 @@ pub proof fn keeps_facing_and_color(mesh: Mesh, input: Input, has_wireframe: Boo
 // Rule 3. There's no marker from the start of a triangle's shape up to any of its corners, and
 // every edge is a side of a triangle.
 pub proof fn nothing_spans_a_marker(mesh: Mesh, input: Input, has_wireframe: Bool) {
-  require is_translation(mesh, input, has_wireframe)
+  require has_contents(mesh, input, has_wireframe)
 
   claim every triangle in input.drawn() { is_unbroken(input, triangle) } by {
     stays_in_its_shape(input, triangle)
@@ -91,15 +91,18 @@ spec fn last_corner(topology: faces.Topology, face: Int) -> Int {
   faces.provoking_vertex(topology, :last, face)
 }
 
-// Rule 5. No vertex number is the marker or above it, and each narrower width would have one that
-// is.
-pub proof fn width_is_narrowest(mesh: Mesh, input: Input, has_wireframe: Bool) {
-  require is_translation(mesh, input, has_wireframe)
+// Rule 5. The width is allowed, and no vertex number is its marker or above it. Each narrower width
+// that's allowed would have one that is.
+pub proof fn width_is_narrowest(mesh: Mesh, input: Input, has_wireframe: Bool, least: Width) {
+  require is_translation(mesh, input, has_wireframe, least)
 
   spec (width, vertices) = (mesh.triangles.width(), mesh.triangles.numbers())
+  claim width.bytes >= least.bytes
   claim every vertex in vertices { vertex < 256.power(width.bytes) - 1 }
   claim every other: Width {
-    other.bytes >= width.bytes or any vertex in vertices { vertex >= 256.power(other.bytes) - 1 }
+    other.bytes >= width.bytes
+      or other.bytes < least.bytes
+      or any vertex in vertices { vertex >= 256.power(other.bytes) - 1 }
   }
 
   claim if mesh.edges is some(edges) {
@@ -113,7 +116,7 @@ pub proof fn width_is_narrowest(mesh: Mesh, input: Input, has_wireframe: Bool) {
 // Rule 6. Each triangle has an origin, which names its own shape and face, and nothing else has
 // one.
 pub proof fn map_leads_back(mesh: Mesh, input: Input, has_wireframe: Bool, number: Int) {
-  require is_translation(mesh, input, has_wireframe)
+  require has_contents(mesh, input, has_wireframe)
 
   claim mesh.triangle_count() == input.drawn().size
   claim (mesh.origin(number) is not none) == (0 <= number < input.drawn().size)
@@ -189,7 +192,7 @@ pub proof fn inner_side_is_listed_once(
 
 // A mesh has a wireframe just if one was asked for, and it holds what those two say, and no more.
 pub proof fn wireframe_has_the_listed_sides(mesh: Mesh, input: Input, has_wireframe: Bool) {
-  require is_translation(mesh, input, has_wireframe)
+  require has_contents(mesh, input, has_wireframe)
 
   claim (mesh.edges is not none) == has_wireframe
   claim if mesh.edges is some(edges) { edges.numbers() == listed_sides(input, input.drawn()) }
@@ -204,7 +207,7 @@ spec fn listed_sides(input: Input, triangles: [Triangle]) -> [u32] {
 // So the wireframe has no gaps. It joins each two corners of a mesh's triangle, unless the other
 // half of the same quadrilateral is drawn on the far side of them.
 pub proof fn wireframe_has_no_gaps(mesh: Mesh, input: Input, number: Int, corner: Int) {
-  require is_translation(mesh, input, true), 0 <= number < mesh.faces.size, 0 <= corner < 3
+  require has_contents(mesh, input, true), 0 <= number < mesh.faces.size, 0 <= corner < 3
 
   spec (layout, triangle, vertices) =
     (input.layout, input.drawn()[number], mesh.triangles.numbers())

@@ -33,6 +33,9 @@ pub data Options {
 
   restart: Restart = :all_ones,
   wireframe: Bool = false,
+
+  // The output is never narrower than this. Most renderers can't read 8-bit indices.
+  least_width: Width = :bits8,
 }
 
 pub type Mesh {
@@ -93,7 +96,10 @@ pub fn translate<In: IndexType>(input: [In], options: Options) -> Mesh fails Pro
   claim terminates
 
   // proved.stet shows that such a mesh keeps each rule in NOTES.md.
-  claim if succeeds { model.is_translation(result, call, options.wireframe) }
+  claim if succeeds {
+    model.is_translation(result, call, options.wireframe, options.least_width)
+  }
+
   claim (fails :too_many_indices) == (input.size > 4_294_967_295)
   claim (fails :vertex_too_large) == (input.size <= 4_294_967_295 and uses_last_marker)
 
@@ -119,10 +125,11 @@ pub fn translate<In: IndexType>(input: [In], options: Options) -> Mesh fails Pro
 
   // The width isn't known until the walk has ended. Guessing it is nearly always right, and saves a
   // pass over the input.
-  guess = guess_width(job)
+  guess = guess_width(job, options.least_width)
   width = {
     (mesh, largest_vertex) = mesh_at(guess, job)
-    needed = indices.narrowest_width(largest_vertex) else fail :vertex_too_large
+    needed =
+      indices.narrowest_width(largest_vertex, options.least_width) else fail :vertex_too_large
     if needed == guess { return mesh }
     needed
   }
@@ -143,16 +150,16 @@ spec fn input_of<In: IndexType>(input: [In], options: Options) -> Input {
 }
 
 // Goes by a few indices. The last may well be a marker, so the one before it is among them.
-inline fn guess_width<In: IndexType>(job: Job<In>) -> Width {
+inline fn guess_width<In: IndexType>(job: Job<In>, least: Width) -> Width {
   size = job.input.size
-  if size < 2 { return :bits8 }
+  if size < 2 { return least }
 
   var largest: u32 = 0
   for at in [0, size / 2, size - 2, size - 1] {
     if job.input[at] != job.marker { largest = max(largest, job.input[at].widen()) }
   }
 
-  indices.narrowest_width(largest) else :bits32
+  indices.narrowest_width(largest, least) else :bits32
 }
 
 // Returns a mesh and its largest vertex number. The mesh is only right if that fits `width`.

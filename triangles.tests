@@ -113,4 +113,20 @@ test "plain triangles follow the rules for markers, repeated corners and unfinis
   expect mesh.origin(0) == Origin { shape: 0, face: 0 }
   expect mesh.origin(1) == Origin { shape: 0, face: 2 }
   expect mesh.origin(2) == Origin { shape: 1, face: 0 }
+
+  wide = translate(input, Options { ..options, least_width: :bits16 })
+  expect wide.triangles == :bits16([2, 0, 1, 5, 2, 1, 9, 7, 8])
+  expect wide.edges == :bits16([2, 0, 0, 1, 1, 2, 5, 2, 2, 1, 1, 5, 9, 7, 7, 8, 8, 9])
+}
+
+test "the least width applies to an empty output too" {
+  input: List<u32> = each([], [1], [70_000, 70_001])
+  expect translate(input, Options { ..strip, least_width: :bits16 }).triangles == :bits16([])
+  expect translate(input, Options { ..strip, least_width: :bits32 }).triangles == :bits32([])
+}
+
+test "the output is still wider than the least width if it has to be" {
+  input: List<u32> = [0, 1, 65_535]
+  expect translate(input, Options { ..strip, least_width: :bits16 }).triangles
+    == :bits32([0, 1, 65_535])
 }

@@ -1,7 +1,7 @@
 // Compares the package with the plain version.
 
 import random
-import ../triangles { ColorCorner, Options, Restart, Topology }
+import ../triangles { ColorCorner, Options, Restart, Topology, Width }
 import ./plain
 
 // Translates the input as each type that can hold it.
@@ -30,7 +30,7 @@ fn expect_agreement_as(
 
   expected = plain.triangles(input, marker, options)
   corners = expected.flat_map(triangle => triangle.corners)
-  bytes = plain.bytes_per_index(corners) else {
+  bytes = plain.bytes_per_index(corners, options.least_width) else {
     expect translate() fails :vertex_too_large
     return
   }
@@ -173,8 +173,10 @@ test "crowded inputs around each marker" (seed: u32, options: Options) {
   top = tops[rng.below(tops.size)]
   spread = 2 + rng.below(18)
   input = List.filled_by(rng.below(300), _ => top - u32(rng.below(spread)))
-  expect_agreement(input, options)
-  expect_agreement(input, Options { ..options, restart: :number(top - 1) })
+  for least_width in Width.all {
+    expect_agreement(input, Options { ..options, least_width })
+    expect_agreement(input, Options { ..options, least_width, restart: :number(top - 1) })
+  }
 }
 
 // The width is guessed from a few indices, so this one is sometimes missed and sometimes misleads.

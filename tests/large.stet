@@ -182,9 +182,9 @@ fn check_as(
 
   expected = expected_of(input, restart, options)
   width: Width? = match expected.corners.max() else 0 {
-    0..=254 => :bits8
-    255..=65_534 => :bits16
-    65_535..=4_294_967_294 => :bits32
+    0..=254 if options.least_width is :bits8 => :bits8
+    0..=65_534 if options.least_width is not :bits32 => :bits16
+    0..=4_294_967_294 => :bits32
     else => none
   }
 
@@ -245,6 +245,10 @@ fn check_short_lists() {
           input =
             List.filled_by(size, _ => if rng.below(20) == 0 { top } else { u32(rng.below(spread)) })
           _ = check_each_input_type(input, Options { ..options, wireframe: rng.below(4) > 0 })
+          _ = check_each_input_type(input, Options {
+            ..options,
+            least_width: Width.all[1 + rng.below(2)],
+          })
         }
       }
     }

@@ -1,6 +1,6 @@
 // A plain version, written from OpenGL's definitions. It shares only types with the package.
 
-import ../triangles { ColorCorner, Options, Origin, Topology }
+import ../triangles { ColorCorner, Options, Origin, Topology, Width }
 
 pub data Triangle { corners: List<u32>, positions: List<Int>, origin: Origin }
 
@@ -44,9 +44,9 @@ pub fn edges(triangles: [Triangle]) -> List<u32> {
 }
 
 // Returns none if no width will do.
-pub fn bytes_per_index(vertices: [u32]) -> Int? {
-  if vertices.all(vertex => vertex < 255) { return 1 }
-  if vertices.all(vertex => vertex < 65_535) { return 2 }
+pub fn bytes_per_index(vertices: [u32], least: Width) -> Int? {
+  if least is :bits8 and vertices.all(vertex => vertex < 255) { return 1 }
+  if least is not :bits32 and vertices.all(vertex => vertex < 65_535) { return 2 }
   if vertices.all(vertex => vertex < 4_294_967_295) { return 4 }
   none
 }
