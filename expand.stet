@@ -6,7 +6,7 @@ part proofs/expand
 
 import parallel
 import ./faces { Layout, Topology }
-import ./indices { IndexType, narrowed, widened }
+import ./indices { IndexType, low_sum, narrowed, widened }
 import ./model { largest_of }
 import ./proofs/groups
 import ./shuffles {
@@ -20,7 +20,7 @@ pub data Output<Out: IndexType> {
   edge_ends: List<Out> = [],
   shapes: List<Shape> = [],
 
-  // Of the corners, before they were cut down to `Out`. They're only right if this fits it.
+  // Of the corners, before the base was added and they were cut down to `Out`.
   largest_vertex: u32 = 0,
 }
 
@@ -233,7 +233,7 @@ inline fn write_windows<In: IndexType, Out: IndexType>(
       at = walk.at - offset
       indices = source[at..at + windows.reach]
       window = walk.look(job, topology, indices, edit largest)
-      proof lists_grow<Out>(whole, walk.done(whole), window.drawn())
+      proof lists_grow<Out>(whole, walk.done(whole), window.drawn(), job.base)
       append_triangles(edit corners, edit face_numbers, window, topology, plan, part)
       if part.has_edges and job.has_wireframe {
         append_edges(edit edge_ends, window, topology, plan)
@@ -265,7 +265,7 @@ inline fn append_triangles<In: IndexType, Out: IndexType>(
   spec input = window.input
   proved require plan.layout == input.layout, topology == plan.layout.topology
   claim if part.has_corners {
-    corners == old corners + narrowed<Out>(input.corners_of(window.drawn()))
+    corners == old corners + narrowed<Out>(input.corners_of(window.drawn()), window.base)
   }
 
   claim if part.has_map {
@@ -278,7 +278,8 @@ inline fn append_triangles<In: IndexType, Out: IndexType>(
   if not window.is_whole {
     for group in 0..windows.group_count(topology) {
       invariant if part.has_corners {
-        corners == old corners + narrowed<Out>(input.corners_of(window.drawn_before(group)))
+        corners
+          == old corners + narrowed<Out>(input.corners_of(window.drawn_before(group)), window.base)
       }
 
       invariant if part.has_map {
@@ -323,11 +324,11 @@ inline fn append_corners<In: IndexType, Out: IndexType, size>(
   spec input = window.input
   proved require plan.layout == input.layout, topology == plan.layout.topology
   proved require window.is_whole, windows.per_window(input) <= size <= window_size
-  claim corners == old corners + narrowed<Out>(input.corners_of(window.drawn()))
+  claim corners == old corners + narrowed<Out>(input.corners_of(window.drawn()), window.base)
 
-  row = windows.load<In, Out, window_size>(window.indices, topology, window.hub)
+  row = windows.load<In, Out, window_size>(window.indices, topology, window.hub, window.base)
   prove every k in 0..window_size {
-    row[k] == Out.narrow(groups.lane_vertex(input, window.first, k))
+    row[k] == low_sum<Out>(groups.lane_vertex(input, window.first, k), window.base)
   }
 
   spec expected = input.corners_of(window.drawn())
@@ -336,7 +337,7 @@ inline fn append_corners<In: IndexType, Out: IndexType, size>(
     shuffles.with_color(plan.layout.output_color, output_color => {
       layout = Layout { topology, input_color, output_color }
       lanes = expanded<Out, size>(row, layout)
-      prove lanes[..expected.size] == narrowed<Out>(expected)
+      prove lanes[..expected.size] == narrowed<Out>(expected, window.base)
       append(edit corners, lanes, 3 * window.kept.count_ones())
     })
   })
@@ -387,7 +388,8 @@ inline fn append_packed_corners<In: IndexType, Out: IndexType>(
   spec input = window.input
   require group < windows.group_count(topology)
   proved require plan.layout == input.layout, topology == plan.layout.topology
-  claim corners == old corners + narrowed<Out>(input.corners_of(window.drawn_in(group)))
+  claim corners
+    == old corners + narrowed<Out>(input.corners_of(window.drawn_in(group)), window.base)
 
   kept = window.kept_in(topology, group)
   row = windows.load_group<In, Out>(window, topology, group)
@@ -395,6 +397,7 @@ inline fn append_packed_corners<In: IndexType, Out: IndexType>(
   proof shuffle_picks<Out, shuffles.packed_corner_lanes>(
     input,
     window.first_in(group),
+    window.base,
     row,
     plan.packed_corners[kept],
     shuffles.corner_lanes(plan.layout, kept, per_group(topology)),
@@ -442,11 +445,12 @@ inline fn append_edges<In: IndexType, Out: IndexType>(
 ) {
   spec input = window.input
   proved require plan.layout == input.layout, topology == plan.layout.topology
-  claim edge_ends == old edge_ends + narrowed<Out>(input.edges_of(window.drawn()))
+  claim edge_ends == old edge_ends + narrowed<Out>(input.edges_of(window.drawn()), window.base)
 
   prefetch_ahead(edge_ends, 4 * window_size)
   for group in 0..windows.group_count(topology) {
-    invariant edge_ends == old edge_ends + narrowed<Out>(input.edges_of(window.drawn_before(group)))
+    invariant edge_ends
+      == old edge_ends + narrowed<Out>(input.edges_of(window.drawn_before(group)), window.base)
 
     proof group_follows<In, Out>(window, group)
     append_packed_edges(edit edge_ends, window, topology, plan, group)
@@ -463,7 +467,8 @@ inline fn append_packed_edges<In: IndexType, Out: IndexType>(
   spec input = window.input
   require group < windows.group_count(topology)
   proved require plan.layout == input.layout, topology == plan.layout.topology
-  claim edge_ends == old edge_ends + narrowed<Out>(input.edges_of(window.drawn_in(group)))
+  claim edge_ends
+    == old edge_ends + narrowed<Out>(input.edges_of(window.drawn_in(group)), window.base)
 
   edges = window.edges_in(topology, plan, group)
   row = windows.load_group<In, Out>(window, topology, group)
@@ -473,6 +478,7 @@ inline fn append_packed_edges<In: IndexType, Out: IndexType>(
   proof shuffle_picks<Out, packed_end_lanes>(
     input,
     first,
+    window.base,
     row,
     edges.ends,
     shuffles.edge_lanes(plan.layout, kept, groups.is_joined(input, first), per_group(topology)),

@@ -14,3 +14,14 @@ test "a core for each list gives what one core does" (
   job = Job { input, marker: u32(1), plan: shuffles.plan_for(layout), has_wireframe }
   expect on_several_cores<u32, u32>(job) == on_one_core<u32, u32>(job)
 }
+
+test "a base is added to each corner and each edge's end, and a sum keeps its low bits" {
+  plan = shuffles.plan_for(Layout { topology: :fan, input_color: :last, output_color: :last })
+
+  // The first shape is expanded whole, and the second is packed.
+  input: List<u16> = [1000, 1001, 1002, 7, 1003, 1003, 1004, 1005]
+  job = Job { input, marker: u16(7), plan, has_wireframe: true, base: u32.wrap(-990) }
+  output = on_one_core<u16, u8>(job)
+  expect output.corners == [10, 11, 12, 13, 14, 15]
+  expect output.edge_ends == [10, 11, 11, 12, 12, 10, 13, 14, 14, 15, 15, 13]
+}

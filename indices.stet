@@ -27,6 +27,9 @@ pub trait IndexType: Plain + Equal + Ordered {
 
   // Keeps the low bits. Vector code narrows whole rows, whose unused lanes may not fit.
   pure narrow(vertex: u32) -> Self
+
+  // Keeps the low bits too. Those of a sum only depend on those of its parts.
+  pure plus(self, other: Self) -> Self
   indices_of(take numbers: List<Self>) -> Indices
 }
 
@@ -34,6 +37,7 @@ pub u8 is IndexType {
   width = :bits8
   fn widen(self) -> u32 { self }
   fn narrow(vertex: u32) -> u8 { u8.wrap(vertex) }
+  fn plus(self, other: u8) -> u8 { self +% other }
   fn indices_of(take numbers: List<u8>) -> Indices { :bits8(numbers) }
 }
 
@@ -41,6 +45,7 @@ pub u16 is IndexType {
   width = :bits16
   fn widen(self) -> u32 { self }
   fn narrow(vertex: u32) -> u16 { u16.wrap(vertex) }
+  fn plus(self, other: u16) -> u16 { self +% other }
   fn indices_of(take numbers: List<u16>) -> Indices { :bits16(numbers) }
 }
 
@@ -48,6 +53,7 @@ pub u32 is IndexType {
   width = :bits32
   fn widen(self) -> u32 { self }
   fn narrow(vertex: u32) -> u32 { vertex }
+  fn plus(self, other: u32) -> u32 { self +% other }
   fn indices_of(take numbers: List<u32>) -> Indices { :bits32(numbers) }
 }
 
@@ -58,8 +64,13 @@ pub proof fn widening_keeps_numbers(a: u8, b: u16, c: u32) {
   claim a.widen() == a, b.widen() == b, c.widen() == c
 }
 
-pub spec fn narrowed<T: IndexType>(vertices: [u32]) -> [T] {
-  vertices.map(vertex => T.narrow(vertex))
+// The low bits of an index with a base added.
+pub inline fn low_sum<T: IndexType>(index: u32, base: u32) -> T {
+  T.narrow(index).plus(T.narrow(base))
+}
+
+pub spec fn narrowed<T: IndexType>(vertices: [u32], base: u32) -> [T] {
+  vertices.map(vertex => low_sum<T>(vertex, base))
 }
 
 // A list of vertex numbers.

@@ -165,6 +165,7 @@ inline fn guess_width<In: IndexType>(job: Job<In>, least: Width) -> Width {
 // Returns a mesh and its largest vertex number. The mesh is only right if that fits `width`.
 inline fn mesh_at<In: IndexType>(width: Width, job: Job<In>) -> (Mesh, u32) {
   require job.input.size <= windows.max_indices
+  proved require job.base == 0
   claim is_attempt(result.0, result.1, width, job)
 
   match width {
@@ -176,6 +177,7 @@ inline fn mesh_at<In: IndexType>(width: Width, job: Job<In>) -> (Mesh, u32) {
 
 inline fn mesh_of<In: IndexType, Out: IndexType>(job: Job<In>) -> (Mesh, u32) {
   require job.input.size <= windows.max_indices
+  proved require job.base == 0
   claim is_attempt(result.0, result.1, Out.width, job)
 
   output = expand.expand<In, Out>(job)

@@ -5,7 +5,7 @@ part proofs/windows
 
 import masks
 import ./faces { ColorCorner, Layout, Topology }
-import ./indices { IndexType, widened }
+import ./indices { IndexType, low_sum, widened }
 import ./model { Input, Triangle, largest_of }
 import ./proofs/groups { after, lane_vertex, marks_drawn }
 import ./shuffles { PackedEdges, Plan, group_size, per_group, window_size }
@@ -22,7 +22,15 @@ const tail_size = 128
 
 pub type Tail<In: IndexType> = [In; tail_size + reach]
 
-pub data Job<In: IndexType> { input: [In], marker: In?, plan: read Plan, has_wireframe: Bool }
+pub data Job<In: IndexType> {
+  input: [In],
+  marker: In?,
+  plan: read Plan,
+  has_wireframe: Bool,
+
+  // The low bits of a number to add to each index, as it's written.
+  base: u32 = 0,
+}
 
 // The indices `input[start..end]`, which became the triangles `first_triangle..end_triangle`.
 pub data Shape { start: u32, end: u32, first_triangle: u32, end_triangle: u32 }
@@ -43,6 +51,7 @@ pub type Window<In: IndexType> {
   pub readonly indices: [In],
   pub readonly hub: In,
   pub readonly first_face: u32,
+  pub readonly base: u32,
 
   // How many indices the shape has left, or 33 if it goes on past this window.
   pub readonly size: Size,
@@ -100,7 +109,7 @@ pub inline fn Walk.look<In: IndexType>(
   require @start <= @at < job.input.size <= max_indices, indices.size == reach
   proved require topology == job.plan.layout.topology
   proved require @is_in_step(input), shows(input, indices, @at)
-  claim result.input == input and result.first == @next(input)
+  claim result.input == input and result.first == @next(input) and result.base == job.base
   claim is_size_left(input, self, result.size)
   claim largest_of(widened(largest))
     == max(largest_of(widened(old largest)), largest_of(input.corners_of(result.drawn())))
@@ -119,7 +128,7 @@ pub inline fn Walk.look<In: IndexType>(
     cases topology
   }
 
-  row = load<In, In, window_size>(indices, topology, hub)
+  row = load<In, In, window_size>(indices, topology, hub, base: 0)
   prove every k in 0..window_size { row[k].widen() == lane_vertex(input, first, k) }
 
   // The color corner decides a quadrilateral's halves, but only turns a triangle's corners.
@@ -135,6 +144,7 @@ pub inline fn Walk.look<In: IndexType>(
     indices,
     hub,
     first_face: u32((@at - @start) / topology.stride),
+    base: job.base,
     size,
     kept,
     is_whole: kept.count_ones() == complete,
@@ -273,15 +283,17 @@ pub inline fn prefetch<T: IndexType>(items: [T], at: Size, count: Size) {
   for line in 0..count.ceil_div(per_line) { items.prefetch(at + line * per_line) }
 }
 
-// Loads the first indices as `Out`, with a fan's hub in the first lane.
+// Loads the first indices as `Out`, with `base` added and a fan's hub in the first lane.
 pub inline fn load<In: IndexType, Out: IndexType, size>(
   indices: [In],
   topology: Topology,
   hub: In,
+  base: u32,
 ) -> [Out; size] {
   require size <= indices.size
   claim every k in 0..size {
-    result[k] == Out.narrow((if topology is :fan and k == 0 { hub } else { indices[k] }).widen())
+    result[k]
+      == low_sum<Out>((if topology is :fan and k == 0 { hub } else { indices[k] }).widen(), base)
   }
 
   var row = [Out.narrow(0); size]
@@ -292,6 +304,7 @@ pub inline fn load<In: IndexType, Out: IndexType, size>(
     }
   }
 
+  for k in 0..size { row[k] = row[k].plus(Out.narrow(base)) }
   row
 }
 
@@ -384,13 +397,14 @@ pub inline fn load_group<In: IndexType, Out: IndexType>(
   require group < group_count(topology)
   proved require topology == window.input.layout.topology
   claim every k in 0..group_size {
-    result[k] == Out.narrow(lane_vertex(window.input, window.first_in(group), k))
+    result[k] == low_sum<Out>(lane_vertex(window.input, window.first_in(group), k), window.base)
   }
 
   load<In, Out, group_size>(
     window.indices[group * shuffles.group_step(topology)..],
     topology,
     window.hub,
+    window.base,
   )
 }
 

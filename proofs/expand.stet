@@ -27,18 +27,23 @@ spec fn has_lists<In: IndexType, Out: IndexType>(
   edge_ends: [Out],
 ) -> Bool {
   input = job.model()
-  (not part.has_corners or corners == narrowed<Out>(input.corners_of(drawn)))
+  (not part.has_corners or corners == narrowed<Out>(input.corners_of(drawn), job.base))
     and (not part.has_map or face_numbers == input.faces_of(drawn))
     and (not (part.has_edges and job.has_wireframe)
-      or edge_ends == narrowed<Out>(input.edges_of(drawn)))
+      or edge_ends == narrowed<Out>(input.edges_of(drawn), job.base))
 }
 
-proof fn lists_grow<Out: IndexType>(input: model.Input, a: [model.Triangle], b: [model.Triangle]) {
-  claim narrowed<Out>(input.corners_of(a + b))
-    == narrowed<Out>(input.corners_of(a)) + narrowed<Out>(input.corners_of(b))
+proof fn lists_grow<Out: IndexType>(
+  input: model.Input,
+  a: [model.Triangle],
+  b: [model.Triangle],
+  base: u32,
+) {
+  claim narrowed<Out>(input.corners_of(a + b), base)
+    == narrowed<Out>(input.corners_of(a), base) + narrowed<Out>(input.corners_of(b), base)
   claim input.faces_of(a + b) == input.faces_of(a) + input.faces_of(b)
-  claim narrowed<Out>(input.edges_of(a + b))
-    == narrowed<Out>(input.edges_of(a)) + narrowed<Out>(input.edges_of(b))
+  claim narrowed<Out>(input.edges_of(a + b), base)
+    == narrowed<Out>(input.edges_of(a), base) + narrowed<Out>(input.edges_of(b), base)
   claim largest_of(input.corners_of(a + b))
     == max(largest_of(input.corners_of(a)), largest_of(input.corners_of(b)))
 
@@ -51,14 +56,16 @@ proof fn group_follows<In: IndexType, Out: IndexType>(window: Window<In>, group:
   spec input = window.input
   spec (before, own, both) =
     (window.drawn_before(group), window.drawn_in(group), window.drawn_before(group + 1))
-  claim narrowed<Out>(input.corners_of(both))
-    == narrowed<Out>(input.corners_of(before)) + narrowed<Out>(input.corners_of(own))
+  claim narrowed<Out>(input.corners_of(both), window.base)
+    == narrowed<Out>(input.corners_of(before), window.base)
+      + narrowed<Out>(input.corners_of(own), window.base)
   claim input.faces_of(both) == input.faces_of(before) + input.faces_of(own)
-  claim narrowed<Out>(input.edges_of(both))
-    == narrowed<Out>(input.edges_of(before)) + narrowed<Out>(input.edges_of(own))
+  claim narrowed<Out>(input.edges_of(both), window.base)
+    == narrowed<Out>(input.edges_of(before), window.base)
+      + narrowed<Out>(input.edges_of(own), window.base)
 
   model.drawn_joins(input, window.first, window.count_before(group), window.count_in(group))
-  lists_grow<Out>(input, before, own)
+  lists_grow<Out>(input, before, own, window.base)
 }
 
 proof fn group_is_packed<In: IndexType>(window: Window<In>, group: Int, set: u8) {
@@ -88,12 +95,16 @@ proof fn group_is_packed<In: IndexType>(window: Window<In>, group: Int, set: u8)
 proof fn shuffle_picks<Out: IndexType, size>(
   input: model.Input,
   first: model.Triangle,
+  base: u32,
   row: [Out; group_size],
   picks: [GroupLane; size],
   lanes: [Int],
 ) {
-  require every k in 0..group_size { row[k] == Out.narrow(groups.lane_vertex(input, first, k)) }
+  require every k in 0..group_size {
+    row[k] == low_sum<Out>(groups.lane_vertex(input, first, k), base)
+  }
+
   require shuffles.begins_with(picks, lanes)
   claim lanes.size <= size
-  claim shuffle(row, picks)[..lanes.size] == narrowed<Out>(groups.picked(input, first, lanes))
+  claim shuffle(row, picks)[..lanes.size] == narrowed<Out>(groups.picked(input, first, lanes), base)
 }
