@@ -157,7 +157,7 @@ inline fn with_room<In: IndexType, Out: IndexType>(job: Job<In>, part: Part) -> 
   output
 }
 
-// `part` has to be a constant, so that the loop is left with only what it needs.
+// Fills lists that `with_room` made.
 inline fn write<In: IndexType, Out: IndexType>(
   edit output: Output<Out>,
   job: Job<In>,
@@ -167,6 +167,29 @@ inline fn write<In: IndexType, Out: IndexType>(
   require job.input.size <= windows.max_indices
   proved require output.is_empty(), windows.is_tail_of(tail, job.input)
   claim has_part(output, job, part)
+
+  write_after(edit output, job, tail, part)
+  output.trim(room_for(job, part))
+}
+
+// Adds to lists that other jobs may have written to, and numbers its triangles after theirs.
+pub simd fn add<In: IndexType, Out: IndexType>(edit output: Output<Out>, job: Job<In>) {
+  require output.face_numbers.size + job.input.size <= windows.max_indices
+  claim has_added(output, old output, job, :all)
+
+  write_after(edit output, job, windows.copy_tail(job.input), :all)
+}
+
+// `part` has to be a constant, so that the loop is left with only what it needs.
+inline fn write_after<In: IndexType, Out: IndexType>(
+  edit output: Output<Out>,
+  job: Job<In>,
+  tail: Tail<In>,
+  part: Part,
+) {
+  require output.face_numbers.size + job.input.size <= windows.max_indices
+  proved require windows.is_tail_of(tail, job.input)
+  claim has_added(output, old output, job, part)
 
   // As locals, the lists can stay in registers.
   var corners = output.corners.take(), face_numbers = output.face_numbers.take()
@@ -184,11 +207,6 @@ inline fn write<In: IndexType, Out: IndexType>(
     )
   })
 
-  room = room_for(job, part)
-  trim(edit corners, room.corners)
-  trim(edit face_numbers, room.face_numbers)
-  trim(edit edge_ends, room.edge_ends)
-  trim(edit shapes, room.shapes)
   output = Output { corners, face_numbers, edge_ends, shapes, largest_vertex }
 }
 
@@ -205,30 +223,31 @@ inline fn write_windows<In: IndexType, Out: IndexType>(
   part: Part,
 ) -> u32 {
   spec whole = job.model()
-  require job.input.size <= windows.max_indices
+  spec before = ((old corners)[..], (old face_numbers)[..], (old edge_ends)[..])
+  spec earlier = windows.Earlier { triangle_count: before.1.size, shapes: old shapes }
+  require face_numbers.size + job.input.size <= windows.max_indices
   proved require topology == job.plan.layout.topology, windows.is_tail_of(tail, job.input)
-  proved require corners.size == 0, face_numbers.size == 0, edge_ends.size == 0, shapes.size == 0
   claim result == largest_of(whole.corners_of(whole.drawn()))
-  claim has_lists(job, part, whole.drawn(), corners, face_numbers, edge_ends)
-  claim if part.has_map { whole.has_shapes(shapes) }
+  claim has_lists(job, part, whole.drawn(), before, corners, face_numbers, edge_ends)
+  claim if part.has_map { windows.has_all_shapes(whole, earlier, shapes) }
 
   Job { input, plan, .. } = job
   tail_start = windows.tail_start(input.size)
-  var walk = Walk {}, largest = [In.narrow(0); window_size]
+  var walk = Walk(u32(face_numbers.size), shapes), largest = [In.narrow(0); window_size]
   while walk.at < input.size {
     // The lists are always those of the triangles that the walk has passed.
-    invariant walk.is_in_step(whole)
-    invariant has_lists(job, part, walk.done(whole), corners, face_numbers, edge_ends)
+    invariant walk.is_in_step(whole) and walk.earlier == earlier
+    invariant has_lists(job, part, walk.done(whole), before, corners, face_numbers, edge_ends)
     invariant largest_of(widened(largest)) == largest_of(whole.corners_of(walk.done(whole)))
-    invariant if part.has_map { windows.has_shapes(whole, shapes, walk.start) }
+    invariant if part.has_map { windows.has_shapes(whole, earlier, shapes, walk.start) }
 
     // The source is chosen out here, since each window's position waits on the last one's load.
     source = if walk.at < tail_start { input } else { tail[..] }
     (offset, stop) = if walk.at < tail_start { (0, tail_start) } else { (tail_start, input.size) }
     while walk.at < stop {
       invariant largest_of(widened(largest)) == largest_of(whole.corners_of(walk.done(whole)))
-      invariant has_lists(job, part, walk.done(whole), corners, face_numbers, edge_ends)
-      invariant if part.has_map { windows.has_shapes(whole, shapes, walk.start) }
+      invariant has_lists(job, part, walk.done(whole), before, corners, face_numbers, edge_ends)
+      invariant if part.has_map { windows.has_shapes(whole, earlier, shapes, walk.start) }
 
       at = walk.at - offset
       indices = source[at..at + windows.reach]
@@ -245,6 +264,15 @@ inline fn write_windows<In: IndexType, Out: IndexType>(
 
   proof windows.walk_ends(whole, walk, shapes)
   windows.largest_lane(largest)
+}
+
+inline fn Output.trim(edit self, room: Room) {
+  claim identical(self, old self)
+
+  trim(edit @corners, room.corners)
+  trim(edit @face_numbers, room.face_numbers)
+  trim(edit @edge_ends, room.edge_ends)
+  trim(edit @shapes, room.shapes)
 }
 
 // Gives back the room that a list didn't use, if there's enough of it to be worth a copy.

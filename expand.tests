@@ -25,3 +25,14 @@ test "a base is added to each corner and each edge's end, and a sum keeps its lo
   expect output.corners == [10, 11, 12, 13, 14, 15]
   expect output.edge_ends == [10, 11, 11, 12, 12, 10, 13, 14, 14, 15, 15, 13]
 }
+
+test "a second job starts a shape of its own, and its triangles are numbered after the first's" {
+  plan = shuffles.plan_for(Layout { topology: :strip, input_color: :last, output_color: :last })
+  job = Job<u8> { input: [0, 1, 2], marker: none, plan, has_wireframe: false }
+  var output = Output<u8> {}
+  add(edit output, job)
+  add(edit output, Job { ..job, base: 10 })
+  expect output.corners == [0, 1, 2, 10, 11, 12]
+  expect output.face_numbers == [0, 0]
+  expect output.shapes[1] == Shape { start: 0, end: 3, first_triangle: 1, end_triangle: 2 }
+}

@@ -24,7 +24,7 @@ pub spec fn has_contents(mesh: Mesh, input: Input, has_wireframe: Bool) -> Bool 
   drawn = input.drawn()
   mesh.triangles.numbers() == input.corners_of(drawn)
     and mesh.faces == input.faces_of(drawn)
-    and input.has_shapes(mesh.shapes)
+    and input.has_shapes(mesh.shapes, 0)
     and match mesh.edges {
       some(edges) => has_wireframe
         and edges.numbers() == input.edges_of(drawn)
@@ -126,23 +126,24 @@ pub spec fn Input.is_side_hidden(self, triangle: Triangle, corner: Int) -> Bool 
   }
 }
 
-// Whether these are all of the input's shapes.
-pub spec fn Input.has_shapes(self, shapes: [Shape]) -> Bool {
-  @begins_with_shapes(shapes) and next_start(shapes) >= @indices.size
+// Whether these are all of the input's shapes, if its triangles are numbered from `first_triangle`.
+pub spec fn Input.has_shapes(self, shapes: [Shape], first_triangle: Int) -> Bool {
+  @begins_with_shapes(shapes, first_triangle) and next_start(shapes) >= @indices.size
 }
 
 // Whether these are the input's first shapes, with none left out, and their ranges are right.
-pub spec fn Input.begins_with_shapes(self, shapes: [Shape]) -> Bool {
+pub spec fn Input.begins_with_shapes(self, shapes: [Shape], first_triangle: Int) -> Bool {
   every number, shape in shapes {
-    @is_shape(shape) and shape.start == if number == 0 { 0 } else { shapes[number - 1].end + 1 }
+    @is_shape(shape, first_triangle)
+      and shape.start == if number == 0 { 0 } else { shapes[number - 1].end + 1 }
   }
 }
 
-pub spec fn Input.is_shape(self, shape: Shape) -> Bool {
+pub spec fn Input.is_shape(self, shape: Shape, first_triangle: Int) -> Bool {
   @starts_shape(shape.start)
     and shape.end == @shape_end(shape.start)
-    and shape.first_triangle == @drawn_before(shape.start).size
-    and shape.end_triangle == @drawn_before(shape.end + 1).size
+    and shape.first_triangle == first_triangle + @drawn_before(shape.start).size
+    and shape.end_triangle == first_triangle + @drawn_before(shape.end + 1).size
 }
 
 pub spec fn next_start(shapes: [Shape]) -> Int {

@@ -135,9 +135,9 @@ pub proof fn map_leads_back(mesh: Mesh, input: Input, has_wireframe: Bool, numbe
     model.drawn_before_is_exact(input, size, triangle)
     prove input.drawn_before(size + 1) == drawn
     last = mesh.shapes[mesh.shapes.size - 1]
-    prove input.is_shape(last) and last.end_triangle == drawn.size
+    prove input.is_shape(last, 0) and last.end_triangle == drawn.size
     shape = mesh.shapes[origin.shape]
-    prove if origin.shape > 0 { input.is_shape(mesh.shapes[origin.shape - 1]) }
+    prove if origin.shape > 0 { input.is_shape(mesh.shapes[origin.shape - 1], 0) }
     model.drawn_before_is_prefix(input, shape.start, size + 1)
     model.drawn_before_is_prefix(input, shape.end + 1, size + 1)
   }

@@ -44,6 +44,18 @@ pub data Walk {
   // The triangles that this shape has given so far.
   first_triangle: u32 = 0,
   end_triangle: u32 = 0,
+
+  // For proofs: what the output held when the walk began.
+  earlier: ProofOnly<Earlier>,
+}
+
+// Begins a walk whose triangles are numbered from `first_triangle`, and whose shapes follow these.
+pub inline fn Walk.new(first_triangle: u32, shapes: [Shape]) -> Walk {
+  Walk {
+    first_triangle,
+    end_triangle: first_triangle,
+    earlier: proof_only(Earlier { triangle_count: first_triangle, shapes }),
+  }
 }
 
 pub type Window<In: IndexType> {
@@ -194,11 +206,11 @@ pub inline fn Walk.pass<In: IndexType>(
   proved require topology == job.plan.layout.topology
   proved require @is_in_step(input), is_size_left(input, self, window.size)
   proved require window.input == input, window.first == @next(input)
-  proved require if has_map { has_shapes(input, shapes, @start) }
-  claim @start <= @at, @at > before.at
+  proved require if has_map { has_shapes(input, @earlier, shapes, @start) }
+  claim @start <= @at, @at > before.at, @earlier == before.earlier
   claim @is_in_step(input)
   claim @done(input) == before.done(input) + window.drawn()
-  claim if has_map { has_shapes(input, shapes, @start) }
+  claim if has_map { has_shapes(input, @earlier, shapes, @start) }
 
   spec whole = Triangle { start: @start, number: 0 }
   spec count = window.first.number + per_window(input)
@@ -230,6 +242,7 @@ pub inline fn Walk.pass<In: IndexType>(
         end_triangle: @end_triangle,
       },
       proof_only(input),
+      @earlier,
     )
   }
 
@@ -241,8 +254,9 @@ pub inline fn Walk.pass<In: IndexType>(
       and job.input[@at] == (job.marker else In.narrow(0)) {
     invariant before.at < @at <= job.input.size + 1
     invariant @at >= job.input.size or input.is_marker(@at - 1)
-    invariant input.drawn_before(@at) == done and @end_triangle == done.size
-    invariant if has_map { has_shapes(input, shapes, @at) }
+    invariant input.drawn_before(@at) == done
+      and @end_triangle == @earlier.triangle_count + done.size
+    invariant if has_map { has_shapes(input, @earlier, shapes, @at) }
 
     prove input.is_marker(@at) and input.shape_end(@at) == @at
     proof model.shape_is_done(input, @at, 0)
@@ -252,6 +266,7 @@ pub inline fn Walk.pass<In: IndexType>(
         edit shapes,
         Shape { start: end, end, first_triangle: @end_triangle, end_triangle: @end_triangle },
         proof_only(input),
+        @earlier,
       )
     }
 
@@ -262,9 +277,15 @@ pub inline fn Walk.pass<In: IndexType>(
   prove @done(input) == done by { unfold @done(input) }
 }
 
-inline fn add_shape(edit shapes: List<Shape>, shape: Shape, _input: ProofOnly<Input>) {
-  proved require has_shapes(_input, shapes, shape.start), _input.is_shape(shape)
-  claim has_shapes(_input, shapes, shape.end + 1)
+inline fn add_shape(
+  edit shapes: List<Shape>,
+  shape: Shape,
+  _input: ProofOnly<Input>,
+  _earlier: ProofOnly<Earlier>,
+) {
+  proved require has_shapes(_input, _earlier, shapes, shape.start)
+  proved require _input.is_shape(shape, _earlier.triangle_count)
+  claim has_shapes(_input, _earlier, shapes, shape.end + 1)
 
   shapes.push(shape)
 }

@@ -5,7 +5,7 @@ fn walked(topology: Topology, input: [u16], marker: u16?) -> Walked {
   plan = shuffles.plan_for(Layout { topology, input_color: :last, output_color: :last })
   job = Job { input, marker, plan, has_wireframe: false }
   padded = input + List.filled(reach, u16(0))
-  var walk = Walk {}, largest = [u16(0); window_size]
+  var walk = Walk(0, []), largest = [u16(0); window_size]
   var windows = List<(u32, u32)>(), shapes = List<Shape>()
   while walk.at < input.size {
     window = walk.look(job, topology, padded[walk.at..walk.at + reach], edit largest)

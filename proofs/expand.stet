@@ -8,10 +8,30 @@ spec fn has_part<In: IndexType, Out: IndexType>(
   job: Job<In>,
   part: Part,
 ) -> Bool {
+  has_added(output, Output<Out> {}, job, part)
+}
+
+// The same, for lists that began as those of `before`.
+pub spec fn has_added<In: IndexType, Out: IndexType>(
+  output: Output<Out>,
+  before: Output<Out>,
+  job: Job<In>,
+  part: Part,
+) -> Bool {
   input = job.model()
+  lists = (before.corners[..], before.face_numbers[..], before.edge_ends[..])
+  earlier = windows.Earlier { triangle_count: before.face_numbers.size, shapes: before.shapes }
   output.largest_vertex == largest_of(input.corners_of(input.drawn()))
-    and has_lists(job, part, input.drawn(), output.corners, output.face_numbers, output.edge_ends)
-    and (not part.has_map or input.has_shapes(output.shapes))
+    and has_lists(
+      job,
+      part,
+      input.drawn(),
+      lists,
+      output.corners,
+      output.face_numbers,
+      output.edge_ends,
+    )
+    and (not part.has_map or windows.has_all_shapes(input, earlier, output.shapes))
 }
 
 spec fn Output.is_empty(self) -> Bool {
@@ -22,15 +42,17 @@ spec fn has_lists<In: IndexType, Out: IndexType>(
   job: Job<In>,
   part: Part,
   drawn: [model.Triangle],
+  before: ([Out], [u32], [Out]),
   corners: [Out],
   face_numbers: [u32],
   edge_ends: [Out],
 ) -> Bool {
   input = job.model()
-  (not part.has_corners or corners == narrowed<Out>(input.corners_of(drawn), job.base))
-    and (not part.has_map or face_numbers == input.faces_of(drawn))
+  (not part.has_corners or corners == before.0 + narrowed<Out>(input.corners_of(drawn), job.base))
+    and (not part.has_map or face_numbers == before.1 + input.faces_of(drawn))
     and (not (part.has_edges and job.has_wireframe)
-      or edge_ends == narrowed<Out>(input.edges_of(drawn), job.base))
+      or edge_ends == before.2 + narrowed<Out>(input.edges_of(drawn), job.base))
+    and (job.has_wireframe or edge_ends == before.2)
 }
 
 proof fn lists_grow<Out: IndexType>(

@@ -10,6 +10,8 @@ pub spec fn Job.model(self) -> Input {
   }
 }
 
+pub spec data Earlier { triangle_count: Int, shapes: [Shape] }
+
 // The first triangle of the next window.
 pub spec fn Walk.next(self, input: Input) -> Triangle {
   Triangle {
@@ -42,8 +44,9 @@ pub spec fn Walk.is_in_step(self, input: Input) -> Bool {
     and groups.is_aligned(input.layout.topology, @next(input))
     and @at - @start == groups.offset_of(input.layout.topology, @next(input).number)
     and @is_joined == groups.is_joined(input, @next(input))
-    and @first_triangle == input.drawn_before(@start).size
-    and @end_triangle == @done(input).size
+    and 0 <= @earlier.triangle_count <= max_indices - size
+    and @first_triangle == @earlier.triangle_count + input.drawn_before(@start).size
+    and @end_triangle == @earlier.triangle_count + @done(input).size
 }
 
 pub spec fn per_window(input: Input) -> Int {
@@ -81,11 +84,20 @@ spec fn is_size_left(input: Input, walk: Walk, size: Int) -> Bool {
   }
 }
 
-// Whether these are just the shapes that start before `end`.
-pub spec fn has_shapes(input: Input, shapes: [Shape], end: Int) -> Bool {
+// Whether these are the earlier shapes, and then just those that start before `end`.
+pub spec fn has_shapes(input: Input, earlier: Earlier, shapes: [Shape], end: Int) -> Bool {
   opaque
 
-  input.begins_with_shapes(shapes) and model.next_start(shapes) == end
+  own = shapes[min(earlier.shapes.size, shapes.size)..]
+  earlier.shapes.is_prefix_of(shapes)
+    and input.begins_with_shapes(own, earlier.triangle_count)
+    and model.next_start(own) == end
+}
+
+// Whether these are the earlier shapes, and then all of the input's.
+pub spec fn has_all_shapes(input: Input, earlier: Earlier, shapes: [Shape]) -> Bool {
+  earlier.shapes.is_prefix_of(shapes)
+    and input.has_shapes(shapes[earlier.shapes.size..], earlier.triangle_count)
 }
 
 // How many of the window's triangles come before a group.
@@ -115,5 +127,7 @@ pub spec fn Window.has_group(self, group: Int) -> Bool {
 pub proof fn walk_ends(input: Input, walk: Walk, shapes: [Shape]) {
   require walk.is_in_step(input), walk.at >= input.indices.size
   claim walk.done(input) == input.drawn()
-  claim if has_shapes(input, shapes, walk.start) { input.has_shapes(shapes) }
+  claim if has_shapes(input, walk.earlier, shapes, walk.start) {
+    has_all_shapes(input, walk.earlier, shapes)
+  }
 }
