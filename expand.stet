@@ -234,6 +234,9 @@ inline fn write_windows<In: IndexType, Out: IndexType>(
   Job { input, plan, .. } = job
   tail_start = windows.tail_start(input.size)
   var walk = Walk(u32(face_numbers.size), shapes), largest = [In.narrow(0); window_size]
+
+  // Nothing reads the smallest corners, so the compiler leaves them out.
+  var unused = [In.narrow(0); window_size]
   while walk.at < input.size {
     // The lists are always those of the triangles that the walk has passed.
     invariant walk.is_in_step(whole) and walk.earlier == earlier
@@ -251,7 +254,7 @@ inline fn write_windows<In: IndexType, Out: IndexType>(
 
       at = walk.at - offset
       indices = source[at..at + windows.reach]
-      window = walk.look(job, topology, indices, edit largest)
+      window = walk.look(job, topology, indices, edit unused, edit largest)
       proof lists_grow<Out>(whole, walk.done(whole), window.drawn(), job.base)
       append_triangles(edit corners, edit face_numbers, window, topology, plan, part)
       if part.has_edges and job.has_wireframe {

@@ -159,6 +159,15 @@ pub spec fn largest_of(vertices: [u32]) -> u32 {
   max(largest_of(vertices[..vertices.size - 1]), last)
 }
 
+// It's the largest u32 if there are none.
+pub spec fn smallest_of(vertices: [u32]) -> u32 {
+  claim every vertex in vertices { vertex >= result }
+  claim result == 0xffff_ffff or vertices.has(result)
+
+  last = vertices.last() else return 0xffff_ffff
+  min(smallest_of(vertices[..vertices.size - 1]), last)
+}
+
 pub spec fn has_no_repeats(corners: [u32]) -> Bool {
   opaque
 

@@ -6,7 +6,7 @@ part proofs/windows
 import masks
 import ./faces { ColorCorner, Layout, Topology }
 import ./indices { IndexType, low_sum, widened }
-import ./model { Input, Triangle, largest_of }
+import ./model { Input, Triangle, largest_of, smallest_of }
 import ./proofs/groups { after, lane_vertex, marks_drawn }
 import ./shuffles { PackedEdges, Plan, group_size, per_group, window_size }
 
@@ -106,13 +106,14 @@ pub inline fn copy_tail<In: IndexType>(input: [In]) -> Tail<In> {
 // Where in the input its copy begins.
 pub inline fn tail_start(input_size: Size) -> Size { max(input_size - tail_size, 0) }
 
-// Reads the walk's next window from `indices`, and raises lanes of `largest` to the corners that it
-// keeps. `topology` is the job's, as a constant.
+// Reads the walk's next window from `indices`, and moves lanes of `smallest` and `largest` out to
+// the corners that it keeps. `topology` is the job's, as a constant.
 pub inline fn Walk.look<In: IndexType>(
   self,
   job: Job<In>,
   topology: Topology,
   indices: [In],
+  edit smallest: [In; window_size],
   edit largest: [In; window_size],
 ) -> Window<In> {
   from indices
@@ -125,6 +126,8 @@ pub inline fn Walk.look<In: IndexType>(
   claim is_size_left(input, self, result.size)
   claim largest_of(widened(largest))
     == max(largest_of(widened(old largest)), largest_of(input.corners_of(result.drawn())))
+  claim smallest_of(widened(smallest))
+    == min(smallest_of(widened(old smallest)), smallest_of(input.corners_of(result.drawn())))
 
   proof unfold @is_in_step(input)
   whole: ProofOnly<Input> = proof_only(input)
@@ -147,7 +150,7 @@ pub inline fn Walk.look<In: IndexType>(
   cut_by: ColorCorner = if topology.corners == 4 { job.plan.layout.input_color } else { :last }
   kept = shuffles.with_color(cut_by, color => {
     layout = Layout { topology, input_color: color, output_color: color }
-    without_repeats(row, layout, complete, edit largest, whole, first)
+    without_repeats(row, layout, complete, edit smallest, edit largest, whole, first)
   })
 
   proof groups.count_is_drawn(input, first, per_window(input), kept)
@@ -298,6 +301,14 @@ pub inline fn largest_lane<In: IndexType>(lanes: [In; window_size]) -> u32 {
   largest.widen()
 }
 
+pub inline fn smallest_lane<In: IndexType>(lanes: [In; window_size]) -> u32 {
+  claim result == smallest_of(widened(lanes))
+
+  var smallest = In.narrow(In.width.marker)
+  for k in 0..window_size { smallest = min(smallest, lanes[k]) }
+  smallest.widen()
+}
+
 // Asks for each cache line of `count` items, which may be past the end.
 pub inline fn prefetch<T: IndexType>(items: [T], at: Size, count: Size) {
   per_line = 64 / T.width.bytes
@@ -330,11 +341,12 @@ pub inline fn load<In: IndexType, Out: IndexType, size>(
 }
 
 // Returns a bit for each of the first `count` triangles that has three different corners, and
-// raises lanes of `largest` to those corners.
+// moves lanes of `smallest` and `largest` out to those corners.
 inline fn without_repeats<In: IndexType>(
   row: [In; window_size],
   layout: Layout,
   count: u8,
+  edit smallest: [In; window_size],
   edit largest: [In; window_size],
   _input: ProofOnly<Input>,
   _first: ProofOnly<Triangle>,
@@ -350,28 +362,41 @@ inline fn without_repeats<In: IndexType>(
     largest_of(widened(old largest)),
     largest_of(_input.corners_of(drawn_in_window(_input, _first))),
   )
+  claim smallest_of(widened(smallest)) == min(
+    smallest_of(widened(old smallest)),
+    smallest_of(_input.corners_of(drawn_in_window(_input, _first))),
+  )
 
   (a, b, c) = (corners(row, layout, 0), corners(row, layout, 1), corners(row, layout, 2))
   prove every k in 0..count {
     _input.is_drawn(after(_first, k)) == all_differ(a[k], b[k], c[k])
       and groups.top_corner(_input, after(_first, k)) == max(a[k], max(b[k], c[k])).widen()
+      and groups.bottom_corner(_input, after(_first, k)) == min(a[k], min(b[k], c[k])).widen()
   } by {
     groups.lanes_decide(_input, _first, layout, k, a[k].widen(), b[k].widen(), c[k].widen())
   }
 
   prove every k in count..per_window(_input) { not _input.is_drawn(after(_first, k)) }
 
-  spec before = largest
   for k in 0..window_size {
     is_kept = all_differ(a[k], b[k], c[k]) & (In.narrow(u32(k)) < In.narrow(count))
     largest[k] = if is_kept { max(largest[k], max(a[k], max(b[k], c[k]))) } else { largest[k] }
+    smallest[k] = if is_kept { min(smallest[k], min(a[k], min(b[k], c[k]))) } else { smallest[k] }
   }
 
+  proof groups.lanes_are_lowered(
+    _input,
+    _first,
+    per_window(_input),
+    widened(old smallest),
+    widened(smallest),
+    window_size,
+  )
   proof groups.lanes_are_raised(
     _input,
     _first,
     per_window(_input),
-    widened(before),
+    widened(old largest),
     widened(largest),
     window_size,
   )

@@ -5,10 +5,10 @@ fn walked(topology: Topology, input: [u16], marker: u16?) -> Walked {
   plan = shuffles.plan_for(Layout { topology, input_color: :last, output_color: :last })
   job = Job { input, marker, plan, has_wireframe: false }
   padded = input + List.filled(reach, u16(0))
-  var walk = Walk(0, []), largest = [u16(0); window_size]
+  var walk = Walk(0, []), smallest = [u16(0xffff); window_size], largest = [u16(0); window_size]
   var windows = List<(u32, u32)>(), shapes = List<Shape>()
   while walk.at < input.size {
-    window = walk.look(job, topology, padded[walk.at..walk.at + reach], edit largest)
+    window = walk.look(job, topology, padded[walk.at..walk.at + reach], edit smallest, edit largest)
     windows.push((window.first_face, window.kept))
     walk.pass(job, topology, window, edit shapes, has_map: false)
   }

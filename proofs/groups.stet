@@ -1,7 +1,7 @@
 // Proves that the shuffles, which are made for the start of a shape, serve all along it.
 
 import ../faces { Layout, Topology, face_of, hides_side, position_of }
-import ../model { Input, Triangle, largest_of }
+import ../model { Input, Triangle, largest_of, smallest_of }
 import ../shuffles {
   corner_lanes, edge_lanes, face_lanes, group_triangles, is_hidden, is_seam, seam_distance_of,
   side_lanes,
@@ -221,6 +221,10 @@ pub spec fn top_corner(input: Input, triangle: Triangle) -> u32 {
   max(input.vertex(triangle, 0), max(input.vertex(triangle, 1), input.vertex(triangle, 2)))
 }
 
+pub spec fn bottom_corner(input: Input, triangle: Triangle) -> u32 {
+  min(input.vertex(triangle, 0), min(input.vertex(triangle, 1), input.vertex(triangle, 2)))
+}
+
 // Lanes that were lined up for one layout serve for any that cuts alike.
 pub proof fn lanes_decide(
   input: Input,
@@ -238,6 +242,7 @@ pub proof fn lanes_decide(
   require c == lane_vertex(input, first, position_of(layout, k, 2))
   claim input.is_drawn(after(first, k)) == (a != b and b != c and c != a)
   claim top_corner(input, after(first, k)) == max(a, max(b, c))
+  claim bottom_corner(input, after(first, k)) == min(a, min(b, c))
 
   corners_are_turned(input.layout, layout, k)
   lanes_hold_corners(input, first, k)
@@ -270,6 +275,35 @@ pub proof fn lanes_are_raised(
 
   if n == 0 { return }
   lanes_are_raised(input, first, count, before, now, n - 1)
+}
+
+// The same for the smallest.
+pub proof fn lanes_are_lowered(
+  input: Input,
+  first: Triangle,
+  count: Int,
+  before: [u32],
+  now: [u32],
+  n: Int,
+) {
+  require 0 <= n <= before.size, before.size == now.size, count >= 0
+  require every k in 0..now.size {
+    now[k]
+      == if k < count and input.is_drawn(after(first, k)) {
+        min(before[k], bottom_corner(input, after(first, k)))
+      } else {
+        before[k]
+      }
+  }
+
+  decreases n
+  claim smallest_of(now[..n]) == min(
+    smallest_of(before[..n]),
+    smallest_of(input.corners_of(input.drawn_from(first, min(n, count)))),
+  )
+
+  if n == 0 { return }
+  lanes_are_lowered(input, first, count, before, now, n - 1)
 }
 
 // If as many are drawn as are complete, then those are the first ones.
