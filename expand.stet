@@ -53,7 +53,7 @@ simd fn on_one_core<In: IndexType, Out: IndexType>(job: Job<In>) -> Output<Out> 
 
   // The copy comes first, since a load from it would stall if it had only just been stored.
   tail = windows.copy_tail(job.input)
-  var output = with_room<In, Out>(job, :all)
+  var output = with_room<Out>(room_for(job, :all))
   write(edit output, job, tail, :all)
   output
 }
@@ -65,8 +65,8 @@ fn on_several_cores<In: IndexType, Out: IndexType>(job: Job<In>) -> Output<Out> 
   claim has_part(result, job, :all)
 
   // They're all allocated here, or each thread would keep freed memory of its own.
-  var corners = with_room<In, Out>(job, :corners), map = with_room<In, Out>(job, :map)
-  var edges = with_room<In, Out>(job, :edges)
+  var corners = with_room<Out>(room_for(job, :corners)), map = with_room<Out>(room_for(job, :map))
+  var edges = with_room<Out>(room_for(job, :edges))
 
   // The longest list is written by this thread, which doesn't have to be woken.
   if job.has_wireframe {
@@ -127,7 +127,7 @@ simd fn write_edges<In: IndexType, Out: IndexType>(edit output: Output<Out>, job
 const most_reserved_for = 1 << 24
 
 // How many items to reserve for each list.
-data Room { corners: Size, face_numbers: Size, edge_ends: Size, shapes: Size }
+pub data Room { corners: Size, face_numbers: Size, edge_ends: Size, shapes: Size }
 
 // That's all that the input could make, and the last rows. Shapes are only guessed.
 inline fn room_for<In: IndexType>(job: Job<In>, part: Part) -> Room {
@@ -145,10 +145,26 @@ inline fn room_for<In: IndexType>(job: Job<In>, part: Part) -> Room {
   }
 }
 
-inline fn with_room<In: IndexType, Out: IndexType>(job: Job<In>, part: Part) -> Output<Out> {
+// A scene's triangles have been counted. It has at most three edges for each, and two for each
+// index.
+pub fn room_for_scene(
+  draw_count: Size,
+  index_count: u32,
+  triangle_count: u32,
+  has_wireframe: Bool,
+) -> Room {
+  edges = min(3 * Int(triangle_count), 2 * Int(index_count))
+  Room {
+    corners: 3 * (Int(triangle_count) + window_size),
+    face_numbers: Int(triangle_count) + window_size,
+    edge_ends: if has_wireframe { 2 * edges + packed_end_lanes } else { 0 },
+    shapes: min(draw_count + Int(index_count) / window_size, most_reserved_for),
+  }
+}
+
+pub inline fn with_room<Out: IndexType>(room: Room) -> Output<Out> {
   claim result.is_empty()
 
-  room = room_for(job, part)
   var output = Output<Out> {}
   output.corners.reserve_exact(room.corners)
   output.face_numbers.reserve_exact(room.face_numbers)
@@ -269,7 +285,12 @@ inline fn write_windows<In: IndexType, Out: IndexType>(
   windows.largest_lane(largest)
 }
 
-inline fn Output.trim(edit self, room: Room) {
+// How many triangles, edges and shapes it has.
+pub inline fn Output.counts(self) -> (Size, Size, Size) {
+  (@face_numbers.size, @edge_ends.size / 2, @shapes.size)
+}
+
+pub inline fn Output.trim(edit self, room: Room) {
   claim identical(self, old self)
 
   trim(edit @corners, room.corners)

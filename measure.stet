@@ -51,3 +51,14 @@ inline fn walk_over<In: IndexType>(job: Job<In>, topology: Topology, tail: Tail<
     largest: windows.largest_lane(largest),
   }
 }
+
+// The same for the indices `0..count`. No corner repeats, so it takes no walk.
+pub fn extent_of_run(topology: Topology, count: u32) -> Extent {
+  if count < topology.corners { return Extent { triangle_count: 0, smallest: 0, largest: 0 } }
+  unfinished = (count - topology.corners) % topology.stride
+  Extent {
+    triangle_count: u32(shuffles.triangles_within(topology, count)),
+    smallest: 0,
+    largest: u32(count - 1 - unfinished),
+  }
+}

@@ -1,10 +1,14 @@
-// Expands strips, fans and quadrilaterals into plain triangle lists. Start with `translate`.
+// Expands strips, fans and quadrilaterals into plain triangle lists. Start with `translate`, or
+// with `translate_scene` in scenes.stet.
 
 pub module
+
+part draws, scenes
 
 import ./expand { Output }
 import ./faces { Layout }
 import ./indices { IndexType, widened }
+import ./measure { Extent }
 import ./model { Input, largest_of }
 import ./shuffles
 import ./windows { Job }

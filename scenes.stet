@@ -1,0 +1,98 @@
+// Translates a list of draws into one buffer. It measures them all first, so the width is known and
+// a refusal costs no memory. Then each is written straight to its place.
+
+part of triangles
+
+pub data SceneOptions {
+  output_color: ColorCorner,
+  wireframe: Bool = false,
+  least_width: Width = :bits8,
+}
+
+// The lists are as in a `Mesh`, with each draw's part after that of the draw before it.
+pub type Scene {
+  pub readonly triangles: Indices,
+  pub readonly edges: Indices?,
+
+  // One for each draw, even an empty one.
+  pub readonly draws: List<DrawRanges>,
+
+  // A shape's indices count from its draw's start, and its triangles from the scene's.
+  pub readonly shapes: List<Shape>,
+  pub readonly faces: List<u32>,
+}
+
+// A draw's part of a scene. These count triangles, edges and shapes, and each leaves out its end.
+pub data DrawRanges {
+  first_triangle: Size,
+  end_triangle: Size,
+  first_edge: Size,
+  end_edge: Size,
+  first_shape: Size,
+  end_shape: Size,
+}
+
+pub Scene is Equal
+
+pub fn Scene.triangle_count(self) -> Size {
+  claim never panics
+
+  @faces.size
+}
+
+// Translates each draw as `translate` would, adds its base, and puts them all in one list.
+pub fn translate_scene(draws: [Draw], options: SceneOptions) -> Scene fails SceneProblem {
+  totals = check(draws, options)
+  width = indices.narrowest_width(totals.largest_vertex, options.least_width) else never
+  match width {
+    :bits8 => scene_of<u8>(draws, options, totals)
+    :bits16 => scene_of<u16>(draws, options, totals)
+    :bits32 => scene_of<u32>(draws, options, totals)
+  }
+}
+
+fn scene_of<Out: IndexType>(draws: [Draw], options: SceneOptions, totals: Totals) -> Scene {
+  counting = List.filled_by(totals.longest_run, at => u32(at))
+  room =
+    expand.room_for_scene(draws.size, totals.index_count, totals.triangle_count, options.wireframe)
+  var output = expand.with_room<Out>(room), ranges = List<DrawRanges>()
+  ranges.reserve_exact(draws.size)
+  for draw in draws {
+    (first_triangle, first_edge, first_shape) = output.counts()
+    add_draw(edit output, draw, counting, options)
+    (end_triangle, end_edge, end_shape) = output.counts()
+    ranges.push(DrawRanges {
+      first_triangle,
+      end_triangle,
+      first_edge,
+      end_edge,
+      first_shape,
+      end_shape,
+    })
+  }
+
+  output.trim(room)
+  Output { corners, face_numbers, edge_ends, shapes, .. } = take output
+  edges: Indices? = if options.wireframe { Out.indices_of(edge_ends) } else { none }
+  Scene { triangles: Out.indices_of(corners), edges, draws: ranges, shapes, faces: face_numbers }
+}
+
+// `counting` has the indices 0, 1, 2 and so on, for an unindexed draw.
+fn add_draw<Out: IndexType>(
+  edit output: Output<Out>,
+  draw: Draw,
+  counting: [u32],
+  options: SceneOptions,
+) {
+  match draw.vertices {
+    :indexed(stretch) => match stretch.list {
+      :bits8(list) =>
+        expand.add(edit output, draw.job(stretch.within(list), stretch.restart, options))
+      :bits16(list) =>
+        expand.add(edit output, draw.job(stretch.within(list), stretch.restart, options))
+      :bits32(list) =>
+        expand.add(edit output, draw.job(stretch.within(list), stretch.restart, options))
+    }
+    :unindexed(run) => expand.add(edit output, draw.job(counting[..run.count], :off, options))
+  }
+}
