@@ -32,12 +32,33 @@ pub data DrawRanges {
   end_shape: Size,
 }
 
+// Where a triangle came from. Its shape is numbered within its draw, and its face within its shape.
+pub data SceneOrigin { draw: Int, shape: Int, face: Int }
+
 pub Scene is Equal
 
 pub fn Scene.triangle_count(self) -> Size {
   claim never panics
 
   @faces.size
+}
+
+// A draw's shapes, by their numbers. Returns none if there's no such draw.
+pub fn Scene.shapes_of(self, draw: Int) -> [Shape]? {
+  claim never panics
+
+  ranges = try @draws.get(draw)
+  @shapes.slice(ranges.first_shape, ranges.end_shape)
+}
+
+// Returns none if there's no such triangle. It takes binary searches of the draws and the shapes.
+pub fn Scene.origin(self, triangle: Int) -> SceneOrigin? {
+  claim never panics
+
+  face = try @faces.get(triangle)
+  draw = @draws.partition_point(ranges => ranges.end_triangle <= triangle)
+  shape = (try @shapes_of(draw)).partition_point(each => each.end_triangle <= triangle)
+  SceneOrigin { draw, shape, face }
 }
 
 // Translates each draw as `translate` would, adds its base, and puts them all in one list.

@@ -1,7 +1,7 @@
 // The cases that scenes were specified by, and the edges of each refusal.
 
 import ../triangles {
-  Draw, IndexList, Run, Scene, SceneOptions, SceneProblem, Shape, Stretch, Topology,
+  Draw, IndexList, Run, Scene, SceneOptions, SceneOrigin, SceneProblem, Shape, Stretch, Topology,
   translate_scene,
 }
 
@@ -35,6 +35,10 @@ test "draws of mixed kinds share one list of triangles" {
   expect scene.triangles
     == :bits16([2, 0, 1, 3, 2, 1, 6, 4, 5, 13, 10, 11, 13, 11, 12, 301, 302, 300, 302, 303, 300])
   expect triangle_ranges(scene) == [(0, 3), (3, 5), (5, 7)]
+  expect scene.origin(2) == SceneOrigin { draw: 0, shape: 1, face: 0 }
+  expect scene.origin(4) == SceneOrigin { draw: 1, shape: 0, face: 0 }
+  expect scene.origin(6) == SceneOrigin { draw: 2, shape: 0, face: 1 }
+  expect scene.origin(each(Int.min_value(), -1, 7, Int.max_value())) is none
   expect scene.edges is none
   expect scene.draws.all(draw => draw.first_edge == 0 and draw.end_edge == 0)
 }
@@ -48,7 +52,9 @@ test "draws may share a list, and overlap in it" {
   scene = translate_scene(draws, last)
   expect scene.triangles == :bits8([0, 1, 2, 5, 6, 7, 1, 2, 3, 3, 2, 4])
   expect triangle_ranges(scene) == [(0, 1), (1, 1), (1, 2), (2, 4)]
-  expect scene.shapes.last() == Shape { start: 0, end: 4, first_triangle: 2, end_triangle: 4 }
+  expect (try scene.shapes_of(3))
+    == [Shape { start: 0, end: 4, first_triangle: 2, end_triangle: 4 }]
+  expect scene.shapes_of(each(-1, 4)) is none
 }
 
 test "markers come before the base" {
@@ -89,7 +95,7 @@ test "each draw has its own part of the wireframe" {
   expect scene.triangles == :bits8([0, 1, 3, 1, 2, 3, 4, 5, 6, 4, 6, 7])
   expect scene.edges == :bits8([0, 1, 3, 0, 1, 2, 2, 3, 4, 5, 5, 6, 6, 4, 6, 7, 7, 4])
   expect scene.draws.map(draw => (draw.first_edge, draw.end_edge)) == [(0, 4), (4, 4), (4, 9)]
-  expect scene.draws[1].first_shape == scene.draws[1].end_shape
+  expect (try scene.shapes_of(1)).is_empty()
 }
 
 test "a scene has at least the least width" {
