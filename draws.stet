@@ -39,41 +39,33 @@ SceneProblem is Shown {
 
 const max_vertex = 0xffff_fffe
 
-// What the draws come to. `longest_run` is the largest count of an unindexed one.
-data Totals { index_count: u32, triangle_count: u32, largest_vertex: u32, longest_run: Size }
-
-fn check(draws: [Draw], options: SceneOptions) -> Totals fails SceneProblem {
+// Refuses a scene for its stretches or its counts, without reading any index.
+fn check_counts(draws: [Draw]) fails SceneProblem {
   if draws.find_where(draw => not draw.is_within_list()) is some(number) {
     fail :stretch_outside_list(number)
   }
 
-  var index_count = 0, longest_run = 0
+  var total = 0
   for draw in draws {
-    if draw.count() > windows.max_indices - index_count { fail :too_many_indices }
-    index_count += draw.count()
-    if draw.vertices is :unindexed(run) { longest_run = max(longest_run, run.count) }
+    if draw.count() > windows.max_indices - total { fail :too_many_indices }
+    total += draw.count()
   }
+}
 
-  var triangle_count = 0, largest_vertex: u32 = 0
+// Returns a scene's width, or refuses it for a vertex number.
+fn width_for(draws: [Draw], options: SceneOptions) -> Width fails SceneProblem {
+  var width = options.least_width
   for number, draw in draws {
-    extent = draw.extent(options)
-    if extent.triangle_count == 0 { continue }
-
+    extent = draw.extent_unless_it_fits(width, options) else continue
     base = draw.base()
     if base < -Int(extent.smallest) or base > max_vertex - Int(extent.largest) {
       fail :vertex_out_of_range(number)
     }
 
-    triangle_count += extent.triangle_count
-    largest_vertex = max(largest_vertex, u32(base + extent.largest))
+    width = indices.narrowest_width(u32(base + extent.largest), width) else never
   }
 
-  Totals {
-    index_count: u32(index_count),
-    triangle_count: u32(triangle_count),
-    largest_vertex,
-    longest_run,
-  }
+  width
 }
 
 fn Draw.is_within_list(self) -> Bool {
@@ -102,15 +94,25 @@ fn Draw.base(self) -> Int {
   }
 }
 
-fn Draw.extent(self, options: SceneOptions) -> Extent {
+// Returns none if the draw keeps no triangle, or if it's plain to see that `width` holds them all.
+fn Draw.extent_unless_it_fits(self, width: Width, options: SceneOptions) -> Extent? {
   match @vertices {
     :indexed(stretch) => match stretch.list {
-      :bits8(list) => measure.extent_of(@job(stretch.within(list), stretch.restart, options))
-      :bits16(list) => measure.extent_of(@job(stretch.within(list), stretch.restart, options))
-      :bits32(list) => measure.extent_of(@job(stretch.within(list), stretch.restart, options))
+      :bits8(list) =>
+        measured(@job(stretch.within(list), stretch.restart, options), stretch.base, width)
+      :bits16(list) =>
+        measured(@job(stretch.within(list), stretch.restart, options), stretch.base, width)
+      :bits32(list) =>
+        measured(@job(stretch.within(list), stretch.restart, options), stretch.base, width)
     }
     :unindexed(run) => measure.extent_of_run(@topology, u32(run.count))
   }
+}
+
+// Few draws take the walk: those that widen the scene, and those with a stray number that isn't
+// kept.
+inline fn measured<In: IndexType>(job: Job<In>, base: Int, width: Width) -> Extent? {
+  if measure.is_all_within(job, -base, width.marker - base) { none } else { measure.extent_of(job) }
 }
 
 inline fn Stretch.within<In: IndexType>(self, list: [In]) -> [In] {

@@ -129,36 +129,35 @@ const most_reserved_for = 1 << 24
 // How many items to reserve for each list.
 pub data Room { corners: Size, face_numbers: Size, edge_ends: Size, shapes: Size }
 
-// That's all that the input could make, and the last rows. Shapes are only guessed.
 inline fn room_for<In: IndexType>(job: Job<In>, part: Part) -> Room {
   size = min(job.input.size, most_reserved_for)
-  triangles = if job.plan.layout.topology is :quads | :triangles { size / 2 } else { size }
+  room_of(
+    part,
+    most_triangles(job.plan.layout.topology, size),
+    1 + size / window_size,
+    job.has_wireframe,
+  )
+}
+
+// The same for a scene whose draws have this many indices, and could make this many triangles.
+pub fn room_for_scene(draw_count: Size, size: Size, triangles: Size, has_wireframe: Bool) -> Room {
+  shapes = draw_count + size / window_size
+  room_of(:all, min(triangles, most_reserved_for), min(shapes, most_reserved_for), has_wireframe)
+}
+
+pub inline fn most_triangles(topology: Topology, size: Size) -> Size {
+  if topology is :quads | :triangles { size / 2 } else { size }
+}
+
+// That's all that the input could make, and the last rows. Shapes are only guessed.
+inline fn room_of(part: Part, triangles: Size, shapes: Size, has_wireframe: Bool) -> Room {
+  require triangles <= most_reserved_for
+
   Room {
     corners: if part.has_corners { 3 * (triangles + window_size) } else { 0 },
     face_numbers: if part.has_map { triangles + window_size } else { 0 },
-    edge_ends: if part.has_edges and job.has_wireframe {
-      4 * triangles + packed_end_lanes
-    } else {
-      0
-    },
-    shapes: if part.has_map { 1 + size / window_size } else { 0 },
-  }
-}
-
-// A scene's triangles have been counted. It has at most three edges for each, and two for each
-// index.
-pub fn room_for_scene(
-  draw_count: Size,
-  index_count: u32,
-  triangle_count: u32,
-  has_wireframe: Bool,
-) -> Room {
-  edges = min(3 * Int(triangle_count), 2 * Int(index_count))
-  Room {
-    corners: 3 * (Int(triangle_count) + window_size),
-    face_numbers: Int(triangle_count) + window_size,
-    edge_ends: if has_wireframe { 2 * edges + packed_end_lanes } else { 0 },
-    shapes: min(draw_count + Int(index_count) / window_size, most_reserved_for),
+    edge_ends: if part.has_edges and has_wireframe { 4 * triangles + packed_end_lanes } else { 0 },
+    shapes: if part.has_map { shapes } else { 0 },
   }
 }
 

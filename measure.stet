@@ -7,16 +7,33 @@ import ./shuffles { window_size }
 import ./windows { Job, Shape, Tail, Walk }
 
 // The range of the kept triangles' corners, before the base is added.
-pub data Extent { triangle_count: u32, smallest: u32, largest: u32 }
+pub data Extent { smallest: u32, largest: u32 }
 
-pub spec fn is_extent(extent: Extent, input: model.Input) -> Bool {
+pub spec fn is_extent(extent: Extent?, input: model.Input) -> Bool {
   corners = input.corners_of(input.drawn())
-  extent.triangle_count == input.drawn().size
-    and extent.largest == largest_of(corners)
-    and (extent.triangle_count == 0 or extent.smallest == smallest_of(corners))
+  match extent {
+    some(range) => corners.size > 0
+      and range.smallest == smallest_of(corners)
+      and range.largest == largest_of(corners)
+    none => corners.size == 0
+  }
 }
 
-pub simd fn extent_of<In: IndexType>(job: Job<In>) -> Extent {
+// Whether each index that isn't a marker is in `low..end`. This is several times as fast as a walk.
+pub simd fn is_all_within<In: IndexType>(job: Job<In>, low: Int, end: Int) -> Bool {
+  var smallest = In.narrow(In.width.marker), largest = In.narrow(0)
+  (marker, has_marker) = (job.marker else In.narrow(0), job.marker is not none)
+  for index in job.input {
+    is_marker = has_marker & (index == marker)
+    smallest = min(smallest, if is_marker { In.narrow(In.width.marker) } else { index })
+    largest = max(largest, if is_marker { In.narrow(0) } else { index })
+  }
+
+  low <= smallest.widen() and largest.widen() < end
+}
+
+// Returns none if no triangle is kept.
+pub simd fn extent_of<In: IndexType>(job: Job<In>) -> Extent? {
   require job.input.size <= windows.max_indices
   claim is_extent(result, job.model())
 
@@ -25,7 +42,7 @@ pub simd fn extent_of<In: IndexType>(job: Job<In>) -> Extent {
 }
 
 // `topology` is the job's, as a constant.
-inline fn walk_over<In: IndexType>(job: Job<In>, topology: Topology, tail: Tail<In>) -> Extent {
+inline fn walk_over<In: IndexType>(job: Job<In>, topology: Topology, tail: Tail<In>) -> Extent? {
   spec whole = job.model()
   require job.input.size <= windows.max_indices
   proved require topology == job.plan.layout.topology, windows.is_tail_of(tail, job.input)
@@ -45,20 +62,13 @@ inline fn walk_over<In: IndexType>(job: Job<In>, topology: Topology, tail: Tail<
     }
   }
 
-  Extent {
-    triangle_count: walk.end_triangle,
-    smallest: windows.smallest_lane(smallest),
-    largest: windows.largest_lane(largest),
-  }
+  if walk.end_triangle == 0 { return none }
+  Extent { smallest: windows.smallest_lane(smallest), largest: windows.largest_lane(largest) }
 }
 
 // The same for the indices `0..count`. No corner repeats, so it takes no walk.
-pub fn extent_of_run(topology: Topology, count: u32) -> Extent {
-  if count < topology.corners { return Extent { triangle_count: 0, smallest: 0, largest: 0 } }
+pub fn extent_of_run(topology: Topology, count: u32) -> Extent? {
+  if count < topology.corners { return none }
   unfinished = (count - topology.corners) % topology.stride
-  Extent {
-    triangle_count: u32(shuffles.triangles_within(topology, count)),
-    smallest: 0,
-    largest: u32(count - 1 - unfinished),
-  }
+  Extent { smallest: 0, largest: u32(count - 1 - unfinished) }
 }

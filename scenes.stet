@@ -1,4 +1,4 @@
-// Translates a list of draws into one buffer. It measures them all first, so the width is known and
+// Translates a list of draws into one buffer. It checks them all first, so the width is known and
 // a refusal costs no memory. Then each is written straight to its place.
 
 part of triangles
@@ -63,19 +63,24 @@ pub fn Scene.origin(self, triangle: Int) -> SceneOrigin? {
 
 // Translates each draw as `translate` would, adds its base, and puts them all in one list.
 pub fn translate_scene(draws: [Draw], options: SceneOptions) -> Scene fails SceneProblem {
-  totals = check(draws, options)
-  width = indices.narrowest_width(totals.largest_vertex, options.least_width) else never
-  match width {
-    :bits8 => scene_of<u8>(draws, options, totals)
-    :bits16 => scene_of<u16>(draws, options, totals)
-    :bits32 => scene_of<u32>(draws, options, totals)
+  check_counts(draws)
+  match width_for(draws, options) {
+    :bits8 => scene_of<u8>(draws, options)
+    :bits16 => scene_of<u16>(draws, options)
+    :bits32 => scene_of<u32>(draws, options)
   }
 }
 
-fn scene_of<Out: IndexType>(draws: [Draw], options: SceneOptions, totals: Totals) -> Scene {
-  counting = List.filled_by(totals.longest_run, at => u32(at))
-  room =
-    expand.room_for_scene(draws.size, totals.index_count, totals.triangle_count, options.wireframe)
+fn scene_of<Out: IndexType>(draws: [Draw], options: SceneOptions) -> Scene {
+  var size = 0, most_triangles = 0, longest_run = 0
+  for draw in draws {
+    size += draw.count()
+    most_triangles += expand.most_triangles(draw.topology, draw.count())
+    if draw.vertices is :unindexed(run) { longest_run = max(longest_run, run.count) }
+  }
+
+  counting = List.filled_by(longest_run, at => u32(at))
+  room = expand.room_for_scene(draws.size, size, most_triangles, options.wireframe)
   var output = expand.with_room<Out>(room), ranges = List<DrawRanges>()
   ranges.reserve_exact(draws.size)
   for draw in draws {
