@@ -41,12 +41,20 @@ const max_vertex = 0xffff_fffe
 
 // Refuses a scene for its stretches or its counts, without reading any index.
 fn check_counts(draws: [Draw]) fails SceneProblem {
+  claim succeeds == scene_model.has_good_counts(draws)
+  claim (fails :stretch_outside_list(_)) == not draws.all(draw => scene_model.is_within_list(draw))
+  claim if fails :stretch_outside_list(number) { scene_model.is_first_outside(draws, number) }
+  claim never (fails :vertex_out_of_range(_))
+
   if draws.find_where(draw => not draw.is_within_list()) is some(number) {
     fail :stretch_outside_list(number)
   }
 
   var total = 0
-  for draw in draws {
+  for number, draw in draws {
+    invariant total == scene_model.total_of(draws[..number]) and 0 <= total <= windows.max_indices
+
+    proof scene_model.totals_grow(draws, number)
     if draw.count() > windows.max_indices - total { fail :too_many_indices }
     total += draw.count()
   }
@@ -54,21 +62,38 @@ fn check_counts(draws: [Draw]) fails SceneProblem {
 
 // Returns a scene's width, or refuses it for a vertex number.
 fn width_for(draws: [Draw], options: SceneOptions) -> Width fails SceneProblem {
+  proved require scene_model.has_good_counts(draws)
+  claim succeeds == scene_model.all_fit(draws, options, :bits32)
+  claim if succeeds { scene_model.is_width_for(result, draws, options) }
+  claim if fails {
+    fails :vertex_out_of_range(number) and scene_model.is_first_out_of_range(draws, options, number)
+  }
+
   var width = options.least_width
   for number, draw in draws {
+    invariant scene_model.is_width_for(width, draws[..number], options)
+
+    proof scene_model.totals_grow(draws, number)
+    proof all_fit_wider(draws[..number], options, width, :bits32)
     extent = draw.extent_unless_it_fits(width, options) else continue
+    proof extent_decides(draw, options, extent)
     base = draw.base()
     if base < -Int(extent.smallest) or base > max_vertex - Int(extent.largest) {
       fail :vertex_out_of_range(number)
     }
 
-    width = indices.narrowest_width(u32(base + extent.largest), width) else never
+    needed = indices.narrowest_width(u32(base + extent.largest), width) else never
+    proof all_fit_wider(draws[..number], options, width, needed)
+    width = needed
   }
 
+  proof all_fit_wider(draws, options, width, :bits32)
   width
 }
 
 fn Draw.is_within_list(self) -> Bool {
+  claim result == scene_model.is_within_list(self)
+
   :indexed(stretch) = @vertices else return true
   size = match stretch.list {
     :bits8(list) => list.size
@@ -96,22 +121,42 @@ fn Draw.base(self) -> Int {
 
 // Returns none if the draw keeps no triangle, or if it's plain to see that `width` holds them all.
 fn Draw.extent_unless_it_fits(self, width: Width, options: SceneOptions) -> Extent? {
+  proved require scene_model.is_within_list(self), scene_model.count_of(self) <= windows.max_indices
+  claim is_measured(result, self, options, width)
+
   match @vertices {
     :indexed(stretch) => match stretch.list {
-      :bits8(list) =>
-        measured(@job(stretch.within(list), stretch.restart, options), stretch.base, width)
-      :bits16(list) =>
-        measured(@job(stretch.within(list), stretch.restart, options), stretch.base, width)
-      :bits32(list) =>
-        measured(@job(stretch.within(list), stretch.restart, options), stretch.base, width)
+      :bits8(list) => @measured(stretch.within(list), stretch, width, options)
+      :bits16(list) => @measured(stretch.within(list), stretch, width, options)
+      :bits32(list) => @measured(stretch.within(list), stretch, width, options)
     }
-    :unindexed(run) => measure.extent_of_run(@topology, u32(run.count))
+    :unindexed(run) => {
+      measure.extent_of_run(
+        @topology,
+        u32(run.count),
+        proof_only(scene_model.input_of(self, options)),
+      )
+    }
   }
 }
 
 // Few draws take the walk: those that widen the scene, and those with a stray number that isn't
 // kept.
-inline fn measured<In: IndexType>(job: Job<In>, base: Int, width: Width) -> Extent? {
+inline fn Draw.measured<In: IndexType>(
+  self,
+  input: [In],
+  stretch: Stretch,
+  width: Width,
+  options: SceneOptions,
+) -> Extent? {
+  proved require is_input_of(self, input, stretch.restart, options),
+    input.size <= windows.max_indices
+  proved require stretch.base == scene_model.base_of(self)
+  claim is_measured(result, self, options, width)
+
+  job = @job(input, stretch.restart, options)
+  prove job.model() == scene_model.input_of(self, options)
+  base = Int(stretch.base)
   if measure.is_all_within(job, -base, width.marker - base) { none } else { measure.extent_of(job) }
 }
 

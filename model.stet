@@ -4,7 +4,7 @@ part proofs/model
 
 import ./faces { Layout, face_of, position_of, triangle_count }
 import ./indices { Width }
-import ./triangles { Mesh, Shape }
+import ./triangles { Mesh, Restart, Shape }
 
 // A call's arguments, with each index widened to 32 bits.
 pub spec data Input { indices: [u32], marker: u32?, layout: Layout }
@@ -31,6 +31,15 @@ pub spec fn has_contents(mesh: Mesh, input: Input, has_wireframe: Bool) -> Bool 
         and edges.width() == mesh.triangles.width()
       none => not has_wireframe
     }
+}
+
+// The marker in a list of indices of this width.
+pub spec fn marker_for(restart: Restart, width: Width) -> u32? {
+  match restart {
+    :off => none
+    :all_ones => u32(256.power(width.bytes) - 1)
+    :number(number) => if number < 256.power(width.bytes) { number } else { none }
+  }
 }
 
 // It's 0 outside the input.

@@ -63,6 +63,22 @@ pub fn Scene.origin(self, triangle: Int) -> SceneOrigin? {
 
 // Translates each draw as `translate` would, adds its base, and puts them all in one list.
 pub fn translate_scene(draws: [Draw], options: SceneOptions) -> Scene fails SceneProblem {
+  spec is_inside = draws.all(draw => scene_model.is_within_list(draw))
+  spec has_good_counts = scene_model.has_good_counts(draws)
+
+  claim never panics
+  claim terminates
+
+  // proved_scenes.stet shows that such a scene keeps each rule in NOTES.md.
+  claim if succeeds { scene_model.is_translation(result, draws, options) }
+  claim succeeds == (has_good_counts and scene_model.all_fit(draws, options, :bits32))
+  claim (fails :stretch_outside_list(_)) == not is_inside
+  claim if fails :stretch_outside_list(number) { scene_model.is_first_outside(draws, number) }
+  claim (fails :too_many_indices) == (is_inside and not has_good_counts)
+  claim if fails :vertex_out_of_range(number) {
+    scene_model.is_first_out_of_range(draws, options, number)
+  }
+
   check_counts(draws)
   match width_for(draws, options) {
     :bits8 => scene_of<u8>(draws, options)
@@ -72,8 +88,17 @@ pub fn translate_scene(draws: [Draw], options: SceneOptions) -> Scene fails Scen
 }
 
 fn scene_of<Out: IndexType>(draws: [Draw], options: SceneOptions) -> Scene {
+  proved require scene_model.has_good_counts(draws),
+    scene_model.is_width_for(Out.width, draws, options)
+  claim scene_model.is_translation(result, draws, options)
+
   var size = 0, most_triangles = 0, longest_run = 0
-  for draw in draws {
+  for number, draw in draws {
+    invariant 0 <= most_triangles <= size and size == scene_model.total_of(draws[..number])
+    invariant 0 <= longest_run <= size <= windows.max_indices
+    invariant every earlier in draws[..number] { is_counted(earlier, longest_run) }
+
+    proof scene_model.totals_grow(draws, number)
     size += draw.count()
     most_triangles += expand.most_triangles(draw.topology, draw.count())
     if draw.vertices is :unindexed(run) { longest_run = max(longest_run, run.count) }
@@ -83,18 +108,20 @@ fn scene_of<Out: IndexType>(draws: [Draw], options: SceneOptions) -> Scene {
   room = expand.room_for_scene(draws.size, size, most_triangles, options.wireframe)
   var output = expand.with_room<Out>(room), ranges = List<DrawRanges>()
   ranges.reserve_exact(draws.size)
-  for draw in draws {
+  for number, draw in draws {
+    invariant ranges.size == number
+    invariant scene_model.is_joined(lists_in(output), ranges, draws[..number], options)
+    invariant output.face_numbers.size <= scene_model.total_of(draws[..number])
+    invariant options.wireframe or output.edge_ends.size == 0
+
+    proof scene_model.totals_grow(draws, number)
+    spec before = lists_in(output)
     (first_triangle, first_edge, first_shape) = output.counts()
     add_draw(edit output, draw, counting, options)
     (end_triangle, end_edge, end_shape) = output.counts()
-    ranges.push(DrawRanges {
-      first_triangle,
-      end_triangle,
-      first_edge,
-      end_edge,
-      first_shape,
-      end_shape,
-    })
+    own = DrawRanges { first_triangle, end_triangle, first_edge, end_edge, first_shape, end_shape }
+    proof scene_model.part_joins(before, lists_in(output), ranges, own, draws, options)
+    ranges.push(own)
   }
 
   output.trim(room)
@@ -110,15 +137,43 @@ fn add_draw<Out: IndexType>(
   counting: [u32],
   options: SceneOptions,
 ) {
+  proved require scene_model.is_within_list(draw), scene_model.fits(draw, options, Out.width)
+  proved require output.face_numbers.size + scene_model.count_of(draw) <= windows.max_indices
+  proved require counting == scene_model.counting(counting.size), is_counted(draw, counting.size)
+  claim scene_model.has_next_part(lists_in(old output), lists_in(output), draw, options)
+  claim output.face_numbers.size <= (old output).face_numbers.size + scene_model.count_of(draw)
+
   match draw.vertices {
     :indexed(stretch) => match stretch.list {
-      :bits8(list) =>
-        expand.add(edit output, draw.job(stretch.within(list), stretch.restart, options))
-      :bits16(list) =>
-        expand.add(edit output, draw.job(stretch.within(list), stretch.restart, options))
-      :bits32(list) =>
-        expand.add(edit output, draw.job(stretch.within(list), stretch.restart, options))
+      :bits8(list) => add_job(edit output, draw, stretch.within(list), stretch.restart, options)
+      :bits16(list) => add_job(edit output, draw, stretch.within(list), stretch.restart, options)
+      :bits32(list) => add_job(edit output, draw, stretch.within(list), stretch.restart, options)
     }
-    :unindexed(run) => expand.add(edit output, draw.job(counting[..run.count], :off, options))
+    :unindexed(run) => add_job(edit output, draw, counting[..run.count], :off, options)
   }
+}
+
+inline fn add_job<In: IndexType, Out: IndexType>(
+  edit output: Output<Out>,
+  draw: Draw,
+  input: [In],
+  restart: Restart,
+  options: SceneOptions,
+) {
+  spec own = scene_model.input_of(draw, options)
+  spec base = scene_model.base_of(draw)
+  proved require is_input_of(draw, input, restart, options),
+    scene_model.fits(draw, options, Out.width)
+  proved require output.face_numbers.size + input.size <= windows.max_indices
+  claim scene_model.has_next_part(lists_in(old output), lists_in(output), draw, options)
+  claim output.face_numbers.size <= (old output).face_numbers.size + input.size
+
+  job = draw.job(input, restart, options)
+  prove job.model() == own
+  proof unfold scene_model.fits(draw, options, Out.width)
+  proof model.all_are_fewer_than_indices(own)
+  proof model.edges_are_within(own, own.drawn(), -base, Out.width.marker - base)
+  proof low_bits_are_enough<Out>(own.corners_of(own.drawn()), base)
+  proof low_bits_are_enough<Out>(own.edges_of(own.drawn()), base)
+  expand.add(edit output, job)
 }

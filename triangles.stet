@@ -3,13 +3,14 @@
 
 pub module
 
-part draws, scenes
+part draws, scenes, proofs/scenes
 
 import ./expand { Output }
 import ./faces { Layout }
 import ./indices { IndexType, widened }
 import ./measure { Extent }
 import ./model { Input, largest_of }
+import ./scene_model
 import ./shuffles
 import ./windows { Job }
 
@@ -144,12 +145,7 @@ pub fn translate<In: IndexType>(input: [In], options: Options) -> Mesh fails Pro
 
 spec fn input_of<In: IndexType>(input: [In], options: Options) -> Input {
   Options { topology, input_color, output_color, .. } = options
-  marker: u32? = match options.restart {
-    :off => none
-    :all_ones => u32(256.power(In.width.bytes) - 1)
-    :number(number) => if number < 256.power(In.width.bytes) { number } else { none }
-  }
-
+  marker = model.marker_for(options.restart, In.width)
   Input { indices: widened(input), marker, layout: Layout { topology, input_color, output_color } }
 }
 

@@ -177,3 +177,43 @@ proof fn fewer_before(input: Input, end: Int) {
   fewer_before(input, end - 1)
   shape_has_fewer(input, end - 1, input.triangles_in_shape(end - 1))
 }
+
+pub proof fn all_are_fewer_than_indices(input: Input) {
+  claim input.drawn().size <= input.indices.size
+
+  fewer_before(input, input.indices.size)
+}
+
+// A kept corner is one of the input's indices, and isn't a marker.
+pub proof fn corners_are_indices(input: Input, low: Int, end: Int) {
+  require every index in input.indices { index == input.marker or low <= index < end }
+  claim every index in input.corners_of(input.drawn()) { low <= index < end }
+
+  lists_follow_triangles(input, input.drawn())
+  prove every k, index in input.corners_of(input.drawn()) { low <= index < end } by {
+    corner_is_in_its_shape(input, input.drawn()[k / 3], k % 3)
+  }
+}
+
+proof fn corner_is_in_its_shape(input: Input, triangle: Triangle, corner: Int) {
+  require input.drawn().has(triangle), 0 <= corner < 3
+
+  spec at = triangle.start + position_of(input.layout, triangle.number, corner)
+  claim 0 <= triangle.start <= at < input.shape_end(triangle.start) <= input.indices.size
+
+  drawn_before_is_exact(input, input.indices.size, triangle)
+  unfold input.is_drawn(triangle)
+}
+
+// An edge's ends are in any range that the corners are in.
+pub proof fn edges_are_within(input: Input, triangles: [Triangle], low: Int, end: Int) {
+  require every index in input.corners_of(triangles) { low <= index < end }
+  decreases triangles.size
+  claim every index in input.edges_of(triangles) { low <= index < end }
+
+  if triangles.last() is some(last) {
+    rest = triangles[..triangles.size - 1]
+    prove input.corners_of(rest).is_prefix_of(input.corners_of(triangles))
+    edges_are_within(input, rest, low, end)
+  }
+}

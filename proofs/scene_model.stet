@@ -1,0 +1,65 @@
+// Lemmas about the scene's model.
+
+part of scene_model
+
+pub spec fn Lists.is_prefix_of(self, longer: Lists) -> Bool {
+  @corners.is_prefix_of(longer.corners)
+    and @ends.is_prefix_of(longer.ends)
+    and @shapes.is_prefix_of(longer.shapes)
+    and @faces.is_prefix_of(longer.faces)
+}
+
+proof fn part_stays(before: Lists, now: Lists, own: DrawRanges, draw: Draw, options: SceneOptions) {
+  require before.is_prefix_of(now), has_part(before, own, draw, options)
+  claim has_part(now, own, draw, options)
+
+  unfold has_part(before, own, draw, options)
+  prove now.shapes[own.first_shape..own.end_shape] == before.shapes[own.first_shape..own.end_shape]
+}
+
+// Whether `now` is `before` with just one draw's part after it.
+pub spec fn has_next_part(before: Lists, now: Lists, draw: Draw, options: SceneOptions) -> Bool {
+  input = input_of(draw, options)
+  ends = if options.wireframe { input.edges_of(input.drawn()) } else { [] }
+  now.corners == before.corners + with_base(input.corners_of(input.drawn()), base_of(draw))
+    and now.ends == before.ends + with_base(ends, base_of(draw))
+    and now.faces == before.faces + input.faces_of(input.drawn())
+    and before.shapes.is_prefix_of(now.shapes)
+    and input.has_shapes(now.shapes[before.shapes.size..], before.faces.size)
+}
+
+pub proof fn part_joins(
+  before: Lists,
+  now: Lists,
+  ranges: [DrawRanges],
+  own: DrawRanges,
+  draws: [Draw],
+  options: SceneOptions,
+) {
+  require ranges.size < draws.size, is_joined(before, ranges, draws[..ranges.size], options)
+  require has_next_part(before, now, draws[ranges.size], options)
+  require own.first_triangle == before.faces.size, own.end_triangle == now.faces.size
+  require own.first_edge == before.ends.size / 2, own.end_edge == now.ends.size / 2
+  require own.first_shape == before.shapes.size, own.end_shape == now.shapes.size
+  claim is_joined(now, ranges + [own], draws[..ranges.size + 1], options)
+
+  input = input_of(draws[ranges.size], options)
+  model.edges_are_sides(input, input.drawn())
+  prove before.is_prefix_of(now)
+  prove has_part(now, own, draws[ranges.size], options)
+  prove every number, earlier in ranges { has_part(now, earlier, draws[number], options) } by {
+    part_stays(before, now, earlier, draws[number], options)
+  }
+}
+
+pub proof fn wider_fits(draw: Draw, options: SceneOptions, width: Width, wider: Width) {
+  require width.bytes <= wider.bytes, fits(draw, options, width)
+  claim fits(draw, options, wider)
+}
+
+pub proof fn totals_grow(draws: [Draw], count: Int) {
+  require 0 <= count < draws.size, draws.all(draw => is_within_list(draw))
+  claim 0 <= total_of(draws[..count]), count_of(draws[count]) >= 0
+  claim total_of(draws[..count + 1]) == total_of(draws[..count]) + count_of(draws[count])
+  claim total_of(draws[..count + 1]) <= total_of(draws)
+}

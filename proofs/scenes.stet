@@ -1,0 +1,63 @@
+// The terms that the claims of scenes.stet and draws.stet use, and their lemmas.
+
+part of triangles
+
+spec fn lists_in<Out: IndexType>(output: Output<Out>) -> scene_model.Lists {
+  scene_model.Lists {
+    corners: widened(output.corners),
+    ends: widened(output.edge_ends),
+    shapes: output.shapes,
+    faces: output.face_numbers,
+  }
+}
+
+// A sum that fits is all in its low bits.
+proof fn low_bits_are_enough<Out: IndexType>(numbers: [u32], base: Int) {
+  require every index in numbers { 0 <= index + base < Out.width.marker }
+  claim widened(indices.narrowed<Out>(numbers, u32.wrap(base)))
+    == scene_model.with_base(numbers, base)
+}
+
+// Whether a list of this many counting indices is enough for a draw.
+spec fn is_counted(draw: Draw, size: Int) -> Bool {
+  draw.vertices is not :unindexed(_) or scene_model.count_of(draw) <= size
+}
+
+spec fn is_input_of<In: IndexType>(
+  draw: Draw,
+  input: [In],
+  restart: Restart,
+  options: SceneOptions,
+) -> Bool {
+  own = scene_model.input_of(draw, options)
+  own.indices == widened(input) and own.marker == model.marker_for(restart, In.width)
+}
+
+// Whether a draw fits a width goes by its extent alone.
+proof fn extent_decides(draw: Draw, options: SceneOptions, extent: Extent) {
+  require measure.is_extent(extent, scene_model.input_of(draw, options))
+
+  spec base = scene_model.base_of(draw)
+  claim every width: Width {
+    scene_model.fits(draw, options, width)
+      == (extent.smallest + base >= 0 and extent.largest + base < width.marker)
+  } by {
+    unfold scene_model.fits(draw, options, width)
+  }
+}
+
+proof fn all_fit_wider(draws: [Draw], options: SceneOptions, width: Width, wider: Width) {
+  require width.bytes <= wider.bytes, scene_model.all_fit(draws, options, width)
+  claim every draw in draws { scene_model.fits(draw, options, wider) } by {
+    scene_model.wider_fits(draw, options, width, wider)
+  }
+}
+
+// What `Draw.extent_unless_it_fits` gives.
+spec fn is_measured(extent: Extent?, draw: Draw, options: SceneOptions, width: Width) -> Bool {
+  if extent is none {
+    scene_model.fits(draw, options, width)
+  } else {
+    measure.is_extent(extent, scene_model.input_of(draw, options))
+  }
+}
