@@ -1,10 +1,15 @@
 // Proves the rules in NOTES.md of any mesh that `translate` claims to give. They're worded apart
 // from the model, so that a mistake in it would show here.
 
+part proved_scenes, proofs/proved_scenes
+
 import ./faces { Layout, face_of, hides_side, is_corner_of, position_of, shares_side }
 import ./indices { Width }
 import ./model { Input, Triangle, has_contents, is_translation }
-import ./triangles { Mesh, Options }
+import ./scene_model {
+  Lists, base_of, counts_before, fits, has_part, input_of, is_joined, lists_of,
+}
+import ./triangles { Draw, DrawRanges, Mesh, Options, Run, Scene, SceneOptions, Shape }
 
 // A generic function is proved for the types that it's given, so these give it all three.
 pub fn translate_u8(input: [u8], options: Options) -> Mesh { triangles.translate(input, options) }
@@ -128,18 +133,8 @@ pub proof fn map_leads_back(mesh: Mesh, input: Input, has_wireframe: Bool, numbe
   }
 
   if mesh.origin(number) is some(origin) {
-    drawn = input.drawn()
-    size = input.indices.size
-    triangle = drawn[number]
-    model.lists_follow_triangles(input, drawn)
-    model.drawn_before_is_exact(input, size, triangle)
-    prove input.drawn_before(size + 1) == drawn
-    last = mesh.shapes[mesh.shapes.size - 1]
-    prove input.is_shape(last, 0) and last.end_triangle == drawn.size
-    shape = mesh.shapes[origin.shape]
-    prove if origin.shape > 0 { input.is_shape(mesh.shapes[origin.shape - 1], 0) }
-    model.drawn_before_is_prefix(input, shape.start, size + 1)
-    model.drawn_before_is_prefix(input, shape.end + 1, size + 1)
+    model.lists_follow_triangles(input, input.drawn())
+    shape_has_triangle(input, mesh.shapes, 0, number, origin.shape)
   }
 }
 
@@ -173,12 +168,13 @@ pub proof fn inner_side_is_listed_once(
   require input.is_drawn(first), input.is_drawn(second)
   require ends_of(layout, first.number, its_corner) == ends_of(layout, second.number, corner)
 
-  spec is_cut = face_of(layout.topology, first.number) == face_of(layout.topology, second.number)
-  claim input.edge(first, its_corner).size == if is_cut { 0 } else { 2 }
+  spec is_one_face =
+    face_of(layout.topology, first.number) == face_of(layout.topology, second.number)
+  claim input.edge(first, its_corner).size == if is_one_face { 0 } else { 2 }
   claim input.edge(second, corner).size == 0
 
   prove hides_side(layout, second.number, corner, first.number)
-  prove hides_side(layout, first.number, its_corner, second.number) == is_cut
+  prove hides_side(layout, first.number, its_corner, second.number) == is_one_face
 
   prove every other in 0..input.triangles_in_shape(first.start) {
     other == second.number or not hides_side(layout, first.number, its_corner, other)
@@ -209,20 +205,32 @@ spec fn listed_sides(input: Input, triangles: [Triangle]) -> [u32] {
 pub proof fn wireframe_has_no_gaps(mesh: Mesh, input: Input, number: Int, corner: Int) {
   require has_contents(mesh, input, true), 0 <= number < mesh.faces.size, 0 <= corner < 3
 
-  spec (layout, triangle, vertices) =
-    (input.layout, input.drawn()[number], mesh.triangles.numbers())
+  spec vertices = mesh.triangles.numbers()
   spec (from, to) = (vertices[3 * number + corner], vertices[3 * number + (corner + 1) % 3])
-  spec twin = Triangle { ..triangle, number: triangle.number + 1 - 2 * (triangle.number % 2) }
-  spec is_cut = layout.topology is :quads | :quad_strip
-    and input.is_drawn(twin)
-    and shares_side(layout, triangle.number, corner, twin.number)
-  claim is_cut
+  claim is_cut(input, input.drawn()[number], corner)
     or mesh.edges is some(edges)
       and (has_edge(edges.numbers(), from, to) or has_edge(edges.numbers(), to, from))
 
   model.lists_follow_triangles(input, input.drawn())
+  side_is_cut_or_listed(input, input.drawn()[number], corner)
+}
+
+spec fn is_cut(input: Input, triangle: Triangle, corner: Int) -> Bool {
+  twin = Triangle { ..triangle, number: triangle.number + 1 - 2 * (triangle.number % 2) }
+  input.layout.topology is :quads | :quad_strip
+    and input.is_drawn(twin)
+    and shares_side(input.layout, triangle.number, corner, twin.number)
+}
+
+proof fn side_is_cut_or_listed(input: Input, triangle: Triangle, corner: Int) {
+  require input.drawn().has(triangle), 0 <= corner < 3
+
+  spec (layout, ends) = (input.layout, input.edges_of(input.drawn()))
+  spec (from, to) = (input.vertex(triangle, corner), input.vertex(triangle, (corner + 1) % 3))
+  claim is_cut(input, triangle, corner) or has_edge(ends, from, to) or has_edge(ends, to, from)
+
   model.drawn_before_is_exact(input, input.indices.size, triangle)
-  if is_cut { return }
+  if is_cut(input, triangle, corner) { return }
   if not input.is_side_hidden(triangle, corner) {
     listed_side_is_an_edge(input, input.drawn(), triangle, corner)
     return

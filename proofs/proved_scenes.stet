@@ -1,0 +1,154 @@
+// Lemmas for proved_scenes.stet.
+
+part of proved
+
+proof fn ranges_are_in_order(
+  lists: Lists,
+  ranges: [DrawRanges],
+  draws: [Draw],
+  options: SceneOptions,
+  later: Int,
+) {
+  require is_joined(lists, ranges, draws, options), 0 <= later < ranges.size
+  decreases later
+  claim every earlier in 0..later {
+    ranges[earlier].end_triangle <= ranges[later].first_triangle
+      and ranges[earlier].end_edge <= ranges[later].first_edge
+  }
+
+  if later == 0 { return }
+  ranges_are_in_order(lists, ranges, draws, options, later - 1)
+  unfold has_part(lists, ranges[later - 1], draws[later - 1], options)
+}
+
+proof fn ranges_leave_no_gap(
+  lists: Lists,
+  ranges: [DrawRanges],
+  draws: [Draw],
+  options: SceneOptions,
+  count: Int,
+  number: Int,
+) {
+  require is_joined(lists, ranges, draws, options), 0 <= count <= ranges.size
+  decreases count
+  claim if 0 <= number < counts_before(ranges, count).0 {
+    any own in ranges { own.first_triangle <= number < own.end_triangle }
+  }
+
+  claim if 0 <= number < counts_before(ranges, count).1 {
+    any own in ranges { own.first_edge <= number < own.end_edge }
+  }
+
+  if count == 0 { return }
+  ranges_leave_no_gap(lists, ranges, draws, options, count - 1, number)
+  prove ranges[count - 1].first_triangle == counts_before(ranges, count - 1).0
+}
+
+proof fn triangle_is_its_draws(
+  scene: Scene,
+  draws: [Draw],
+  options: SceneOptions,
+  draw: Int,
+  number: Int,
+) {
+  require scene_model.is_translation(scene, draws, options), 0 <= draw < draws.size
+  require scene.draws[draw].first_triangle <= number < scene.draws[draw].end_triangle
+
+  spec (own, input) = (scene.draws[draw], input_of(draws[draw], options))
+  spec triangle = input.drawn()[number - own.first_triangle]
+  claim own.end_triangle - own.first_triangle == input.drawn().size,
+    own.end_triangle <= scene.faces.size
+  claim scene.faces[number] == face_of(input.layout.topology, triangle.number)
+  claim every corner in 0..3 {
+    scene.triangles.numbers()[3 * number + corner]
+      == input.vertex(triangle, corner) + base_of(draws[draw])
+  } by {
+    prove corners_in(scene, own)[3 * (number - own.first_triangle) + corner]
+      == input.corners_of(input.drawn())[3 * (number - own.first_triangle) + corner]
+        + base_of(draws[draw])
+  }
+
+  unfold has_part(lists_of(scene), own, draws[draw], options)
+  model.lists_follow_triangles(input, input.drawn())
+  prove scene.faces[own.first_triangle..own.end_triangle][number - own.first_triangle]
+    == input.faces_of(input.drawn())[number - own.first_triangle]
+}
+
+proof fn corner_fits(scene: Scene, draws: [Draw], options: SceneOptions, at: Int) {
+  require scene_model.is_translation(scene, draws, options),
+    0 <= at < scene.triangles.numbers().size
+  claim scene.triangles.numbers()[at] < scene.triangles.width().marker
+
+  ranges_leave_no_gap(lists_of(scene), scene.draws, draws, options, draws.size, at / 3)
+  if scene.draws.find_where(own => own.first_triangle <= at / 3 < own.end_triangle) is some(draw) {
+    (own, input) = (scene.draws[draw], input_of(draws[draw], options))
+    unfold has_part(lists_of(scene), own, draws[draw], options)
+    unfold fits(draws[draw], options, scene.triangles.width())
+    k = at - 3 * own.first_triangle
+    prove corners_in(scene, own)[k] == input.corners_of(input.drawn())[k] + base_of(draws[draw])
+  }
+}
+
+proof fn end_fits(scene: Scene, draws: [Draw], options: SceneOptions, at: Int) {
+  require scene_model.is_translation(scene, draws, options), 0 <= at < lists_of(scene).ends.size
+  claim lists_of(scene).ends[at] < scene.triangles.width().marker
+
+  ranges_leave_no_gap(lists_of(scene), scene.draws, draws, options, draws.size, at / 2)
+  if scene.draws.find_where(own => own.first_edge <= at / 2 < own.end_edge) is some(draw) {
+    (own, input, base) = (scene.draws[draw], input_of(draws[draw], options), base_of(draws[draw]))
+    unfold has_part(lists_of(scene), own, draws[draw], options)
+    unfold fits(draws[draw], options, scene.triangles.width())
+    model.edges_are_within(input, input.drawn(), -base, scene.triangles.width().marker - base)
+    k = at - 2 * own.first_edge
+    prove ends_in(scene, own)[k] == input.edges_of(input.drawn())[k] + base
+  }
+}
+
+// A draw that doesn't fit a narrower width has a corner in the scene that shows it.
+proof fn misfit_shows(scene: Scene, draws: [Draw], options: SceneOptions, draw: Int, other: Width) {
+  require scene_model.is_translation(scene, draws, options), 0 <= draw < draws.size
+  require not fits(draws[draw], options, other)
+  claim any vertex in scene.triangles.numbers() { vertex >= other.marker }
+
+  (own, input, base) = (scene.draws[draw], input_of(draws[draw], options), base_of(draws[draw]))
+  corners = input.corners_of(input.drawn())
+  unfold has_part(lists_of(scene), own, draws[draw], options)
+  unfold fits(draws[draw], options, other)
+  if corners.find_where(index => index + base < 0 or index + base >= other.marker) is some(k) {
+    prove corners_in(scene, own)[k] == corners[k] + base
+    prove scene.triangles.numbers()[3 * own.first_triangle + k] >= other.marker
+  }
+}
+
+// `found` is where a binary search of the shapes for a triangle stops.
+proof fn shape_has_triangle(
+  input: Input,
+  shapes: [Shape],
+  first_triangle: Int,
+  number: Int,
+  found: Int,
+) {
+  require input.has_shapes(shapes, first_triangle),
+    0 <= number - first_triangle < input.drawn().size
+  require 0 <= found <= shapes.size, found == 0 or shapes[found - 1].end_triangle <= number
+  require found == shapes.size or shapes[found].end_triangle > number
+  claim found < shapes.size
+  claim shapes[found].first_triangle <= number
+  claim shapes[found].start == input.drawn()[number - first_triangle].start
+
+  drawn = input.drawn()
+  size = input.indices.size
+  model.drawn_before_is_exact(input, size, drawn[number - first_triangle])
+  prove input.drawn_before(size + 1) == drawn
+  last = shapes[shapes.size - 1]
+  prove input.is_shape(last, first_triangle) and last.end_triangle == first_triangle + drawn.size
+  shape = shapes[found]
+  prove if found > 0 { input.is_shape(shapes[found - 1], first_triangle) }
+  model.drawn_before_is_prefix(input, shape.start, size + 1)
+  model.drawn_before_is_prefix(input, shape.end + 1, size + 1)
+}
+
+proof fn edge_moves(ends: [u32], moved: [u32], base: Int, a: u32, b: u32, from: u32, to: u32) {
+  require moved == scene_model.with_base(ends, base), from == a + base, to == b + base
+  claim if has_edge(ends, a, b) { has_edge(moved, from, to) }
+}
