@@ -51,10 +51,7 @@ fn check_counts(draws: [Draw]) fails SceneProblem {
   }
 
   var total = 0
-  for number, draw in draws {
-    invariant total == scene_model.total_of(draws[..number]) and 0 <= total <= windows.max_indices
-
-    proof scene_model.totals_grow(draws, number)
+  for draw in draws {
     if draw.count() > windows.max_indices - total { fail :too_many_indices }
     total += draw.count()
   }
@@ -73,7 +70,6 @@ fn width_for(draws: [Draw], options: SceneOptions) -> Width fails SceneProblem {
   for number, draw in draws {
     invariant scene_model.is_width_for(width, draws[..number], options)
 
-    proof scene_model.totals_grow(draws, number)
     proof all_fit_wider(draws[..number], options, width, :bits32)
     extent = draw.extent_unless_it_fits(width, options) else continue
     proof extent_decides(draw, options, extent)
@@ -82,12 +78,9 @@ fn width_for(draws: [Draw], options: SceneOptions) -> Width fails SceneProblem {
       fail :vertex_out_of_range(number)
     }
 
-    needed = indices.narrowest_width(u32(base + extent.largest), width) else never
-    proof all_fit_wider(draws[..number], options, width, needed)
-    width = needed
+    width = indices.narrowest_width(u32(base + extent.largest), width) else never
   }
 
-  proof all_fit_wider(draws, options, width, :bits32)
   width
 }
 

@@ -265,7 +265,6 @@ inline fn write_windows<In: IndexType, Out: IndexType>(
     while walk.at < stop {
       invariant largest_of(widened(largest)) == largest_of(whole.corners_of(walk.done(whole)))
       invariant has_lists(job, part, walk.done(whole), before, corners, face_numbers, edge_ends)
-      invariant if part.has_map { windows.has_shapes(whole, earlier, shapes, walk.start) }
 
       at = walk.at - offset
       indices = source[at..at + windows.reach]

@@ -116,11 +116,7 @@ pub fn Indices.le_bytes(self) -> List<u8> {
   spec size = @width().bytes
   claim never panics
   claim result.size == size * @numbers().size
-  claim every k, number in @numbers() {
-    little_endian(result[size * k..size * k + size]) == number
-  } by {
-    cases @width()
-  }
+  claim every k, number in @numbers() { little_endian(result[size * k..size * k + size]) == number }
 
   var bytes = List<u8>()
   match self {

@@ -30,9 +30,7 @@ pub simd fn is_all_within<In: IndexType>(job: Job<In>, low: Int, end: Int) -> Bo
 
   var smallest = In.narrow(In.width.marker), largest = In.narrow(0)
   (marker, has_marker) = (job.marker else In.narrow(0), job.marker is not none)
-  for at, index in job.input {
-    invariant every seen in job.input[..at] { seen == job.marker or smallest <= seen <= largest }
-
+  for index in job.input {
     is_marker = has_marker & (index == marker)
     smallest = min(smallest, if is_marker { In.narrow(In.width.marker) } else { index })
     largest = max(largest, if is_marker { In.narrow(0) } else { index })
@@ -69,8 +67,6 @@ inline fn walk_over<In: IndexType>(job: Job<In>, topology: Topology, tail: Tail<
     source = if walk.at < tail_start { input } else { tail[..] }
     (offset, stop) = if walk.at < tail_start { (0, tail_start) } else { (tail_start, input.size) }
     while walk.at < stop {
-      invariant has_lanes(whole, walk.done(whole), smallest, largest)
-
       at = walk.at - offset
       window = walk.look(job, topology, source[at..at + windows.reach], edit smallest, edit largest)
       proof extents_grow(whole, walk.done(whole), window.drawn())
@@ -79,7 +75,6 @@ inline fn walk_over<In: IndexType>(job: Job<In>, topology: Topology, tail: Tail<
   }
 
   proof windows.walk_ends(whole, walk, no_shapes)
-  proof unfold walk.is_in_step(whole)
   proof corners_fit(job)
   if walk.end_triangle == 0 { return none }
   Extent { smallest: windows.smallest_lane(smallest), largest: windows.largest_lane(largest) }

@@ -248,7 +248,6 @@ proof fn side_is_cut_or_listed(input: Input, triangle: Triangle, corner: Int) {
   }
 
   inner_side_is_listed_once(input, other, its_corner, triangle, corner)
-  model.drawn_before_is_exact(input, input.indices.size, other)
 
   // The earlier triangle across this side has listed it.
   listed_side_is_an_edge(input, input.drawn(), other, its_corner)

@@ -39,9 +39,6 @@ pub proof fn part_ignores_its_neighbors(
   require a_draws[in_a] == b_draws[in_b]
   claim corners_in(a, a.draws[in_a]) == corners_in(b, b.draws[in_b])
   claim ends_in(a, a.draws[in_a]) == ends_in(b, b.draws[in_b])
-
-  unfold has_part(lists_of(a), a.draws[in_a], a_draws[in_a], options)
-  unfold has_part(lists_of(b), b.draws[in_b], b_draws[in_b], options)
 }
 
 // Nothing joins two draws, since each triangle and each edge is in the part of just one.
@@ -113,7 +110,6 @@ pub proof fn scene_keeps_facing_and_color(
   claim is_unbroken(input, triangle)
 
   triangle_is_its_draws(scene, draws, options, draw, number)
-  unfold input_of(draws[draw], options)
   stays_in_its_shape(input, triangle)
   model.drawn_before_is_exact(input, input.indices.size, triangle)
   positions_are_right(
@@ -194,10 +190,6 @@ pub proof fn draw_has_its_shapes(scene: Scene, draws: [Draw], options: SceneOpti
   claim if scene.shapes_of(draw) is some(shapes) {
     input_of(draws[draw], options).has_shapes(shapes, scene.draws[draw].first_triangle)
   }
-
-  if 0 <= draw < draws.size {
-    unfold has_part(lists_of(scene), scene.draws[draw], draws[draw], options)
-  }
 }
 
 // Rules 3 and 7. A draw's edges are the sides that a mesh would list, and no more.
@@ -214,7 +206,6 @@ pub proof fn scene_wireframe_has_the_listed_sides(
   claim (scene.edges is not none) == options.wireframe
   claim ends_in(scene, scene.draws[draw]) == sides.map(index => index + base_of(draws[draw]))
 
-  unfold has_part(lists_of(scene), scene.draws[draw], draws[draw], options)
   edges_are_listed_sides(input, input.drawn())
 }
 
@@ -243,11 +234,6 @@ pub proof fn scene_wireframe_has_no_gaps(
 
   triangle_is_its_draws(scene, draws, options, draw, number)
   side_is_cut_or_listed(input, triangle, corner)
-  unfold has_part(lists_of(scene), own, draws[draw], options)
-  (a, b) = (input.vertex(triangle, corner), input.vertex(triangle, (corner + 1) % 3))
-  (ends, base) = (input.edges_of(input.drawn()), base_of(draws[draw]))
-  edge_moves(ends, ends_in(scene, own), base, a, b, from, to)
-  edge_moves(ends, ends_in(scene, own), base, b, a, to, from)
 }
 
 spec fn corners_in(scene: Scene, own: DrawRanges) -> [u32] {

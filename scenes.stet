@@ -109,7 +109,7 @@ fn scene_of<Out: IndexType>(draws: [Draw], options: SceneOptions) -> Scene {
   var output = expand.with_room<Out>(room), ranges = List<DrawRanges>()
   ranges.reserve_exact(draws.size)
   for number, draw in draws {
-    invariant ranges.size == number
+    // The lists are always the parts of the draws before this one.
     invariant scene_model.is_joined(lists_in(output), ranges, draws[..number], options)
     invariant output.face_numbers.size <= scene_model.total_of(draws[..number])
     invariant options.wireframe or output.edge_ends.size == 0

@@ -172,6 +172,7 @@ fn make_plan(layout: Layout) -> Plan {
       begins_with(packed_faces[done], face_lanes(layout.topology, done, per_group(layout.topology)))
     }
 
+    // The first table of edges has the seam.
     invariant every done in 0..set {
       lists(with_seam[done], edge_lanes(layout, done, false, per_group(layout.topology)))
     }

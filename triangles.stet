@@ -125,7 +125,6 @@ pub fn translate<In: IndexType>(input: [In], options: Options) -> Mesh fails Pro
     has_wireframe: options.wireframe,
   }
 
-  prove job.model() == call
   proof model.corners_differ(call)
 
   // The width isn't known until the walk has ended. Guessing it is nearly always right, and saves a

@@ -110,8 +110,6 @@ proof fn hides_alike(input: Input, first: Triangle, count: Int, set: u8, k: Int,
   unfold is_hidden(layout, set, is_joined(input, first), k, corner)
   prove every other in 0..group_triangles {
     hides_side(layout, n + k, corner, n + other) == hides_side(layout, k, corner, other)
-  } by {
-    hiding_repeats(layout, n, k, corner, other)
   }
 
   if is_joined(input, first) and is_seam(layout, k, corner) {

@@ -57,9 +57,7 @@ proof fn run_keeps(input: Input, triangle: Triangle) {
   }
 
   model.drawn_before_is_exact(input, size, triangle)
-  prove input.shape_end(0) == size
   positions_differ(layout, triangle.number, size)
-  unfold input.is_drawn(triangle)
 }
 
 proof fn positions_differ(layout: Layout, number: Int, size: Int) {
@@ -89,13 +87,9 @@ proof fn ends_are_used(layout: Layout, size: Int) {
 
   require faces.triangle_count(layout.topology, size) > 0
 
-  claim has_position(layout, 0, 0) by {
-    cases layout.topology, layout.input_color, layout.output_color
-  }
+  claim has_position(layout, 0, 0)
 
-  claim has_position(layout, count - 1, last) by {
-    cases layout.topology, layout.input_color, layout.output_color
-  }
+  claim has_position(layout, count - 1, last)
 }
 
 proof fn run_has_corner(input: Input, number: Int, position: Int) {
@@ -125,7 +119,6 @@ proof fn run_has_extent(input: Input) {
   }
 
   count = faces.triangle_count(topology, size)
-  model.lists_follow_triangles(input, input.drawn())
   prove every k, index in corners { count > 0 and index < used_of(topology, size) } by {
     run_keeps(input, input.drawn()[k / 3])
   }
@@ -133,6 +126,5 @@ proof fn run_has_extent(input: Input) {
   if count > 0 {
     ends_are_used(input.layout, size)
     run_has_corner(input, 0, 0)
-    run_has_corner(input, count - 1, used_of(topology, size) - 1)
   }
 }

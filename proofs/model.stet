@@ -202,7 +202,6 @@ proof fn corner_is_in_its_shape(input: Input, triangle: Triangle, corner: Int) {
   claim 0 <= triangle.start <= at < input.shape_end(triangle.start) <= input.indices.size
 
   drawn_before_is_exact(input, input.indices.size, triangle)
-  unfold input.is_drawn(triangle)
 }
 
 // An edge's ends are in any range that the corners are in.
@@ -213,7 +212,6 @@ pub proof fn edges_are_within(input: Input, triangles: [Triangle], low: Int, end
 
   if triangles.last() is some(last) {
     rest = triangles[..triangles.size - 1]
-    prove input.corners_of(rest).is_prefix_of(input.corners_of(triangles))
     edges_are_within(input, rest, low, end)
   }
 }

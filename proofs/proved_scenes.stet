@@ -18,7 +18,6 @@ proof fn ranges_are_in_order(
 
   if later == 0 { return }
   ranges_are_in_order(lists, ranges, draws, options, later - 1)
-  unfold has_part(lists, ranges[later - 1], draws[later - 1], options)
 }
 
 proof fn ranges_leave_no_gap(
@@ -41,7 +40,6 @@ proof fn ranges_leave_no_gap(
 
   if count == 0 { return }
   ranges_leave_no_gap(lists, ranges, draws, options, count - 1, number)
-  prove ranges[count - 1].first_triangle == counts_before(ranges, count - 1).0
 }
 
 proof fn triangle_is_its_draws(
@@ -68,10 +66,7 @@ proof fn triangle_is_its_draws(
         + base_of(draws[draw])
   }
 
-  unfold has_part(lists_of(scene), own, draws[draw], options)
   model.lists_follow_triangles(input, input.drawn())
-  prove scene.faces[own.first_triangle..own.end_triangle][number - own.first_triangle]
-    == input.faces_of(input.drawn())[number - own.first_triangle]
 }
 
 proof fn corner_fits(scene: Scene, draws: [Draw], options: SceneOptions, at: Int) {
@@ -84,8 +79,6 @@ proof fn corner_fits(scene: Scene, draws: [Draw], options: SceneOptions, at: Int
     (own, input) = (scene.draws[draw], input_of(draws[draw], options))
     unfold has_part(lists_of(scene), own, draws[draw], options)
     unfold fits(draws[draw], options, scene.triangles.width())
-    k = at - 3 * own.first_triangle
-    prove corners_in(scene, own)[k] == input.corners_of(input.drawn())[k] + base_of(draws[draw])
   }
 }
 
@@ -97,10 +90,7 @@ proof fn end_fits(scene: Scene, draws: [Draw], options: SceneOptions, at: Int) {
   if scene.draws.find_where(own => own.first_edge <= at / 2 < own.end_edge) is some(draw) {
     (own, input, base) = (scene.draws[draw], input_of(draws[draw], options), base_of(draws[draw]))
     unfold has_part(lists_of(scene), own, draws[draw], options)
-    unfold fits(draws[draw], options, scene.triangles.width())
     model.edges_are_within(input, input.drawn(), -base, scene.triangles.width().marker - base)
-    k = at - 2 * own.first_edge
-    prove ends_in(scene, own)[k] == input.edges_of(input.drawn())[k] + base
   }
 }
 
@@ -111,13 +101,7 @@ proof fn misfit_shows(scene: Scene, draws: [Draw], options: SceneOptions, draw: 
   claim any vertex in scene.triangles.numbers() { vertex >= other.marker }
 
   (own, input, base) = (scene.draws[draw], input_of(draws[draw], options), base_of(draws[draw]))
-  corners = input.corners_of(input.drawn())
   unfold has_part(lists_of(scene), own, draws[draw], options)
-  unfold fits(draws[draw], options, other)
-  if corners.find_where(index => index + base < 0 or index + base >= other.marker) is some(k) {
-    prove corners_in(scene, own)[k] == corners[k] + base
-    prove scene.triangles.numbers()[3 * own.first_triangle + k] >= other.marker
-  }
 }
 
 // `found` is where a binary search of the shapes for a triangle stops.
@@ -139,16 +123,7 @@ proof fn shape_has_triangle(
   drawn = input.drawn()
   size = input.indices.size
   model.drawn_before_is_exact(input, size, drawn[number - first_triangle])
-  prove input.drawn_before(size + 1) == drawn
-  last = shapes[shapes.size - 1]
-  prove input.is_shape(last, first_triangle) and last.end_triangle == first_triangle + drawn.size
   shape = shapes[found]
-  prove if found > 0 { input.is_shape(shapes[found - 1], first_triangle) }
   model.drawn_before_is_prefix(input, shape.start, size + 1)
   model.drawn_before_is_prefix(input, shape.end + 1, size + 1)
-}
-
-proof fn edge_moves(ends: [u32], moved: [u32], base: Int, a: u32, b: u32, from: u32, to: u32) {
-  require moved == scene_model.with_base(ends, base), from == a + base, to == b + base
-  claim if has_edge(ends, a, b) { has_edge(moved, from, to) }
 }

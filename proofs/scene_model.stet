@@ -9,14 +9,6 @@ pub spec fn Lists.is_prefix_of(self, longer: Lists) -> Bool {
     and @faces.is_prefix_of(longer.faces)
 }
 
-proof fn part_stays(before: Lists, now: Lists, own: DrawRanges, draw: Draw, options: SceneOptions) {
-  require before.is_prefix_of(now), has_part(before, own, draw, options)
-  claim has_part(now, own, draw, options)
-
-  unfold has_part(before, own, draw, options)
-  prove now.shapes[own.first_shape..own.end_shape] == before.shapes[own.first_shape..own.end_shape]
-}
-
 // Whether `now` is `before` with just one draw's part after it.
 pub spec fn has_next_part(before: Lists, now: Lists, draw: Draw, options: SceneOptions) -> Bool {
   input = input_of(draw, options)
@@ -45,11 +37,6 @@ pub proof fn part_joins(
 
   input = input_of(draws[ranges.size], options)
   model.edges_are_sides(input, input.drawn())
-  prove before.is_prefix_of(now)
-  prove has_part(now, own, draws[ranges.size], options)
-  prove every number, earlier in ranges { has_part(now, earlier, draws[number], options) } by {
-    part_stays(before, now, earlier, draws[number], options)
-  }
 }
 
 pub proof fn wider_fits(draw: Draw, options: SceneOptions, width: Width, wider: Width) {

@@ -41,16 +41,12 @@ proof fn extent_decides(draw: Draw, options: SceneOptions, extent: Extent) {
   claim every width: Width {
     scene_model.fits(draw, options, width)
       == (extent.smallest + base >= 0 and extent.largest + base < width.marker)
-  } by {
-    unfold scene_model.fits(draw, options, width)
   }
 }
 
 proof fn all_fit_wider(draws: [Draw], options: SceneOptions, width: Width, wider: Width) {
   require width.bytes <= wider.bytes, scene_model.all_fit(draws, options, width)
-  claim every draw in draws { scene_model.fits(draw, options, wider) } by {
-    scene_model.wider_fits(draw, options, width, wider)
-  }
+  claim every draw in draws { scene_model.fits(draw, options, wider) }
 }
 
 // What `Draw.extent_unless_it_fits` gives.
