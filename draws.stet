@@ -37,29 +37,45 @@ SceneProblem is Shown {
   }
 }
 
-const max_vertex = 0xffff_fffe
+// The sum of the draws' counts, the most triangles that they could make, and the largest count of
+// an unindexed one.
+data Totals { count: u32, most_triangles: u32, longest_run: u32 }
 
-// Refuses a scene for its stretches or its counts, without reading any index.
-fn check_counts(draws: [Draw]) fails SceneProblem {
+// Refuses a scene for its stretches or its counts, without reading any index. It has to be inline,
+// or its caller would keep guards that test each draw again.
+inline fn check_counts(draws: [Draw]) -> Totals fails SceneProblem {
+  claim if succeeds { draws.all(draw => draw.is_counted_in(result)) }
   claim succeeds == scene_model.has_good_counts(draws)
   claim (fails :stretch_outside_list(_)) == not draws.all(draw => scene_model.is_within_list(draw))
   claim if fails :stretch_outside_list(number) { scene_model.is_first_outside(draws, number) }
   claim never (fails :vertex_out_of_range(_))
 
-  if draws.find_where(draw => not draw.is_within_list()) is some(number) {
-    fail :stretch_outside_list(number)
+  for number, draw in draws {
+    invariant every k in 0..number { draws[k].is_within_list() }
+
+    if not draw.is_within_list() { fail :stretch_outside_list(number) }
   }
 
-  var total = 0
-  for draw in draws {
-    if draw.count() > windows.max_indices - total { fail :too_many_indices }
-    total += draw.count()
+  var count = 0, most_triangles = 0, longest_run = 0
+  for number, draw in draws {
+    invariant 0 <= most_triangles <= count <= windows.max_indices and 0 <= longest_run <= count
+    invariant count == scene_model.total_of(draws[..number])
+    invariant every k in 0..number {
+      draws[k].count() <= count and draws[k].run_size() <= longest_run
+    }
+
+    if draw.count() > windows.max_indices - count { fail :too_many_indices }
+    count += draw.count()
+    most_triangles += expand.most_triangles(draw.topology, draw.count())
+    longest_run = max(longest_run, draw.run_size())
   }
+
+  Totals { count: u32(count), most_triangles: u32(most_triangles), longest_run: u32(longest_run) }
 }
 
 // Returns a scene's width, or refuses it for a vertex number.
 fn width_for(draws: [Draw], options: SceneOptions) -> Width fails SceneProblem {
-  proved require scene_model.has_good_counts(draws)
+  require draws.all(draw => draw.is_within_list() and draw.count() <= windows.max_indices)
   claim succeeds == scene_model.all_fit(draws, options, :bits32)
   claim if succeeds { scene_model.is_width_for(result, draws, options) }
   claim if fails {
@@ -73,15 +89,21 @@ fn width_for(draws: [Draw], options: SceneOptions) -> Width fails SceneProblem {
     proof all_fit_wider(draws[..number], options, width, :bits32)
     extent = draw.extent_unless_it_fits(width, options) else continue
     proof extent_decides(draw, options, extent)
-    base = draw.base()
-    if base < -Int(extent.smallest) or base > max_vertex - Int(extent.largest) {
-      fail :vertex_out_of_range(number)
-    }
-
-    width = indices.narrowest_width(u32(base + extent.largest), width) else never
+    width = width_holding(extent, draw.base(), width) else fail :vertex_out_of_range(number)
   }
 
   width
+}
+
+// Returns none if no width holds the extent once the base is added.
+fn width_holding(extent: Extent, base: Int, least: Width) -> Width? {
+  if base < -Int(extent.smallest) { return none }
+  largest = try base.checked_add(extent.largest)
+  indices.narrowest_width(try u32.of(largest), least)
+}
+
+fn Draw.is_counted_in(self, totals: Totals) -> Bool {
+  @is_within_list() and @count() <= totals.count and @run_size() <= totals.longest_run
 }
 
 fn Draw.is_within_list(self) -> Bool {
@@ -104,6 +126,10 @@ fn Draw.count(self) -> Int {
   }
 }
 
+fn Draw.run_size(self) -> Int {
+  if @vertices is :unindexed(run) { run.count } else { 0 }
+}
+
 // An unindexed draw is taken as the indices 0, 1, 2 and so on, with its first number as the base.
 fn Draw.base(self) -> Int {
   match @vertices {
@@ -114,7 +140,7 @@ fn Draw.base(self) -> Int {
 
 // Returns none if the draw keeps no triangle, or if it's plain to see that `width` holds them all.
 fn Draw.extent_unless_it_fits(self, width: Width, options: SceneOptions) -> Extent? {
-  proved require scene_model.is_within_list(self), scene_model.count_of(self) <= windows.max_indices
+  require @is_within_list(), @count() <= windows.max_indices
   claim is_measured(result, self, options, width)
 
   match @vertices {

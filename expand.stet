@@ -189,7 +189,8 @@ inline fn write<In: IndexType, Out: IndexType>(
 
 // Adds to lists that other jobs may have written to, and numbers its triangles after theirs.
 pub simd fn add<In: IndexType, Out: IndexType>(edit output: Output<Out>, job: Job<In>) {
-  require output.face_numbers.size + job.input.size <= windows.max_indices
+  require job.input.size <= windows.max_indices
+  proved require output.face_numbers.size + job.input.size <= windows.max_indices
   claim has_added(output, old output, job, :all)
 
   write_after(edit output, job, windows.copy_tail(job.input), :all)
@@ -202,7 +203,8 @@ inline fn write_after<In: IndexType, Out: IndexType>(
   tail: Tail<In>,
   part: Part,
 ) {
-  require output.face_numbers.size + job.input.size <= windows.max_indices
+  require job.input.size <= windows.max_indices
+  proved require output.face_numbers.size + job.input.size <= windows.max_indices
   proved require windows.is_tail_of(tail, job.input)
   claim has_added(output, old output, job, part)
 
@@ -240,7 +242,8 @@ inline fn write_windows<In: IndexType, Out: IndexType>(
   spec whole = job.model()
   spec before = ((old corners)[..], (old face_numbers)[..], (old edge_ends)[..])
   spec earlier = windows.Earlier { triangle_count: before.1.size, shapes: old shapes }
-  require face_numbers.size + job.input.size <= windows.max_indices
+  require job.input.size <= windows.max_indices
+  proved require face_numbers.size + job.input.size <= windows.max_indices
   proved require topology == job.plan.layout.topology, windows.is_tail_of(tail, job.input)
   claim result == largest_of(whole.corners_of(whole.drawn()))
   claim has_lists(job, part, whole.drawn(), before, corners, face_numbers, edge_ends)
@@ -248,7 +251,9 @@ inline fn write_windows<In: IndexType, Out: IndexType>(
 
   Job { input, plan, .. } = job
   tail_start = windows.tail_start(input.size)
-  var walk = Walk(u32(face_numbers.size), shapes), largest = [In.narrow(0); window_size]
+
+  // The `proved require` shows that this count doesn't wrap, but wouldn't remove a guard on it.
+  var walk = Walk(u32.wrap(face_numbers.size), shapes), largest = [In.narrow(0); window_size]
 
   // Nothing reads the smallest corners, so the compiler leaves them out.
   var unused = [In.narrow(0); window_size]

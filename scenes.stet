@@ -79,33 +79,22 @@ pub fn translate_scene(draws: [Draw], options: SceneOptions) -> Scene fails Scen
     scene_model.is_first_out_of_range(draws, options, number)
   }
 
-  check_counts(draws)
+  totals = check_counts(draws)
   match width_for(draws, options) {
-    :bits8 => scene_of<u8>(draws, options)
-    :bits16 => scene_of<u16>(draws, options)
-    :bits32 => scene_of<u32>(draws, options)
+    :bits8 => scene_of<u8>(draws, totals, options)
+    :bits16 => scene_of<u16>(draws, totals, options)
+    :bits32 => scene_of<u32>(draws, totals, options)
   }
 }
 
-fn scene_of<Out: IndexType>(draws: [Draw], options: SceneOptions) -> Scene {
+fn scene_of<Out: IndexType>(draws: [Draw], totals: Totals, options: SceneOptions) -> Scene {
+  require draws.all(draw => draw.is_counted_in(totals))
   proved require scene_model.has_good_counts(draws),
     scene_model.is_width_for(Out.width, draws, options)
   claim scene_model.is_translation(result, draws, options)
 
-  var size = 0, most_triangles = 0, longest_run = 0
-  for number, draw in draws {
-    invariant 0 <= most_triangles <= size and size == scene_model.total_of(draws[..number])
-    invariant 0 <= longest_run <= size <= windows.max_indices
-    invariant every earlier in draws[..number] { is_counted(earlier, longest_run) }
-
-    proof scene_model.totals_grow(draws, number)
-    size += draw.count()
-    most_triangles += expand.most_triangles(draw.topology, draw.count())
-    if draw.vertices is :unindexed(run) { longest_run = max(longest_run, run.count) }
-  }
-
-  counting = List.filled_by(longest_run, at => u32(at))
-  room = expand.room_for_scene(draws.size, size, most_triangles, options.wireframe)
+  counting = List.filled_by(totals.longest_run, at => u32(at))
+  room = expand.room_for_scene(draws.size, totals.count, totals.most_triangles, options.wireframe)
   var output = expand.with_room<Out>(room), ranges = List<DrawRanges>()
   ranges.reserve_exact(draws.size)
   for number, draw in draws {
@@ -137,9 +126,12 @@ fn add_draw<Out: IndexType>(
   counting: [u32],
   options: SceneOptions,
 ) {
-  proved require scene_model.is_within_list(draw), scene_model.fits(draw, options, Out.width)
+  require draw.is_within_list(),
+    draw.count() <= windows.max_indices,
+    draw.run_size() <= counting.size
+  proved require scene_model.fits(draw, options, Out.width)
   proved require output.face_numbers.size + scene_model.count_of(draw) <= windows.max_indices
-  proved require counting == scene_model.counting(counting.size), is_counted(draw, counting.size)
+  proved require counting == scene_model.counting(counting.size)
   claim scene_model.has_next_part(lists_in(old output), lists_in(output), draw, options)
   claim output.face_numbers.size <= (old output).face_numbers.size + scene_model.count_of(draw)
 

@@ -18,11 +18,6 @@ proof fn low_bits_are_enough<Out: IndexType>(numbers: [u32], base: Int) {
     == scene_model.with_base(numbers, base)
 }
 
-// Whether a list of this many counting indices is enough for a draw.
-spec fn is_counted(draw: Draw, size: Int) -> Bool {
-  draw.vertices is not :unindexed(_) or scene_model.count_of(draw) <= size
-}
-
 spec fn is_input_of<In: IndexType>(
   draw: Draw,
   input: [In],
