@@ -1,5 +1,5 @@
 # triangles
-A Stet package that expands strips, fans and quadrilaterals into plain triangle lists. Each triangle keeps its facing and the corner that supplies its color, and those with a repeated corner are removed. You also get a map back to the original shapes and, if you ask, a wireframe.
+A Stet package that expands strips, fans and quadrilaterals into plain triangle lists. Each triangle keeps its facing and the corner that supplies its color, and those with a repeated corner are removed. You also get a map back to the original shapes and, if you ask, a wireframe. One call translates one list, and another translates a whole scene of draws into one buffer.
 
 Add it to a program with `stet add PATH/TO/THIS/FOLDER graphics/triangles`.
 
@@ -43,14 +43,71 @@ The width is 8 bits if the output's vertex numbers are all at most 254, 16 bits 
 
 A call fails only with `:vertex_too_large`, if a triangle uses vertex 4,294,967,295, or with `:too_many_indices`, if the input has more indices than that.
 
+## A whole scene
+`translate_scene` takes a list of draws, and gives one buffer that's ready to upload. This is demo/scene.stet.
+
+```stet
+import graphics/triangles { Draw, Run, SceneOptions, Stretch }
+
+fn main() {
+  strips: List<u16> = [0, 1, 2, 3, 0xffff, 4, 5, 6]
+  fan: List<u8> = [0, 1, 2, 3]
+  draws = [
+    Draw {
+      topology: :strip,
+      input_color: :last,
+      vertices: :indexed(Stretch { list: :bits16(strips), count: 8 }),
+    },
+    Draw {
+      topology: :quads,
+      input_color: :last,
+      vertices: :unindexed(Run { first: 10, count: 4 }),
+    },
+    Draw {
+      topology: :fan,
+      input_color: :first,
+      vertices: :indexed(Stretch { list: :bits8(fan), count: 4, base: 300 }),
+    },
+  ]
+  options = SceneOptions { output_color: :first, least_width: :bits16 }
+  scene = triangles.translate_scene(draws, options)
+
+  Console.print("{scene.triangles.le_bytes().size} bytes to upload")  // 42 bytes to upload
+  for part in scene.draws {
+    Console.print("{part.first_triangle}..{part.end_triangle}")  // 0..3, then 3..5, then 5..7
+  }
+
+  if scene.origin(6) is some(origin) { Console.print("draw {origin.draw}") }  // draw 2
+}
+```
+
+Each `Draw` has its own `topology` and `input_color`. `SceneOptions` has the `output_color`, `wireframe` and `least_width` of the whole scene.
+
+| A draw's `vertices` | Are |
+|-|-|
+| `:indexed(Stretch { … })` | `count` indices from `start` (0 by default) of a `list`, which is `:bits8`, `:bits16` or `:bits32` of a slice. Draws can share a list and overlap in it, and it isn't copied. Markers are found by the draw's own `restart`, and then its `base` (an i32, 0 by default) is added to every other index |
+| `:unindexed(Run { … })` | `count` consecutive numbers from `first`, with no markers. The count's type can't be negative |
+
+| A scene's | Holds |
+|-|-|
+| `triangles`, `edges`, `faces` | The same as a mesh's, in the order of the draws. There's one width, which goes by the numbers with their bases added |
+| `draws` | For each draw, even an empty one, its ranges of triangles, edges and shapes. Multiply by 3 or 2 for a place in `triangles` or `edges` |
+| `origin(triangle)` | The numbers of the draw, the shape within it and the face that a triangle came from |
+| `shapes_of(draw)` | A draw's part of `shapes`. A shape's indices count from its draw's start, and its triangles from the scene's |
+
+A scene is refused whole, for the first of these that applies. `draw` is the earliest such draw, counting from 0. The first two read no index, and none of them allocates.
+1. `:stretch_outside_list(draw)`
+2. `:too_many_indices`, if the counts total more than 4,294,967,295
+3. `:vertex_out_of_range(draw)`, if a triangle that's kept would have a vertex number below 0 or above 4,294,967,294
+
 ## Speed
-The input is read once, in windows of 32 indices. Fixed shuffles line up the corners of up to 30 triangles, and comparing them gives a mask of those to keep. If that's all of them, one more fixed shuffle expands the window. Otherwise each byte of the mask picks a shuffle that packs the kept triangles. Edges are packed in the same way, and all the shuffles are worked out at build time.
+The input is read once, in windows of 32 indices. Fixed shuffles line up the corners of up to 30 triangles, and comparing them gives a mask of those to keep. If that's all of them, one more fixed shuffle expands the window. Otherwise each 8 bits of the mask (5 for plain triangles) pick a shuffle that packs the kept triangles. Edges are packed in the same way, and all the shuffles are worked out at build time.
 
 - The output's width is guessed from four indices. If the guess was wrong, the input is read again, so the call takes two or three times as long. A guess that's too wide also takes the memory of that wider output for a while.
 - A list of 262,144 or more 32-bit indices, with a 32-bit output, uses two cores, or three with a wireframe. That takes more CPU time, and `STET_CORES=1` turns it off.
 - A mesh's lists may have spare capacity, usually of under half their size plus 256 items. A list that outgrew its room can have as much again as it holds. That's common for `shapes` if they average under 32 indices, and can happen to any list past 16 million indices.
 - Each shape takes 16 bytes of the map, even an empty one. So cut off any markers that pad a buffer before you pass it.
-- The code is specialized for each layout and width. That adds 2 to 3.5 MB to a program, and about ten seconds to a fresh build.
+- The code is specialized for each layout and width. That adds 2 to 4 MB to a program, or up to 7 MB if it uses both calls, and about ten seconds to a fresh build.
 
 bench/scene.stet translates an old program's scene of about 10 million indices, in 20,304 calls. These are typical times for one pass on a shared Xeon server with four cores, where they vary by a quarter or more.
 
@@ -62,18 +119,41 @@ bench/scene.stet translates an old program's scene of about 10 million indices, 
 
 To time it yourself, run `stet build bench/scene.stet -o tmp/scene && tmp/scene`. bench/main.stet times each topology on a million indices, beside a scalar loop.
 
+### Scenes
+`translate_scene` first scans each draw for its smallest and largest index, which nearly always settles the width. Then it writes each draw straight to its place, adding the base as it goes, on one core.
+
+bench/joining.stet times it beside translating the same draws one by one and joining them by hand, with vector loops and exact reservations. These are from a shared AMD EPYC server with four cores, where times vary by a quarter or more.
+
+| Scene | AVX-512 | By hand | AVX2 | By hand |
+|-|-|-|-|-|
+| The 20,000 short lists | 1.6 ms | 3.9 ms | 1.7 ms | 4.4 ms |
+| 20,000 unindexed draws of 4 to 100 vertices | 1.2 ms | 3.3 ms | 1.7 ms | 4.2 ms |
+| The 300 models | 2.8 ms | 6.5 ms | 4.2 ms | 8.0 ms |
+| The 4 terrain grids | 4.7 ms | 8.7 ms | 6.9 ms | 11 ms |
+| All of them | 16 ms | 35 ms | 21 ms | 36 ms |
+| All of them, with a wireframe | 27 ms | 55 ms | 36 ms | 64 ms |
+
+- A draw is walked twice if it widens the scene, which at most two do, or if it has a stray number that isn't kept and wouldn't fit. With a stray in each model, the scene is still 1.2 to 1.5 times as fast as by hand. But a scene of a single small draw that widens it can be slower: 3.0 µs against 2.5 µs for one model, or 4.6 µs against 3.4 µs with AVX2.
+- Hand code that's told the width and the sizes beforehand does better. It takes 20 ms for all of them with AVX-512, about ties with the scene on the models' wireframe, and is up to a fifth faster if every draw has a stray.
+- While it runs, a scene takes 4 more bytes for each vertex of its longest unindexed draw.
+
 ## What's proved and what's tested
-**Proved,** for every list of u8, u16 or u32 indices and all options, on one core or several.
+**Proved,** for every list of u8, u16 or u32 indices, every list of draws and all options, on one core or several.
 
 `translate` never panics and always ends. It fails in just the two cases above, and otherwise gives exactly the triangles, edges, width and map that model.stet describes. From that, proved.stet shows:
 - Each triangle has three corners of its own face. It keeps the face's facing, and has OpenGL's provoking vertex in the place that you asked for.
 - No triangle spans a marker, and each edge is a side of a triangle.
 - You get each triangle of a complete face that has three different corners, once and in order, and no other.
-- No vertex number reaches the marker of the output's width, and each narrower width would have one that did.
+- The width is one that you allow. No vertex number reaches its marker, and each narrower width that you allow would have one that did.
 - `origin` gives each triangle's own shape and face, and none for any other number.
 - There's a wireframe just if you asked for one. It lists each side of a shape's triangles once, apart from the cut between two halves of a quadrilateral that are both drawn. Sides are told apart by their places in the input.
 
-Reading a mesh never panics either, whatever number you give `origin`.
+`translate_scene` never panics and always ends too. It's refused in just the three cases above, in that order and naming the earliest draw, and otherwise gives exactly what scene_model.stet describes. From that, proved_scenes.stet shows:
+- A draw's triangles, edges and faces are those that its own indices give, with its base added, whatever comes before or after it. Each triangle and each edge is in the ranges of just one draw.
+- The rules above for facing, color corners, markers and the wireframe hold of each draw, and the rule for the width holds of the whole scene.
+- `origin` gives each triangle's own draw, shape and face, and none for any other number. `shapes_of` gives all of a draw's shapes, with the right ranges.
+
+Reading a mesh or a scene never panics either, whatever number you give `origin` or `shapes_of`.
 
 It's also proved that a quadrilateral's two halves have its four sides between them and meet along one cut (faces.stet), and that `to_u32()` and `le_bytes()` keep every number (indices.stet).
 
@@ -81,13 +161,14 @@ It's also proved that a quadrilateral's two halves have its four sides between t
 - They're about the source. They take it that the compiler turns it into the right vector instructions and tables, that std keeps its claims, and that work on several cores gives what it would on one.
 - They take OpenGL's definitions from faces.stet. Tests compare those with a plain version that's written separately.
 - They're about the order of corners, since the package never sees where a vertex is. Quadrilaterals have to be convex, as in OpenGL. If one isn't, its cut can fall outside it, and then one half faces backward and overlaps the other.
-- They say nothing about time or memory, or about whether the first guess at the width is a good one. A call can still run out of memory.
+- They say nothing about time or memory, or about whether the first guess at the width is a good one. That a refusal comes at once is only tested. A call can still run out of memory.
 
 **Tested**
 - The output is compared exactly with the plain version (tests/plain.tests), for every topology, color convention and width. Other tests look directly for flipped triangles, faces of two colors, and anything that spans a marker.
-- test/large.sh compares all of a mesh with another plain version, in optimized builds with and without AVX-512. It tries every length up to 200, each kind of marker, wrong guesses at the width, several cores, and 17 million indices, whose output outgrows the room that's reserved. It needs about 2 GB of memory.
-- slow/limit.sh tries the largest input that's allowed. Both scripts have only been run on x86-64.
+- Random scenes are compared with the plain version too, with bases that put a corner just inside or outside each limit.
+- test/large.sh compares all of a mesh or a scene with another plain version, in optimized builds with and without AVX-512. It tries every length up to 200, each kind of marker, wrong guesses at the width, several cores, and 17 million indices, whose output outgrows the room that's reserved. It needs about 2 GB of memory.
+- slow/limit.sh tries the largest input that's allowed, in both calls. Both scripts have only been run on x86-64.
 
-**Checked at run time:** only that an input isn't too long, and that no triangle uses vertex 4,294,967,295. The package has no unproved guards.
+**Checked at run time:** only the reasons for a refusal that are given above. The package has no unproved guards.
 
-A program's `stet release` proves some of these claims again, which takes about 15 seconds.
+A program's `stet release` proves some of these claims again, which can take up to a minute.
