@@ -86,7 +86,6 @@ fn width_for(draws: [Draw], options: SceneOptions) -> Width fails SceneProblem {
   for number, draw in draws {
     invariant scene_model.is_width_for(width, draws[..number], options)
 
-    proof all_fit_wider(draws[..number], options, width, :bits32)
     extent = draw.extent_unless_it_fits(width, options) else continue
     proof extent_decides(draw, options, extent)
     width = width_holding(extent, draw.base(), width) else fail :vertex_out_of_range(number)

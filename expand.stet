@@ -262,6 +262,8 @@ inline fn write_windows<In: IndexType, Out: IndexType>(
     invariant walk.is_in_step(whole) and walk.earlier == earlier
     invariant has_lists(job, part, walk.done(whole), before, corners, face_numbers, edge_ends)
     invariant largest_of(widened(largest)) == largest_of(whole.corners_of(walk.done(whole)))
+
+    // The map has the earlier jobs' shapes, and then those that this walk has passed.
     invariant if part.has_map { windows.has_shapes(whole, earlier, shapes, walk.start) }
 
     // The source is chosen out here, since each window's position waits on the last one's load.

@@ -110,7 +110,6 @@ pub proof fn scene_keeps_facing_and_color(
   claim is_unbroken(input, triangle)
 
   triangle_is_its_draws(scene, draws, options, draw, number)
-  stays_in_its_shape(input, triangle)
   model.drawn_before_is_exact(input, input.indices.size, triangle)
   positions_are_right(
     input.layout,

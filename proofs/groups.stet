@@ -108,9 +108,6 @@ proof fn hides_alike(input: Input, first: Triangle, count: Int, set: u8, k: Int,
   layout = input.layout
   n = first.number
   unfold is_hidden(layout, set, is_joined(input, first), k, corner)
-  prove every other in 0..group_triangles {
-    hides_side(layout, n + k, corner, n + other) == hides_side(layout, k, corner, other)
-  }
 
   if is_joined(input, first) and is_seam(layout, k, corner) {
     other = n - seam_distance_of(layout)

@@ -99,9 +99,6 @@ proof fn misfit_shows(scene: Scene, draws: [Draw], options: SceneOptions, draw: 
   require scene_model.is_translation(scene, draws, options), 0 <= draw < draws.size
   require not fits(draws[draw], options, other)
   claim any vertex in scene.triangles.numbers() { vertex >= other.marker }
-
-  (own, input, base) = (scene.draws[draw], input_of(draws[draw], options), base_of(draws[draw]))
-  unfold has_part(lists_of(scene), own, draws[draw], options)
 }
 
 // `found` is where a binary search of the shapes for a triangle stops.

@@ -39,11 +39,6 @@ proof fn extent_decides(draw: Draw, options: SceneOptions, extent: Extent) {
   }
 }
 
-proof fn all_fit_wider(draws: [Draw], options: SceneOptions, width: Width, wider: Width) {
-  require width.bytes <= wider.bytes, scene_model.all_fit(draws, options, width)
-  claim every draw in draws { scene_model.fits(draw, options, wider) }
-}
-
 // What `Draw.extent_unless_it_fits` gives.
 spec fn is_measured(extent: Extent?, draw: Draw, options: SceneOptions, width: Width) -> Bool {
   if extent is none {
