@@ -4,7 +4,7 @@
 None.
 
 ## Rules that must always hold
-They hold for a mesh and for a scene alike.
+They hold for a mesh and for a scene alike, apart from 8, which is about scenes, and 9 and 10, which are about meshes. With a table, a corner or a vertex number is the new one.
 1. Every triangle faces the way that its face did.
 2. Every triangle has its face's color corner, in the place where my renderer looks for it.
 3. No triangle or edge spans a restart marker.
@@ -13,10 +13,12 @@ They hold for a mesh and for a scene alike.
 6. The map leads from each triangle to the shape and the face that it came from, and in a scene to its draw.
 7. The wireframe outlines what's drawn, and doesn't show where a quadrilateral was cut.
 8. A draw's part of a scene is exactly what its own indices give, with its base added, whatever comes before or after it. Nothing joins two draws.
+9. With a table, each number in the mesh is the table's entry for the index that it came from.
+10. A table that leaves every number as it is gives the same mesh as no table.
 
 ## Other rules
 The owner has settled these six.
-- The width goes by the output's numbers, bases included. A large number in a removed triangle, or in an unfinished face, doesn't widen it.
+- The width goes by the output's numbers, after any base or table. A large number in a removed triangle, or in an unfinished face, doesn't widen it.
 - The marker that the output avoids is the largest number of its own width (255, 65,535 or 4,294,967,295), whatever the input's marker is.
 - The color corner is the one in OpenGL's table of provoking vertices, by its first-vertex or its last-vertex convention.
 - Edges aren't merged by vertex number, within a draw or between draws. They're merged only within a shape, by where their ends are in the input. So the closed fan `0 1 2 3 1` and the turning strip `0 1 2 3 2 4` each list one twice.
@@ -35,7 +37,15 @@ Faces and edges:
 - If one half of a quadrilateral is removed, the wireframe has all three sides of the other.
 - An edge runs the way that it does in the first triangle that has it. It has no color corner.
 
+Tables:
+- Every index that isn't a marker needs an entry, even if no triangle uses it. The earliest position without one is refused, after too many indices and before a vertex that's too large. An empty table is still a table.
+- A table can give two vertices the same number. A triangle that then has a repeated corner is removed, by rule 4, and the edges, the map and the width go by what's left.
+- Markers are recognized before the table is applied. So a marker is never looked up, and an entry is never taken for one.
+- An entry of 4,294,967,295 is refused only if a triangle that's kept uses it.
+- A call takes no longer because its table is long.
+
 Scenes:
+- They take no table.
 - Markers are recognized before the base is added, so a sum is never taken for one. An unindexed draw has none.
 - A stretch with a negative start or count doesn't lie within its list. An empty one does if it starts anywhere up to the list's end.
 - Counts are totaled as they're given, so markers count, and so do indices that draws share, once for each draw.
