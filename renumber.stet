@@ -1,0 +1,48 @@
+// Applies a table to a list of indices. This comes before the walk, since a table can give two
+// corners the same number, and it's the new numbers that decide what's kept and how wide it is.
+
+import ./indices { IndexType }
+
+// The new numbers, with `marker` just where the input had its own.
+pub data Renumbered { indices: List<u32>, marker: u32? }
+
+// The position in the input of the earliest index that the table has no entry for.
+pub data MissingEntry { position: Int }
+
+// It only reads the entries that the input names, so a long table costs nothing.
+pub fn apply<In: IndexType>(entries: [u32], input: [In], marker: In?) -> Renumbered
+    fails MissingEntry {
+  require input.size <= u32.max_value()
+
+  all_ones = u32.max_value()
+  var numbers = List.filled(input.size, all_ones), is_all_ones_taken = false
+  for position, index in input {
+    if index == marker { continue }
+    numbers[position] = entries.get(index.widen()) else fail MissingEntry { position }
+    if numbers[position] == all_ones { is_all_ones_taken = true }
+  }
+
+  if marker is none { return Renumbered { indices: numbers, marker: none } }
+  if not is_all_ones_taken { return Renumbered { indices: numbers, marker: all_ones } }
+
+  // An entry is never a marker, so the markers need another number.
+  spare = unused_number(numbers)
+  for position, index in input {
+    if index == marker { numbers[position] = spare }
+  }
+
+  Renumbered { indices: numbers, marker: spare }
+}
+
+// Returns the lowest number that isn't in the list. If it has all those below its size, it has no
+// room for any other.
+fn unused_number(numbers: [u32]) -> u32 {
+  require numbers.size <= u32.max_value()
+
+  var is_used = List.filled(numbers.size, false)
+  for number in numbers {
+    if number < is_used.size { is_used[number] = true }
+  }
+
+  u32(is_used.find(false) else numbers.size)
+}
