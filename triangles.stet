@@ -10,6 +10,7 @@ import ./faces { Layout }
 import ./indices { IndexType, widened }
 import ./measure { Extent }
 import ./model { Input, largest_of }
+import ./renumber { MissingEntry }
 import ./scene_model
 import ./shuffles
 import ./windows { Job }
@@ -79,12 +80,15 @@ pub fn Mesh.origin(self, triangle: Int) -> Origin? {
   Origin { shape: @shapes.partition_point(shape => shape.end_triangle <= triangle), face }
 }
 
-pub type Problem = too_many_indices | vertex_too_large
+// The first that applies is given. The number is the position in the input of the earliest index
+// that the table has no entry for, counting from 0.
+pub type Problem = too_many_indices | missing_entry(Int) | vertex_too_large
 
 Problem is Shown {
   fn text(self) -> LogLine {
     match self {
       :too_many_indices => "the input has more than 4294967295 indices"
+      :missing_entry(position) => "the table has no entry for the index at position {position}"
       :vertex_too_large =>
         "a triangle uses vertex 4294967295, which is the marker of the widest output"
     }
@@ -93,7 +97,12 @@ Problem is Shown {
 
 // Expands a list of u8, u16 or u32 indices into triangles. It leaves out those that have a repeated
 // corner, and any indices at the end of a shape that don't complete a face.
-pub fn translate<In: IndexType>(input: [In], options: Options) -> Mesh fails Problem {
+//
+// With a `table`, the mesh has `table[index]` for each index that isn't a marker, and it's those
+// numbers that decide which corners are repeated. It's borrowed, so it's kept out of `Options`,
+// which callers store.
+pub fn translate<In: IndexType>(input: [In], options: Options, table: [u32]? = none) -> Mesh
+    fails Problem {
   spec call = input_of(input, options)
   spec uses_last_marker = call.corners_of(call.drawn()).has(4_294_967_295)
 
@@ -116,16 +125,24 @@ pub fn translate<In: IndexType>(input: [In], options: Options) -> Mesh fails Pro
 
   if input.size > windows.max_indices { fail :too_many_indices }
 
-  Options { topology, input_color, output_color, .. } = options
-  plan = shuffles.plan_for(Layout { topology, input_color, output_color })
-  job = Job {
-    input,
-    marker: marker_of<In>(options.restart),
-    plan,
-    has_wireframe: options.wireframe,
+  proof model.corners_differ(call)
+  marker = marker_of<In>(options.restart)
+  entries = table else return mesh_for(input, marker, options)
+  renumbered = renumber.apply(entries, input, marker) catch MissingEntry { position } {
+    fail :missing_entry(position)
   }
 
-  proof model.corners_differ(call)
+  mesh_for(renumbered.indices, renumbered.marker, options)
+}
+
+// Translates indices that are the mesh's own numbers. `marker` stands in for `options.restart`.
+inline fn mesh_for<In: IndexType>(input: [In], marker: In?, options: Options) -> Mesh
+    fails Problem {
+  require input.size <= windows.max_indices
+
+  Options { topology, input_color, output_color, .. } = options
+  plan = shuffles.plan_for(Layout { topology, input_color, output_color })
+  job = Job { input, marker, plan, has_wireframe: options.wireframe }
 
   // The width isn't known until the walk has ended. Guessing it is nearly always right, and saves a
   // pass over the input.

@@ -49,6 +49,7 @@ test "a vertex that no width can hold is refused" {
 
 test "each refusal gives its own reason" {
   expect "{Problem.too_many_indices}" == "the input has more than 4294967295 indices"
+  expect "{Problem.missing_entry(5)}" == "the table has no entry for the index at position 5"
   expect "{Problem.vertex_too_large}"
     == "a triangle uses vertex 4294967295, which is the marker of the widest output"
 }
