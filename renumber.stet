@@ -15,15 +15,21 @@ pub fn apply<In: IndexType>(entries: [u32], input: [In], marker: In?) -> Renumbe
   require input.size <= u32.max_value()
 
   all_ones = u32.max_value()
-  var numbers = List.filled(input.size, all_ones), is_all_ones_taken = false
+  var numbers = List<u32>(), largest_entry: u32 = 0
+  numbers.reserve_exact(input.size)
   for position, index in input {
-    if index == marker { continue }
-    numbers[position] = entries.get(index.widen()) else fail MissingEntry { position }
-    if numbers[position] == all_ones { is_all_ones_taken = true }
+    if index == marker {
+      numbers.push(all_ones)
+      continue
+    }
+
+    entry = entries.get(index.widen()) else fail MissingEntry { position }
+    numbers.push(entry)
+    largest_entry = max(largest_entry, entry)
   }
 
   if marker is none { return Renumbered { indices: numbers, marker: none } }
-  if not is_all_ones_taken { return Renumbered { indices: numbers, marker: all_ones } }
+  if largest_entry < all_ones { return Renumbered { indices: numbers, marker: all_ones } }
 
   // An entry is never a marker, so the markers need another number.
   spare = unused_number(numbers)
