@@ -13,6 +13,7 @@ pub data MissingEntry { position: Int }
 pub fn apply<In: IndexType>(entries: [u32], input: [In], marker: In?) -> Renumbered
     fails MissingEntry {
   require input.size <= u32.max_value()
+  claim if succeeds { result.indices.size == input.size }
 
   all_ones = u32.max_value()
   var numbers = List<u32>(), largest_entry: u32 = 0

@@ -101,7 +101,9 @@ Problem is Shown {
 // With a `table`, the mesh has `table[index]` for each index that isn't a marker, and it's those
 // numbers that decide which corners are repeated. It's borrowed, so it's kept out of `Options`,
 // which callers store.
-pub fn translate<In: IndexType>(input: [In], options: Options, table: [u32]? = none) -> Mesh
+//
+// This is inline so that a program which passes no table is spared the code for one.
+pub inline fn translate<In: IndexType>(input: [In], options: Options, table: [u32]? = none) -> Mesh
     fails Problem {
   spec call = input_of(input, options)
   spec uses_last_marker = call.corners_of(call.drawn()).has(4_294_967_295)
@@ -127,7 +129,20 @@ pub fn translate<In: IndexType>(input: [In], options: Options, table: [u32]? = n
 
   proof model.corners_differ(call)
   marker = marker_of<In>(options.restart)
-  entries = table else return mesh_for(input, marker, options)
+  match table {
+    some(entries) => renumbered_mesh_for(input, marker, options, entries)
+    none => mesh_for(input, marker, options)
+  }
+}
+
+fn renumbered_mesh_for<In: IndexType>(
+  input: [In],
+  marker: In?,
+  options: Options,
+  entries: [u32],
+) -> Mesh fails Problem {
+  require input.size <= windows.max_indices
+
   renumbered = renumber.apply(entries, input, marker) catch MissingEntry { position } {
     fail :missing_entry(position)
   }
@@ -136,8 +151,7 @@ pub fn translate<In: IndexType>(input: [In], options: Options, table: [u32]? = n
 }
 
 // Translates indices that are the mesh's own numbers. `marker` stands in for `options.restart`.
-inline fn mesh_for<In: IndexType>(input: [In], marker: In?, options: Options) -> Mesh
-    fails Problem {
+fn mesh_for<In: IndexType>(input: [In], marker: In?, options: Options) -> Mesh fails Problem {
   require input.size <= windows.max_indices
 
   Options { topology, input_color, output_color, .. } = options
