@@ -5,14 +5,32 @@ import ../triangles { ColorCorner, Options, Restart, Topology, Width }
 import ./plain
 
 // Translates the input as each type that can hold it.
-fn expect_agreement(input: [u32], options: Options) {
-  expect_agreement_as(input, options, 0xffff_ffff, () => triangles.translate(input, options))
+fn expect_agreement(input: [u32], options: Options, table: [u32]? = none) {
+  expect_agreement_as(
+    input,
+    options,
+    0xffff_ffff,
+    () => triangles.translate(input, options, table),
+    table,
+  )
   if input.all(index => index <= 0xffff) {
-    expect_agreement_as(input, options, 0xffff, () => triangles.translate(input.map(u16), options))
+    expect_agreement_as(
+      input,
+      options,
+      0xffff,
+      () => triangles.translate(input.map(u16), options, table),
+      table,
+    )
   }
 
   if input.all(index => index <= 0xff) {
-    expect_agreement_as(input, options, 0xff, () => triangles.translate(input.map(u8), options))
+    expect_agreement_as(
+      input,
+      options,
+      0xff,
+      () => triangles.translate(input.map(u8), options, table),
+      table,
+    )
   }
 }
 
@@ -21,6 +39,7 @@ fn expect_agreement_as(
   options: Options,
   all_ones: u32,
   translate: fn() -> triangles.Mesh fails triangles.Problem,
+  table: [u32]? = none,
 ) {
   marker: u32? = match options.restart {
     :off => none
@@ -28,7 +47,12 @@ fn expect_agreement_as(
     :number(number) => number
   }
 
-  expected = plain.triangles(input, marker, options)
+  if plain.missing_entry(input, marker, table) is some(position) {
+    expect translate() fails :missing_entry(found) and found == position
+    return
+  }
+
+  expected = plain.triangles(input, marker, options, table)
   corners = expected.flat_map(triangle => triangle.corners)
   bytes = plain.bytes_per_index(corners, options.least_width) else {
     expect translate() fails :vertex_too_large
@@ -213,5 +237,51 @@ test "every set of plain triangles that a window could lose" {
     input =
       List.filled_by(33, at => u32(if at % 3 == 1 { at - ((lost >> (at / 3)) & 1) } else { at }))
     expect_agreement_as(input, options, 0xffff_ffff, () => triangles.translate(input, options))
+  }
+}
+
+test "any input and any table" (input: List<u8>, options: Options, table: List<u32>) {
+  expect_agreement(input.map(u32), options, table)
+}
+
+// The entries are a few numbers, so that corners merge, an entry is often some marker's number,
+// and the width is a close call.
+test "crowded tables around each marker" (seed: u32, settings: Options) {
+  var rng = random.new(seed)
+  tops: [u32; 8] = [20, 254, 255, 256, 65_534, 65_535, 65_536, 0xffff_ffff]
+  top = tops[rng.below(tops.size)]
+  spread = 1 + rng.below(18)
+  table = List.filled_by(1 + rng.below(30), _ => {
+    if rng.below(3) == 0 { u32(rng.below(spread)) } else { top - u32(rng.below(spread)) }
+  })
+
+  marker = u32(rng.below(40))
+  input = List.filled_by(rng.below(300), _ => {
+    if rng.below(20) == 0 { marker } else { u32(rng.below(table.size)) }
+  })
+
+  options = Options { ..settings, restart: :number(marker) }
+  expect_agreement(input, options, table)
+  expect_agreement(input, options, table[..table.size - 1])
+  expect_agreement(input, Options { ..options, restart: :off }, table)
+  for all_ones in [u32(0xff), 0xffff, 0xffff_ffff] {
+    marked = input.map(index => if index == marker { all_ones } else { index })
+    expect_agreement(marked, Options { ..options, restart: :all_ones }, table)
+  }
+}
+
+// Between markers it's in no triangle, so the mesh isn't refused for it.
+test "an entry of all ones in each place, among markers and all the lowest numbers" {
+  options = each_layout(:number(99))
+  for place in 0..39 {
+    table = List.filled_by(39, at => if at == place {
+      u32.max_value()
+    } else {
+      u32(at - Int(at > place))
+    })
+
+    input = List.filled_by(39, u32)
+    expect_agreement(input + [99], options, table)
+    expect_agreement(input[..place] + [99, u32(place), 99] + input[place + 1..], options, table)
   }
 }

@@ -65,3 +65,28 @@ test "the halves of a quadrilateral never differ in color" (sizes: List<u8>, opt
     expect (colors[triangle] == colors[triangle - 1]) == is_same_face
   }
 }
+
+test "a table that leaves every number as it is changes nothing" (
+  input: List<u8>,
+  options: Options,
+) {
+  expect triangles.translate(input, options, table: List.filled_by(256, u32))
+    == triangles.translate(input, options)
+}
+
+// If no two vertices merge, it's the same picture, so only the numbers may differ.
+test "moving the vertices doesn't change what's drawn" (
+  sizes: List<u8>,
+  settings: Options,
+  shift: u16,
+) {
+  input = numbered_shapes(sizes)
+  table = List.filled_by(input.size, vertex => u32(shift + input.size - vertex))
+  before = mesh_of(input, settings)
+  after =
+    triangles.translate(input, Options { ..settings, restart: :all_ones, wireframe: true }, table)
+  expect after.triangles.to_u32() == before.triangles.to_u32().map(vertex => table[vertex])
+  expect (after.edges?.to_u32() else [])
+    == (before.edges?.to_u32() else []).map(vertex => table[vertex])
+  expect after.shapes == before.shapes and after.faces == before.faces
+}

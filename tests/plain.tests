@@ -9,12 +9,17 @@ pub data Face { corners: List<Int>, color: Int }
 
 data Side { ends: [u32; 2], faces: List<Int> = [] }
 
-pub fn triangles(input: [u32], marker: u32?, options: Options) -> List<Triangle> {
+pub fn triangles(
+  input: [u32],
+  marker: u32?,
+  options: Options,
+  table: [u32]? = none,
+) -> List<Triangle> {
   var found = List<Triangle>()
   for shape, vertices in shapes(input, marker) {
     for number, face in faces(options.topology, options.input_color, vertices.size) {
       for positions in cut(face, options.output_color) {
-        corners = positions.map(position => vertices[position])
+        corners = positions.map(position => new_number(vertices[position], table))
         if Set.of(corners).size == 3 {
           found.push(Triangle { corners, positions, origin: Origin { shape, face: number } })
         }
@@ -23,6 +28,16 @@ pub fn triangles(input: [u32], marker: u32?, options: Options) -> List<Triangle>
   }
 
   found
+}
+
+fn new_number(vertex: u32, table: [u32]?) -> u32 {
+  if table is some(entries) { entries[vertex] } else { vertex }
+}
+
+// The position of the earliest index that needs an entry and has none.
+pub fn missing_entry(input: [u32], marker: u32?, table: [u32]?) -> Int? {
+  entries = try table
+  input.find_where(index => index != marker and index >= entries.size)
 }
 
 // Lists each side of the triangles once, apart from those that two halves of a face share.
