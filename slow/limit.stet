@@ -1,5 +1,5 @@
-// Tries the most indices that the package takes, and one more. It reserves about 17 GiB of memory,
-// but touches little of it.
+// Tries the most indices that the package takes, and one more. It needs about 17 GiB of memory,
+// which only the calls with a table fill.
 
 import triangles { Draw, Options, Origin, SceneOptions, SceneOrigin, Stretch }
 
@@ -36,6 +36,26 @@ fn check_scene(input: [u8]) {
   panic("a scene over the limit was accepted")
 }
 
+// The input has one index more than the limit. It's all zeros up to `1 2 3 0` at its end.
+fn check_table(input: [u8], options: Options) {
+  mesh = triangles.translate(input[..limit], options, table: [9, 300, 7, 7])
+  if mesh.triangles != :bits16([300, 9, 7]) { panic("wrong triangles: {mesh.triangles}") }
+  if problem_of(input[..limit], options, [9, 8, 7]) != :missing_entry(limit - 1) {
+    panic("the last index's entry wasn't missed")
+  }
+
+  if problem_of(input[..limit], options, [0, 1, 2, 0xffff_ffff]) != :vertex_too_large {
+    panic("an entry was taken for a marker")
+  }
+
+  if problem_of(input, options, []) != :too_many_indices { panic("the wrong refusal came first") }
+}
+
+fn problem_of(input: [u8], options: Options, table: [u32]) -> triangles.Problem? {
+  _ = triangles.translate(input, options, table) catch problem { return problem }
+  none
+}
+
 fn main() {
   options = Options { topology: :strip, input_color: :last, output_color: :last, wireframe: true }
   check_wide_input(options)
@@ -44,6 +64,7 @@ fn main() {
   var input = List.filled(limit + 4, u8(0))
   input[limit - 3..].copy_from([1, 2, 3, 0, 4, 5, 6])
   check_scene(input)
+  check_table(input[..limit + 1], options)
 
   mesh = triangles.translate(input[..limit], options)
   if mesh.triangles != :bits8([1, 0, 2, 1, 2, 3]) { panic("wrong triangles: {mesh.triangles}") }

@@ -98,15 +98,20 @@ fn Expected.add_shape(edit self, input: [u32], start: Int, end: Int, options: Op
 }
 
 fn expected_of(input: [u32], restart: u32?, options: Options) -> Expected {
+  expected_with(input, input, restart, options)
+}
+
+// The markers are found in `input`, and the corners are taken from the same places in `numbers`.
+fn expected_with(numbers: [u32], input: [u32], restart: u32?, options: Options) -> Expected {
   var expected = Expected {}, start = 0
   for at, index in input {
     if index == restart {
-      expected.add_shape(input, start, at, options)
+      expected.add_shape(numbers, start, at, options)
       start = at + 1
     }
   }
 
-  if start < input.size { expected.add_shape(input, start, input.size, options) }
+  if start < input.size { expected.add_shape(numbers, start, input.size, options) }
   expected
 }
 
@@ -329,6 +334,51 @@ fn check_outgrown_room() {
   }
 }
 
+// Checks a list of bytes as each type of input.
+fn check_table(input: [u32], options: Options, table: [u32], width: Width) {
+  numbers = input.map(index => table[index])
+  expected = expected_with(numbers, input, marker, options)
+  check(numbers, options, expected, triangles.translate(input, options, table), width)
+  check(numbers, options, expected, triangles.translate(input.map(u16), options, table), width)
+  check(numbers, options, expected, triangles.translate(input.map(u8), options, table), width)
+}
+
+// Each table merges some vertices. The last two entries are the largest that the width holds, and
+// all ones, which is in no triangle. The longest list is enough for several cores.
+fn check_tables() {
+  var rng = random.new(1)
+  for width in Width.all {
+    table = List.filled_by(200, _ => u32(rng.below(30) * (width.marker / 30)))
+      + [width.marker - 1, 0xffff_ffff]
+    for size in [50, 5003, 300_007] {
+      input = make_input(size, 200) + [marker, 200, 0, 1, 2, 3, 4, 5, 6, marker, 201]
+      layouts = if size < 300_000 {
+        each_layout(:number(marker))
+      } else {
+        [Options { ..strip, wireframe: true }]
+      }
+
+      for options in layouts {
+        check_table(input, options, table, width)
+        check_table(input[..input.size - 1], options, table, width)
+      }
+    }
+  }
+}
+
+// These calls take a few milliseconds. If each read or copied the table, they'd take many minutes.
+fn check_long_table() {
+  var table = List.filled_by(1 << 26, u32)
+  table[3] = 0xffff_ffff
+  lists: [List<u32>; 2] = [[0, 1, 60_000_000], [0, 1, 60_000_000, marker, 3]]
+  deadline = Clock.monotonic() + 20s
+  for call in 0..50_000 {
+    mesh = triangles.translate(lists[call % 2], strip, table)
+    if mesh.triangles != :bits32([60_000_000, 0, 1]) { panic("a long table gave {mesh.triangles}") }
+    if Clock.monotonic() > deadline { panic("a long table made short calls slow") }
+  }
+}
+
 // A draw, what some indices should give, and what to add to those to get the draw's own.
 data Part { draw: Draw, expected: Expected, base: Int }
 
@@ -466,6 +516,8 @@ fn main() {
   check_all_ones_markers()
   check_wrong_guesses()
   check_outgrown_room()
+  check_tables()
+  check_long_table()
   for width in Width.all {
     for wireframe in [false, true] { check_scenes(width, wireframe, 5000, 300) }
   }
