@@ -1,13 +1,13 @@
 // What a translation should give, for the claims to use. None of this is compiled.
 
-part proofs/model
+part proofs/model, proofs/alike
 
 import ./faces { Layout, face_of, position_of, triangle_count }
 import ./indices { Width }
 import ./triangles { Mesh, Restart, Shape }
 
 // A call's arguments, with each index widened to 32 bits.
-pub spec data Input { indices: [u32], marker: u32?, layout: Layout }
+pub spec data Input { indices: [u32], marker: u32?, layout: Layout, table: [u32]? = none }
 
 // A triangle is known by where its shape starts in the input, and by its number in that shape.
 pub spec data Triangle { start: Int, number: Int }
@@ -42,9 +42,23 @@ pub spec fn marker_for(restart: Restart, width: Width) -> u32? {
   }
 }
 
-// It's 0 outside the input.
-pub spec fn Input.index(self, at: Int) -> u32 {
-  if 0 <= at < @indices.size { @indices[at] } else { 0 }
+// The vertex number that an index stands for. It's 0 outside the input or the table.
+pub spec fn Input.number_at(self, at: Int) -> u32 {
+  if at < 0 or at >= @indices.size { return 0 }
+  entries = @table else return @indices[at]
+  if @indices[at] < entries.size { entries[@indices[at]] } else { 0 }
+}
+
+pub spec fn Input.lacks_entry(self, at: Int) -> Bool {
+  0 <= at < @indices.size
+    and not @is_marker(at)
+    and @table is some(entries)
+    and @indices[at] >= entries.size
+}
+
+// Whether each index before `end` has an entry, or needs none.
+pub spec fn Input.has_entries_before(self, end: Int) -> Bool {
+  every at in 0..end { not @lacks_entry(at) }
 }
 
 pub spec fn Input.is_marker(self, at: Int) -> Bool {
@@ -70,7 +84,7 @@ pub spec fn Input.triangles_in_shape(self, start: Int) -> Int {
 }
 
 pub spec fn Input.vertex(self, triangle: Triangle, corner: Int) -> u32 {
-  @index(triangle.start + position_of(@layout, triangle.number, corner))
+  @number_at(triangle.start + position_of(@layout, triangle.number, corner))
 }
 
 // A triangle is drawn if its face is complete, and it has three different corners.

@@ -12,9 +12,17 @@ import ./scene_model {
 import ./triangles { Draw, DrawRanges, Mesh, Options, Run, Scene, SceneOptions, Shape }
 
 // A generic function is proved for the types that it's given, so these give it all three.
-pub fn translate_u8(input: [u8], options: Options) -> Mesh { triangles.translate(input, options) }
-pub fn translate_u16(input: [u16], options: Options) -> Mesh { triangles.translate(input, options) }
-pub fn translate_u32(input: [u32], options: Options) -> Mesh { triangles.translate(input, options) }
+pub fn translate_u8(input: [u8], options: Options, table: [u32]?) -> Mesh {
+  triangles.translate(input, options, table)
+}
+
+pub fn translate_u16(input: [u16], options: Options, table: [u32]?) -> Mesh {
+  triangles.translate(input, options, table)
+}
+
+pub fn translate_u32(input: [u32], options: Options, table: [u32]?) -> Mesh {
+  triangles.translate(input, options, table)
+}
 
 // Rules 1 and 2. A mesh's triangle has three corners of its face, in an order that keeps its
 // facing, with the color corner where the renderer looks for it.
@@ -29,7 +37,8 @@ pub proof fn keeps_facing_and_color(mesh: Mesh, input: Input, has_wireframe: Boo
   ]
   claim every corner, position in positions {
     is_corner_of(layout.topology, face, position)
-      and mesh.triangles.numbers()[3 * number + corner] == input.indices[triangle.start + position]
+      and mesh.triangles.numbers()[3 * number + corner]
+        == input.number_at(triangle.start + position)
   }
 
   claim faces.faces_front(layout.topology, positions)

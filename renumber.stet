@@ -14,11 +14,39 @@ pub fn apply<In: IndexType>(entries: [u32], input: [In], marker: In?) -> Renumbe
     fails MissingEntry {
   require input.size <= u32.max_value()
   claim if succeeds { result.indices.size == input.size }
+  claim if succeeds {
+    every at, index in input {
+      if index == marker {
+        result.indices[at] == result.marker
+      } else {
+        index.widen() < entries.size
+          and result.indices[at] == entries[index.widen()]
+          and result.indices[at] != result.marker
+      }
+    }
+  }
+
+  claim if fails MissingEntry { position } {
+    0 <= position < input.size
+      and input[position] != marker
+      and input[position].widen() >= entries.size
+      and every at in 0..position { input[at] == marker or input[at].widen() < entries.size }
+  }
 
   all_ones = u32.max_value()
   var numbers = List<u32>(), largest_entry: u32 = 0
   numbers.reserve_exact(input.size)
   for position, index in input {
+    invariant numbers.size == position and every at in 0..position {
+      if input[at] == marker {
+        numbers[at] == all_ones
+      } else {
+        input[at].widen() < entries.size
+          and numbers[at] == entries[input[at].widen()]
+          and numbers[at] <= largest_entry
+      }
+    }
+
     if index == marker {
       numbers.push(all_ones)
       continue
@@ -34,7 +62,12 @@ pub fn apply<In: IndexType>(entries: [u32], input: [In], marker: In?) -> Renumbe
 
   // An entry is never a marker, so the markers need another number.
   spare = unused_number(numbers)
+  spec before = numbers[..]
   for position, index in input {
+    invariant every at, number in numbers {
+      number == if at < position and input[at] == marker { spare } else { before[at] }
+    }
+
     if index == marker { numbers[position] = spare }
   }
 
@@ -45,9 +78,13 @@ pub fn apply<In: IndexType>(entries: [u32], input: [In], marker: In?) -> Renumbe
 // room for any other.
 fn unused_number(numbers: [u32]) -> u32 {
   require numbers.size <= u32.max_value()
+  claim not numbers.has(result)
 
   var is_used = List.filled(numbers.size, false)
-  for number in numbers {
+  for at, number in numbers {
+    invariant every seen in numbers[..at] { seen >= is_used.size or is_used[seen] }
+    invariant is_used.count(used => used) <= numbers[..at].count(seen => seen < numbers.size)
+
     if number < is_used.size { is_used[number] = true }
   }
 

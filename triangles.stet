@@ -105,8 +105,9 @@ Problem is Shown {
 // This is inline so that a program which passes no table is spared the code for one.
 pub inline fn translate<In: IndexType>(input: [In], options: Options, table: [u32]? = none) -> Mesh
     fails Problem {
-  spec call = input_of(input, options)
-  spec uses_last_marker = call.corners_of(call.drawn()).has(4_294_967_295)
+  spec call = input_of(input, options, table)
+  spec is_short_enough = input.size <= 4_294_967_295
+  spec has_entries = call.has_entries_before(input.size)
 
   claim never panics
   claim terminates
@@ -116,8 +117,10 @@ pub inline fn translate<In: IndexType>(input: [In], options: Options, table: [u3
     model.is_translation(result, call, options.wireframe, options.least_width)
   }
 
-  claim (fails :too_many_indices) == (input.size > 4_294_967_295)
-  claim (fails :vertex_too_large) == (input.size <= 4_294_967_295 and uses_last_marker)
+  claim (fails :too_many_indices) == not is_short_enough
+  claim (fails :missing_entry(_)) == (is_short_enough and not has_entries)
+  claim if fails :missing_entry(at) { call.lacks_entry(at) and call.has_entries_before(at) }
+  claim (fails :vertex_too_large) == (is_short_enough and has_entries and uses_last_marker(call))
 
   claim if succeeds {
     result.triangles.to_u32().all(vertex => vertex < result.triangles.width().marker)
@@ -141,18 +144,36 @@ fn renumbered_mesh_for<In: IndexType>(
   options: Options,
   entries: [u32],
 ) -> Mesh fails Problem {
+  spec call = input_with(input, marker, options, entries)
   require input.size <= windows.max_indices
+  claim if succeeds {
+    model.is_translation(result, call, options.wireframe, options.least_width)
+  }
+
+  claim never (fails :too_many_indices)
+  claim (fails :missing_entry(_)) == not call.has_entries_before(input.size)
+  claim if fails :missing_entry(at) { call.lacks_entry(at) and call.has_entries_before(at) }
+  claim (fails :vertex_too_large)
+    == (call.has_entries_before(input.size) and uses_last_marker(call))
 
   renumbered = renumber.apply(entries, input, marker) catch MissingEntry { position } {
     fail :missing_entry(position)
   }
 
+  proof model.gives_the_same(call, input_with(renumbered.indices, renumbered.marker, options, none))
   mesh_for(renumbered.indices, renumbered.marker, options)
 }
 
 // Translates indices that are the mesh's own numbers. `marker` stands in for `options.restart`.
 fn mesh_for<In: IndexType>(input: [In], marker: In?, options: Options) -> Mesh fails Problem {
+  spec call = input_with(input, marker, options, none)
   require input.size <= windows.max_indices
+  claim if succeeds {
+    model.is_translation(result, call, options.wireframe, options.least_width)
+  }
+
+  claim fails == uses_last_marker(call)
+  claim if fails { fails :vertex_too_large }
 
   Options { topology, input_color, output_color, .. } = options
   plan = shuffles.plan_for(Layout { topology, input_color, output_color })
@@ -173,11 +194,28 @@ fn mesh_for<In: IndexType>(input: [In], marker: In?, options: Options) -> Mesh f
   mesh_at(width, job).0
 }
 
-spec fn input_of<In: IndexType>(input: [In], options: Options) -> Input {
+spec fn input_of<In: IndexType>(input: [In], options: Options, table: [u32]?) -> Input {
   Options { topology, input_color, output_color, .. } = options
   marker = model.marker_for(options.restart, In.width)
-  Input { indices: widened(input), marker, layout: Layout { topology, input_color, output_color } }
+  Input {
+    indices: widened(input),
+    marker,
+    layout: Layout { topology, input_color, output_color },
+    table,
+  }
 }
+
+// The same, once the marker has been worked out.
+spec fn input_with<In: IndexType>(
+  input: [In],
+  marker: In?,
+  options: Options,
+  table: [u32]?,
+) -> Input {
+  Input { ..input_of(input, options, table), marker: marker.map(number => number.widen()) }
+}
+
+spec fn uses_last_marker(call: Input) -> Bool { call.corners_of(call.drawn()).has(4_294_967_295) }
 
 // Goes by a few indices. The last may well be a marker, so the one before it is among them.
 inline fn guess_width<In: IndexType>(job: Job<In>, least: Width) -> Width {

@@ -85,7 +85,7 @@ pub type Window<In: IndexType> {
     @indices,
     @first.start + groups.offset_of(@input.layout.topology, @first.number),
   )
-  claim if @input.layout.topology is :fan { @hub.widen() == @input.index(@first.start) }
+  claim if @input.layout.topology is :fan { @hub.widen() == @input.number_at(@first.start) }
   claim @first_face == faces.face_of(@input.layout.topology, @first.number)
   claim marks_drawn(@input, @first, per_window(@input), @kept)
   claim @kept.count_ones() == drawn_in_window(@input, @first).size

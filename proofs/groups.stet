@@ -32,7 +32,7 @@ spec fn lane_position(topology: Topology, number: Int, lane: Int) -> Int {
 
 // What a window or a group has in a lane.
 pub spec fn lane_vertex(input: Input, first: Triangle, lane: Int) -> u32 {
-  input.index(first.start + lane_position(input.layout.topology, first.number, lane))
+  input.number_at(first.start + lane_position(input.layout.topology, first.number, lane))
 }
 
 pub spec fn after(first: Triangle, count: Int) -> Triangle {

@@ -30,7 +30,7 @@ proof fn corners_fit<In: IndexType>(job: Job<In>) {
 
 // Whether an input is just the indices 0, 1, 2 and so on.
 pub spec fn is_run(input: Input) -> Bool {
-  input.marker is none and every at, index in input.indices { index == at }
+  input.marker is none and input.table is none and every at, index in input.indices { index == at }
 }
 
 // How many of a shape's indices are in its complete faces, if it has any.

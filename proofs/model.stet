@@ -186,6 +186,7 @@ pub proof fn all_are_fewer_than_indices(input: Input) {
 
 // A kept corner is one of the input's indices, and isn't a marker.
 pub proof fn corners_are_indices(input: Input, low: Int, end: Int) {
+  require input.table is none
   require every index in input.indices { index == input.marker or low <= index < end }
   claim every index in input.corners_of(input.drawn()) { low <= index < end }
 

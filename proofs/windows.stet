@@ -65,7 +65,7 @@ pub spec fn Window.drawn(self) -> [Triangle] { drawn_in_window(@input, @first) }
 
 // Whether `indices` has all that a window at `at` can load.
 pub spec fn shows<In: IndexType>(input: Input, indices: [In], at: Int) -> Bool {
-  indices.size == reach and every k in 0..reach { indices[k].widen() == input.index(at + k) }
+  indices.size == reach and every k in 0..reach { indices[k].widen() == input.number_at(at + k) }
 }
 
 pub spec fn is_tail_of<In: IndexType>(tail: Tail<In>, input: [In]) -> Bool {
