@@ -371,3 +371,55 @@ proof fn stays_in_its_shape(input: Input, triangle: Triangle) {
     input.shape_end(triangle.start) - triangle.start,
   )
 }
+
+// Rule 9. Wherever the rules above name a corner or an edge's end, the number is the table's
+// entry for the index, or the index itself if there's no table.
+pub proof fn numbers_are_entries(input: Input, triangle: Triangle, corner: Int) {
+  require input.has_entries_before(input.indices.size), input.drawn().has(triangle), 0 <= corner < 3
+
+  spec at = triangle.start + position_of(input.layout, triangle.number, corner)
+  claim input.vertex(triangle, corner) == input.number_at(at)
+  claim input.number_at(at)
+    == if input.table is some(entries) { entries[input.indices[at]] } else { input.indices[at] }
+
+  stays_in_its_shape(input, triangle)
+}
+
+// Rule 10. A table that leaves each index as it is gives the same mesh as none.
+pub proof fn idle_table_changes_nothing(
+  with_table: Mesh,
+  without: Mesh,
+  input: Input,
+  entries: [u32],
+  has_wireframe: Bool,
+  least: Width,
+) {
+  spec renumbered = Input { ..input, table: entries }
+
+  require input.table is none, leaves_as_they_are(entries, input)
+  require is_translation(with_table, renumbered, has_wireframe, least)
+  require is_translation(without, input, has_wireframe, least)
+
+  claim with_table == without
+
+  model.gives_the_same(renumbered, input)
+  model.has_one_mesh(input, with_table, without, has_wireframe, least)
+}
+
+// Nor does it change whether the call is refused.
+pub proof fn idle_table_refuses_nothing(input: Input, entries: [u32]) {
+  spec renumbered = Input { ..input, table: entries }
+
+  require input.table is none, leaves_as_they_are(entries, input)
+
+  claim renumbered.has_entries_before(input.indices.size)
+  claim renumbered.corners_of(renumbered.drawn()) == input.corners_of(input.drawn())
+
+  model.gives_the_same(renumbered, input)
+}
+
+spec fn leaves_as_they_are(entries: [u32], input: Input) -> Bool {
+  every index in input.indices {
+    index == input.marker or index < entries.size and entries[index] == index
+  }
+}

@@ -102,3 +102,34 @@ proof fn lists_alike(a: Input, b: Input, triangles: [Triangle]) {
   hidden_alike(a, b, last, 1)
   hidden_alike(a, b, last, 2)
 }
+
+// The model leaves nothing about a mesh open.
+pub proof fn has_one_mesh(input: Input, a: Mesh, b: Mesh, has_wireframe: Bool, least: Width) {
+  require is_translation(a, input, has_wireframe, least),
+    is_translation(b, input, has_wireframe, least)
+  claim a == b
+
+  prove every number in 0..min(a.shapes.size, b.shapes.size) {
+    a.shapes[number] == b.shapes[number]
+  } by {
+    has_one_shape(input, a.shapes, b.shapes, number)
+  }
+
+  prove a.shapes == b.shapes
+
+  has_one_list(a.triangles, b.triangles)
+  if a.edges is some(ends) and b.edges is some(others) { has_one_list(ends, others) }
+}
+
+proof fn has_one_shape(input: Input, a: [Shape], b: [Shape], number: Int) {
+  require input.has_shapes(a, 0), input.has_shapes(b, 0), 0 <= number < min(a.size, b.size)
+  decreases number
+  claim a[number] == b[number]
+
+  if number > 0 { has_one_shape(input, a, b, number - 1) }
+}
+
+proof fn has_one_list(a: indices.Indices, b: indices.Indices) {
+  require a.width() == b.width(), a.numbers() == b.numbers()
+  claim a == b
+}
