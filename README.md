@@ -1,5 +1,5 @@
 # triangles
-A Stet package that expands strips, fans and quadrilaterals into plain triangle lists. Each triangle keeps its facing and the corner that supplies its color, and those with a repeated corner are removed. You also get a map back to the original shapes and, if you ask, a wireframe. One call translates one list, and another translates a whole scene of draws into one buffer.
+A Stet package that expands strips, fans and quadrilaterals into plain triangle lists. Each triangle keeps its facing and the corner that supplies its color, and those with a repeated corner are removed. You also get a map back to the original shapes and, if you ask, a wireframe. One call translates one list, with new vertex numbers if you give it a table, and another translates a whole scene of draws into one buffer.
 
 Add it to a program with `stet add PATH/TO/THIS/FOLDER graphics/triangles`.
 
@@ -20,7 +20,7 @@ fn main() {
 demo/main.stet shows more. Build and run it with `stet build demo/main.stet -o tmp/demo && tmp/demo`.
 
 ## Using it
-`translate` takes indices of type u8, u16 or u32, and these options.
+`translate` takes indices of type u8, u16 or u32, these options, and optionally [a table](#renumbering-the-vertices) of new vertex numbers.
 
 | Option | Meaning |
 |-|-|
@@ -41,7 +41,35 @@ demo/main.stet shows more. Build and run it with `stet build demo/main.stet -o t
 
 The width is 8 bits if the output's vertex numbers are all at most 254, 16 bits up to 65,534, and otherwise 32 bits, so none of them can be taken for a marker. It's never below `least_width`, even for an empty output. Most renderers can't read 8-bit indices, so ask for `:bits16`.
 
-A call fails only with `:vertex_too_large`, if a triangle uses vertex 4,294,967,295, or with `:too_many_indices`, if the input has more indices than that.
+A call fails only for the first of these that applies.
+1. `:too_many_indices`, if the input has more than 4,294,967,295
+2. `:missing_entry(position)`, if there's a table and an index has no entry in it. `position` is that of the earliest such index in the input, counting from 0
+3. `:vertex_too_large`, if a triangle that's kept uses vertex 4,294,967,295
+
+## Renumbering the vertices
+If a tool has rearranged your vertex buffer, pass its table as `translate`'s third argument, `table`. It's a list of u32s, in which entry 0 is the new number of vertex 0, and so on. This is demo/table.stet.
+
+```stet
+import graphics/triangles { Options }
+
+fn main() {
+  // The buffer was reversed, and its vertices 3 and 4 were merged.
+  table: List<u32> = [3, 2, 1, 0, 0]
+  input: List<u16> = [0, 1, 2, 3, 4]
+  options = Options { topology: :strip, input_color: :last, output_color: :last }
+  mesh = triangles.translate(input, options, table)
+  Console.print("{mesh.triangles.to_u32()}")  // [3, 2, 1, 1, 2, 0]
+
+  _ = triangles.translate(input, options, table[..3]) catch :missing_entry(position) {
+    Console.print("no entry at position {position}")  // no entry at position 3
+  }
+}
+```
+
+- The triangles, the edges and the width all go by the new numbers. If two corners get the same one, their triangle is removed, like `2 3 4` above.
+- Markers are found first, so they need no entry, and an entry is never taken for one. Every other index needs an entry, even if no triangle uses it.
+- The table is borrowed, and only the entries that the input names are read. So it can be any length, and many calls can share it.
+- The default is `none`, which isn't the same as an empty table. Scenes take no table.
 
 ## A whole scene
 `translate_scene` takes a list of draws, and gives one buffer that's ready to upload. This is demo/scene.stet.
@@ -119,6 +147,17 @@ bench/scene.stet translates an old program's scene of about 10 million indices, 
 
 To time it yourself, run `stet build bench/scene.stet -o tmp/scene && tmp/scene`. bench/main.stet times each topology on a million indices, beside a scalar loop.
 
+### Tables
+With a table, `translate` first makes a 32-bit copy of the input with the new numbers, and then goes on as it would for any 32-bit list. That takes 4 more bytes for each index while the call runs, or 5 if an index's entry is 4,294,967,295. A program that never passes a table doesn't get the code for one.
+
+bench/tables.stet times the same lists with a shuffled table, beside a plain loop that applies it first and doesn't look for missing entries or ones that clash with the marker. These are from a shared AMD EPYC server with four cores and AVX-512.
+
+| Lists | No table | A table | With 16 million spare entries | By hand |
+|-|-|-|-|-|
+| The 20,000 short lists | 1.5 ms | 2.5 ms | 2.5 ms | 2.9 ms |
+| The 300 models | 2.7 ms | 8 ms | 5 ms | 8 ms |
+| The 4 terrain grids | 2.5 ms | 8 ms | | 5.5 ms |
+
 ### Scenes
 `translate_scene` first scans each draw for its smallest and largest index, which nearly always settles the width. Then it writes each draw straight to its place, adding the base as it goes, on one core.
 
@@ -138,15 +177,16 @@ bench/joining.stet times it beside translating the same draws one by one and joi
 - While it runs, a scene takes 4 more bytes for each vertex of its longest unindexed draw.
 
 ## What's proved and what's tested
-**Proved,** for every list of u8, u16 or u32 indices, every list of draws and all options, on one core or several.
+**Proved,** for every list of u8, u16 or u32 indices, every table, every list of draws and all options, on one core or several.
 
-`translate` never panics and always ends. It fails in just the two cases above, and otherwise gives exactly the triangles, edges, width and map that model.stet describes. From that, proved.stet shows:
+`translate` never panics and always ends. It fails in just the three cases above, in that order and naming the earliest index that has no entry, and otherwise gives exactly the triangles, edges, width and map that model.stet describes. From that, proved.stet shows:
 - Each triangle has three corners of its own face. It keeps the face's facing, and has OpenGL's provoking vertex in the place that you asked for.
 - No triangle spans a marker, and each edge is a side of a triangle.
 - You get each triangle of a complete face that has three different corners, once and in order, and no other.
 - The width is one that you allow. No vertex number reaches its marker, and each narrower width that you allow would have one that did.
 - `origin` gives each triangle's own shape and face, and none for any other number.
 - There's a wireframe just if you asked for one. It lists each side of a shape's triangles once, apart from the cut between two halves of a quadrilateral that are both drawn. Sides are told apart by their places in the input.
+- With a table, each corner and each edge's end is the entry for the index that it came from, and the rules above hold of those new numbers. A table that leaves every number as it is gives the same mesh as none, and adds no refusal.
 
 `translate_scene` never panics and always ends too. It's refused in just the three cases above, in that order and naming the earliest draw, and otherwise gives exactly what scene_model.stet describes. From that, proved_scenes.stet shows:
 - A draw's triangles, edges and faces are those that its own indices give, with its base added, whatever comes before or after it. Each triangle and each edge is in the ranges of just one draw.
@@ -161,13 +201,14 @@ It's also proved that a quadrilateral's two halves have its four sides between t
 - They're about the source. They take it that the compiler turns it into the right vector instructions and tables, that std keeps its claims, and that work on several cores gives what it would on one.
 - They take OpenGL's definitions from faces.stet. Tests compare those with a plain version that's written separately.
 - They're about the order of corners, since the package never sees where a vertex is. Quadrilaterals have to be convex, as in OpenGL. If one isn't, its cut can fall outside it, and then one half faces backward and overlaps the other.
-- They say nothing about time or memory, or about whether the first guess at the width is a good one. That a refusal comes at once is only tested. A call can still run out of memory.
+- They say nothing about time or memory, or about whether the first guess at the width is a good one. That a refusal comes at once, and that a long table doesn't slow a call, are only tested. A call can still run out of memory.
 
 **Tested**
 - The output is compared exactly with the plain version (tests/plain.tests), for every topology, color convention and width. Other tests look directly for flipped triangles, faces of two colors, and anything that spans a marker.
+- So are random tables, which merge corners, lack entries, and have entries around each marker.
 - Random scenes are compared with the plain version too, with bases that put a corner just inside or outside each limit.
-- test/large.sh compares all of a mesh or a scene with another plain version, in optimized builds with and without AVX-512. It tries every length up to 200, each kind of marker, wrong guesses at the width, several cores, and 17 million indices, whose output outgrows the room that's reserved. It needs about 2 GB of memory.
-- slow/limit.sh tries the largest input that's allowed, in both calls. Both scripts have only been run on x86-64.
+- test/large.sh compares all of a mesh or a scene with another plain version, in optimized builds with and without AVX-512. It tries every length up to 200, each kind of marker, wrong guesses at the width, several cores, tables, and 17 million indices, whose output outgrows the room that's reserved. It needs about 2 GB of memory.
+- slow/limit.sh tries the largest input that's allowed, in both calls and with a table, which needs about 17 GiB. Both scripts have only been run on x86-64.
 
 **Checked at run time:** only the reasons for a refusal that are given above. The package has no unproved guards.
 
