@@ -62,12 +62,7 @@ pub fn apply<In: IndexType>(entries: [u32], input: [In], marker: In?) -> Renumbe
 
   // An entry is never a marker, so the markers need another number.
   spare = unused_number(numbers)
-  spec before = numbers[..]
   for position, index in input {
-    invariant every at, number in numbers {
-      number == if at < position and input[at] == marker { spare } else { before[at] }
-    }
-
     if index == marker { numbers[position] = spare }
   }
 

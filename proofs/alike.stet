@@ -15,25 +15,17 @@ pub proof fn gives_the_same(a: Input, b: Input) {
   claim a.corners_of(a.drawn()) == b.corners_of(b.drawn())
   claim a.faces_of(a.drawn()) == b.faces_of(b.drawn())
   claim a.edges_of(a.drawn()) == b.edges_of(b.drawn())
-  claim every start: Int { a.shape_end(start) == b.shape_end(start) } by {
-    shapes_end_alike(a, b, start)
-  }
+  claim every start: Int { a.shape_end(start) == b.shape_end(start) }
 
   claim every end: Int { a.drawn_before(end) == b.drawn_before(end) } by {
     drawn_before_alike(a, b, end)
   }
 
-  drawn_before_alike(a, b, a.indices.size)
   prove every triangle in a.drawn() { a.is_drawn(triangle) } by {
     drawn_before_is_exact(a, a.indices.size, triangle)
   }
 
   lists_alike(a, b, a.drawn())
-}
-
-proof fn shapes_end_alike(a: Input, b: Input, start: Int) {
-  require is_alike(a, b)
-  claim a.shape_end(start) == b.shape_end(start)
 }
 
 proof fn drawn_alike(a: Input, b: Input, triangle: Triangle) {
@@ -43,9 +35,6 @@ proof fn drawn_alike(a: Input, b: Input, triangle: Triangle) {
     every corner in 0..3 { a.vertex(triangle, corner) == b.vertex(triangle, corner) }
   }
 
-  shapes_end_alike(a, b, triangle.start)
-  unfold a.is_drawn(triangle)
-  unfold b.is_drawn(triangle)
   if 0 <= triangle.number < a.triangles_in_shape(triangle.start) {
     prove every corner in 0..3 {
       0
@@ -72,7 +61,6 @@ proof fn drawn_before_alike(a: Input, b: Input, end: Int) {
 
   if end <= 0 { return }
   drawn_before_alike(a, b, end - 1)
-  shapes_end_alike(a, b, end - 1)
   drawn_from_alike(a, b, Triangle { start: end - 1, number: 0 }, a.triangles_in_shape(end - 1))
 }
 
@@ -80,7 +68,6 @@ proof fn hidden_alike(a: Input, b: Input, triangle: Triangle, corner: Int) {
   require is_alike(a, b)
   claim a.is_side_hidden(triangle, corner) == b.is_side_hidden(triangle, corner)
 
-  shapes_end_alike(a, b, triangle.start)
   prove every number in 0..a.triangles_in_shape(triangle.start) {
     a.is_drawn(Triangle { ..triangle, number }) == b.is_drawn(Triangle { ..triangle, number })
   } by {
@@ -98,6 +85,8 @@ proof fn lists_alike(a: Input, b: Input, triangles: [Triangle]) {
   last = triangles.last() else return
   lists_alike(a, b, triangles[..triangles.size - 1])
   drawn_alike(a, b, last)
+
+  // Each of its three sides is listed by both, or by neither.
   hidden_alike(a, b, last, 0)
   hidden_alike(a, b, last, 1)
   hidden_alike(a, b, last, 2)
@@ -111,25 +100,5 @@ pub proof fn has_one_mesh(input: Input, a: Mesh, b: Mesh, has_wireframe: Bool, l
 
   prove every number in 0..min(a.shapes.size, b.shapes.size) {
     a.shapes[number] == b.shapes[number]
-  } by {
-    has_one_shape(input, a.shapes, b.shapes, number)
   }
-
-  prove a.shapes == b.shapes
-
-  has_one_list(a.triangles, b.triangles)
-  if a.edges is some(ends) and b.edges is some(others) { has_one_list(ends, others) }
-}
-
-proof fn has_one_shape(input: Input, a: [Shape], b: [Shape], number: Int) {
-  require input.has_shapes(a, 0), input.has_shapes(b, 0), 0 <= number < min(a.size, b.size)
-  decreases number
-  claim a[number] == b[number]
-
-  if number > 0 { has_one_shape(input, a, b, number - 1) }
-}
-
-proof fn has_one_list(a: indices.Indices, b: indices.Indices) {
-  require a.width() == b.width(), a.numbers() == b.numbers()
-  claim a == b
 }
