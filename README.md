@@ -179,21 +179,21 @@ bench/joining.stet times it beside translating the same draws one by one and joi
 ## What's proved and what's tested
 **Proved,** for every list of u8, u16 or u32 indices, every table, every list of draws and all options, on one core or several.
 
-`translate` never panics and always ends. It fails in just the three cases above, in that order and naming the earliest index that has no entry, and otherwise gives exactly the triangles, edges, width and map that model.stet describes. From that, proved.stet shows:
+Both calls always end, and never panic unless memory runs out. Reading a mesh or a scene never panics either, whatever number you give `origin` or `shapes_of`.
+
+`translate` is refused in just [its three cases](#using-it), in that order, and `:missing_entry` names the earliest position. Otherwise it gives exactly the triangles, edges, width and map that model.stet describes. From that, proved.stet shows:
 - Each triangle has three corners of its own face. It keeps the face's facing, and has OpenGL's provoking vertex in the place that you asked for.
 - No triangle spans a marker, and each edge is a side of a triangle.
-- You get each triangle of a complete face that has three different corners, once and in order, and no other.
-- The width is one that you allow. No vertex number reaches its marker, and each narrower width that you allow would have one that did.
+- You get a triangle just if its face is complete and its own three corners are different. Each comes once, in the order of the input.
+- The width is the narrowest that you allow whose marker is above every vertex number in the output.
 - `origin` gives each triangle's own shape and face, and none for any other number.
-- There's a wireframe just if you asked for one. It lists each side of a shape's triangles once, apart from the cut between two halves of a quadrilateral that are both drawn. Sides are told apart by their places in the input.
+- There's a wireframe just if you asked for one. It lists each side of a shape's triangles once, apart from the cut between two halves of a quadrilateral that are both drawn. A side is known by where its ends are in the input, so the same two vertices can be joined more than once.
 - With a table, each corner and each edge's end is the entry for the index that it came from, and the rules above hold of those new numbers. A table that leaves every number as it is gives the same mesh as none, and adds no refusal.
 
-`translate_scene` never panics and always ends too. It's refused in just the three cases above, in that order and naming the earliest draw, and otherwise gives exactly what scene_model.stet describes. From that, proved_scenes.stet shows:
+`translate_scene` is refused in just [its three cases](#a-whole-scene), in that order, and a refusal that names a draw names the earliest. Otherwise it gives exactly what scene_model.stet describes. From that, proved_scenes.stet shows:
 - A draw's triangles, edges and faces are those that its own indices give, with its base added, whatever comes before or after it. Each triangle and each edge is in the ranges of just one draw.
 - The rules above for facing, color corners, markers and the wireframe hold of each draw, and the rule for the width holds of the whole scene.
 - `origin` gives each triangle's own draw, shape and face, and none for any other number. `shapes_of` gives all of a draw's shapes, with the right ranges.
-
-Reading a mesh or a scene never panics either, whatever number you give `origin` or `shapes_of`.
 
 It's also proved that a quadrilateral's two halves have its four sides between them and meet along one cut (faces.stet), and that `to_u32()` and `le_bytes()` keep every number (indices.stet).
 
@@ -201,7 +201,8 @@ It's also proved that a quadrilateral's two halves have its four sides between t
 - They're about the source. They take it that the compiler turns it into the right vector instructions and tables, that std keeps its claims, and that work on several cores gives what it would on one.
 - They take OpenGL's definitions from faces.stet. Tests compare those with a plain version that's written separately.
 - They're about the order of corners, since the package never sees where a vertex is. Quadrilaterals have to be convex, as in OpenGL. If one isn't, its cut can fall outside it, and then one half faces backward and overlaps the other.
-- They say nothing about time or memory, or about whether the first guess at the width is a good one. That a refusal comes at once, and that a long table doesn't slow a call, are only tested. A call can still run out of memory.
+- They say nothing about time, or about whether the first guess at the width is a good one. That a scene is refused before any of it is written, and that a long table doesn't slow a call, are only tested. `translate` builds the whole mesh before it gives `:vertex_too_large`.
+- They say nothing about memory. Running out of it is a panic and not a refusal, and one unindexed draw can need 80 GiB or more. So set your own limit on counts that you read from a file.
 
 **Tested**
 - The output is compared exactly with the plain version (tests/plain.tests), for every topology, color convention and width. Other tests look directly for flipped triangles, faces of two colors, and anything that spans a marker.
@@ -210,6 +211,6 @@ It's also proved that a quadrilateral's two halves have its four sides between t
 - test/large.sh compares all of a mesh or a scene with another plain version, in optimized builds with and without AVX-512. It tries every length up to 200, each kind of marker, wrong guesses at the width, several cores, tables, and 17 million indices, whose output outgrows the room that's reserved. It needs about 2 GB of memory.
 - slow/limit.sh tries the largest input that's allowed, in both calls and with a table, which needs about 17 GiB. Both scripts have only been run on x86-64.
 
-**Checked at run time:** only the reasons for a refusal that are given above. The package has no unproved guards.
+**Checked at run time:** only the reasons for a refusal that are given above. The package has no unproved guards. But your own code panics if it makes a `Run` with a negative count.
 
 A program's `stet release` proves some of these claims again, which can take up to a minute.
