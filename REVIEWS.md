@@ -20,3 +20,22 @@ README.md or NOTES.md names each of these, so I don't count them as bugs.
 4. **`:vertex_too_large` comes only after the whole mesh is built.** A strip of 100 million 8-bit indices, whose first has the entry 4,294,967,295, was refused after 0.6 s and 2 GB. README.md said that a refusal comes at once, which is only tested of scenes.
 5. **A marker that's too large for the input matches nothing, with no warning.** The 16-bit strip `0 1 2 65535 3 4 5` with `:number(4294967295)` gives five 32-bit triangles, and three of them use vertex 65535.
 6. **A negative count is a panic in one kind of draw, and a refusal in the other.** A `Stretch` with a count of -1 gives `:stretch_outside_list`. Making a `Run` with that count, read from input, panics in the caller.
+
+## 2027-01-09, a second review, at aa020c9
+**No bug found.** I looked where the review above didn't.
+
+### What I tried
+It was all on x86-64 or in Wasm, and apart from slow/limit.sh, from programs that added the package with `stet add`.
+- **The largest input.** slow/limit.sh passes, but its outputs are tiny, so I also checked large ones: a strip of 2.2 billion triangles, a wireframe with 4.4 billion ends, a scene of 2.18 billion triangles, and 4.8 GB from `le_bytes()`. All were right. The slowest call took 12 s, and the peak was 16.4 GiB.
+- **Stray reads and writes.** I called it from C, with read-only inputs that began or ended at a protected page, and with each allocation full of junk and ending at one. 60,000 random meshes, tables and scenes, and 30 lists that are long enough for several cores, agreed exactly with a new Python reference. Nothing faulted, memory didn't build up, and Valgrind found nothing in 3,000 more.
+- **Other instructions.** Those cases agreed with AVX-512, with AVX2, in the code for processors older than AVX2, and in Wasm. I couldn't try arm64, macOS or Windows, whose runtimes aren't installed.
+- **Known answers.** 192 flat grids, as strips with markers or stitches, fans, both kinds of quadrilateral and plain triangles, with sizes around each width's marker. Each had the right count, facing, width and grid lines, and came back the same through a shuffled table and its inverse.
+- **Awkward patterns.** A marker after every 0 to 39 indices, random markers and many ties, in each topology, alone, with a table and in a scene. The worst took 22 ns an index, at 1 million indices and at 8 million.
+- **As a new caller.** README.md's three examples print what it says, the refusals have readable messages, and a caller with `must not panic` passes `stet release`.
+- README.md says that the package has no unproved guards, but its own `stet release` says that 12 remain. They're the six at shuffles.stet:221, counted twice. That line only runs at build time, so no call can reach them.
+
+### More gaps, for the owner to decide
+The documents name these too, so I don't count them as bugs.
+
+7. **A table that marks deleted vertices with 4,294,967,295 can lose triangles with no warning.** Mesh tools often mark them that way. Take the plain triangles `0 1 2 2 3 4`. With the table `0 1 2 3 X`, where X is that number, the call is refused. With `0 1 2 X X` it gives just `0 1 2`, since the second triangle now has a repeated corner, and with five Xs it gives an empty mesh. So the refusal can't be relied on to catch a stale table.
+8. **Markers that pad a buffer cost far more than the buffer.** The 16-bit triangle `0 1 2`, padded with markers to 64 MiB, gives one triangle and 33,554,429 shapes, which take 512 MiB.
