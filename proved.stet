@@ -77,8 +77,8 @@ spec fn is_unbroken(input: Input, triangle: Triangle) -> Bool {
   }
 }
 
-// Rule 4. A triangle is drawn just if its shape has all the corners of its face, and its own three
-// are different vertices. None is drawn twice, or out of order.
+// Rule 4. A triangle is drawn just if its shape has all the corners of its face, its own three are
+// different vertices, and the face isn't folded. None is drawn twice, or out of order.
 pub proof fn draws_every_proper_triangle(input: Input, triangle: Triangle) {
   spec topology = input.layout.topology
   spec size = input.shape_end(triangle.start) - triangle.start
@@ -89,7 +89,8 @@ pub proof fn draws_every_proper_triangle(input: Input, triangle: Triangle) {
       and last_corner(topology, face_of(topology, triangle.number)) < size
       and a != b
       and b != c
-      and c != a)
+      and c != a
+      and not has_equal_opposites(input, triangle.start, face_of(topology, triangle.number)))
   claim model.is_in_order(input.drawn())
 
   model.drawn_before_is_exact(input, input.indices.size, triangle)
@@ -103,6 +104,33 @@ spec fn last_corner(topology: faces.Topology, face: Int) -> Int {
   }
 
   faces.provoking_vertex(topology, :last, face)
+}
+
+// This goes by a quadrilateral's four indices, so it's the same for either color corner.
+spec fn has_equal_opposites(input: Input, start: Int, face: Int) -> Bool {
+  at = start + face * input.layout.topology.stride
+  (a, b) = (input.number_at(at), input.number_at(at + 1))
+  (c, d) = (input.number_at(at + 2), input.number_at(at + 3))
+  match input.layout.topology {
+    :quads => a == c or b == d
+    :quad_strip => a == d or b == c
+    :strip | :fan | :triangles => false
+  }
+}
+
+// No face is drawn back to back. If it gives two triangles, each has a vertex that the other lacks.
+pub proof fn halves_never_coincide(input: Input, half: Triangle, other: Triangle) {
+  require input.drawn().has(half), input.drawn().has(other), half != other
+  require half.start == other.start
+  require face_of(input.layout.topology, half.number)
+    == face_of(input.layout.topology, other.number)
+
+  claim any corner in 0..3 {
+    every k in 0..3 { input.vertex(half, corner) != input.vertex(other, k) }
+  }
+
+  draws_every_proper_triangle(input, half)
+  draws_every_proper_triangle(input, other)
 }
 
 // Rule 5. The width is allowed, and no vertex number is its marker or above it. Each narrower width

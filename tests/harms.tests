@@ -1,5 +1,5 @@
-// Looks for what a user would see go wrong, without the plain version. Each vertex number here is
-// its own position in the input, so an output says exactly which indices it was made from.
+// Looks for what a user would see go wrong, without the plain version. In `numbered_shapes`, each
+// vertex number is its own position, so an output says exactly which indices it was made from.
 
 import ../triangles { Options, Topology }
 
@@ -64,6 +64,39 @@ test "the halves of a quadrilateral never differ in color" (sizes: List<u8>, opt
     is_same_face = mesh.origin(triangle) == mesh.origin(triangle - 1)
     expect (colors[triangle] == colors[triangle - 1]) == is_same_face
   }
+}
+
+// There are only five vertices, so a face's corners repeat in every way.
+test "no face is drawn twice over, or vanishes for its color corner" (
+  picks: List<u8>,
+  options: Options,
+) {
+  input = picks.map(pick => u16(pick % 5))
+  mesh = mesh_of(input, Options { ..options, input_color: :last })
+  corners = mesh.triangles.to_u32().chunks(3).map(triangle => triangle.sorted())
+  for triangle in 1..corners.size {
+    expect mesh.faces[triangle] != mesh.faces[triangle - 1]
+      or corners[triangle] != corners[triangle - 1]
+  }
+
+  expect mesh_of(input, Options { ..options, input_color: :first }).faces == mesh.faces
+}
+
+test "quad strips that are joined by repeats draw just what they do apart" (
+  sizes: List<u8>,
+  settings: Options,
+) {
+  var joined = List<u16>(), apart = List<u16>()
+  for size in sizes.first_items(100) {
+    strip = List.filled_by(2 + 2 * (size % 40), at => u16(apart.size + at))
+    if joined.last() is some(last) { joined.extend([last, strip[0]]) }
+    joined.extend(strip)
+    apart.extend(strip + [marker])
+  }
+
+  options = Options { ..settings, topology: :quad_strip }
+  (mesh, expected) = (mesh_of(joined, options), mesh_of(apart, options))
+  expect mesh.triangles == expected.triangles and mesh.edges == expected.edges
 }
 
 test "a table that leaves every number as it is changes nothing" (

@@ -38,8 +38,11 @@ fn ring(options: Options, face: Int) -> List<Int> {
   corners[color..] + corners[..color]
 }
 
-// Returns the triangles of a face that have three different corners, as positions in the shape.
+// Returns the triangles of a face that have three different corners, as positions in the shape. A
+// folded quadrilateral has none.
 fn drawn_halves(shape: [u32], positions: [Int], output_color: ColorCorner) -> List<[Int; 3]> {
+  if positions is [p, q, r, s] and (shape[p] == shape[r] or shape[q] == shape[s]) { return [] }
+
   var halves = List<[Int; 3]>()
   for half in 0..positions.size - 2 {
     (a, b, c) = (positions[0], positions[half + 1], positions[half + 2])

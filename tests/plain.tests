@@ -18,6 +18,7 @@ pub fn triangles(
   var found = List<Triangle>()
   for shape, vertices in shapes(input, marker) {
     for number, face in faces(options.topology, options.input_color, vertices.size) {
+      if is_folded(face.corners.map(position => new_number(vertices[position], table))) { continue }
       for positions in cut(face, options.output_color) {
         corners = positions.map(position => new_number(vertices[position], table))
         if Set.of(corners).size == 3 {
@@ -29,6 +30,8 @@ pub fn triangles(
 
   found
 }
+
+fn is_folded(ring: [u32]) -> Bool { ring is [a, b, c, d] and (a == c or b == d) }
 
 fn new_number(vertex: u32, table: [u32]?) -> u32 {
   if table is some(entries) { entries[vertex] } else { vertex }
