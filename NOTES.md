@@ -8,7 +8,7 @@ They hold for a mesh and for a scene alike, apart from 8, which is about scenes,
 1. Every triangle faces the way that its face did.
 2. Every triangle has its face's color corner, in the place where my renderer looks for it.
 3. No triangle or edge spans a restart marker.
-4. I get every triangle that has three different corners, in order, and no other.
+4. I get every triangle that has three different corners and isn't half of a folded quadrilateral, in order, and no other.
 5. I get the narrowest width that I allow which holds every vertex number, and none is that width's marker.
 6. The map leads from each triangle to the shape and the face that it came from, and in a scene to its draw.
 7. The wireframe outlines what's drawn, and doesn't show where a quadrilateral was cut.
@@ -28,7 +28,7 @@ The owner has settled these six.
 Faces and edges:
 - Each three indices of a shape of plain triangles are one face, colored by its first or its last index. They share no sides, so the wireframe has all three of each.
 - A quadrilateral is cut along the diagonal through its input color corner, so the two conventions cut separate quadrilaterals differently.
-- A quadrilateral that's folded flat, such as `0 1 0 2`, gives nothing if it's cut between its equal corners, and otherwise two triangles back to back.
+- A quadrilateral is folded if two opposite corners have the same vertex number. Its halves count as removed triangles, so a side that it shares with a neighbor that's drawn is still listed, as the neighbor's.
 - Corners are repeated if they have the same vertex number. Vertices that are only in the same place aren't noticed.
 - Indices at the end of a shape that don't complete a face are ignored, as in OpenGL.
 - Shapes and faces that give no triangle still count in the map.

@@ -1,5 +1,5 @@
 # triangles
-A Stet package that expands strips, fans and quadrilaterals into plain triangle lists. Each triangle keeps its facing and the corner that supplies its color, and those with a repeated corner are removed. You also get a map back to the original shapes and, if you ask, a wireframe. One call translates one list, with new vertex numbers if you give it a table, and another translates a whole scene of draws into one buffer.
+A Stet package that expands strips, fans and quadrilaterals into plain triangle lists. Each triangle keeps its facing and the corner that supplies its color, and those with a repeated corner are removed. So are both halves of a folded quadrilateral, which has the same vertex at two opposite corners, as where quad strips are joined by repeating indices. You also get a map back to the original shapes and, if you ask, a wireframe. One call translates one list, with new vertex numbers if you give it a table, and another translates a whole scene of draws into one buffer.
 
 Add it to a program with `stet add PATH/TO/THIS/FOLDER graphics/triangles`.
 
@@ -184,7 +184,7 @@ Both calls always end, and never panic unless memory runs out. Reading a mesh or
 `translate` is refused in just [its three cases](#using-it), in that order, and `:missing_entry` names the earliest position. Otherwise it gives exactly the triangles, edges, width and map that model.stet describes. From that, proved.stet shows:
 - Each triangle has three corners of its own face. It keeps the face's facing, and has OpenGL's provoking vertex in the place that you asked for.
 - No triangle spans a marker, and each edge is a side of a triangle.
-- You get a triangle just if its face is complete and its own three corners are different. Each comes once, in the order of the input.
+- You get a triangle just if its face is complete and isn't a folded quadrilateral, and its own three corners are different. Each comes once, in the order of the input. A quadrilateral's two halves are never drawn on the same three vertices.
 - The width is the narrowest that you allow whose marker is above every vertex number in the output.
 - `origin` gives each triangle's own shape and face, and none for any other number.
 - There's a wireframe just if you asked for one. It lists each side of a shape's triangles once, apart from the cut between two halves of a quadrilateral that are both drawn. A side is known by where its ends are in the input, so the same two vertices can be joined more than once.
@@ -205,7 +205,7 @@ It's also proved that a quadrilateral's two halves have its four sides between t
 - They say nothing about memory. Running out of it is a panic and not a refusal, and one unindexed draw can need 80 GiB or more. So set your own limit on counts that you read from a file.
 
 **Tested**
-- The output is compared exactly with the plain version (tests/plain.tests), for every topology, color convention and width. Other tests look directly for flipped triangles, faces of two colors, and anything that spans a marker.
+- The output is compared exactly with the plain version (tests/plain.tests), for every topology, color convention and width. Other tests look directly for flipped triangles, faces of two colors, faces that are drawn twice over, and anything that spans a marker or the join between two quad strips.
 - So are random tables, which merge corners, lack entries, and have entries around each marker.
 - Random scenes are compared with the plain version too, with bases that put a corner just inside or outside each limit.
 - test/large.sh compares all of a mesh or a scene with another plain version, in optimized builds with and without AVX-512. It tries every length up to 200, each kind of marker, wrong guesses at the width, several cores, tables, and 17 million indices, whose output outgrows the room that's reserved. It needs about 2 GB of memory.

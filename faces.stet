@@ -134,7 +134,7 @@ spec fn goes_along(layout: Layout, number: Int, from: Int, to: Int) -> Bool {
 }
 
 // A face's corners in OpenGL's order, which gives its facing.
-spec fn around(topology: Topology, face: Int, k: Int) -> Int {
+pub spec fn around(topology: Topology, face: Int, k: Int) -> Int {
   match topology {
     :strip => if k == 2 or face % 2 == 0 { face + k } else { face + 1 - k }
     :fan => if k == 0 { 0 } else { face + k }

@@ -87,12 +87,29 @@ pub spec fn Input.vertex(self, triangle: Triangle, corner: Int) -> u32 {
   @number_at(triangle.start + position_of(@layout, triangle.number, corner))
 }
 
-// A triangle is drawn if its face is complete, and it has three different corners.
+// Whether a triangle is half of a quadrilateral that has the same vertex at two opposite corners.
+pub spec fn Input.is_folded(self, triangle: Triangle) -> Bool {
+  @layout.topology is :quads | :quad_strip
+    and (@face_vertex(triangle, 0) == @face_vertex(triangle, 2)
+      or @face_vertex(triangle, 1) == @face_vertex(triangle, 3))
+}
+
+// A corner of a triangle's face, in OpenGL's order.
+spec fn Input.face_vertex(self, triangle: Triangle, k: Int) -> u32 {
+  face = face_of(@layout.topology, triangle.number)
+  @number_at(triangle.start + faces.around(@layout.topology, face, k))
+}
+
+// A triangle is drawn if its face is complete and isn't folded, and it has three different corners.
 pub spec fn Input.is_drawn(self, triangle: Triangle) -> Bool {
   opaque
 
   (a, b, c) = (@vertex(triangle, 0), @vertex(triangle, 1), @vertex(triangle, 2))
-  0 <= triangle.number < @triangles_in_shape(triangle.start) and a != b and b != c and c != a
+  0 <= triangle.number < @triangles_in_shape(triangle.start)
+    and not @is_folded(triangle)
+    and a != b
+    and b != c
+    and c != a
 }
 
 // The triangles that are drawn, of `count` neighbors in one shape.

@@ -96,7 +96,8 @@ Problem is Shown {
 }
 
 // Expands a list of u8, u16 or u32 indices into triangles. It leaves out those that have a repeated
-// corner, and any indices at the end of a shape that don't complete a face.
+// corner, quadrilaterals with the same vertex at two opposite corners, and any indices at the end
+// of a shape that don't complete a face.
 //
 // With a `table`, the mesh has `table[index]` for each index that isn't a marker, and it's those
 // numbers that decide which corners are repeated. It's borrowed, so it's kept out of `Options`,

@@ -340,8 +340,8 @@ pub inline fn load<In: IndexType, Out: IndexType, size>(
   row
 }
 
-// Returns a bit for each of the first `count` triangles that has three different corners, and
-// moves lanes of `smallest` and `largest` out to those corners.
+// Returns a bit for each of the first `count` triangles that has three different corners and isn't
+// half of a folded quadrilateral, and moves lanes of `smallest` and `largest` out to those corners.
 inline fn without_repeats<In: IndexType>(
   row: [In; window_size],
   layout: Layout,
@@ -368,18 +368,24 @@ inline fn without_repeats<In: IndexType>(
   )
 
   (a, b, c) = (corners(row, layout, 0), corners(row, layout, 1), corners(row, layout, 2))
+
+  // A fold only has to be looked for at the tips. If the cut's ends are the same, then each half
+  // has a repeated corner already.
+  (left, right) = (tips(row, layout, 0), tips(row, layout, 1))
   prove every k in 0..count {
-    _input.is_drawn(after(_first, k)) == all_differ(a[k], b[k], c[k])
+    _input.is_drawn(after(_first, k)) == is_proper(layout, a[k], b[k], c[k], left[k], right[k])
       and groups.top_corner(_input, after(_first, k)) == max(a[k], max(b[k], c[k])).widen()
       and groups.bottom_corner(_input, after(_first, k)) == min(a[k], min(b[k], c[k])).widen()
   } by {
     groups.lanes_decide(_input, _first, layout, k, a[k].widen(), b[k].widen(), c[k].widen())
+    groups.tips_decide(_input, _first, layout, k)
   }
 
   prove every k in count..per_window(_input) { not _input.is_drawn(after(_first, k)) }
 
   for k in 0..window_size {
-    is_kept = all_differ(a[k], b[k], c[k]) & (In.narrow(u32(k)) < In.narrow(count))
+    is_kept = is_proper(layout, a[k], b[k], c[k], left[k], right[k])
+      & (In.narrow(u32(k)) < In.narrow(count))
     largest[k] = if is_kept { max(largest[k], max(a[k], max(b[k], c[k]))) } else { largest[k] }
     smallest[k] = if is_kept { min(smallest[k], min(a[k], min(b[k], c[k]))) } else { smallest[k] }
   }
@@ -400,7 +406,7 @@ inline fn without_repeats<In: IndexType>(
     widened(largest),
     window_size,
   )
-  first_bits(masks.bitmask_x32(k => all_differ(a[k], b[k], c[k])), count)
+  first_bits(masks.bitmask_x32(k => is_proper(layout, a[k], b[k], c[k], left[k], right[k])), count)
 }
 
 inline fn first_bits(mask: u32, count: u8) -> u32 {
@@ -427,7 +433,37 @@ inline fn corners<In: IndexType>(
   lanes
 }
 
-inline fn all_differ<In: IndexType>(a: In, b: In, c: In) -> Bool { (a != b) & (b != c) & (c != a) }
+// Lines up a tip of each triangle's quadrilateral, which is the corner that only one `half` has.
+inline fn tips<In: IndexType>(
+  row: [In; window_size],
+  layout: Layout,
+  half: Size,
+) -> [In; window_size] {
+  require half < 2
+  claim every k in 0..faces.triangle_count(layout.topology, window_size) {
+    0 <= groups.tip_of(layout, k, half) < window_size
+      and result[k] == row[groups.tip_of(layout, k, half)]
+  }
+
+  corner = half + Int(layout.output_color is :first)
+  var lanes = [In.narrow(0); window_size]
+  for k in 0..window_size {
+    lanes[k] = row[shuffles.lane_of(layout, 3 * (k - k % 2 + half) + corner)]
+  }
+
+  lanes
+}
+
+inline fn is_proper<In: IndexType>(
+  layout: Layout,
+  a: In,
+  b: In,
+  c: In,
+  left: In,
+  right: In,
+) -> Bool {
+  (a != b) & (b != c) & (c != a) & ((layout.topology.corners == 3) | (left != right))
+}
 
 pub inline fn group_count(topology: Topology) -> Size {
   claim result == if topology is :quads | :triangles { 2 } else { 4 }

@@ -235,12 +235,34 @@ pub proof fn lanes_decide(
   require a == lane_vertex(input, first, position_of(layout, k, 0))
   require b == lane_vertex(input, first, position_of(layout, k, 1))
   require c == lane_vertex(input, first, position_of(layout, k, 2))
-  claim input.is_drawn(after(first, k)) == (a != b and b != c and c != a)
+  claim input.is_drawn(after(first, k))
+    == (a != b and b != c and c != a and not input.is_folded(after(first, k)))
   claim top_corner(input, after(first, k)) == max(a, max(b, c))
   claim bottom_corner(input, after(first, k)) == min(a, min(b, c))
 
   corners_are_turned(input.layout, layout, k)
   lanes_hold_corners(input, first, k)
+}
+
+// The position of the corner that only one `half` of a triangle's quadrilateral has.
+pub spec fn tip_of(layout: Layout, number: Int, half: Int) -> Int {
+  position_of(layout, number - number % 2 + half, half + Int(layout.output_color is :first))
+}
+
+// If a half has three different corners, its quadrilateral can only be folded at the tips.
+pub proof fn tips_decide(input: Input, first: Triangle, layout: Layout, k: Int) {
+  require is_aligned(input.layout.topology, first), k >= 0, cuts_alike(input.layout, layout)
+
+  spec a = lane_vertex(input, first, position_of(layout, k, 0))
+  spec b = lane_vertex(input, first, position_of(layout, k, 1))
+  spec c = lane_vertex(input, first, position_of(layout, k, 2))
+  spec left = lane_vertex(input, first, tip_of(layout, k, 0))
+  spec right = lane_vertex(input, first, tip_of(layout, k, 1))
+  claim if a != b and b != c and c != a {
+    input.is_folded(after(first, k)) == (layout.topology.corners == 4 and left == right)
+  } by {
+    cases layout.topology, layout.input_color, layout.output_color, k % 2 == 0
+  }
 }
 
 // Raising each lane to its own triangle's top corner raises the largest lane to the largest corner.
