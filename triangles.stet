@@ -129,6 +129,11 @@ pub inline fn translate<In: IndexType>(input: [In], options: Options, table: [u3
 
   claim if succeeds { model.has_no_repeats(result.triangles.to_u32()) }
 
+  // A mesh never depends on a deleted vertex, not even by leaving out a triangle that has one.
+  claim if succeeds and table is some(entries) {
+    every index in call.indices { index == call.marker or entries[index] != 4_294_967_295 }
+  }
+
   if input.size > windows.max_indices { fail :too_many_indices }
 
   proof model.corners_differ(call)

@@ -248,7 +248,7 @@ test "any input and any table" (input: List<u8>, options: Options, table: List<u
 // and the width is a close call.
 test "crowded tables around each marker" (seed: u32, settings: Options) {
   var rng = random.new(seed)
-  tops: [u32; 8] = [20, 254, 255, 256, 65_534, 65_535, 65_536, 0xffff_ffff]
+  tops: [u32; 9] = [20, 254, 255, 256, 65_534, 65_535, 65_536, 0xffff_fffe, 0xffff_ffff]
   top = tops[rng.below(tops.size)]
   spread = 1 + rng.below(18)
   table = List.filled_by(1 + rng.below(30), _ => {

@@ -123,3 +123,22 @@ test "moving the vertices doesn't change what's drawn" (
     == (before.edges?.to_u32() else []).map(vertex => table[vertex])
   expect after.shapes == before.shapes and after.faces == before.faces
 }
+
+test "deleting vertices from a table gets it refused, or changes nothing" (
+  picks: List<u8>,
+  deletions: List<u8>,
+  settings: Options,
+) {
+  input = picks.map(pick => pick % 20)
+  deleted = deletions.first_items(3).map(vertex => vertex % 20)
+  table = List.filled_by(20, vertex => u32(300 - vertex))
+  var stale = copy table
+  for vertex in deleted { stale[vertex] = 4_294_967_295 }
+
+  options = Options { ..settings, restart: :number(0) }
+  if input.find_where(index => index != 0 and deleted.has(index)) is some(position) {
+    expect triangles.translate(input, options, stale) fails :missing_entry(at) and at == position
+  } else {
+    expect triangles.translate(input, options, stale) == triangles.translate(input, options, table)
+  }
+}

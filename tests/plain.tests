@@ -37,10 +37,10 @@ fn new_number(vertex: u32, table: [u32]?) -> u32 {
   if table is some(entries) { entries[vertex] } else { vertex }
 }
 
-// The position of the earliest index that needs an entry and has none.
+// The position of the earliest index that needs an entry and has none, or a deleted one.
 pub fn missing_entry(input: [u32], marker: u32?, table: [u32]?) -> Int? {
   entries = try table
-  input.find_where(index => index != marker and index >= entries.size)
+  input.find_where(index => index != marker and entries.get(index) is none | some(4_294_967_295))
 }
 
 // Lists each side of the triangles once, apart from those that two halves of a face share.
