@@ -4,7 +4,7 @@
 None.
 
 ## Rules that must always hold
-They hold for a mesh and for a scene alike, apart from 8, which is about scenes, and 9 and 10, which are about meshes. With a table, a corner or a vertex number is the new one.
+They hold for a mesh and for a scene alike, apart from 8, which is about scenes, and 9 to 11, which are about meshes. With a table, a corner or a vertex number is the new one.
 1. Every triangle faces the way that its face did.
 2. Every triangle has its face's color corner, in the place where my renderer looks for it.
 3. No triangle or edge spans a restart marker.
@@ -14,7 +14,8 @@ They hold for a mesh and for a scene alike, apart from 8, which is about scenes,
 7. The wireframe outlines what's drawn, and doesn't show where a quadrilateral was cut.
 8. A draw's part of a scene is exactly what its own indices give, with its base added, whatever comes before or after it. Nothing joins two draws.
 9. With a table, each number in the mesh is the table's entry for the index that it came from.
-10. A table that leaves every number as it is gives the same mesh as no table.
+10. A table that leaves every number as it is gives the same mesh as no table, unless rule 11 has it refused.
+11. A mesh never depends on a deleted vertex, which is one whose entry is 4,294,967,295.
 
 ## Other rules
 The owner has settled these six.
@@ -41,7 +42,7 @@ Tables:
 - Every index that isn't a marker needs an entry, even if no triangle uses it. The earliest position without one is refused, after too many indices and before a vertex that's too large. An empty table is still a table.
 - A table can give two vertices the same number. A triangle that then has a repeated corner is removed, by rule 4, and the edges, the map and the width go by what's left.
 - Markers are recognized before the table is applied. So a marker is never looked up, and an entry is never taken for one.
-- An entry of 4,294,967,295 is refused only if a triangle that's kept uses it.
+- A deleted vertex has no entry, even in a table that otherwise moves nothing. It does no harm if no index names it.
 - A call takes no longer because its table is long.
 
 Scenes:

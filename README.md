@@ -43,7 +43,7 @@ The width is 8 bits if the output's vertex numbers are all at most 254, 16 bits 
 
 A call fails only for the first of these that applies.
 1. `:too_many_indices`, if the input has more than 4,294,967,295
-2. `:missing_entry(position)`, if there's a table and an index has no entry in it. `position` is that of the earliest such index in the input, counting from 0
+2. `:missing_entry(position)`, if there's a table and an index has no entry in it, or names a deleted vertex. `position` is that of the earliest such index in the input, counting from 0
 3. `:vertex_too_large`, if a triangle that's kept uses vertex 4,294,967,295
 
 ## Renumbering the vertices
@@ -68,6 +68,7 @@ fn main() {
 
 - The triangles, the edges and the width all go by the new numbers. If two corners get the same one, their triangle is removed, like `2 3 4` above.
 - Markers are found first, so they need no entry, and an entry is never taken for one. Every other index needs an entry, even if no triangle uses it.
+- An entry of 4,294,967,295 marks a deleted vertex, and counts as no entry. It does no harm if no index names it.
 - The table is borrowed, and only the entries that the input names are read. So it can be any length, and many calls can share it.
 - The default is `none`, which isn't the same as an empty table. Scenes take no table.
 
@@ -148,9 +149,9 @@ bench/scene.stet translates an old program's scene of about 10 million indices, 
 To time it yourself, run `stet build bench/scene.stet -o tmp/scene && tmp/scene`. bench/main.stet times each topology on a million indices, beside a scalar loop.
 
 ### Tables
-With a table, `translate` first makes a 32-bit copy of the input with the new numbers, and then goes on as it would for any 32-bit list. That takes 4 more bytes for each index while the call runs, or 5 if an index's entry is 4,294,967,295. A program that never passes a table doesn't get the code for one.
+With a table, `translate` first makes a 32-bit copy of the input with the new numbers, and then goes on as it would for any 32-bit list. That takes 4 more bytes for each index while the call runs. A program that never passes a table doesn't get the code for one.
 
-bench/tables.stet times the same lists with a shuffled table, beside a plain loop that applies it first and doesn't look for missing entries or ones that clash with the marker. These are from a shared AMD EPYC server with four cores and AVX-512.
+bench/tables.stet times the same lists with a shuffled table, beside a plain loop that applies it first and doesn't look for missing entries or deleted vertices. These are from a shared AMD EPYC server with four cores and AVX-512.
 
 | Lists | No table | A table | With 16 million spare entries | By hand |
 |-|-|-|-|-|
@@ -188,7 +189,7 @@ Both calls always end, and never panic unless memory runs out. Reading a mesh or
 - The width is the narrowest that you allow whose marker is above every vertex number in the output.
 - `origin` gives each triangle's own shape and face, and none for any other number.
 - There's a wireframe just if you asked for one. It lists each side of a shape's triangles once, apart from the cut between two halves of a quadrilateral that are both drawn. A side is known by where its ends are in the input, so the same two vertices can be joined more than once.
-- With a table, each corner and each edge's end is the entry for the index that it came from, and the rules above hold of those new numbers. A table that leaves every number as it is gives the same mesh as none, and adds no refusal.
+- With a table, each corner and each edge's end is the entry for the index that it came from, and the rules above hold of those new numbers. You never get a mesh if an index names a deleted vertex. Apart from that, a table that leaves every number as it is gives the same mesh as none, and adds no refusal.
 
 `translate_scene` is refused in just [its three cases](#a-whole-scene), in that order, and a refusal that names a draw names the earliest. Otherwise it gives exactly what scene_model.stet describes. From that, proved_scenes.stet shows:
 - A draw's triangles, edges and faces are those that its own indices give, with its base added, whatever comes before or after it. Each triangle and each edge is in the ranges of just one draw.
@@ -206,7 +207,7 @@ It's also proved that a quadrilateral's two halves have its four sides between t
 
 **Tested**
 - The output is compared exactly with the plain version (tests/plain.tests), for every topology, color convention and width. Other tests look directly for flipped triangles, faces of two colors, faces that are drawn twice over, and anything that spans a marker or the join between two quad strips.
-- So are random tables, which merge corners, lack entries, and have entries around each marker.
+- So are random tables, which merge corners, lack entries, delete vertices, and have entries around each marker.
 - Random scenes are compared with the plain version too, with bases that put a corner just inside or outside each limit.
 - test/large.sh compares all of a mesh or a scene with another plain version, in optimized builds with and without AVX-512. It tries every length up to 200, each kind of marker, wrong guesses at the width, several cores, tables, and 17 million indices, whose output outgrows the room that's reserved. It needs about 2 GB of memory.
 - slow/limit.sh tries the largest input that's allowed, in both calls and with a table, which needs about 17 GiB. Both scripts have only been run on x86-64.

@@ -53,7 +53,12 @@ pub spec fn Input.lacks_entry(self, at: Int) -> Bool {
   0 <= at < @indices.size
     and not @is_marker(at)
     and @table is some(entries)
-    and @indices[at] >= entries.size
+    and not has_entry(entries, @indices[at])
+}
+
+// The entry of a deleted vertex counts as none.
+pub spec fn has_entry(entries: [u32], index: u32) -> Bool {
+  index < entries.size and entries[index] != 4_294_967_295
 }
 
 // Whether each index before `end` has an entry, or needs none.

@@ -434,11 +434,12 @@ pub proof fn idle_table_changes_nothing(
   model.has_one_mesh(input, with_table, without, has_wireframe, least)
 }
 
-// Nor does it change whether the call is refused.
+// Nor does it change whether the call is refused, unless an index names a deleted vertex.
 pub proof fn idle_table_refuses_nothing(input: Input, entries: [u32]) {
   spec renumbered = Input { ..input, table: entries }
 
   require input.table is none, leaves_as_they_are(entries, input)
+  require every index in input.indices { index == input.marker or index != 4_294_967_295 }
 
   claim renumbered.has_entries_before(input.indices.size)
   claim renumbered.corners_of(renumbered.drawn()) == input.corners_of(input.drawn())

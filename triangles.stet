@@ -81,7 +81,8 @@ pub fn Mesh.origin(self, triangle: Int) -> Origin? {
 }
 
 // The first that applies is given. The number is the position in the input of the earliest index
-// that the table has no entry for, counting from 0.
+// that the table has no entry for, counting from 0. An entry of 4,294,967,295 marks a deleted
+// vertex, and counts as none.
 pub type Problem = too_many_indices | missing_entry(Int) | vertex_too_large
 
 Problem is Shown {
@@ -162,12 +163,12 @@ fn renumbered_mesh_for<In: IndexType>(
   claim (fails :vertex_too_large)
     == (call.has_entries_before(input.size) and uses_last_marker(call))
 
-  renumbered = renumber.apply(entries, input, marker) catch MissingEntry { position } {
+  numbers = renumber.apply(entries, input, marker) catch MissingEntry { position } {
     fail :missing_entry(position)
   }
 
-  proof model.gives_the_same(call, input_with(renumbered.indices, renumbered.marker, options, none))
-  mesh_for(renumbered.indices, renumbered.marker, options)
+  proof model.gives_the_same(call, input_with(numbers, renumber.new_marker, options, none))
+  mesh_for(numbers, renumber.new_marker, options)
 }
 
 // Translates indices that are the mesh's own numbers. `marker` stands in for `options.restart`.

@@ -44,8 +44,8 @@ fn check_table(input: [u8], options: Options) {
     panic("the last index's entry wasn't missed")
   }
 
-  if problem_of(input[..limit], options, [0, 1, 2, 0xffff_ffff]) != :vertex_too_large {
-    panic("an entry was taken for a marker")
+  if problem_of(input[..limit], options, [0, 1, 2, 0xffff_ffff]) != :missing_entry(limit - 1) {
+    panic("the last index's deleted vertex wasn't refused")
   }
 
   if problem_of(input, options, []) != :too_many_indices { panic("the wrong refusal came first") }

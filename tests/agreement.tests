@@ -270,7 +270,7 @@ test "crowded tables around each marker" (seed: u32, settings: Options) {
   }
 }
 
-// Between markers it's in no triangle, so the mesh isn't refused for it.
+// Between markers it's in no triangle, and in the last input no index names it.
 test "an entry of all ones in each place, among markers and all the lowest numbers" {
   options = each_layout(:number(99))
   for place in 0..39 {
@@ -283,5 +283,6 @@ test "an entry of all ones in each place, among markers and all the lowest numbe
     input = List.filled_by(39, u32)
     expect_agreement(input + [99], options, table)
     expect_agreement(input[..place] + [99, u32(place), 99] + input[place + 1..], options, table)
+    expect_agreement(input[..place] + [99] + input[place + 1..], options, table)
   }
 }

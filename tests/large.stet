@@ -346,8 +346,17 @@ fn check_table(input: [u32], options: Options, table: [u32], width: Width) {
   check(numbers, options, expected, triangles.translate(input.map(u8), options, table), width)
 }
 
+fn check_last_is_missing(input: [u32], options: Options, table: [u32]) {
+  _ = triangles.translate(input, options, table) catch :missing_entry(position) {
+    if position == input.size - 1 { return }
+    panic("an entry was missed at {position} of {input.size}")
+  }
+
+  panic("a deleted vertex was accepted")
+}
+
 // Each table merges some vertices. The last two entries are the largest that the width holds, and
-// all ones, which is in no triangle. The longest list is enough for several cores.
+// a deleted vertex, which only the last index names. The longest list is enough for several cores.
 fn check_tables() {
   var rng = random.new(1)
   for width in Width.all {
@@ -362,7 +371,7 @@ fn check_tables() {
       }
 
       for options in layouts {
-        check_table(input, options, table, width)
+        check_last_is_missing(input, options, table)
         check_table(input[..input.size - 1], options, table, width)
       }
     }
@@ -373,10 +382,11 @@ fn check_tables() {
 fn check_long_table() {
   var table = List.filled_by(1 << 26, u32)
   table[3] = 0xffff_ffff
-  lists: [List<u32>; 2] = [[0, 1, 60_000_000], [0, 1, 60_000_000, marker, 3]]
+  (whole, stale): (List<u32>, List<u32>) = ([0, 1, 60_000_000], [0, 1, 60_000_000, marker, 3])
   deadline = Clock.monotonic() + 20s
-  for call in 0..50_000 {
-    mesh = triangles.translate(lists[call % 2], strip, table)
+  for _ in 0..25_000 {
+    check_last_is_missing(stale, strip, table)
+    mesh = triangles.translate(whole, strip, table)
     if mesh.triangles != :bits32([60_000_000, 0, 1]) { panic("a long table gave {mesh.triangles}") }
     if Clock.monotonic() > deadline { panic("a long table made short calls slow") }
   }

@@ -105,19 +105,20 @@ test "a marker is still one if the table has an entry for it" {
   expect mesh.triangles == :bits8([5, 6, 7, 9, 5, 6])
 }
 
-test "an entry that no width can hold is refused only if it's drawn" {
+test "an entry that no width can hold is missing, whether or not it would be drawn" {
   table: List<u32> = [0, 1, 2, 0xffff_ffff]
   drawn: List<u32> = [0, 1, 3]
-  expect triangles.translate(drawn, strip, table) fails :vertex_too_large
+  expect triangles.translate(drawn, strip, table) fails :missing_entry(2)
 
-  // It doesn't start a shape either.
   removed: List<u32> = [3, 3, 0, 0, 1, 2, 0xffff_ffff, 3]
-  mesh = triangles.translate(removed, strip, table)
-  expect mesh.triangles == :bits8([1, 0, 2])
-  expect mesh.shapes.map(shape => (shape.start, shape.end)) == [(0, 6), (7, 8)]
+  expect triangles.translate(removed, strip, table) fails :missing_entry(0)
+
+  short: List<u32> = [0, 1, 2, 3]
+  expect triangles.translate(short, strip, table: [0, 1, 0xffff_ffff]) fails :missing_entry(2)
 }
 
-test "a missing entry is refused before a vertex that's too large" {
-  input: List<u32> = [0, 1, 2, 3]
-  expect triangles.translate(input, strip, table: [0, 1, 0xffff_ffff]) fails :missing_entry(3)
+test "the entry just below that is a vertex like any other" {
+  input: List<u32> = [0, 1, 2]
+  expect triangles.translate(input, strip, table: [0, 1, 0xffff_fffe]).triangles
+    == :bits32([0, 1, 0xffff_fffe])
 }
