@@ -1,0 +1,20 @@
+// Examples of counts that a corrupt file might hold.
+
+import tasks
+import ../triangles { Draw, Run, SceneOptions, translate_scene }
+
+const last = SceneOptions { output_color: :last }
+
+fn strip(first: Int, count: Int) -> Draw {
+  Draw { topology: :strip, input_color: :last, vertices: :unindexed(Run { first, count }) }
+}
+
+test "a scene of more than 100 million indices is refused, in next to no memory" {
+  count = each(4_294_967_295, 2_147_483_647, 100_000_001)
+  problem = tasks.isolated(limits: tasks.Limits { memory: 1 << 20 }, () => {
+    _ = translate_scene([strip(0, count)], last) catch problem { return some(problem) }
+    none
+  })
+
+  expect problem == :too_many_indices
+}
