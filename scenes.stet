@@ -7,6 +7,10 @@ pub data SceneOptions {
   output_color: ColorCorner,
   wireframe: Bool = false,
   least_width: Width = :bits8,
+
+  // The most that the draws' counts may total. An unindexed draw needs no list, so without this,
+  // one corrupt count could take all the memory there is.
+  max_indices: u32 = 100_000_000,
 }
 
 // The lists are as in a `Mesh`, with each draw's part after that of the draw before it.
@@ -79,6 +83,11 @@ pub fn translate_scene(draws: [Draw], options: SceneOptions) -> Scene fails Scen
     scene_model.is_first_out_of_range(draws, options, number)
   }
 
+  // No count, however corrupt, gets the caller more than it allowed.
+  claim if succeeds {
+    result.triangle_count() <= scene_model.total_of(draws) <= options.max_indices
+  }
+
   totals = check_counts(draws)
   match width_for(draws, options) {
     :bits8 => scene_of<u8>(draws, totals, options)
@@ -92,6 +101,7 @@ fn scene_of<Out: IndexType>(draws: [Draw], totals: Totals, options: SceneOptions
   proved require scene_model.has_good_counts(draws),
     scene_model.is_width_for(Out.width, draws, options)
   claim scene_model.is_translation(result, draws, options)
+  claim result.triangle_count() <= scene_model.total_of(draws)
 
   counting = List.filled_by(totals.longest_run, at => u32(at))
   room = expand.room_for_scene(draws.size, totals.count, totals.most_triangles, options.wireframe)

@@ -18,3 +18,16 @@ test "a scene of more than 100 million indices is refused, in next to no memory"
 
   expect problem == :too_many_indices
 }
+
+test "a scene may total just the caller's own limit" {
+  draws = [strip(0, 4), strip(10, 3)]
+  expect translate_scene(draws, SceneOptions { ..last, max_indices: 7 }).triangles
+    == :bits8([0, 1, 2, 2, 1, 3, 10, 11, 12])
+  expect translate_scene(draws, SceneOptions { ..last, max_indices: 6 }) fails :too_many_indices
+}
+
+test "a limit of 0 allows only empty draws" {
+  options = SceneOptions { ..last, max_indices: 0 }
+  expect translate_scene([strip(0, 0), strip(10, 0)], options).draws.size == 2
+  expect translate_scene([strip(0, 0), strip(10, 1)], options) fails :too_many_indices
+}

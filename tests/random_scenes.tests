@@ -98,7 +98,14 @@ fn random_draw(edit rng: random.Rng, lists: Lists) -> Draw {
   })
 }
 
+fn total_of(draws: [Draw]) -> Int { draws.sum(draw => own(draw).0.size) }
+
 fn expect_agreement(draws: [Draw], options: SceneOptions) {
+  if total_of(draws) > options.max_indices {
+    expect translate_scene(draws, options) fails :too_many_indices
+    return
+  }
+
   var corners = List<u32>(), ends = List<u32>(), origins = List<SceneOrigin>()
   var ranges = List<DrawRanges>(), first_shape = 0
   for number, draw in draws {
@@ -172,7 +179,14 @@ test "scenes of every kind of draw, around each limit" (seed: u32, options: Scen
   for _ in 0..5 {
     var draws = List<Draw>()
     for _ in 0..rng.below(6) { draws.push(random_draw(edit rng, lists)) }
+
+    // The generated limit is often too low, so each scene is also given one that it just meets.
+    total = total_of(draws)
     expect_agreement(draws, options)
+    expect_agreement(draws, SceneOptions { ..options, max_indices: u32(total) })
+    if total > 0 {
+      expect_agreement(draws, SceneOptions { ..options, max_indices: u32(total - 1) })
+    }
   }
 }
 
