@@ -4,7 +4,7 @@
 None.
 
 ## Rules that must always hold
-They hold for a mesh and for a scene alike, apart from 8, which is about scenes, and 9 to 11, which are about meshes. With a table, a corner or a vertex number is the new one.
+They hold for a mesh and for a scene alike, apart from 8 and 12, which are about scenes, and 9 to 11, which are about meshes. With a table, a corner or a vertex number is the new one.
 1. Every triangle faces the way that its face did.
 2. Every triangle has its face's color corner, in the place where my renderer looks for it.
 3. No triangle or edge spans a restart marker.
@@ -16,6 +16,7 @@ They hold for a mesh and for a scene alike, apart from 8, which is about scenes,
 9. With a table, each number in the mesh is the table's entry for the index that it came from.
 10. A table that leaves every number as it is gives the same mesh as no table, unless rule 11 has it refused.
 11. A mesh never depends on a deleted vertex, which is one whose entry is 4,294,967,295.
+12. A scene's counts never total more than my limit. One that would is refused, and takes no memory.
 
 ## Other rules
 The owner has settled these six.

@@ -110,7 +110,7 @@ fn main() {
 }
 ```
 
-Each `Draw` has its own `topology` and `input_color`. `SceneOptions` has the `output_color`, `wireframe` and `least_width` of the whole scene.
+Each `Draw` has its own `topology` and `input_color`. `SceneOptions` has the `output_color`, `wireframe` and `least_width` of the whole scene, and its limit, `max_indices`.
 
 | A draw's `vertices` | Are |
 |-|-|
@@ -126,8 +126,10 @@ Each `Draw` has its own `topology` and `input_color`. `SceneOptions` has the `ou
 
 A scene is refused whole, for the first of these that applies. `draw` is the earliest such draw, counting from 0. The first two read no index, and none of them allocates.
 1. `:stretch_outside_list(draw)`
-2. `:too_many_indices`, if the counts total more than 4,294,967,295
+2. `:too_many_indices`, if the counts total more than `max_indices`
 3. `:vertex_out_of_range(draw)`, if a triangle that's kept would have a vertex number below 0 or above 4,294,967,294
+
+`max_indices` is 100,000,000 unless you set another, from 0 to 4,294,967,295. A scene at that default can take about 2 GB of memory, or 3.6 GB with a wireframe, which is 20 or 36 bytes for each index. Its lists can reserve more than they fill, and each draw takes 48 bytes too, even an empty one. Running out of memory is a panic, so lower the limit if you can't spare that.
 
 ## Speed
 The input is read once, in windows of 32 indices. Fixed shuffles line up the corners of up to 30 triangles, and comparing them gives a mask of those to keep. If that's all of them, one more fixed shuffle expands the window. Otherwise each 8 bits of the mask (5 for plain triangles) pick a shuffle that packs the kept triangles. Edges are packed in the same way, and all the shuffles are worked out at build time.
@@ -191,7 +193,7 @@ Both calls always end, and never panic unless memory runs out. Reading a mesh or
 - There's a wireframe just if you asked for one. It lists each side of a shape's triangles once, apart from the cut between two halves of a quadrilateral that are both drawn. A side is known by where its ends are in the input, so the same two vertices can be joined more than once.
 - With a table, each corner and each edge's end is the entry for the index that it came from, and the rules above hold of those new numbers. You never get a mesh if an index names a deleted vertex. Apart from that, a table that leaves every number as it is gives the same mesh as none, and adds no refusal.
 
-`translate_scene` is refused in just [its three cases](#a-whole-scene), in that order, and a refusal that names a draw names the earliest. Otherwise it gives exactly what scene_model.stet describes. From that, proved_scenes.stet shows:
+`translate_scene` is refused in just [its three cases](#a-whole-scene), in that order, and a refusal that names a draw names the earliest. Checking its counts allocates nothing, and it never has more triangles than `max_indices`. If it isn't refused, it gives exactly what scene_model.stet describes. From that, proved_scenes.stet shows:
 - A draw's triangles, edges and faces are those that its own indices give, with its base added, whatever comes before or after it. Each triangle and each edge is in the ranges of just one draw.
 - The rules above for facing, color corners, markers and the wireframe hold of each draw, and the rule for the width holds of the whole scene.
 - `origin` gives each triangle's own draw, shape and face, and none for any other number. `shapes_of` gives all of a draw's shapes, with the right ranges.
@@ -203,13 +205,13 @@ It's also proved that a quadrilateral's two halves have its four sides between t
 - They take OpenGL's definitions from faces.stet. Tests compare those with a plain version that's written separately.
 - They're about the order of corners, since the package never sees where a vertex is. Quadrilaterals have to be convex, as in OpenGL. If one isn't, its cut can fall outside it, and then one half faces backward and overlaps the other.
 - They say nothing about time, or about whether the first guess at the width is a good one. That a scene is refused before any of it is written, and that a long table doesn't slow a call, are only tested. `translate` builds the whole mesh before it gives `:vertex_too_large`.
-- They say nothing about memory. Running out of it is a panic and not a refusal, and one unindexed draw can need 80 GiB or more. So set your own limit on counts that you read from a file.
+- They don't say how much memory a call takes. The figures here were measured.
 
 **Tested**
 - The output is compared exactly with the plain version (tests/plain.tests), for every topology, color convention and width. Other tests look directly for flipped triangles, faces of two colors, faces that are drawn twice over, and anything that spans a marker or the join between two quad strips.
 - So are random tables, which merge corners, lack entries, delete vertices, and have entries around each marker.
-- Random scenes are compared with the plain version too, with bases that put a corner just inside or outside each limit.
-- test/large.sh compares all of a mesh or a scene with another plain version, in optimized builds with and without AVX-512. It tries every length up to 200, each kind of marker, wrong guesses at the width, several cores, tables, and 17 million indices, whose output outgrows the room that's reserved. It needs about 2 GB of memory.
+- Random scenes are compared with the plain version too, with bases that put a corner just inside or outside each limit, and a `max_indices` that they just meet or just exceed.
+- test/large.sh compares all of a mesh or a scene with another plain version, in optimized builds with and without AVX-512. It tries every length up to 200, each kind of marker, wrong guesses at the width, several cores, tables, and 17 million indices, whose output outgrows the room that's reserved. It also makes a scene at the default limit, and needs about 2.5 GB of memory.
 - slow/limit.sh tries the largest input that's allowed, in both calls and with a table, which needs about 17 GiB. Both scripts have only been run on x86-64.
 
 **Checked at run time:** only the reasons for a refusal that are given above. The package has no unproved guards. But your own code panics if it makes a `Run` with a negative count.

@@ -30,7 +30,7 @@ SceneProblem is Shown {
   fn text(self) -> LogLine {
     match self {
       :stretch_outside_list(draw) => "the stretch of draw {draw} doesn't lie within its list"
-      :too_many_indices => "the draws' counts total more than 4294967295"
+      :too_many_indices => "the draws' counts total more than the scene's max_indices"
       :vertex_out_of_range(draw) =>
         "a triangle of draw {draw} uses a vertex below 0 or above 4294967294"
     }
@@ -43,9 +43,10 @@ data Totals { count: u32, most_triangles: u32, longest_run: u32 }
 
 // Refuses a scene for its stretches or its counts, without reading any index. It has to be inline,
 // or its caller would keep guards that test each draw again.
-inline fn check_counts(draws: [Draw]) -> Totals fails SceneProblem {
+inline fn check_counts(draws: [Draw], max_indices: u32) -> Totals fails SceneProblem {
+  claim never allocates
   claim if succeeds { draws.all(draw => draw.is_counted_in(result)) }
-  claim succeeds == scene_model.has_good_counts(draws)
+  claim succeeds == scene_model.has_good_counts(draws, max_indices)
   claim (fails :stretch_outside_list(_)) == not draws.all(draw => scene_model.is_within_list(draw))
   claim if fails :stretch_outside_list(number) { scene_model.is_first_outside(draws, number) }
   claim never (fails :vertex_out_of_range(_))
@@ -58,13 +59,13 @@ inline fn check_counts(draws: [Draw]) -> Totals fails SceneProblem {
 
   var count = 0, most_triangles = 0, longest_run = 0
   for number, draw in draws {
-    invariant 0 <= most_triangles <= count <= windows.max_indices and 0 <= longest_run <= count
+    invariant 0 <= most_triangles <= count <= max_indices and 0 <= longest_run <= count
     invariant count == scene_model.total_of(draws[..number])
     invariant every k in 0..number {
       draws[k].count() <= count and draws[k].run_size() <= longest_run
     }
 
-    if draw.count() > windows.max_indices - count { fail :too_many_indices }
+    if draw.count() > max_indices - count { fail :too_many_indices }
     count += draw.count()
     most_triangles += expand.most_triangles(draw.topology, draw.count())
     longest_run = max(longest_run, draw.run_size())

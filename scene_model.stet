@@ -153,8 +153,8 @@ pub spec fn is_within_list(draw: Draw) -> Bool {
 pub spec fn total_of(draws: [Draw]) -> Int { draws.sum(draw => count_of(draw)) }
 
 // Whether a scene gets past the first two refusals.
-pub spec fn has_good_counts(draws: [Draw]) -> Bool {
-  draws.all(draw => is_within_list(draw)) and total_of(draws) <= 4_294_967_295
+pub spec fn has_good_counts(draws: [Draw], max_indices: u32) -> Bool {
+  draws.all(draw => is_within_list(draw)) and total_of(draws) <= max_indices
 }
 
 // The earliest draw whose stretch isn't within its list.

@@ -68,7 +68,7 @@ pub fn Scene.origin(self, triangle: Int) -> SceneOrigin? {
 // Translates each draw as `translate` would, adds its base, and puts them all in one list.
 pub fn translate_scene(draws: [Draw], options: SceneOptions) -> Scene fails SceneProblem {
   spec is_inside = draws.all(draw => scene_model.is_within_list(draw))
-  spec has_good_counts = scene_model.has_good_counts(draws)
+  spec has_good_counts = scene_model.has_good_counts(draws, options.max_indices)
 
   claim never panics
   claim terminates
@@ -88,7 +88,7 @@ pub fn translate_scene(draws: [Draw], options: SceneOptions) -> Scene fails Scen
     result.triangle_count() <= scene_model.total_of(draws) <= options.max_indices
   }
 
-  totals = check_counts(draws)
+  totals = check_counts(draws, options.max_indices)
   match width_for(draws, options) {
     :bits8 => scene_of<u8>(draws, totals, options)
     :bits16 => scene_of<u16>(draws, totals, options)
@@ -98,7 +98,7 @@ pub fn translate_scene(draws: [Draw], options: SceneOptions) -> Scene fails Scen
 
 fn scene_of<Out: IndexType>(draws: [Draw], totals: Totals, options: SceneOptions) -> Scene {
   require draws.all(draw => draw.is_counted_in(totals))
-  proved require scene_model.has_good_counts(draws),
+  proved require scene_model.has_good_counts(draws, options.max_indices),
     scene_model.is_width_for(Out.width, draws, options)
   claim scene_model.is_translation(result, draws, options)
   claim result.triangle_count() <= scene_model.total_of(draws)

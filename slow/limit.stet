@@ -24,7 +24,7 @@ fn check_scene(input: [u8]) {
     vertices: :indexed(stretch),
   })
 
-  options = SceneOptions { output_color: :last, wireframe: true }
+  options = SceneOptions { output_color: :last, wireframe: true, max_indices: limit }
   scene = triangles.translate_scene(draws, options)
   if scene.triangles != :bits16([300, 301, 302, 302, 301, 303, 0, 1, 2]) {
     panic("wrong scene: {scene.triangles}")

@@ -523,6 +523,17 @@ fn check_strays() {
   }
 }
 
+// The longest strip that a scene takes unless its caller sets another limit.
+fn check_usual_limit() {
+  run = Run { first: 0, count: 100_000_000 }
+  draw = Draw { topology: :strip, input_color: :last, vertices: :unindexed(run) }
+  scene = triangles.translate_scene([draw], SceneOptions { output_color: :last })
+  is_right = scene.triangle_count() == 99_999_998
+    and scene.triangles is :bits32(corners)
+    and corners.last_items(3) == [99_999_998, 99_999_997, 99_999_999]
+  if not is_right { panic("a scene at the usual limit is wrong") }
+}
+
 fn main() {
   check_short_lists()
   check_long_lists()
@@ -538,4 +549,5 @@ fn main() {
   // This one outgrows the room that's reserved.
   check_scenes(:bits16, false, 200, 400_000)
   check_strays()
+  check_usual_limit()
 }

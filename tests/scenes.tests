@@ -133,25 +133,33 @@ test "a stretch may be empty at the end of its list, but not past it, and is nev
 }
 
 test "a refusal writes nothing, however large the counts" {
+  highest = SceneOptions { ..last, max_indices: 4_294_967_295 }
   most = unindexed(:strip, 0, Int.max_value())
   expect translate_scene([most, most], last) fails :too_many_indices
+  expect translate_scene([most, most], highest) fails :too_many_indices
 
   // These total just the limit, and then one more.
   before = unindexed(:strip, 0, 4_294_967_292)
-  expect translate_scene([before, unindexed(:fan, -1, 3)], last) fails :vertex_out_of_range(1)
-  expect translate_scene([before, unindexed(:fan, -1, 4)], last) fails :too_many_indices
+  expect translate_scene([before, unindexed(:fan, -1, 3)], highest) fails :vertex_out_of_range(1)
+  expect translate_scene([before, unindexed(:fan, -1, 4)], highest) fails :too_many_indices
+
+  // The same for the usual limit.
+  usual = unindexed(:strip, 0, 99_999_997)
+  expect translate_scene([usual, unindexed(:fan, -1, 3)], last) fails :vertex_out_of_range(1)
+  expect translate_scene([usual, unindexed(:fan, -1, 4)], last) fails :too_many_indices
 
   first = each(Int.min_value(), -1, 1, Int.max_value())
   expect translate_scene(
     [unindexed(:strip, first, 4_294_967_295)],
-    last,
+    highest,
   ) fails :vertex_out_of_range(0)
 }
 
 test "each refusal gives its own reason" {
   expect "{SceneProblem.stretch_outside_list(2)}"
     == "the stretch of draw 2 doesn't lie within its list"
-  expect "{SceneProblem.too_many_indices}" == "the draws' counts total more than 4294967295"
+  expect "{SceneProblem.too_many_indices}"
+    == "the draws' counts total more than the scene's max_indices"
   expect "{SceneProblem.vertex_out_of_range(1)}"
     == "a triangle of draw 1 uses a vertex below 0 or above 4294967294"
 }
