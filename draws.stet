@@ -24,12 +24,17 @@ pub data Run { first: Int, count: Count }
 pub type Count = Int where it >= 0
 
 // A number is that of the earliest such draw, counting from 0.
-pub type SceneProblem = stretch_outside_list(Int) | too_many_indices | vertex_out_of_range(Int)
+pub type SceneProblem =
+  | stretch_outside_list(Int)
+  | negative_count(Int)
+  | too_many_indices
+  | vertex_out_of_range(Int)
 
 SceneProblem is Shown {
   fn text(self) -> LogLine {
     match self {
       :stretch_outside_list(draw) => "the stretch of draw {draw} doesn't lie within its list"
+      :negative_count(draw) => "the count of draw {draw} is negative"
       :too_many_indices => "the draws' counts total more than the scene's max_indices"
       :vertex_out_of_range(draw) =>
         "a triangle of draw {draw} uses a vertex below 0 or above 4294967294"

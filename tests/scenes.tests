@@ -158,6 +158,7 @@ test "a refusal writes nothing, however large the counts" {
 test "each refusal gives its own reason" {
   expect "{SceneProblem.stretch_outside_list(2)}"
     == "the stretch of draw 2 doesn't lie within its list"
+  expect "{SceneProblem.negative_count(1)}" == "the count of draw 1 is negative"
   expect "{SceneProblem.too_many_indices}"
     == "the draws' counts total more than the scene's max_indices"
   expect "{SceneProblem.vertex_out_of_range(1)}"
