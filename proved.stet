@@ -9,7 +9,7 @@ import ./model { Input, Triangle, has_contents, is_translation }
 import ./scene_model {
   Lists, base_of, counts_before, fits, has_part, input_of, is_joined, lists_of,
 }
-import ./triangles { Draw, DrawRanges, Mesh, Options, Run, Scene, SceneOptions, Shape }
+import ./triangles { Draw, DrawRanges, Mesh, Options, Run, Scene, SceneOptions, Shape, Stretch }
 
 // A generic function is proved for the types that it's given, so these give it all three.
 pub fn translate_u8(input: [u8], options: Options, table: [u32]?) -> Mesh {

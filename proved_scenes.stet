@@ -3,6 +3,26 @@
 
 part of proved
 
+// A caller can make a draw of either kind from whatever numbers it reads. `translate_scene` can't
+// claim that itself, since it only sees draws that have been made.
+pub fn translate_numbers(
+  topology: faces.Topology,
+  input_color: faces.ColorCorner,
+  list: triangles.IndexList,
+  start: Int,
+  count: Int,
+  base: i32,
+  options: SceneOptions,
+) -> Scene {
+  claim never panics
+
+  draws = [
+    Draw { topology, input_color, vertices: :indexed(Stretch { list, start, count, base }) },
+    Draw { topology, input_color, vertices: :unindexed(Run { first: start, count }) },
+  ]
+  triangles.translate_scene(draws, options)
+}
+
 // Rule 8. A draw's part is the mesh that its indices give by themselves, with its base added.
 pub proof fn part_is_its_own_mesh(
   scene: Scene,

@@ -226,3 +226,38 @@ test "nothing joins two draws, or reads past a stretch" (
     expect drawn.all(vertex => bounds[number] <= vertex < bounds[number + 1])
   }
 }
+
+// About half of the counts are cut down to a few, so that a draw often gets past each check.
+test "any counts give a scene, or the first refusal that applies" (
+  numbers: List<(Bool, Bool, Int)>,
+  max_indices: u8,
+) {
+  list = List.filled_by(20, u8)
+  counts = numbers.first_items(4).map(((is_indexed, is_small, count)) => {
+    (is_indexed, if is_small { count.floor_mod(20) } else { count })
+  })
+
+  var draws = List<Draw>()
+  for (is_indexed, count) in counts {
+    draws.push(Draw {
+      topology: :strip,
+      input_color: :last,
+      vertices: if is_indexed {
+        :indexed(Stretch { list: :bits8(list), count })
+      } else {
+        :unindexed(Run { first: 0, count })
+      },
+    })
+  }
+
+  options = SceneOptions { output_color: :last, max_indices }
+  if counts.find_where(((is_indexed, count)) => is_indexed and count is not 0..=20) is some(draw) {
+    expect translate_scene(draws, options) fails :stretch_outside_list(named) and named == draw
+  } else if counts.find_where(((_, count)) => count < 0) is some(draw) {
+    expect translate_scene(draws, options) fails :negative_count(named) and named == draw
+  } else if counts.any(((_, count)) => count > max_indices) {
+    expect translate_scene(draws, options) fails :too_many_indices
+  } else {
+    expect_agreement(draws, options)
+  }
+}
