@@ -115,7 +115,7 @@ Each `Draw` has its own `topology` and `input_color`. `SceneOptions` has the `ou
 | A draw's `vertices` | Are |
 |-|-|
 | `:indexed(Stretch { … })` | `count` indices from `start` (0 by default) of a `list`, which is `:bits8`, `:bits16` or `:bits32` of a slice. Draws can share a list and overlap in it, and it isn't copied. Markers are found by the draw's own `restart`, and then its `base` (an i32, 0 by default) is added to every other index |
-| `:unindexed(Run { … })` | `count` consecutive numbers from `first`, with no markers. The count's type can't be negative |
+| `:unindexed(Run { … })` | `count` consecutive numbers from `first`, with no markers |
 
 | A scene's | Holds |
 |-|-|
@@ -124,10 +124,11 @@ Each `Draw` has its own `topology` and `input_color`. `SceneOptions` has the `ou
 | `origin(triangle)` | The numbers of the draw, the shape within it and the face that a triangle came from |
 | `shapes_of(draw)` | A draw's part of `shapes`. A shape's indices count from its draw's start, and its triangles from the scene's |
 
-A scene is refused whole, for the first of these that applies. `draw` is the earliest such draw, counting from 0. The first two read no index, and none of them allocates.
+A scene is refused whole, for the first of these that applies. `draw` is the earliest such draw, counting from 0. The first three read no index, and none of them allocates.
 1. `:stretch_outside_list(draw)`
-2. `:too_many_indices`, if the counts total more than `max_indices`
-3. `:vertex_out_of_range(draw)`, if a triangle that's kept would have a vertex number below 0 or above 4,294,967,294
+2. `:negative_count(draw)`, if an unindexed draw's count is negative. A stretch with such a count is outside its list
+3. `:too_many_indices`, if the counts total more than `max_indices`
+4. `:vertex_out_of_range(draw)`, if a triangle that's kept would have a vertex number below 0 or above 4,294,967,294
 
 `max_indices` is 100,000,000 unless you set another, from 0 to 4,294,967,295. A scene at that default can take about 2 GB of memory, or 3.6 GB with a wireframe, which is 20 or 36 bytes for each index. Its lists can reserve more than they fill, and each draw takes 48 bytes too, even an empty one. Running out of memory is a panic, so lower the limit if you can't spare that.
 
@@ -182,7 +183,7 @@ bench/joining.stet times it beside translating the same draws one by one and joi
 ## What's proved and what's tested
 **Proved,** for every list of u8, u16 or u32 indices, every table, every list of draws and all options, on one core or several.
 
-Both calls always end, and never panic unless memory runs out. Reading a mesh or a scene never panics either, whatever number you give `origin` or `shapes_of`.
+Both calls always end, and never panic unless memory runs out. Making a draw never panics, whatever its count. Nor does reading a mesh or a scene, whatever number you give `origin` or `shapes_of`.
 
 `translate` is refused in just [its three cases](#using-it), in that order, and `:missing_entry` names the earliest position. Otherwise it gives exactly the triangles, edges, width and map that model.stet describes. From that, proved.stet shows:
 - Each triangle has three corners of its own face. It keeps the face's facing, and has OpenGL's provoking vertex in the place that you asked for.
@@ -193,7 +194,7 @@ Both calls always end, and never panic unless memory runs out. Reading a mesh or
 - There's a wireframe just if you asked for one. It lists each side of a shape's triangles once, apart from the cut between two halves of a quadrilateral that are both drawn. A side is known by where its ends are in the input, so the same two vertices can be joined more than once.
 - With a table, each corner and each edge's end is the entry for the index that it came from, and the rules above hold of those new numbers. You never get a mesh if an index names a deleted vertex. Apart from that, a table that leaves every number as it is gives the same mesh as none, and adds no refusal.
 
-`translate_scene` is refused in just [its three cases](#a-whole-scene), in that order, and a refusal that names a draw names the earliest. Checking its counts allocates nothing, and it never has more triangles than `max_indices`. If it isn't refused, it gives exactly what scene_model.stet describes. From that, proved_scenes.stet shows:
+`translate_scene` is refused in just [its four cases](#a-whole-scene), in that order, and a refusal that names a draw names the earliest. Checking its counts allocates nothing, and it never has more triangles than `max_indices`. If it isn't refused, it gives exactly what scene_model.stet describes. From that, proved_scenes.stet shows:
 - A draw's triangles, edges and faces are those that its own indices give, with its base added, whatever comes before or after it. Each triangle and each edge is in the ranges of just one draw.
 - The rules above for facing, color corners, markers and the wireframe hold of each draw, and the rule for the width holds of the whole scene.
 - `origin` gives each triangle's own draw, shape and face, and none for any other number. `shapes_of` gives all of a draw's shapes, with the right ranges.
@@ -214,6 +215,6 @@ It's also proved that a quadrilateral's two halves have its four sides between t
 - test/large.sh compares all of a mesh or a scene with another plain version, in optimized builds with and without AVX-512. It tries every length up to 200, each kind of marker, wrong guesses at the width, several cores, tables, and 17 million indices, whose output outgrows the room that's reserved. It also makes a scene at the default limit, and needs about 2.5 GB of memory.
 - slow/limit.sh tries the largest input that's allowed, in both calls and with a table, which needs about 17 GiB. Both scripts have only been run on x86-64.
 
-**Checked at run time:** only the reasons for a refusal that are given above. The package has no unproved guards. But your own code panics if it makes a `Run` with a negative count.
+**Checked at run time:** only the reasons for a refusal that are given above. The package has no unproved guards.
 
 A program's `stet release` proves some of these claims again, which can take up to a minute.

@@ -18,12 +18,11 @@ pub data Stretch {
 // It only borrows the indices, so any number of draws can share them.
 pub type IndexList = bits8([u8]) | bits16([u16]) | bits32([u32])
 
-// `count` consecutive vertex numbers, with no markers.
-pub data Run { first: Int, count: Count }
+// `count` consecutive vertex numbers, with no markers. A count may come straight from a file, so
+// it can be any Int, and it's the scene that refuses a bad one.
+pub data Run { first: Int, count: Int }
 
-pub type Count = Int where it >= 0
-
-// A number is that of the earliest such draw, counting from 0.
+// The first that applies is given. A number is that of the earliest such draw, counting from 0.
 pub type SceneProblem =
   | stretch_outside_list(Int)
   | negative_count(Int)
@@ -54,12 +53,21 @@ inline fn check_counts(draws: [Draw], max_indices: u32) -> Totals fails ScenePro
   claim succeeds == scene_model.has_good_counts(draws, max_indices)
   claim (fails :stretch_outside_list(_)) == not draws.all(draw => scene_model.is_within_list(draw))
   claim if fails :stretch_outside_list(number) { scene_model.is_first_outside(draws, number) }
+  claim (fails :too_many_indices)
+    == (scene_model.is_well_formed(draws) and scene_model.total_of(draws) > max_indices)
+  claim if fails :negative_count(number) { scene_model.is_first_negative(draws, number) }
   claim never (fails :vertex_out_of_range(_))
 
   for number, draw in draws {
     invariant every k in 0..number { draws[k].is_within_list() }
 
     if not draw.is_within_list() { fail :stretch_outside_list(number) }
+  }
+
+  for number, draw in draws {
+    invariant every k in 0..number { draws[k].count() >= 0 }
+
+    if draw.count() < 0 { fail :negative_count(number) }
   }
 
   var count = 0, most_triangles = 0, longest_run = 0
@@ -81,7 +89,7 @@ inline fn check_counts(draws: [Draw], max_indices: u32) -> Totals fails ScenePro
 
 // Returns a scene's width, or refuses it for a vertex number.
 fn width_for(draws: [Draw], options: SceneOptions) -> Width fails SceneProblem {
-  require draws.all(draw => draw.is_within_list() and draw.count() <= windows.max_indices)
+  require draws.all(draw => draw.is_within_list() and 0 <= draw.count() <= windows.max_indices)
   claim succeeds == scene_model.all_fit(draws, options, :bits32)
   claim if succeeds { scene_model.is_width_for(result, draws, options) }
   claim if fails {
@@ -108,7 +116,7 @@ fn width_holding(extent: Extent, base: Int, least: Width) -> Width? {
 }
 
 fn Draw.is_counted_in(self, totals: Totals) -> Bool {
-  @is_within_list() and @count() <= totals.count and @run_size() <= totals.longest_run
+  @is_within_list() and 0 <= @count() <= totals.count and @run_size() <= totals.longest_run
 }
 
 fn Draw.is_within_list(self) -> Bool {
@@ -145,7 +153,7 @@ fn Draw.base(self) -> Int {
 
 // Returns none if the draw keeps no triangle, or if it's plain to see that `width` holds them all.
 fn Draw.extent_unless_it_fits(self, width: Width, options: SceneOptions) -> Extent? {
-  require @is_within_list(), @count() <= windows.max_indices
+  require @is_within_list(), 0 <= @count() <= windows.max_indices
   claim is_measured(result, self, options, width)
 
   match @vertices {

@@ -89,7 +89,7 @@ pub proof fn parts_fill_the_scene(scene: Scene, draws: [Draw], options: SceneOpt
 
 // An unindexed draw's vertex numbers run on from its first, and none is a marker.
 pub proof fn unindexed_numbers_are_consecutive(draw: Draw, options: SceneOptions, run: Run) {
-  require draw.vertices == :unindexed(run), run.count <= 4_294_967_295
+  require draw.vertices == :unindexed(run), 0 <= run.count <= 4_294_967_295
 
   spec input = input_of(draw, options)
   claim input.indices.size == run.count and input.marker is none

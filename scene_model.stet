@@ -153,8 +153,13 @@ pub spec fn is_within_list(draw: Draw) -> Bool {
 pub spec fn total_of(draws: [Draw]) -> Int { draws.sum(draw => count_of(draw)) }
 
 // Whether a scene gets past the first two refusals.
+pub spec fn is_well_formed(draws: [Draw]) -> Bool {
+  draws.all(draw => is_within_list(draw) and count_of(draw) >= 0)
+}
+
+// Whether it gets past the third too.
 pub spec fn has_good_counts(draws: [Draw], max_indices: u32) -> Bool {
-  draws.all(draw => is_within_list(draw)) and total_of(draws) <= max_indices
+  is_well_formed(draws) and total_of(draws) <= max_indices
 }
 
 // The earliest draw whose stretch isn't within its list.
@@ -162,6 +167,13 @@ pub spec fn is_first_outside(draws: [Draw], number: Int) -> Bool {
   0 <= number < draws.size
     and not is_within_list(draws[number])
     and draws[..number].all(draw => is_within_list(draw))
+}
+
+// The earliest draw whose count is negative.
+pub spec fn is_first_negative(draws: [Draw], number: Int) -> Bool {
+  0 <= number < draws.size
+    and count_of(draws[number]) < 0
+    and draws[..number].all(draw => count_of(draw) >= 0)
 }
 
 // The earliest draw that keeps a vertex number which no width can hold.

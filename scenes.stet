@@ -68,6 +68,7 @@ pub fn Scene.origin(self, triangle: Int) -> SceneOrigin? {
 // Translates each draw as `translate` would, adds its base, and puts them all in one list.
 pub fn translate_scene(draws: [Draw], options: SceneOptions) -> Scene fails SceneProblem {
   spec is_inside = draws.all(draw => scene_model.is_within_list(draw))
+  spec is_well_formed = scene_model.is_well_formed(draws)
   spec has_good_counts = scene_model.has_good_counts(draws, options.max_indices)
 
   claim never panics
@@ -78,7 +79,9 @@ pub fn translate_scene(draws: [Draw], options: SceneOptions) -> Scene fails Scen
   claim succeeds == (has_good_counts and scene_model.all_fit(draws, options, :bits32))
   claim (fails :stretch_outside_list(_)) == not is_inside
   claim if fails :stretch_outside_list(number) { scene_model.is_first_outside(draws, number) }
-  claim (fails :too_many_indices) == (is_inside and not has_good_counts)
+  claim (fails :negative_count(_)) == (is_inside and not is_well_formed)
+  claim if fails :negative_count(number) { scene_model.is_first_negative(draws, number) }
+  claim (fails :too_many_indices) == (is_well_formed and not has_good_counts)
   claim if fails :vertex_out_of_range(number) {
     scene_model.is_first_out_of_range(draws, options, number)
   }
@@ -137,7 +140,7 @@ fn add_draw<Out: IndexType>(
   options: SceneOptions,
 ) {
   require draw.is_within_list(),
-    draw.count() <= windows.max_indices,
+    0 <= draw.count() <= windows.max_indices,
     draw.run_size() <= counting.size
   proved require scene_model.fits(draw, options, Out.width)
   proved require output.face_numbers.size + scene_model.count_of(draw) <= windows.max_indices

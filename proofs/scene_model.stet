@@ -45,7 +45,7 @@ pub proof fn wider_fits(draw: Draw, options: SceneOptions, width: Width, wider: 
 }
 
 pub proof fn totals_grow(draws: [Draw], count: Int) {
-  require 0 <= count < draws.size, draws.all(draw => is_within_list(draw))
+  require 0 <= count < draws.size, is_well_formed(draws)
   claim 0 <= total_of(draws[..count]), count_of(draws[count]) >= 0
   claim total_of(draws[..count + 1]) == total_of(draws[..count]) + count_of(draws[count])
   claim total_of(draws[..count + 1]) <= total_of(draws)
