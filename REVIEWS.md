@@ -1,4 +1,5 @@
 # Reviews
+Each describes the package at the commit that it names. Gaps 2, 3, 6 and 7 have since been closed, and gap 4 only arises without a table. The owner has decided that the others stay.
 
 ## 2027-01-09, at dd08369
 **No bug found in the code.** README.md promised too much about refusals, and has been corrected.
