@@ -170,7 +170,6 @@ pub proof fn map_leads_back(mesh: Mesh, input: Input, has_wireframe: Bool, numbe
   }
 
   if mesh.origin(number) is some(origin) {
-    model.lists_follow_triangles(input, input.drawn())
     shape_has_triangle(input, mesh.shapes, 0, number, origin.shape)
   }
 }

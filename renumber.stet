@@ -40,14 +40,6 @@ pub fn apply<In: IndexType>(entries: [u32], input: [In], marker: In?) -> List<u3
   var numbers = List<u32>()
   numbers.reserve_exact(input.size)
   for position, index in input {
-    invariant numbers.size == position and every at in 0..position {
-      if input[at] == marker {
-        numbers[at] == new_marker
-      } else {
-        model.has_entry(entries, input[at].widen()) and numbers[at] == entries[input[at].widen()]
-      }
-    }
-
     if index == marker {
       numbers.push(new_marker)
       continue

@@ -260,8 +260,6 @@ pub proof fn tips_decide(input: Input, first: Triangle, layout: Layout, k: Int) 
   spec right = lane_vertex(input, first, tip_of(layout, k, 1))
   claim if a != b and b != c and c != a {
     input.is_folded(after(first, k)) == (layout.topology.corners == 4 and left == right)
-  } by {
-    cases layout.topology, layout.input_color, layout.output_color, k % 2 == 0
   }
 }
 

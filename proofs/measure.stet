@@ -24,8 +24,6 @@ proof fn extents_grow(input: Input, a: [Triangle], b: [Triangle]) {
 // The lanes start at the largest number of the input's type, and no corner is above that.
 proof fn corners_fit<In: IndexType>(job: Job<In>) {
   claim every index in job.model().corners_of(job.model().drawn()) { index <= In.width.marker }
-
-  model.corners_are_indices(job.model(), 0, In.width.marker + 1)
 }
 
 // Whether an input is just the indices 0, 1, 2 and so on.

@@ -75,11 +75,6 @@ proof fn corner_fits(scene: Scene, draws: [Draw], options: SceneOptions, at: Int
   claim scene.triangles.numbers()[at] < scene.triangles.width().marker
 
   ranges_leave_no_gap(lists_of(scene), scene.draws, draws, options, draws.size, at / 3)
-  if scene.draws.find_where(own => own.first_triangle <= at / 3 < own.end_triangle) is some(draw) {
-    (own, input) = (scene.draws[draw], input_of(draws[draw], options))
-    unfold has_part(lists_of(scene), own, draws[draw], options)
-    unfold fits(draws[draw], options, scene.triangles.width())
-  }
 }
 
 proof fn end_fits(scene: Scene, draws: [Draw], options: SceneOptions, at: Int) {
