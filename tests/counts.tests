@@ -32,7 +32,7 @@ test "a limit of 0 allows only empty draws" {
   expect translate_scene([strip(0, 0), strip(10, 1)], options) fails :too_many_indices
 }
 
-test "the earliest negative count is refused, after a stretch outside its list and before the total" {
+test "the earliest negative count is refused, after a bad stretch and before the total" {
   draws = [strip(0, 4_294_967_295), strip(0, -1), strip(0, -5)]
   expect translate_scene(draws, last) fails :negative_count(1)
 
