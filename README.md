@@ -31,6 +31,8 @@ demo/main.stet shows more. Build and run it with `stet build demo/main.stet -o t
 | `wireframe` | Whether to list edges. The default is false |
 | `least_width` | The narrowest output that you allow: `:bits8` (the default), `:bits16` or `:bits32` |
 
+A marker that's too large for the input's type matches nothing, and there's no warning. Indices at the end of a shape that don't complete a face are ignored, as in OpenGL. Corners are repeated if they have the same vertex number, so vertices that are only in the same place aren't noticed. The package exports no trait for the three index types, so your own code can't be generic over them.
+
 | A mesh's | Holds |
 |-|-|
 | `triangles` | Three vertex numbers for each triangle, as `:bits8`, `:bits16` or `:bits32` of a list. It has `width()`, `le_bytes()` and `to_u32()` |
@@ -39,7 +41,7 @@ demo/main.stet shows more. Build and run it with `stet build demo/main.stet -o t
 | `shapes` | Each shape's range of indices and its range of triangles |
 | `faces` | Each triangle's face number within its shape |
 
-The width is 8 bits if the output's vertex numbers are all at most 254, 16 bits up to 65,534, and otherwise 32 bits, so none of them can be taken for a marker. It's never below `least_width`, even for an empty output. Most renderers can't read 8-bit indices, so ask for `:bits16`.
+The width is 8 bits if the output's vertex numbers are all at most 254, 16 bits up to 65,534, and otherwise 32 bits, so none of them can be taken for a marker. That doesn't depend on the input's marker, and a large number in a removed triangle or an unfinished face doesn't widen it. It's never below `least_width`, even for an empty output. Most renderers can't read 8-bit indices, so ask for `:bits16`.
 
 A call fails only for the first of these that applies.
 1. `:too_many_indices`, if the input has more than 4,294,967,295
@@ -127,7 +129,7 @@ Each `Draw` has its own `topology` and `input_color`. `SceneOptions` has the `ou
 A scene is refused whole, for the first of these that applies. `draw` is the earliest such draw, counting from 0. The first three read no index, and none of them allocates.
 1. `:stretch_outside_list(draw)`
 2. `:negative_count(draw)`, if an unindexed draw's count is negative. A stretch with such a count is outside its list
-3. `:too_many_indices`, if the counts total more than `max_indices`
+3. `:too_many_indices`, if the counts total more than `max_indices`. Markers count, and indices that draws share count once for each draw
 4. `:vertex_out_of_range(draw)`, if a triangle that's kept would have a vertex number below 0 or above 4,294,967,294
 
 `max_indices` is 100,000,000 unless you set another, from 0 to 4,294,967,295. A scene at that default can take about 2 GB of memory, or 3.6 GB with a wireframe, which is 20 or 36 bytes for each index. Its lists can reserve more than they fill, and each draw takes 48 bytes too, even an empty one. Running out of memory is a panic, so lower the limit if you can't spare that.

@@ -399,7 +399,7 @@ proof fn stays_in_its_shape(input: Input, triangle: Triangle) {
   )
 }
 
-// Rule 9. Wherever the rules above name a corner or an edge's end, the number is the table's
+// Rule 8. Wherever the rules above name a corner or an edge's end, the number is the table's
 // entry for the index, or the index itself if there's no table.
 pub proof fn numbers_are_entries(input: Input, triangle: Triangle, corner: Int) {
   require input.has_entries_before(input.indices.size), input.drawn().has(triangle), 0 <= corner < 3
@@ -412,7 +412,7 @@ pub proof fn numbers_are_entries(input: Input, triangle: Triangle, corner: Int) 
   stays_in_its_shape(input, triangle)
 }
 
-// Rule 10. A table that leaves each index as it is gives the same mesh as none.
+// Rule 8. A table that leaves each index as it is gives the same mesh as none.
 pub proof fn idle_table_changes_nothing(
   with_table: Mesh,
   without: Mesh,

@@ -23,7 +23,7 @@ pub fn translate_numbers(
   triangles.translate_scene(draws, options)
 }
 
-// Rule 8. A draw's part is the mesh that its indices give by themselves, with its base added.
+// Rule 10. A draw's part is the mesh that its indices give by themselves, with its base added.
 pub proof fn part_is_its_own_mesh(
   scene: Scene,
   draws: [Draw],
