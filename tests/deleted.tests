@@ -1,10 +1,9 @@
 // Examples of tables that mark deleted vertices.
 
 import ../triangles { Options }
+import ./common { plain_triangles, strip }
 
 const x: u32 = 4_294_967_295
-const strip = Options { topology: :strip, input_color: :last, output_color: :last }
-const plain_triangles = Options { ..strip, topology: :triangles }
 
 test "an index that names a deleted vertex is refused, however many are deleted" {
   input: List<u16> = [0, 1, 2, 2, 3, 4]
@@ -34,4 +33,22 @@ test "a deleted vertex that no index names does no harm, and a marker names none
   two: List<u16> = [0, 2, 3, 1, 3, 2, 0]
   expect triangles.translate(two, Options { ..strip, restart: :number(1) }, table).triangles
     == :bits8([0, 1, 2, 2, 1, 0])
+}
+
+test "an entry that no width can hold is missing, whether or not it would be drawn" {
+  table: List<u32> = [0, 1, 2, 0xffff_ffff]
+  drawn: List<u32> = [0, 1, 3]
+  expect triangles.translate(drawn, strip, table) fails :missing_entry(2)
+
+  removed: List<u32> = [3, 3, 0, 0, 1, 2, 0xffff_ffff, 3]
+  expect triangles.translate(removed, strip, table) fails :missing_entry(0)
+
+  short: List<u32> = [0, 1, 2, 3]
+  expect triangles.translate(short, strip, table: [0, 1, 0xffff_ffff]) fails :missing_entry(2)
+}
+
+test "the entry just below a deleted vertex's is a vertex like any other" {
+  input: List<u32> = [0, 1, 2]
+  expect triangles.translate(input, strip, table: [0, 1, 0xffff_fffe]).triangles
+    == :bits32([0, 1, 0xffff_fffe])
 }

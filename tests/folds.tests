@@ -1,6 +1,7 @@
 // Examples of quadrilaterals that have the same vertex at two opposite corners.
 
-import ../triangles { ColorCorner, Draw, Options, SceneOptions, Stretch, translate_scene }
+import ../triangles { ColorCorner, Options, SceneOptions, Stretch, translate_scene }
+import ./common { indexed, last }
 
 const quads = Options { topology: :quads, input_color: :last, output_color: :last, wireframe: true }
 
@@ -16,8 +17,8 @@ test "nothing bridges the gap between two joined quad strips" {
 
 test "nothing bridges it in a scene either" {
   stretch = Stretch { list: :bits16(joined), count: 10, base: 10 }
-  draw = Draw { topology: :quad_strip, input_color: :last, vertices: :indexed(stretch) }
-  scene = translate_scene([draw], SceneOptions { output_color: :last, wireframe: true })
+  draw = indexed(:quad_strip, stretch)
+  scene = translate_scene([draw], SceneOptions { ..last, wireframe: true })
   expect scene.triangles == :bits8([12, 10, 13, 10, 11, 13, 16, 14, 17, 14, 15, 17])
   expect scene.faces == [0, 0, 3, 3]
   expect scene.edges == :bits8([12, 10, 13, 12, 10, 11, 11, 13, 16, 14, 17, 16, 14, 15, 15, 17])
@@ -56,7 +57,7 @@ test "a folded quadrilateral isn't refused for its range" {
 
   // With either base, the first quadrilateral is out of range.
   stretch = Stretch { list: :bits32(input), count: 8, restart: :off, base: each(0, -10) }
-  draw = Draw { topology: :quads, input_color: :last, vertices: :indexed(stretch) }
-  scene = translate_scene([draw], SceneOptions { output_color: :last })
+  draw = indexed(:quads, stretch)
+  scene = translate_scene([draw], last)
   expect scene.triangles.width() == :bits8 and scene.faces == [1, 1]
 }

@@ -1,25 +1,11 @@
-// The cases that scenes were specified by, and the edges of each refusal.
+// Examples of scenes. Those of each refusal and of the limit are in scene_refusals.tests.
 
-import ../triangles {
-  Draw, IndexList, Run, Scene, SceneOptions, SceneOrigin, SceneProblem, Shape, Stretch, Topology,
-  translate_scene,
-}
-
-const last = SceneOptions { output_color: :last }
-
-fn indexed(topology: Topology, stretch: Stretch) -> Draw {
-  Draw { topology, input_color: :last, vertices: :indexed(stretch) }
-}
-
-fn unindexed(topology: Topology, first: Int, count: Int) -> Draw {
-  Draw { topology, input_color: :last, vertices: :unindexed(Run { first, count }) }
-}
+import ../triangles { Draw, Scene, SceneOptions, SceneOrigin, Shape, Stretch, translate_scene }
+import ./common { four, indexed, last, unindexed }
 
 fn triangle_ranges(scene: Scene) -> List<(Int, Int)> {
   scene.draws.map(draw => (Int(draw.first_triangle), Int(draw.end_triangle)))
 }
-
-const four: List<u8> = [0, 1, 2, 3]
 
 test "draws of mixed kinds share one list of triangles" {
   strips: List<u16> = [0, 1, 2, 3, 65_535, 4, 5, 6]
@@ -104,63 +90,4 @@ test "a scene has at least the least width" {
   expect translate_scene([], wide).triangles == :bits16([])
   expect translate_scene([unindexed(:strip, 65_532, 3)], wide).triangles.width() == :bits16
   expect translate_scene([unindexed(:strip, 65_533, 3)], wide).triangles.width() == :bits32
-}
-
-test "a scene is refused for the first reason that applies, with the earliest such draw" {
-  fine = unindexed(:strip, 0, 3)
-  below = indexed(:strip, Stretch { list: :bits8(four[..3]), count: 3, base: -1 })
-  outside = indexed(:strip, Stretch { list: :bits8(four[..3]), start: 1, count: 3 })
-  huge = unindexed(:strip, 0, 3_000_000_000)
-  expect translate_scene([fine, below], last) fails :vertex_out_of_range(1)
-  expect translate_scene([fine, below, below], last) fails :vertex_out_of_range(1)
-  expect translate_scene([fine, below, outside], last) fails :stretch_outside_list(2)
-  expect translate_scene([huge, huge, outside, outside], last) fails :stretch_outside_list(2)
-  expect translate_scene([unindexed(:strip, 4_294_967_293, 3)], last) fails :vertex_out_of_range(0)
-  expect translate_scene([huge, huge], last) fails :too_many_indices
-  expect translate_scene([below, huge, huge], last) fails :too_many_indices
-}
-
-test "a stretch may be empty at the end of its list, but not past it, and is never negative" {
-  at_end = indexed(:strip, Stretch { list: :bits8(four), start: 4, count: 0 })
-  expect translate_scene([at_end], last).draws.size == 1
-
-  (most, least) = (Int.max_value(), Int.min_value())
-  (start, count) = each((5, 0), (4, 1), (-1, 1), (1, -1), (1, most), (most, most), (least, least))
-  expect translate_scene(
-    [indexed(:strip, Stretch { list: :bits8(four), start, count })],
-    last,
-  ) fails :stretch_outside_list(0)
-}
-
-test "a refusal writes nothing, however large the counts" {
-  highest = SceneOptions { ..last, max_indices: 4_294_967_295 }
-  most = unindexed(:strip, 0, Int.max_value())
-  expect translate_scene([most, most], last) fails :too_many_indices
-  expect translate_scene([most, most], highest) fails :too_many_indices
-
-  // These total just the limit, and then one more.
-  before = unindexed(:strip, 0, 4_294_967_292)
-  expect translate_scene([before, unindexed(:fan, -1, 3)], highest) fails :vertex_out_of_range(1)
-  expect translate_scene([before, unindexed(:fan, -1, 4)], highest) fails :too_many_indices
-
-  // The same for the usual limit.
-  usual = unindexed(:strip, 0, 99_999_997)
-  expect translate_scene([usual, unindexed(:fan, -1, 3)], last) fails :vertex_out_of_range(1)
-  expect translate_scene([usual, unindexed(:fan, -1, 4)], last) fails :too_many_indices
-
-  first = each(Int.min_value(), -1, 1, Int.max_value())
-  expect translate_scene(
-    [unindexed(:strip, first, 4_294_967_295)],
-    highest,
-  ) fails :vertex_out_of_range(0)
-}
-
-test "each refusal gives its own reason" {
-  expect "{SceneProblem.stretch_outside_list(2)}"
-    == "the stretch of draw 2 doesn't lie within its list"
-  expect "{SceneProblem.negative_count(1)}" == "the count of draw 1 is negative"
-  expect "{SceneProblem.too_many_indices}"
-    == "the draws' counts total more than the scene's max_indices"
-  expect "{SceneProblem.vertex_out_of_range(1)}"
-    == "a triangle of draw 1 uses a vertex below 0 or above 4294967294"
 }

@@ -1,9 +1,7 @@
-// Examples of renumbering the vertices with a table.
+// Examples of renumbering the vertices with a table. Deleted vertices are in deleted.tests.
 
 import ../triangles { Options, Origin }
-
-const strip = Options { topology: :strip, input_color: :last, output_color: :last }
-const plain_triangles = Options { ..strip, topology: :triangles }
+import ./common { plain_triangles, strip }
 
 test "a reversed buffer" {
   input: List<u16> = [0, 1, 2, 3]
@@ -103,22 +101,4 @@ test "a marker is still one if the table has an entry for it" {
   mesh =
     triangles.translate(input, Options { ..strip, restart: :number(3) }, table: [5, 6, 7, 8, 9])
   expect mesh.triangles == :bits8([5, 6, 7, 9, 5, 6])
-}
-
-test "an entry that no width can hold is missing, whether or not it would be drawn" {
-  table: List<u32> = [0, 1, 2, 0xffff_ffff]
-  drawn: List<u32> = [0, 1, 3]
-  expect triangles.translate(drawn, strip, table) fails :missing_entry(2)
-
-  removed: List<u32> = [3, 3, 0, 0, 1, 2, 0xffff_ffff, 3]
-  expect triangles.translate(removed, strip, table) fails :missing_entry(0)
-
-  short: List<u32> = [0, 1, 2, 3]
-  expect triangles.translate(short, strip, table: [0, 1, 0xffff_ffff]) fails :missing_entry(2)
-}
-
-test "the entry just below that is a vertex like any other" {
-  input: List<u32> = [0, 1, 2]
-  expect triangles.translate(input, strip, table: [0, 1, 0xffff_fffe]).triangles
-    == :bits32([0, 1, 0xffff_fffe])
 }

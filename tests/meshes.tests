@@ -1,4 +1,7 @@
-const strip = Options { topology: :strip, input_color: :last, output_color: :last }
+// Examples of translating one list, without a table.
+
+import ../triangles { Options, Origin, Problem, translate }
+import ./common { strip }
 
 test "a strip's flips start again after a marker" {
   input: List<u16> = [0, 1, 2, 0xffff, 3, 4, 5, 6]
