@@ -52,3 +52,10 @@ test "the entry just below a deleted vertex's is a vertex like any other" {
   expect triangles.translate(input, strip, table: [0, 1, 0xffff_fffe]).triangles
     == :bits32([0, 1, 0xffff_fffe])
 }
+
+test "a fold doesn't hide a deleted vertex" {
+  input: List<u16> = [0, 1, 0, 2]
+  quads = Options { ..strip, topology: :quads }
+  expect triangles.translate(input, quads, table: [0, 1, 2]).triangles == :bits8([])
+  expect triangles.translate(input, quads, table: [0, 1, x]) fails :missing_entry(3)
+}

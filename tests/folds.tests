@@ -61,3 +61,12 @@ test "a folded quadrilateral isn't refused for its range" {
   scene = translate_scene([draw], last)
   expect scene.triangles.width() == :bits8 and scene.faces == [1, 1]
 }
+
+test "a table folds the middle of a quad strip" {
+  input: List<u16> = [0, 1, 2, 3, 4, 5, 6, 7]
+  table: List<u32> = [0, 1, 2, 3, 3, 5, 6, 7]
+  mesh = triangles.translate(input, Options { ..quads, topology: :quad_strip }, table)
+  expect mesh.triangles == :bits8([2, 0, 3, 0, 1, 3, 6, 3, 7, 3, 5, 7])
+  expect mesh.faces == [0, 0, 2, 2]
+  expect mesh.edges == :bits8([2, 0, 3, 2, 0, 1, 1, 3, 6, 3, 7, 6, 3, 5, 5, 7])
+}

@@ -1,7 +1,7 @@
 // Examples of translating one list, without a table.
 
 import ../triangles { Options, Origin, Problem, translate }
-import ./common { strip }
+import ./common { plain_triangles, strip }
 
 test "a strip's flips start again after a marker" {
   input: List<u16> = [0, 1, 2, 0xffff, 3, 4, 5, 6]
@@ -133,4 +133,20 @@ test "the output is still wider than the least width if it has to be" {
   input: List<u32> = [0, 1, 65_535]
   expect translate(input, Options { ..strip, least_width: :bits16 }).triangles
     == :bits32([0, 1, 65_535])
+}
+
+test "a quad strip that changes convention" {
+  input: List<u16> = [0, 1, 2, 3, 4, 5, 6]
+  options = Options { ..strip, topology: :quad_strip, input_color: :first, wireframe: true }
+  mesh = translate(input, options)
+  expect mesh.triangles == :bits8([1, 3, 0, 3, 2, 0, 3, 5, 2, 5, 4, 2])
+  expect mesh.faces == [0, 0, 1, 1]
+  expect mesh.edges == :bits8([1, 3, 0, 1, 3, 2, 2, 0, 3, 5, 5, 4, 4, 2])
+}
+
+test "the largest number does no harm in an unfinished face" {
+  input: List<u32> = [0, 1, 2, 0xffff_ffff]
+  expect translate(input, Options { ..plain_triangles, restart: :off }).triangles
+    == :bits8([0, 1, 2])
+  expect translate(input, Options { ..strip, restart: :off }) fails :vertex_too_large
 }

@@ -67,6 +67,16 @@ test "a scene may total just the caller's own limit" {
   expect translate_scene(draws, SceneOptions { ..last, max_indices: 6 }) fails :too_many_indices
 }
 
+test "shared indices count toward the limit once for each draw, whatever its marker" {
+  list: List<u8> = [0, 1, 2, 7, 3, 4, 5]
+  stretch = Stretch { list: :bits8(list), count: 7, restart: :number(7) }
+  draws = [indexed(:fan, stretch), indexed(:fan, Stretch { ..stretch, restart: :number(263) })]
+  scene = translate_scene(draws, SceneOptions { ..last, max_indices: 14 })
+  expect scene.triangles == :bits8([0, 1, 2, 3, 4, 5, 0, 1, 2, 0, 2, 7, 0, 7, 3, 0, 3, 4, 0, 4, 5])
+  expect scene.draws.map(draw => draw.end_triangle) == [2, 7]
+  expect translate_scene(draws, SceneOptions { ..last, max_indices: 13 }) fails :too_many_indices
+}
+
 test "a limit of 0 allows only empty draws" {
   options = SceneOptions { ..last, max_indices: 0 }
   expect translate_scene([unindexed(:strip, 0, 0), unindexed(:strip, 10, 0)], options).draws.size

@@ -91,3 +91,21 @@ test "a scene has at least the least width" {
   expect translate_scene([unindexed(:strip, 65_532, 3)], wide).triangles.width() == :bits16
   expect translate_scene([unindexed(:strip, 65_533, 3)], wide).triangles.width() == :bits32
 }
+
+test "a stretch that begins and ends on a marker" {
+  list: List<u16> = [9, 8, 65_535, 0, 1, 2, 3, 65_535]
+  stretch = Stretch { list: :bits16(list), start: 2, count: 6 }
+  scene = translate_scene([indexed(:strip, stretch)], last)
+  expect scene.triangles == :bits8([0, 1, 2, 2, 1, 3])
+  expect scene.origin(0) == SceneOrigin { draw: 0, shape: 1, face: 0 }
+  expect scene.origin(1) == SceneOrigin { draw: 0, shape: 1, face: 1 }
+  expect (try scene.shapes_of(0)).map(shape => (shape.start, shape.end)) == [(0, 0), (1, 5)]
+}
+
+test "a scene's bytes" {
+  options = SceneOptions { output_color: :first, wireframe: true }
+  scene = translate_scene([unindexed(:quads, 254, 4)], options)
+  expect scene.triangles == :bits16([257, 254, 255, 257, 255, 256])
+  expect scene.triangles.le_bytes() == [1, 1, 254, 0, 255, 0, 1, 1, 255, 0, 0, 1]
+  expect scene.edges == :bits16([257, 254, 254, 255, 255, 256, 256, 257])
+}

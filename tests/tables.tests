@@ -102,3 +102,14 @@ test "a marker is still one if the table has an entry for it" {
     triangles.translate(input, Options { ..strip, restart: :number(3) }, table: [5, 6, 7, 8, 9])
   expect mesh.triangles == :bits8([5, 6, 7, 9, 5, 6])
 }
+
+test "with restarting off, all ones is looked up like any other index" {
+  input: List<u8> = [253, 254, 255]
+  table = List.filled_by(256, index => u32(255 - index))
+  options = Options { ..plain_triangles, restart: :off }
+  expect triangles.translate(input, options, table).triangles == :bits8([2, 1, 0])
+
+  wide = triangles.translate(input, Options { ..options, least_width: :bits16 }, table)
+  expect wide.triangles.le_bytes() == [2, 0, 1, 0, 0, 0]
+  expect triangles.translate(input, plain_triangles, table).triangles == :bits8([])
+}
