@@ -143,7 +143,7 @@ The input is read once, in windows of 32 indices. Fixed shuffles line up the cor
 - Each shape takes 16 bytes of the map, even an empty one. So cut off any markers that pad a buffer before you pass it.
 - The code is specialized for each layout and width. That adds 2 to 4 MB to a program, or up to 7 MB if it uses both calls, and about ten seconds to a fresh build.
 
-bench/scene.stet translates an old program's scene of about 10 million indices, in 20,304 calls. These are typical times for one pass on a shared Xeon server with four cores, where they vary by a quarter or more.
+bench/meshes.stet translates an old program's scene of about 10 million indices, in 20,304 calls. These are typical times for one pass on a shared Xeon server with four cores, where they vary by a quarter or more.
 
 | Part of the scene | AVX-512 | AVX2 |
 |-|-|-|
@@ -151,7 +151,7 @@ bench/scene.stet translates an old program's scene of about 10 million indices, 
 | 300 models in short strips, 4.6 million indices | 4.5 ms | 8 ms |
 | 4 terrain grids, 3.9 million indices | 4.5 ms | 7 ms |
 
-To time it yourself, run `stet build bench/scene.stet -o tmp/scene && tmp/scene`. bench/main.stet times each topology on a million indices, beside a scalar loop.
+To time it yourself, run `stet build bench/meshes.stet -o tmp/meshes && tmp/meshes`. bench/main.stet times each topology on a million indices, beside a scalar loop.
 
 ### Tables
 With a table, `translate` first makes a 32-bit copy of the input with the new numbers, and then goes on as it would for any 32-bit list. That takes 4 more bytes for each index while the call runs. A program that never passes a table doesn't get the code for one.
@@ -167,7 +167,7 @@ bench/tables.stet times the same lists with a shuffled table, beside a plain loo
 ### Scenes
 `translate_scene` first scans each draw for its smallest and largest index, which nearly always settles the width. Then it writes each draw straight to its place, adding the base as it goes, on one core.
 
-bench/joining.stet times it beside translating the same draws one by one and joining them by hand, with vector loops and exact reservations. These are from a shared AMD EPYC server with four cores, where times vary by a quarter or more.
+bench/scenes.stet times it beside translating the same draws one by one and joining them by hand, with vector loops and exact reservations. These are from a shared AMD EPYC server with four cores, where times vary by a quarter or more.
 
 | Scene | AVX-512 | By hand | AVX2 | By hand |
 |-|-|-|-|-|

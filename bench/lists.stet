@@ -1,4 +1,4 @@
-// An old program's scene of about 10 million indices, for the benchmarks.
+// An old program's lists, about 10 million indices in all, for the benchmarks.
 
 import random
 import triangles { Options, Topology }

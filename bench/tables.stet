@@ -22,58 +22,27 @@ fn weigh_all<In: Owned>(
 }
 
 // Every list here has the usual marker, and no table has an entry of all ones.
-fn by_hand<In: Plain + Equal>(draw: Draw<In>, marker: In, entry: fn(In) -> u32) -> Mesh {
+fn renumber_first<In: Plain + Equal>(draw: Draw<In>, marker: In, entry: fn(In) -> u32) -> Mesh {
   numbers = draw.indices.map(index => if index == marker { 0xffff_ffff } else { entry(index) })
   triangles.translate(numbers, draw.options)
 }
 
-fn time_shorts(name: Str, draws: List<Draw<u16>>, table: [u32]) {
+// The package exports no trait for its index types, so the caller supplies the two ways to
+// translate a draw.
+fn compare<In: Plain>(
+  name: Str,
+  draws: List<Draw<In>>,
+  table: [u32],
+  translate: fn(Draw<In>, [u32]?) -> Mesh fails triangles.Problem,
+  by_hand: fn(Draw<In>) -> Mesh fails triangles.Problem,
+) {
   long = table + List.filled(1 << 24, u32(0))
   input = timing.inputs([draws])
   report = timing.run(timing.Options { rounds: 20 }, (edit bench) => {
-    bench.time(
-      "no table",
-      input,
-      all => weigh_all(all, draw => triangles.translate(draw.indices, draw.options)),
-    )
-    bench.time(
-      "table",
-      input,
-      all => weigh_all(all, draw => triangles.translate(draw.indices, draw.options, table)),
-    )
-    bench.time(
-      "long table",
-      input,
-      all => weigh_all(all, draw => triangles.translate(draw.indices, draw.options, long)),
-    )
-    bench.time(
-      "by hand",
-      input,
-      all => weigh_all(all, draw => by_hand(draw, 0xffff, index => table[index])),
-    )
-  })
-
-  Console.print("{name}\n{report.comparison_text("no table")}\n")
-}
-
-fn time_words(name: Str, draws: List<Draw<u32>>, table: [u32]) {
-  input = timing.inputs([draws])
-  report = timing.run(timing.Options { rounds: 20 }, (edit bench) => {
-    bench.time(
-      "no table",
-      input,
-      all => weigh_all(all, draw => triangles.translate(draw.indices, draw.options)),
-    )
-    bench.time(
-      "table",
-      input,
-      all => weigh_all(all, draw => triangles.translate(draw.indices, draw.options, table)),
-    )
-    bench.time(
-      "by hand",
-      input,
-      all => weigh_all(all, draw => by_hand(draw, 0xffff_ffff, index => table[index])),
-    )
+    bench.time("no table", input, all => weigh_all(all, draw => translate(draw, none)))
+    bench.time("table", input, all => weigh_all(all, draw => translate(draw, table)))
+    bench.time("long table", input, all => weigh_all(all, draw => translate(draw, long)))
+    bench.time("by hand", input, all => weigh_all(all, by_hand))
   })
 
   Console.print("{name}\n{report.comparison_text("no table")}\n")
@@ -83,7 +52,22 @@ fn main() {
   var rng = random.new(1)
   (small, medium, large) = (small_lists(edit rng), models(edit rng), terrains())
   table = shuffled_table(65_000, edit rng)
-  time_shorts("small lists", small, table)
-  time_shorts("models", medium, table)
-  time_words("terrain", large, shuffled_table(700 * 700, edit rng))
+  for (name, draws) in [("small lists", small), ("models", medium)] {
+    compare(
+      name,
+      draws,
+      table,
+      (draw, entries) => triangles.translate(draw.indices, draw.options, entries),
+      draw => renumber_first(draw, 0xffff, index => table[index]),
+    )
+  }
+
+  grid_table = shuffled_table(700 * 700, edit rng)
+  compare(
+    "terrain",
+    large,
+    grid_table,
+    (draw, entries) => triangles.translate(draw.indices, draw.options, entries),
+    draw => renumber_first(draw, 0xffff_ffff, index => grid_table[index]),
+  )
 }

@@ -1,5 +1,5 @@
-// Times the package on an old program's scene of about 10 million indices, with one call for each
-// list. It takes the number of passes as its argument, which is 100 by default.
+// Times `translate` on an old program's lists, which have about 10 million indices, with one call
+// for each. It takes the number of passes as its argument, which is 100 by default.
 
 import random
 import triangles { Mesh }
@@ -17,7 +17,7 @@ fn main() -> u8 {
     [] => 100
     [count] if count.to_int() is some(number) and number > 0 => number
     else => {
-      Log.line("usage: scene [NUMBER OF PASSES]")
+      Log.line("usage: meshes [NUMBER OF PASSES]")
       return 2
     }
   }
