@@ -89,7 +89,7 @@ inline fn check_counts(draws: [Draw], max_indices: u32) -> Totals fails ScenePro
 
 // Returns a scene's width, or refuses it for a vertex number.
 fn width_for(draws: [Draw], options: SceneOptions) -> Width fails SceneProblem {
-  require draws.all(draw => draw.is_within_list() and 0 <= draw.count() <= windows.max_indices)
+  require draws.all(draw => draw.is_within_list() and 0 <= draw.count() <= windows.longest_input)
   claim succeeds == scene_model.all_fit(draws, options, :bits32)
   claim if succeeds { scene_model.is_width_for(result, draws, options) }
   claim if fails {
@@ -153,7 +153,7 @@ fn Draw.base(self) -> Int {
 
 // Returns none if the draw keeps no triangle, or if it's plain to see that `width` holds them all.
 fn Draw.extent_unless_it_fits(self, width: Width, options: SceneOptions) -> Extent? {
-  require @is_within_list(), 0 <= @count() <= windows.max_indices
+  require @is_within_list(), 0 <= @count() <= windows.longest_input
   claim is_measured(result, self, options, width)
 
   match @vertices {
@@ -182,7 +182,7 @@ inline fn Draw.measured<In: IndexType>(
   options: SceneOptions,
 ) -> Extent? {
   proved require is_input_of(self, input, stretch.restart, options),
-    input.size <= windows.max_indices
+    input.size <= windows.longest_input
   proved require stretch.base == scene_model.base_of(self)
   claim is_measured(result, self, options, width)
 

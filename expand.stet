@@ -36,7 +36,7 @@ table Part | has_corners: Bool | has_map: Bool | has_edges: Bool {
 const large_input = 1 << 18
 
 pub inline fn expand<In: IndexType, Out: IndexType>(job: Job<In>) -> Output<Out> {
-  require job.input.size <= windows.max_indices
+  require job.input.size <= windows.longest_input
   claim has_part(result, job, :all)
 
   // Real lists only get that large with 32-bit numbers, so the others are spared the extra code.
@@ -48,7 +48,7 @@ pub inline fn expand<In: IndexType, Out: IndexType>(job: Job<In>) -> Output<Out>
 }
 
 simd fn on_one_core<In: IndexType, Out: IndexType>(job: Job<In>) -> Output<Out> {
-  require job.input.size <= windows.max_indices
+  require job.input.size <= windows.longest_input
   claim has_part(result, job, :all)
 
   // The copy comes first, since a load from it would stall if it had only just been stored.
@@ -61,7 +61,7 @@ simd fn on_one_core<In: IndexType, Out: IndexType>(job: Job<In>) -> Output<Out> 
 // A core can only store so fast, so each list gets its own. Giving each core a range of the input
 // was slower, since the lists then have to be counted and zeroed first.
 fn on_several_cores<In: IndexType, Out: IndexType>(job: Job<In>) -> Output<Out> {
-  require job.input.size <= windows.max_indices
+  require job.input.size <= windows.longest_input
   claim has_part(result, job, :all)
 
   // They're all allocated here, or each thread would keep freed memory of its own.
@@ -92,7 +92,7 @@ fn write_triangles<In: IndexType, Out: IndexType>(
   edit map: Output<Out>,
   job: Job<In>,
 ) {
-  require job.input.size <= windows.max_indices
+  require job.input.size <= windows.longest_input
   proved require corners.is_empty(), map.is_empty()
   claim has_part(corners, job, :corners), has_part(map, job, :map)
 
@@ -100,7 +100,7 @@ fn write_triangles<In: IndexType, Out: IndexType>(
 }
 
 simd fn write_corners<In: IndexType, Out: IndexType>(edit output: Output<Out>, job: Job<In>) {
-  require job.input.size <= windows.max_indices
+  require job.input.size <= windows.longest_input
   proved require output.is_empty()
   claim has_part(output, job, :corners)
 
@@ -108,7 +108,7 @@ simd fn write_corners<In: IndexType, Out: IndexType>(edit output: Output<Out>, j
 }
 
 simd fn write_map<In: IndexType, Out: IndexType>(edit output: Output<Out>, job: Job<In>) {
-  require job.input.size <= windows.max_indices
+  require job.input.size <= windows.longest_input
   proved require output.is_empty()
   claim has_part(output, job, :map)
 
@@ -116,7 +116,7 @@ simd fn write_map<In: IndexType, Out: IndexType>(edit output: Output<Out>, job: 
 }
 
 simd fn write_edges<In: IndexType, Out: IndexType>(edit output: Output<Out>, job: Job<In>) {
-  require job.input.size <= windows.max_indices
+  require job.input.size <= windows.longest_input
   proved require output.is_empty()
   claim has_part(output, job, :edges)
 
@@ -179,7 +179,7 @@ inline fn write<In: IndexType, Out: IndexType>(
   tail: Tail<In>,
   part: Part,
 ) {
-  require job.input.size <= windows.max_indices
+  require job.input.size <= windows.longest_input
   proved require output.is_empty(), windows.is_tail_of(tail, job.input)
   claim has_part(output, job, part)
 
@@ -189,8 +189,8 @@ inline fn write<In: IndexType, Out: IndexType>(
 
 // Adds to lists that other jobs may have written to, and numbers its triangles after theirs.
 pub simd fn add<In: IndexType, Out: IndexType>(edit output: Output<Out>, job: Job<In>) {
-  require job.input.size <= windows.max_indices
-  proved require output.face_numbers.size + job.input.size <= windows.max_indices
+  require job.input.size <= windows.longest_input
+  proved require output.face_numbers.size + job.input.size <= windows.longest_input
   claim has_added(output, old output, job, :all)
 
   write_after(edit output, job, windows.copy_tail(job.input), :all)
@@ -203,8 +203,8 @@ inline fn write_after<In: IndexType, Out: IndexType>(
   tail: Tail<In>,
   part: Part,
 ) {
-  require job.input.size <= windows.max_indices
-  proved require output.face_numbers.size + job.input.size <= windows.max_indices
+  require job.input.size <= windows.longest_input
+  proved require output.face_numbers.size + job.input.size <= windows.longest_input
   proved require windows.is_tail_of(tail, job.input)
   claim has_added(output, old output, job, part)
 
@@ -242,8 +242,8 @@ inline fn write_windows<In: IndexType, Out: IndexType>(
   spec whole = job.model()
   spec before = ((old corners)[..], (old face_numbers)[..], (old edge_ends)[..])
   spec earlier = windows.Earlier { triangle_count: before.1.size, shapes: old shapes }
-  require job.input.size <= windows.max_indices
-  proved require face_numbers.size + job.input.size <= windows.max_indices
+  require job.input.size <= windows.longest_input
+  proved require face_numbers.size + job.input.size <= windows.longest_input
   proved require topology == job.plan.layout.topology, windows.is_tail_of(tail, job.input)
   claim result == largest_of(whole.corners_of(whole.drawn()))
   claim has_lists(job, part, whole.drawn(), before, corners, face_numbers, edge_ends)
@@ -538,7 +538,12 @@ inline fn append_packed_edges<In: IndexType, Out: IndexType>(
     window.base,
     row,
     edges.ends,
-    shuffles.edge_lanes(plan.layout, kept, groups.is_joined(input, first), per_group(topology)),
+    shuffles.edge_lanes(
+      plan.layout,
+      kept,
+      groups.is_seam_listed(input, first),
+      per_group(topology),
+    ),
   )
   append(edit edge_ends, shuffle(row, edges.ends), 2 * Int(edges.count))
 }

@@ -42,7 +42,7 @@ pub simd fn is_all_within<In: IndexType>(job: Job<In>, low: Int, end: Int) -> Bo
 
 // Returns none if no triangle is kept.
 pub simd fn extent_of<In: IndexType>(job: Job<In>) -> Extent? {
-  require job.input.size <= windows.max_indices
+  require job.input.size <= windows.longest_input
   claim is_extent(result, job.model())
 
   tail = windows.copy_tail(job.input)
@@ -52,7 +52,7 @@ pub simd fn extent_of<In: IndexType>(job: Job<In>) -> Extent? {
 // `topology` is the job's, as a constant.
 inline fn walk_over<In: IndexType>(job: Job<In>, topology: Topology, tail: Tail<In>) -> Extent? {
   spec whole = job.model()
-  require job.input.size <= windows.max_indices
+  require job.input.size <= windows.longest_input
   proved require topology == job.plan.layout.topology, windows.is_tail_of(tail, job.input)
   claim is_extent(result, whole)
 

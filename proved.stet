@@ -7,7 +7,7 @@ import ./faces { Layout, face_of, hides_side, is_corner_of, position_of, shares_
 import ./indices { Width }
 import ./model { Input, Triangle, has_contents, is_translation }
 import ./scene_model {
-  Lists, base_of, counts_before, fits, has_part, input_of, is_joined, lists_of,
+  Lists, base_of, counts_before, fits, has_part, input_of, holds_parts, lists_of,
 }
 import ./triangles { Draw, DrawRanges, Mesh, Options, Run, Scene, SceneOptions, Shape, Stretch }
 

@@ -11,7 +11,7 @@ import ./triangles { Draw, DrawRanges, Restart, Scene, SceneOptions, Shape, Stre
 // Whether a scene is exactly what its draws should give.
 pub spec fn is_translation(scene: Scene, draws: [Draw], options: SceneOptions) -> Bool {
   is_width_for(scene.triangles.width(), draws, options)
-    and is_joined(lists_of(scene), scene.draws, draws, options)
+    and holds_parts(lists_of(scene), scene.draws, draws, options)
     and match scene.edges {
       some(edges) => options.wireframe and edges.width() == scene.triangles.width()
       none => not options.wireframe
@@ -53,7 +53,7 @@ pub spec fn lists_of(scene: Scene) -> Lists {
 }
 
 // Whether the lists are the draws' parts, one after another, with nothing between or after them.
-pub spec fn is_joined(
+pub spec fn holds_parts(
   lists: Lists,
   ranges: [DrawRanges],
   draws: [Draw],

@@ -112,7 +112,7 @@ fn scene_of<Out: IndexType>(draws: [Draw], totals: Totals, options: SceneOptions
   ranges.reserve_exact(draws.size)
   for number, draw in draws {
     // The lists are always the parts of the draws before this one.
-    invariant scene_model.is_joined(lists_in(output), ranges, draws[..number], options)
+    invariant scene_model.holds_parts(lists_in(output), ranges, draws[..number], options)
     invariant output.face_numbers.size <= scene_model.total_of(draws[..number])
     invariant options.wireframe or output.edge_ends.size == 0
 
@@ -140,10 +140,10 @@ fn add_draw<Out: IndexType>(
   options: SceneOptions,
 ) {
   require draw.is_within_list(),
-    0 <= draw.count() <= windows.max_indices,
+    0 <= draw.count() <= windows.longest_input,
     draw.run_size() <= counting.size
   proved require scene_model.fits(draw, options, Out.width)
-  proved require output.face_numbers.size + scene_model.count_of(draw) <= windows.max_indices
+  proved require output.face_numbers.size + scene_model.count_of(draw) <= windows.longest_input
   proved require counting == scene_model.counting(counting.size)
   claim scene_model.has_next_part(lists_in(old output), lists_in(output), draw, options)
   claim output.face_numbers.size <= (old output).face_numbers.size + scene_model.count_of(draw)
@@ -169,7 +169,7 @@ inline fn add_job<In: IndexType, Out: IndexType>(
   spec base = scene_model.base_of(draw)
   proved require is_input_of(draw, input, restart, options),
     scene_model.fits(draw, options, Out.width)
-  proved require output.face_numbers.size + input.size <= windows.max_indices
+  proved require output.face_numbers.size + input.size <= windows.longest_input
   claim scene_model.has_next_part(lists_in(old output), lists_in(output), draw, options)
   claim output.face_numbers.size <= (old output).face_numbers.size + input.size
 

@@ -135,7 +135,7 @@ pub inline fn translate<In: IndexType>(input: [In], options: Options, table: [u3
     every index in call.indices { index == call.marker or entries[index] != 4_294_967_295 }
   }
 
-  if input.size > windows.max_indices { fail :too_many_indices }
+  if input.size > windows.longest_input { fail :too_many_indices }
 
   proof model.corners_differ(call)
   marker = marker_of<In>(options.restart)
@@ -152,7 +152,7 @@ fn renumbered_mesh_for<In: IndexType>(
   entries: [u32],
 ) -> Mesh fails Problem {
   spec call = input_with(input, marker, options, entries)
-  require input.size <= windows.max_indices
+  require input.size <= windows.longest_input
   claim if succeeds {
     model.is_translation(result, call, options.wireframe, options.least_width)
   }
@@ -174,7 +174,7 @@ fn renumbered_mesh_for<In: IndexType>(
 // Translates indices that are the mesh's own numbers. `marker` stands in for `options.restart`.
 fn mesh_for<In: IndexType>(input: [In], marker: In?, options: Options) -> Mesh fails Problem {
   spec call = input_with(input, marker, options, none)
-  require input.size <= windows.max_indices
+  require input.size <= windows.longest_input
   claim if succeeds {
     model.is_translation(result, call, options.wireframe, options.least_width)
   }
@@ -239,7 +239,7 @@ inline fn guess_width<In: IndexType>(job: Job<In>, least: Width) -> Width {
 
 // Returns a mesh and its largest vertex number. The mesh is only right if that fits `width`.
 inline fn mesh_at<In: IndexType>(width: Width, job: Job<In>) -> (Mesh, u32) {
-  require job.input.size <= windows.max_indices
+  require job.input.size <= windows.longest_input
   proved require job.base == 0
   claim is_attempt(result.0, result.1, width, job)
 
@@ -251,7 +251,7 @@ inline fn mesh_at<In: IndexType>(width: Width, job: Job<In>) -> (Mesh, u32) {
 }
 
 inline fn mesh_of<In: IndexType, Out: IndexType>(job: Job<In>) -> (Mesh, u32) {
-  require job.input.size <= windows.max_indices
+  require job.input.size <= windows.longest_input
   proved require job.base == 0
   claim is_attempt(result.0, result.1, Out.width, job)
 

@@ -10,8 +10,9 @@ import ./model { Input, Triangle, largest_of, smallest_of }
 import ./proofs/groups { after, lane_vertex, marks_drawn }
 import ./shuffles { PackedEdges, Plan, group_size, per_group, window_size }
 
-// Positions in the input are kept in 32 bits, as a draw call's count is.
-pub const max_indices = 0xffff_ffff
+// The most indices that a walk can take. Its positions are kept in 32 bits, as a draw call's count
+// is.
+pub const longest_input = 0xffff_ffff
 
 // How far a load can go from the start of its window. The last group is loaded whole.
 pub const reach = window_size + group_size
@@ -39,7 +40,9 @@ pub data Shape { start: u32, end: u32, first_triangle: u32, end_triangle: u32 }
 pub data Walk {
   at: Size = 0,
   start: Size = 0,
-  is_joined: Bool = false,
+
+  // As in the next `Window`.
+  is_seam_listed: Bool = false,
 
   // The triangles that this shape has given so far.
   first_triangle: u32 = 0,
@@ -72,14 +75,15 @@ pub type Window<In: IndexType> {
   pub readonly kept: u32,
   pub readonly is_whole: Bool,
 
-  // Whether the window before it kept the triangle on the other side of their seam.
-  pub readonly is_joined: Bool,
+  // Whether the window before it kept the triangle on the other side of their seam, which has then
+  // put that side in the wireframe.
+  pub readonly is_seam_listed: Bool,
 
   // For proofs: the whole input, and the first triangle that this window could have.
   pub readonly input: ProofOnly<Input>,
   pub readonly first: ProofOnly<Triangle>,
 } where indices.size == reach
-  claim groups.is_aligned(@input.layout.topology, @first), @input.indices.size <= max_indices
+  claim groups.is_aligned(@input.layout.topology, @first), @input.indices.size <= longest_input
   claim shows(
     @input,
     @indices,
@@ -92,7 +96,7 @@ pub type Window<In: IndexType> {
   claim if @is_whole {
     every k, triangle in drawn_in_window(@input, @first) { triangle == after(@first, k) }
   }
-  claim @is_joined == groups.is_joined(@input, @first)
+  claim @is_seam_listed == groups.is_seam_listed(@input, @first)
 
 pub inline fn copy_tail<In: IndexType>(input: [In]) -> Tail<In> {
   claim is_tail_of(result, input)
@@ -119,7 +123,7 @@ pub inline fn Walk.look<In: IndexType>(
   from indices
 
   spec input = job.model()
-  require @start <= @at < job.input.size <= max_indices, indices.size == reach
+  require @start <= @at < job.input.size <= longest_input, indices.size == reach
   proved require topology == job.plan.layout.topology
   proved require @is_in_step(input), shows(input, indices, @at)
   claim result.input == input and result.first == @next(input) and result.base == job.base
@@ -163,7 +167,7 @@ pub inline fn Walk.look<In: IndexType>(
     size,
     kept,
     is_whole: kept.count_ones() == complete,
-    is_joined: @is_joined,
+    is_seam_listed: @is_seam_listed,
     input: whole,
     first,
   }
@@ -181,17 +185,17 @@ inline fn size_left<In: IndexType>(job: Job<In>, indices: [In], at: Size) -> Siz
   marker = job.marker else In.narrow(0)
   marker_lanes = if job.marker is none { 0 } else { u32.max_value() }
   markers = masks.bitmask_x32(k => indices[k] == marker) & marker_lanes
-  first_bit(markers, min(job.input.size - at, window_size + 1))
+  lanes_before_marker(markers, min(job.input.size - at, window_size + 1))
 }
 
-// Returns the lowest bit that's set, or `limit` if that's lower.
-inline fn first_bit(mask: u32, limit: Size) -> Size {
+// Counts up to `limit` at most. `markers` has a bit for each lane that holds one.
+inline fn lanes_before_marker(markers: u32, limit: Size) -> Size {
   require limit <= window_size + 1
   claim result <= limit
-  claim result == limit or has_bit(mask, result)
-  claim every k in 0..window_size { k >= result or not has_bit(mask, k) }
+  claim result == limit or has_bit(markers, result)
+  claim every k in 0..window_size { k >= result or not has_bit(markers, k) }
 
-  (u64(mask) | (u64(1) << limit)).trailing_zeros()
+  (u64(markers) | (u64(1) << limit)).trailing_zeros()
 }
 
 // Moves past the window that `look` gave. With `has_map`, it adds any shapes that end to `shapes`.
@@ -205,7 +209,7 @@ pub inline fn Walk.pass<In: IndexType>(
 ) {
   spec input = job.model()
   spec before = old self
-  require @start <= @at < job.input.size <= max_indices
+  require @start <= @at < job.input.size <= longest_input
   proved require topology == job.plan.layout.topology
   proved require @is_in_step(input), is_size_left(input, self, window.size)
   proved require window.input == input, window.first == @next(input)
@@ -228,7 +232,7 @@ pub inline fn Walk.pass<In: IndexType>(
   if window.size > window_size {
     @at += shuffles.window_step(topology)
     triangles_per_window = shuffles.triangles_within(topology, window_size)
-    @is_joined = (window.kept >> (triangles_per_window - job.plan.seam_distance)) & 1 == 1
+    @is_seam_listed = (window.kept >> (triangles_per_window - job.plan.seam_distance)) & 1 == 1
 
     prove @done(input) == done
     return
@@ -276,7 +280,7 @@ pub inline fn Walk.pass<In: IndexType>(
     @at += 1
   }
 
-  (@start, @first_triangle, @is_joined) = (@at, @end_triangle, false)
+  (@start, @first_triangle, @is_seam_listed) = (@at, @end_triangle, false)
   prove @done(input) == done by { unfold @done(input) }
 }
 
@@ -406,10 +410,14 @@ inline fn without_repeats<In: IndexType>(
     widened(largest),
     window_size,
   )
-  first_bits(masks.bitmask_x32(k => is_proper(layout, a[k], b[k], c[k], left[k], right[k])), count)
+  only_complete(
+    masks.bitmask_x32(k => is_proper(layout, a[k], b[k], c[k], left[k], right[k])),
+    count,
+  )
 }
 
-inline fn first_bits(mask: u32, count: u8) -> u32 {
+// Clears the bits of all but the first `count` triangles, which are those of complete faces.
+inline fn only_complete(mask: u32, count: u8) -> u32 {
   require count <= window_size
   claim every k in 0..window_size { has_bit32(result, k) == (k < count and has_bit(mask, k)) }
 
@@ -513,11 +521,12 @@ pub inline fn Window.edges_in(
     shuffles.edge_lanes(
       plan.layout,
       @kept_in(topology, group),
-      groups.is_joined(@input, @first_in(group)),
+      groups.is_seam_listed(@input, @first_in(group)),
       per_group(topology),
     ),
   )
 
-  joined = (u64(@kept) << plan.seam_distance) | u64(Int(@is_joined))
-  plan.packed_edges[(joined >> (group * per_group(topology))) & 1][@kept_in(topology, group)]
+  // Shifted like this, a group's first bit is that of the triangle across its seam.
+  seams = (u64(@kept) << plan.seam_distance) | u64(Int(@is_seam_listed))
+  plan.packed_edges[(seams >> (group * per_group(topology))) & 1][@kept_in(topology, group)]
 }

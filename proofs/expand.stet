@@ -107,7 +107,12 @@ proof fn group_is_packed<In: IndexType>(window: Window<In>, group: Int, set: u8)
   claim input.edges_of(drawn) == groups.picked(
     input,
     first,
-    shuffles.edge_lanes(layout, set, groups.is_joined(input, first), per_group(layout.topology)),
+    shuffles.edge_lanes(
+      layout,
+      set,
+      groups.is_seam_listed(input, first),
+      per_group(layout.topology),
+    ),
   )
 
   groups.group_is_packed(input, first, window.count_in(group), set, per_group(layout.topology))

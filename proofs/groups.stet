@@ -49,7 +49,7 @@ pub spec fn marks_drawn(input: Input, first: Triangle, count: Int, mask: u32) ->
 }
 
 // Whether the triangle across the seam is drawn.
-pub spec fn is_joined(input: Input, first: Triangle) -> Bool {
+pub spec fn is_seam_listed(input: Input, first: Triangle) -> Bool {
   distance = seam_distance_of(input.layout)
   distance > 0 and input.is_drawn(after(first, -distance))
 }
@@ -103,13 +103,13 @@ proof fn hides_alike(input: Input, first: Triangle, count: Int, set: u8, k: Int,
     0 <= corner < 3
   require marks_drawn(input, first, count, set)
   claim input.is_side_hidden(after(first, k), corner)
-    == is_hidden(input.layout, set, is_joined(input, first), k, corner)
+    == is_hidden(input.layout, set, is_seam_listed(input, first), k, corner)
 
   layout = input.layout
   n = first.number
-  unfold is_hidden(layout, set, is_joined(input, first), k, corner)
+  unfold is_hidden(layout, set, is_seam_listed(input, first), k, corner)
 
-  if is_joined(input, first) and is_seam(layout, k, corner) {
+  if is_seam_listed(input, first) and is_seam(layout, k, corner) {
     other = n - seam_distance_of(layout)
     only_seam_is_shared(layout, n, k, corner, other)
   }
@@ -117,7 +117,7 @@ proof fn hides_alike(input: Input, first: Triangle, count: Int, set: u8, k: Int,
   prove every other in 0..input.triangles_in_shape(first.start) {
     if input.is_drawn(Triangle { ..first, number: other })
         and hides_side(layout, n + k, corner, other) {
-      is_hidden(layout, set, is_joined(input, first), k, corner)
+      is_hidden(layout, set, is_seam_listed(input, first), k, corner)
     }
   } by {
     if other < n {
@@ -150,7 +150,7 @@ pub proof fn group_is_packed(input: Input, first: Triangle, count: Int, set: u8,
   claim input.faces_of(drawn)
     == faces_from(input.layout.topology, first, face_lanes(input.layout.topology, set, n))
   claim input.edges_of(drawn)
-    == picked(input, first, edge_lanes(input.layout, set, is_joined(input, first), n))
+    == picked(input, first, edge_lanes(input.layout, set, is_seam_listed(input, first), n))
 
   if n == 0 { return }
   k = n - 1
@@ -168,9 +168,12 @@ pub proof fn group_is_packed(input: Input, first: Triangle, count: Int, set: u8,
     hides_alike(input, first, count, set, k, 0)
     hides_alike(input, first, count, set, k, 1)
     hides_alike(input, first, count, set, k, 2)
-    prove input.edges_of([last])
-        == picked(input, first, side_lanes(input.layout, set, is_joined(input, first), k, 3)) by {
-      unfold side_lanes(input.layout, set, is_joined(input, first), k, 3) 4
+    prove input.edges_of([last]) == picked(
+      input,
+      first,
+      side_lanes(input.layout, set, is_seam_listed(input, first), k, 3),
+    ) by {
+      unfold side_lanes(input.layout, set, is_seam_listed(input, first), k, 3) 4
     }
   } else {
     prove drawn == input.drawn_from(first, min(k, count))

@@ -9,7 +9,7 @@ proof fn ranges_are_in_order(
   options: SceneOptions,
   later: Int,
 ) {
-  require is_joined(lists, ranges, draws, options), 0 <= later < ranges.size
+  require holds_parts(lists, ranges, draws, options), 0 <= later < ranges.size
   decreases later
   claim every earlier in 0..later {
     ranges[earlier].end_triangle <= ranges[later].first_triangle
@@ -28,7 +28,7 @@ proof fn ranges_leave_no_gap(
   count: Int,
   number: Int,
 ) {
-  require is_joined(lists, ranges, draws, options), 0 <= count <= ranges.size
+  require holds_parts(lists, ranges, draws, options), 0 <= count <= ranges.size
   decreases count
   claim if 0 <= number < counts_before(ranges, count).0 {
     any own in ranges { own.first_triangle <= number < own.end_triangle }

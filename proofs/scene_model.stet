@@ -28,12 +28,12 @@ pub proof fn part_joins(
   draws: [Draw],
   options: SceneOptions,
 ) {
-  require ranges.size < draws.size, is_joined(before, ranges, draws[..ranges.size], options)
+  require ranges.size < draws.size, holds_parts(before, ranges, draws[..ranges.size], options)
   require has_next_part(before, now, draws[ranges.size], options)
   require own.first_triangle == before.faces.size, own.end_triangle == now.faces.size
   require own.first_edge == before.ends.size / 2, own.end_edge == now.ends.size / 2
   require own.first_shape == before.shapes.size, own.end_shape == now.shapes.size
-  claim is_joined(now, ranges + [own], draws[..ranges.size + 1], options)
+  claim holds_parts(now, ranges + [own], draws[..ranges.size + 1], options)
 
   input = input_of(draws[ranges.size], options)
   model.edges_are_sides(input, input.drawn())

@@ -43,8 +43,8 @@ pub spec fn Walk.is_in_step(self, input: Input) -> Bool {
   })
     and groups.is_aligned(input.layout.topology, @next(input))
     and @at - @start == groups.offset_of(input.layout.topology, @next(input).number)
-    and @is_joined == groups.is_joined(input, @next(input))
-    and 0 <= @earlier.triangle_count <= max_indices - size
+    and @is_seam_listed == groups.is_seam_listed(input, @next(input))
+    and 0 <= @earlier.triangle_count <= longest_input - size
     and @first_triangle == @earlier.triangle_count + input.drawn_before(@start).size
     and @end_triangle == @earlier.triangle_count + @done(input).size
 }
