@@ -154,7 +154,9 @@ pub inline fn Walk.look<In: IndexType>(
   cut_by: ColorCorner = if topology.corners == 4 { job.plan.layout.input_color } else { :last }
   kept = shuffles.with_color(cut_by, color => {
     layout = Layout { topology, input_color: color, output_color: color }
-    without_repeats(row, layout, complete, edit smallest, edit largest, whole, first)
+    lineup = line_up(row, layout, complete, whole, first)
+    track_extent(edit smallest, edit largest, lineup, topology, complete, whole, first)
+    only_complete(masks.bitmask_x32(k => lineup.is_drawable(topology, k)), complete)
   })
 
   proof groups.count_is_drawn(input, first, per_window(input), kept)
@@ -344,52 +346,71 @@ pub inline fn load<In: IndexType, Out: IndexType, size>(
   row
 }
 
-// Returns a bit for each of the first `count` triangles that has three different corners and isn't
-// half of a folded quadrilateral, and moves lanes of `smallest` and `largest` out to those corners.
-inline fn without_repeats<In: IndexType>(
+// A window's triangles, with one in each lane. A quadrilateral's two halves meet along its cut, and
+// its tips are the other two corners. They mean nothing if the faces are triangles.
+data Lineup<In: IndexType> {
+  a: [In; window_size],
+  b: [In; window_size],
+  c: [In; window_size],
+  first_tip: [In; window_size],
+  second_tip: [In; window_size],
+}
+
+// Only the first `_count` lanes are of complete faces.
+inline fn line_up<In: IndexType>(
   row: [In; window_size],
   layout: Layout,
-  count: u8,
-  edit smallest: [In; window_size],
-  edit largest: [In; window_size],
+  _count: u8,
   _input: ProofOnly<Input>,
   _first: ProofOnly<Triangle>,
-) -> u32 {
-  require count <= window_size
+) -> Lineup<In> {
   proved require groups.is_aligned(layout.topology, _first),
     groups.cuts_alike(_input.layout, layout)
-  proved require count
+  proved require _count
     == min(per_window(_input), max(_input.triangles_in_shape(_first.start) - _first.number, 0))
   proved require every k in 0..window_size { row[k].widen() == lane_vertex(_input, _first, k) }
-  claim marks_drawn(_input, _first, per_window(_input), result)
-  claim largest_of(widened(largest)) == max(
-    largest_of(widened(old largest)),
-    largest_of(_input.corners_of(drawn_in_window(_input, _first))),
-  )
-  claim smallest_of(widened(smallest)) == min(
-    smallest_of(widened(old smallest)),
-    smallest_of(_input.corners_of(drawn_in_window(_input, _first))),
-  )
+  claim is_lined_up(result, _count, _input, _first)
 
   (a, b, c) = (corners(row, layout, 0), corners(row, layout, 1), corners(row, layout, 2))
-
-  // A fold only has to be looked for at the tips. If the cut's ends are the same, then each half
-  // has a repeated corner already.
-  (left, right) = (tips(row, layout, 0), tips(row, layout, 1))
-  prove every k in 0..count {
-    _input.is_drawn(after(_first, k)) == is_proper(layout, a[k], b[k], c[k], left[k], right[k])
-      and groups.top_corner(_input, after(_first, k)) == max(a[k], max(b[k], c[k])).widen()
-      and groups.bottom_corner(_input, after(_first, k)) == min(a[k], min(b[k], c[k])).widen()
-  } by {
+  lineup = Lineup { a, b, c, first_tip: tips(row, layout, 0), second_tip: tips(row, layout, 1) }
+  prove every k in 0.._count { has_triangle(lineup, k, _input, after(_first, k)) } by {
     groups.lanes_decide(_input, _first, layout, k, a[k].widen(), b[k].widen(), c[k].widen())
     groups.tips_decide(_input, _first, layout, k)
   }
 
-  prove every k in count..per_window(_input) { not _input.is_drawn(after(_first, k)) }
+  prove every k in _count..per_window(_input) { not _input.is_drawn(after(_first, k)) }
+  lineup
+}
 
+// Whether the triangle in lane `k` has three different corners, and isn't half of a folded
+// quadrilateral. A fold only has to be looked for at the tips. If the cut's ends are the same, then
+// each half has a repeated corner already.
+inline fn Lineup.is_drawable(self, topology: Topology, k: Size) -> Bool {
+  require k < window_size
+
+  has_no_repeat = (@a[k] != @b[k]) & (@b[k] != @c[k]) & (@c[k] != @a[k])
+  has_no_repeat & ((topology.corners == 3) | (@first_tip[k] != @second_tip[k]))
+}
+
+// Moves the first `count` lanes of `smallest` and `largest` out to the corners of their triangles,
+// where those are drawable.
+inline fn track_extent<In: IndexType>(
+  edit smallest: [In; window_size],
+  edit largest: [In; window_size],
+  lineup: Lineup<In>,
+  topology: Topology,
+  count: u8,
+  _input: ProofOnly<Input>,
+  _first: ProofOnly<Triangle>,
+) {
+  spec kept = _input.corners_of(drawn_in_window(_input, _first))
+  proved require topology == _input.layout.topology, is_lined_up(lineup, count, _input, _first)
+  claim largest_of(widened(largest)) == max(largest_of(widened(old largest)), largest_of(kept))
+  claim smallest_of(widened(smallest)) == min(smallest_of(widened(old smallest)), smallest_of(kept))
+
+  Lineup { a, b, c, .. } = lineup
   for k in 0..window_size {
-    is_kept = is_proper(layout, a[k], b[k], c[k], left[k], right[k])
-      & (In.narrow(u32(k)) < In.narrow(count))
+    is_kept = lineup.is_drawable(topology, k) & (In.narrow(u32(k)) < In.narrow(count))
     largest[k] = if is_kept { max(largest[k], max(a[k], max(b[k], c[k]))) } else { largest[k] }
     smallest[k] = if is_kept { min(smallest[k], min(a[k], min(b[k], c[k]))) } else { smallest[k] }
   }
@@ -409,10 +430,6 @@ inline fn without_repeats<In: IndexType>(
     widened(old largest),
     widened(largest),
     window_size,
-  )
-  only_complete(
-    masks.bitmask_x32(k => is_proper(layout, a[k], b[k], c[k], left[k], right[k])),
-    count,
   )
 }
 
@@ -453,24 +470,15 @@ inline fn tips<In: IndexType>(
       and result[k] == row[groups.tip_of(layout, k, half)]
   }
 
-  corner = half + Int(layout.output_color is :first)
+  // Around a face from its color corner p come q, r and s, and the tips are q and s. The halves are
+  // `p q r` and `p r s` if the color comes first, and `q r p` and `r s p` if it comes last.
+  corner = if layout.output_color is :first { 1 + half } else { half }
   var lanes = [In.narrow(0); window_size]
   for k in 0..window_size {
     lanes[k] = row[shuffles.lane_of(layout, 3 * (k - k % 2 + half) + corner)]
   }
 
   lanes
-}
-
-inline fn is_proper<In: IndexType>(
-  layout: Layout,
-  a: In,
-  b: In,
-  c: In,
-  left: In,
-  right: In,
-) -> Bool {
-  (a != b) & (b != c) & (c != a) & ((layout.topology.corners == 3) | (left != right))
 }
 
 pub inline fn group_count(topology: Topology) -> Size {

@@ -131,3 +131,28 @@ pub proof fn walk_ends(input: Input, walk: Walk, shapes: [Shape]) {
     has_all_shapes(input, walk.earlier, shapes)
   }
 }
+
+// Whether lane `k` has a triangle's corners, and tells whether it's drawn.
+spec fn has_triangle<In: IndexType>(
+  lineup: Lineup<In>,
+  k: Int,
+  input: Input,
+  triangle: Triangle,
+) -> Bool {
+  Lineup { a, b, c, .. } = lineup
+  input.is_drawn(triangle) == lineup.is_drawable(input.layout.topology, k)
+    and groups.top_corner(input, triangle) == max(a[k], max(b[k], c[k])).widen()
+    and groups.bottom_corner(input, triangle) == min(a[k], min(b[k], c[k])).widen()
+}
+
+// Whether the first `count` lanes have a window's triangles, and it draws no others.
+spec fn is_lined_up<In: IndexType>(
+  lineup: Lineup<In>,
+  count: Int,
+  input: Input,
+  first: Triangle,
+) -> Bool {
+  0 <= count <= per_window(input)
+    and every k in 0..count { has_triangle(lineup, k, input, after(first, k)) }
+    and every k in count..per_window(input) { not input.is_drawn(after(first, k)) }
+}
