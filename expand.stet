@@ -10,9 +10,9 @@ import ./indices { IndexType, low_sum, narrowed, widened }
 import ./model { largest_of }
 import ./proofs/groups
 import ./shuffles {
-  GroupLane, Plan, group_size, group_triangles, packed_end_lanes, per_group, window_size,
+  GroupLane, group_size, group_triangles, packed_end_lanes, per_group, window_size,
 }
-import ./windows { Job, Shape, Tail, Walk, Window }
+import ./windows { Job, Shape, Tail, Window }
 
 pub data Output<Out: IndexType> {
   corners: List<Out> = [],
@@ -54,7 +54,7 @@ simd fn on_one_core<In: IndexType, Out: IndexType>(job: Job<In>) -> Output<Out> 
   // The copy comes first, since a load from it would stall if it had only just been stored.
   tail = windows.copy_tail(job.input)
   var output = with_room<Out>(room_for(job, :all))
-  write(edit output, job, tail, :all)
+  fill_and_trim(edit output, job, tail, :all)
   output
 }
 
@@ -104,7 +104,7 @@ simd fn write_corners<In: IndexType, Out: IndexType>(edit output: Output<Out>, j
   proved require output.is_empty()
   claim has_part(output, job, :corners)
 
-  write(edit output, job, windows.copy_tail(job.input), :corners)
+  fill_and_trim(edit output, job, windows.copy_tail(job.input), :corners)
 }
 
 simd fn write_map<In: IndexType, Out: IndexType>(edit output: Output<Out>, job: Job<In>) {
@@ -112,7 +112,7 @@ simd fn write_map<In: IndexType, Out: IndexType>(edit output: Output<Out>, job: 
   proved require output.is_empty()
   claim has_part(output, job, :map)
 
-  write(edit output, job, windows.copy_tail(job.input), :map)
+  fill_and_trim(edit output, job, windows.copy_tail(job.input), :map)
 }
 
 simd fn write_edges<In: IndexType, Out: IndexType>(edit output: Output<Out>, job: Job<In>) {
@@ -120,7 +120,7 @@ simd fn write_edges<In: IndexType, Out: IndexType>(edit output: Output<Out>, job
   proved require output.is_empty()
   claim has_part(output, job, :edges)
 
-  write(edit output, job, windows.copy_tail(job.input), :edges)
+  fill_and_trim(edit output, job, windows.copy_tail(job.input), :edges)
 }
 
 // The lists of a larger input grow as they go, since most of it might make no triangles.
@@ -172,8 +172,8 @@ pub inline fn with_room<Out: IndexType>(room: Room) -> Output<Out> {
   output
 }
 
-// Fills lists that `with_room` made.
-inline fn write<In: IndexType, Out: IndexType>(
+// Writes a whole mesh to the empty lists that `with_room` made, and gives back their spare room.
+inline fn fill_and_trim<In: IndexType, Out: IndexType>(
   edit output: Output<Out>,
   job: Job<In>,
   tail: Tail<In>,
@@ -183,21 +183,23 @@ inline fn write<In: IndexType, Out: IndexType>(
   proved require output.is_empty(), windows.is_tail_of(tail, job.input)
   claim has_part(output, job, part)
 
-  write_after(edit output, job, tail, part)
+  append_job(edit output, job, tail, part)
   output.trim(room_for(job, part))
 }
 
-// Adds to lists that other jobs may have written to, and numbers its triangles after theirs.
-pub simd fn add<In: IndexType, Out: IndexType>(edit output: Output<Out>, job: Job<In>) {
+// Writes one draw after the others, and leaves the spare room for those still to come.
+pub simd fn add_to_scene<In: IndexType, Out: IndexType>(edit output: Output<Out>, job: Job<In>) {
   require job.input.size <= windows.longest_input
   proved require output.face_numbers.size + job.input.size <= windows.longest_input
   claim has_added(output, old output, job, :all)
 
-  write_after(edit output, job, windows.copy_tail(job.input), :all)
+  append_job(edit output, job, windows.copy_tail(job.input), :all)
 }
 
-// `part` has to be a constant, so that the loop is left with only what it needs.
-inline fn write_after<In: IndexType, Out: IndexType>(
+// What those two share. It adds to whatever the lists hold, and numbers its triangles after theirs.
+// `part` has to be a constant, and this makes the topology one, so that each copy of the loop is
+// left with only what it needs.
+inline fn append_job<In: IndexType, Out: IndexType>(
   edit output: Output<Out>,
   job: Job<In>,
   tail: Tail<In>,
@@ -212,7 +214,7 @@ inline fn write_after<In: IndexType, Out: IndexType>(
   var corners = output.corners.take(), face_numbers = output.face_numbers.take()
   var edge_ends = output.edge_ends.take(), shapes = output.shapes.take()
   largest_vertex = shuffles.with_topology(job.plan.layout.topology, topology => {
-    write_windows(
+    append_while_walking(
       edit corners,
       edit face_numbers,
       edit edge_ends,
@@ -227,9 +229,9 @@ inline fn write_after<In: IndexType, Out: IndexType>(
   output = Output { corners, face_numbers, edge_ends, shapes, largest_vertex }
 }
 
-// Returns the largest of the kept triangles' corners, or 0 if there are none. `topology` is the
-// job's, as a constant.
-inline fn write_windows<In: IndexType, Out: IndexType>(
+// The loop of `append_job` for one topology. Returns the largest of the kept triangles' corners, or
+// 0 if there are none.
+inline fn append_while_walking<In: IndexType, Out: IndexType>(
   edit corners: List<Out>,
   edit face_numbers: List<u32>,
   edit edge_ends: List<Out>,
@@ -249,45 +251,38 @@ inline fn write_windows<In: IndexType, Out: IndexType>(
   claim has_lists(job, part, whole.drawn(), before, corners, face_numbers, edge_ends)
   claim if part.has_map { windows.has_all_shapes(whole, earlier, shapes) }
 
-  Job { input, plan, .. } = job
-  tail_start = windows.tail_start(input.size)
+  extent = windows.walk_over(
+    job,
+    topology,
+    tail,
+    // The `proved require` shows that this count doesn't wrap, but wouldn't remove a guard on it.
+    first_triangle: u32.wrap(face_numbers.size),
+    on_window: (start, at, window) => {
+      // The lists are always those of the triangles that the walk has passed.
+      invariant has_lists(
+        job,
+        part,
+        windows.drawn_until(whole, start, at),
+        before,
+        corners,
+        face_numbers,
+        edge_ends,
+      )
 
-  // The `proved require` shows that this count doesn't wrap, but wouldn't remove a guard on it.
-  var walk = Walk(u32.wrap(face_numbers.size), shapes), largest = [In.narrow(0); window_size]
+      proof lists_grow<Out>(whole, windows.drawn_until(whole, start, at), window.drawn(), job.base)
+      append_triangles(edit corners, edit face_numbers, window, part)
+      if part.has_edges and job.has_wireframe { append_edges(edit edge_ends, window) }
+    },
+    on_shape: (start, shape) => {
+      // The map has the earlier jobs' shapes, and then those that this walk has passed.
+      invariant if part.has_map { windows.has_shapes(whole, earlier, shapes, start) }
 
-  // Nothing reads the smallest corners, so the compiler leaves them out.
-  var unused = [In.narrow(0); window_size]
-  while walk.at < input.size {
-    // The lists are always those of the triangles that the walk has passed.
-    invariant walk.is_in_step(whole) and walk.earlier == earlier
-    invariant has_lists(job, part, walk.done(whole), before, corners, face_numbers, edge_ends)
-    invariant largest_of(widened(largest)) == largest_of(whole.corners_of(walk.done(whole)))
+      proof windows.shape_follows(whole, earlier, shapes, shape)
+      if part.has_map { shapes.push(shape) }
+    },
+  )
 
-    // The map has the earlier jobs' shapes, and then those that this walk has passed.
-    invariant if part.has_map { windows.has_shapes(whole, earlier, shapes, walk.start) }
-
-    // The source is chosen out here, since each window's position waits on the last one's load.
-    source = if walk.at < tail_start { input } else { tail[..] }
-    (offset, stop) = if walk.at < tail_start { (0, tail_start) } else { (tail_start, input.size) }
-    while walk.at < stop {
-      invariant largest_of(widened(largest)) == largest_of(whole.corners_of(walk.done(whole)))
-      invariant has_lists(job, part, walk.done(whole), before, corners, face_numbers, edge_ends)
-
-      at = walk.at - offset
-      indices = source[at..at + windows.reach]
-      window = walk.look(job, topology, indices, edit unused, edit largest)
-      proof lists_grow<Out>(whole, walk.done(whole), window.drawn(), job.base)
-      append_triangles(edit corners, edit face_numbers, window, topology, plan, part)
-      if part.has_edges and job.has_wireframe {
-        append_edges(edit edge_ends, window, topology, plan)
-      }
-
-      walk.pass(job, topology, window, edit shapes, part.has_map)
-    }
-  }
-
-  proof windows.walk_ends(whole, walk, shapes)
-  windows.largest_lane(largest)
+  extent?.largest else 0
 }
 
 // How many triangles, edges and shapes it has.
@@ -315,12 +310,9 @@ inline fn append_triangles<In: IndexType, Out: IndexType>(
   edit corners: List<Out>,
   edit face_numbers: List<u32>,
   window: Window<In>,
-  topology: Topology,
-  plan: Plan,
   part: Part,
 ) {
   spec input = window.input
-  proved require plan.layout == input.layout, topology == plan.layout.topology
   claim if part.has_corners {
     corners == old corners + narrowed<Out>(input.corners_of(window.drawn()), window.base)
   }
@@ -333,7 +325,7 @@ inline fn append_triangles<In: IndexType, Out: IndexType>(
   if part.has_map { prefetch_ahead(face_numbers, window_size) }
 
   if not window.is_whole {
-    for group in 0..windows.group_count(topology) {
+    for group in 0..windows.group_count(window.topology) {
       invariant if part.has_corners {
         corners
           == old corners + narrowed<Out>(input.corners_of(window.drawn_before(group)), window.base)
@@ -344,30 +336,18 @@ inline fn append_triangles<In: IndexType, Out: IndexType>(
       }
 
       proof group_follows<In, Out>(window, group)
-      if part.has_corners {
-        append_packed_corners(edit corners, window, topology, plan, group)
-      }
-
-      if part.has_map {
-        append_packed_faces(edit face_numbers, window, topology, plan, group)
-      }
+      if part.has_corners { append_packed_corners(edit corners, window, group) }
+      if part.has_map { append_packed_faces(edit face_numbers, window, group) }
     }
-  } else if topology is :quads | :triangles {
+  } else if window.topology is :quads | :triangles {
     if part.has_corners {
-      append_corners<In, Out, window_size / 2>(edit corners, window, topology, plan)
+      append_corners<In, Out, window_size / 2>(edit corners, window)
     }
 
-    if part.has_map {
-      append_faces<In, window_size / 2>(edit face_numbers, window, topology)
-    }
+    if part.has_map { append_faces<In, window_size / 2>(edit face_numbers, window) }
   } else {
-    if part.has_corners {
-      append_corners<In, Out, window_size>(edit corners, window, topology, plan)
-    }
-
-    if part.has_map {
-      append_faces<In, window_size>(edit face_numbers, window, topology)
-    }
+    if part.has_corners { append_corners<In, Out, window_size>(edit corners, window) }
+    if part.has_map { append_faces<In, window_size>(edit face_numbers, window) }
   }
 }
 
@@ -375,27 +355,27 @@ inline fn append_triangles<In: IndexType, Out: IndexType>(
 inline fn append_corners<In: IndexType, Out: IndexType, size>(
   edit corners: List<Out>,
   window: Window<In>,
-  topology: Topology,
-  plan: Plan,
 ) {
   spec input = window.input
-  proved require plan.layout == input.layout, topology == plan.layout.topology
   proved require window.is_whole, windows.per_window(input) <= size <= window_size
   claim corners == old corners + narrowed<Out>(input.corners_of(window.drawn()), window.base)
 
-  row = windows.load<In, Out, window_size>(window.indices, topology, window.hub, window.base)
+  row = windows.load<In, Out, window_size>(window.indices, window.topology, window.hub, window.base)
   prove every k in 0..window_size {
     row[k] == low_sum<Out>(groups.lane_vertex(input, window.first, k), window.base)
   }
 
   spec expected = input.corners_of(window.drawn())
   proof groups.whole_is_expanded(input, window.first, windows.per_window(input))
-  shuffles.with_color(plan.layout.input_color, input_color => {
-    shuffles.with_color(plan.layout.output_color, output_color => {
-      layout = Layout { topology, input_color, output_color }
-      lanes = expanded<Out, size>(row, layout)
-      prove lanes[..expected.size] == narrowed<Out>(expected, window.base)
-      append(edit corners, lanes, 3 * window.kept.count_ones())
+
+  // The closures don't capture the plan, whose claims would make their proofs much slower.
+  (topology, wanted, kept) = (window.topology, window.plan.layout, window.kept)
+  spec written = narrowed<Out>(expected, window.base)
+  shuffles.with_color(wanted.input_color, input_color => {
+    shuffles.with_color(wanted.output_color, output_color => {
+      lanes = expanded<Out, size>(row, Layout { topology, input_color, output_color })
+      prove lanes[..expected.size] == written
+      append(edit corners, lanes, 3 * kept.count_ones())
     })
   })
 }
@@ -413,20 +393,14 @@ inline fn expanded<Out: IndexType, size>(
 }
 
 // Only a lane that's cut off can wrap, here or below, since a shape has fewer faces than indices.
-inline fn append_faces<In: IndexType, size>(
-  edit face_numbers: List<u32>,
-  window: Window<In>,
-  topology: Topology,
-) {
+inline fn append_faces<In: IndexType, size>(edit face_numbers: List<u32>, window: Window<In>) {
   spec input = window.input
-  proved require topology == input.layout.topology,
-    window.is_whole,
-    windows.per_window(input) <= size <= window_size
+  proved require window.is_whole, windows.per_window(input) <= size <= window_size
   claim face_numbers == old face_numbers + input.faces_of(window.drawn())
 
   var numbers = [u32(0); size]
   for k in 0..size {
-    numbers[k] = window.first_face +% u32(k / faces.triangles_per_face(topology))
+    numbers[k] = window.first_face +% u32(k / faces.triangles_per_face(window.topology))
   }
 
   proof groups.whole_is_expanded(input, window.first, windows.per_window(input))
@@ -438,58 +412,54 @@ inline fn append_faces<In: IndexType, size>(
 inline fn append_packed_corners<In: IndexType, Out: IndexType>(
   edit corners: List<Out>,
   window: Window<In>,
-  topology: Topology,
-  plan: Plan,
   group: Size,
 ) {
   spec input = window.input
-  require group < windows.group_count(topology)
-  proved require plan.layout == input.layout, topology == plan.layout.topology
+  require group < windows.group_count(window.topology)
   claim corners
     == old corners + narrowed<Out>(input.corners_of(window.drawn_in(group)), window.base)
 
-  kept = window.kept_in(topology, group)
-  row = windows.load_group<In, Out>(window, topology, group)
+  kept = window.kept_in(group)
+  row = windows.load_group<In, Out>(window, group)
   proof group_is_packed(window, group, kept)
   proof shuffle_picks<Out, shuffles.packed_corner_lanes>(
     input,
     window.first_in(group),
     window.base,
     row,
-    plan.packed_corners[kept],
-    shuffles.corner_lanes(plan.layout, kept, per_group(topology)),
+    window.plan.packed_corners[kept],
+    shuffles.corner_lanes(window.plan.layout, kept, per_group(window.topology)),
   )
-  append(edit corners, shuffle(row, plan.packed_corners[kept]), 3 * kept.count_ones())
+  append(edit corners, shuffle(row, window.plan.packed_corners[kept]), 3 * kept.count_ones())
 }
 
 inline fn append_packed_faces<In: IndexType>(
   edit face_numbers: List<u32>,
   window: Window<In>,
-  topology: Topology,
-  plan: Plan,
   group: Size,
 ) {
   spec input = window.input
-  require group < windows.group_count(topology)
-  proved require plan.layout == input.layout, topology == plan.layout.topology
+  require group < windows.group_count(window.topology)
   claim face_numbers == old face_numbers + input.faces_of(window.drawn_in(group))
 
-  kept = window.kept_in(topology, group)
-  first_face =
-    window.first_face +% u32(group * per_group(topology) / faces.triangles_per_face(topology))
+  kept = window.kept_in(group)
+  first_face = window.first_face
+    +% u32(group * per_group(window.topology) / faces.triangles_per_face(window.topology))
   var numbers = [u32(0); group_triangles]
-  for k in 0..group_triangles { numbers[k] = first_face +% u32(plan.packed_faces[kept][k]) }
-
-  spec expected = input.faces_of(window.drawn_in(group))
-  spec lanes = shuffles.face_lanes(topology, kept, per_group(topology))
-  proof group_is_packed(window, group, kept)
-  proof model.faces_fit(input, window.first_in(group), window.count_in(group))
-  prove first_face == u32.wrap(faces.face_of(topology, window.first_in(group).number)) by {
-    cases topology
+  for k in 0..group_triangles {
+    numbers[k] = first_face +% u32(window.plan.packed_faces[kept][k])
   }
 
-  prove shuffles.begins_with(plan.packed_faces[kept], lanes)
-  proof unfold shuffles.begins_with(plan.packed_faces[kept], lanes)
+  spec expected = input.faces_of(window.drawn_in(group))
+  spec lanes = shuffles.face_lanes(window.topology, kept, per_group(window.topology))
+  proof group_is_packed(window, group, kept)
+  proof model.faces_fit(input, window.first_in(group), window.count_in(group))
+  prove first_face == u32.wrap(faces.face_of(window.topology, window.first_in(group).number)) by {
+    cases window.topology
+  }
+
+  prove shuffles.begins_with(window.plan.packed_faces[kept], lanes)
+  proof unfold shuffles.begins_with(window.plan.packed_faces[kept], lanes)
   prove numbers[..expected.size] == expected
   append(edit face_numbers, numbers, kept.count_ones())
 }
@@ -497,40 +467,34 @@ inline fn append_packed_faces<In: IndexType>(
 inline fn append_edges<In: IndexType, Out: IndexType>(
   edit edge_ends: List<Out>,
   window: Window<In>,
-  topology: Topology,
-  plan: Plan,
 ) {
   spec input = window.input
-  proved require plan.layout == input.layout, topology == plan.layout.topology
   claim edge_ends == old edge_ends + narrowed<Out>(input.edges_of(window.drawn()), window.base)
 
   prefetch_ahead(edge_ends, 4 * window_size)
-  for group in 0..windows.group_count(topology) {
+  for group in 0..windows.group_count(window.topology) {
     invariant edge_ends
       == old edge_ends + narrowed<Out>(input.edges_of(window.drawn_before(group)), window.base)
 
     proof group_follows<In, Out>(window, group)
-    append_packed_edges(edit edge_ends, window, topology, plan, group)
+    append_packed_edges(edit edge_ends, window, group)
   }
 }
 
 inline fn append_packed_edges<In: IndexType, Out: IndexType>(
   edit edge_ends: List<Out>,
   window: Window<In>,
-  topology: Topology,
-  plan: Plan,
   group: Size,
 ) {
   spec input = window.input
-  require group < windows.group_count(topology)
-  proved require plan.layout == input.layout, topology == plan.layout.topology
+  require group < windows.group_count(window.topology)
   claim edge_ends
     == old edge_ends + narrowed<Out>(input.edges_of(window.drawn_in(group)), window.base)
 
-  edges = window.edges_in(topology, plan, group)
-  row = windows.load_group<In, Out>(window, topology, group)
+  edges = window.edges_in(group)
+  row = windows.load_group<In, Out>(window, group)
   spec first = window.first_in(group)
-  spec kept = window.kept_in(topology, group)
+  spec kept = window.kept_in(group)
   proof group_is_packed(window, group, kept)
   proof shuffle_picks<Out, packed_end_lanes>(
     input,
@@ -539,10 +503,10 @@ inline fn append_packed_edges<In: IndexType, Out: IndexType>(
     row,
     edges.ends,
     shuffles.edge_lanes(
-      plan.layout,
+      window.plan.layout,
       kept,
       groups.is_seam_listed(input, first),
-      per_group(topology),
+      per_group(window.topology),
     ),
   )
   append(edit edge_ends, shuffle(row, edges.ends), 2 * Int(edges.count))

@@ -30,8 +30,8 @@ test "a second job starts a shape of its own, and its triangles are numbered aft
   plan = shuffles.plan_for(Layout { topology: :strip, input_color: :last, output_color: :last })
   job = Job<u8> { input: [0, 1, 2], marker: none, plan, has_wireframe: false }
   var output = Output<u8> {}
-  add(edit output, job)
-  add(edit output, Job { ..job, base: 10 })
+  add_to_scene(edit output, job)
+  add_to_scene(edit output, Job { ..job, base: 10 })
   expect output.corners == [0, 1, 2, 10, 11, 12]
   expect output.face_numbers == [0, 0]
   expect output.shapes[1] == Shape { start: 0, end: 3, first_triangle: 1, end_triangle: 2 }

@@ -3,23 +3,10 @@
 part proofs/measure
 
 import ./faces { Layout, Topology, position_of }
-import ./indices { IndexType, widened }
+import ./indices { IndexType }
 import ./model { Input, Triangle, largest_of, smallest_of }
-import ./shuffles { window_size }
-import ./windows { Job, Shape, Tail, Walk }
-
-// The range of the kept triangles' corners, before the base is added.
-pub data Extent { smallest: u32, largest: u32 }
-
-pub spec fn is_extent(extent: Extent?, input: Input) -> Bool {
-  corners = input.corners_of(input.drawn())
-  match extent {
-    some(range) => corners.size > 0
-      and range.smallest == smallest_of(corners)
-      and range.largest == largest_of(corners)
-    none => corners.size == 0
-  }
-}
+import ./shuffles
+import ./windows { Extent, Job, Tail, is_extent }
 
 // Whether each index that isn't a marker is in `low..end`. This is several times as fast as a walk.
 pub simd fn is_all_within<In: IndexType>(job: Job<In>, low: Int, end: Int) -> Bool {
@@ -46,38 +33,16 @@ pub simd fn extent_of<In: IndexType>(job: Job<In>) -> Extent? {
   claim is_extent(result, job.model())
 
   tail = windows.copy_tail(job.input)
-  shuffles.with_topology(job.plan.layout.topology, topology => walk_over(job, topology, tail))
+  shuffles.with_topology(job.plan.layout.topology, topology => extent_as(job, topology, tail))
 }
 
 // `topology` is the job's, as a constant.
-inline fn walk_over<In: IndexType>(job: Job<In>, topology: Topology, tail: Tail<In>) -> Extent? {
-  spec whole = job.model()
+inline fn extent_as<In: IndexType>(job: Job<In>, topology: Topology, tail: Tail<In>) -> Extent? {
   require job.input.size <= windows.longest_input
   proved require topology == job.plan.layout.topology, windows.is_tail_of(tail, job.input)
-  claim is_extent(result, whole)
+  claim is_extent(result, job.model())
 
-  input = job.input
-  tail_start = windows.tail_start(input.size)
-  var walk = Walk(0, []), no_shapes = List<Shape>()
-  var smallest = [In.narrow(In.width.marker); window_size], largest = [In.narrow(0); window_size]
-  while walk.at < input.size {
-    invariant walk.is_in_step(whole) and walk.earlier.triangle_count == 0
-    invariant has_lanes(whole, walk.done(whole), smallest, largest)
-
-    source = if walk.at < tail_start { input } else { tail[..] }
-    (offset, stop) = if walk.at < tail_start { (0, tail_start) } else { (tail_start, input.size) }
-    while walk.at < stop {
-      at = walk.at - offset
-      window = walk.look(job, topology, source[at..at + windows.reach], edit smallest, edit largest)
-      proof extents_grow(whole, walk.done(whole), window.drawn())
-      walk.pass(job, topology, window, edit no_shapes, has_map: false)
-    }
-  }
-
-  proof windows.walk_ends(whole, walk, no_shapes)
-  proof corners_fit(job)
-  if walk.end_triangle == 0 { return none }
-  Extent { smallest: windows.smallest_lane(smallest), largest: windows.largest_lane(largest) }
+  windows.walk_over(job, topology, tail)
 }
 
 // The same for the indices `0..count`. No corner repeats, so it takes no walk.

@@ -180,5 +180,5 @@ inline fn add_job<In: IndexType, Out: IndexType>(
   proof model.edges_are_within(own, own.drawn(), -base, Out.width.marker - base)
   proof low_bits_are_enough<Out>(own.corners_of(own.drawn()), base)
   proof low_bits_are_enough<Out>(own.edges_of(own.drawn()), base)
-  expand.add(edit output, job)
+  expand.add_to_scene(edit output, job)
 }

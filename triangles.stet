@@ -8,12 +8,12 @@ part draws, scenes, proofs/scenes
 import ./expand { Output }
 import ./faces { Layout }
 import ./indices { IndexType, widened }
-import ./measure { Extent }
+import ./measure
 import ./model { Input, largest_of }
 import ./renumber { MissingEntry }
 import ./scene_model
 import ./shuffles
-import ./windows { Job }
+import ./windows { Extent, Job }
 
 // `:strip`, `:fan`, `:quads`, `:quad_strip` or plain `:triangles`, as OpenGL defines them.
 pub type Topology = faces.Topology

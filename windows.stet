@@ -15,7 +15,7 @@ import ./shuffles { PackedEdges, Plan, group_size, per_group, window_size }
 pub const longest_input = 0xffff_ffff
 
 // How far a load can go from the start of its window. The last group is loaded whole.
-pub const reach = window_size + group_size
+const reach = window_size + group_size
 
 // This many indices at the end of the input are read from a padded copy. A short list fits whole,
 // so its walk never has to change over.
@@ -36,8 +36,11 @@ pub data Job<In: IndexType> {
 // The indices `input[start..end]`, which became the triangles `first_triangle..end_triangle`.
 pub data Shape { start: u32, end: u32, first_triangle: u32, end_triangle: u32 }
 
+// The range of the kept triangles' corners, before the base is added.
+pub data Extent { smallest: u32, largest: u32 }
+
 // How far a walk has got. Its next window is at `at`, in the shape that begins at `start`.
-pub data Walk {
+data Walk {
   at: Size = 0,
   start: Size = 0,
 
@@ -45,20 +48,11 @@ pub data Walk {
   is_seam_listed: Bool = false,
 
   // The triangles that this shape has given so far.
-  first_triangle: u32 = 0,
-  end_triangle: u32 = 0,
+  first_triangle: u32,
+  end_triangle: u32,
 
-  // For proofs: what the output held when the walk began.
-  earlier: ProofOnly<Earlier>,
-}
-
-// Begins a walk whose triangles are numbered from `first_triangle`, and whose shapes follow these.
-pub inline fn Walk.new(first_triangle: u32, shapes: [Shape]) -> Walk {
-  Walk {
-    first_triangle,
-    end_triangle: first_triangle,
-    earlier: proof_only(Earlier { triangle_count: first_triangle, shapes }),
-  }
+  // For proofs: the number that the walk's triangles began from.
+  earlier_triangles: ProofOnly<Int>,
 }
 
 pub type Window<In: IndexType> {
@@ -66,6 +60,10 @@ pub type Window<In: IndexType> {
   pub readonly indices: [In],
   pub readonly hub: In,
   pub readonly first_face: u32,
+
+  // These are the job's, with the topology as a constant.
+  pub readonly topology: Topology,
+  pub readonly plan: read Plan,
   pub readonly base: u32,
 
   // How many indices the shape has left, or 33 if it goes on past this window.
@@ -83,6 +81,7 @@ pub type Window<In: IndexType> {
   pub readonly input: ProofOnly<Input>,
   pub readonly first: ProofOnly<Triangle>,
 } where indices.size == reach
+  claim @plan.layout == @input.layout, @topology == @input.layout.topology
   claim groups.is_aligned(@input.layout.topology, @first), @input.indices.size <= longest_input
   claim shows(
     @input,
@@ -107,12 +106,89 @@ pub inline fn copy_tail<In: IndexType>(input: [In]) -> Tail<In> {
   tail
 }
 
-// Where in the input its copy begins.
-pub inline fn tail_start(input_size: Size) -> Size { max(input_size - tail_size, 0) }
+// Walks over all of a job's input, and returns the extent of the triangles that it keeps, or none
+// if there are none. The compiler leaves out the work for an end of it that nothing reads.
+// `topology` is the job's, as a constant, and the shapes number their triangles from
+// `first_triangle`.
+//
+// The closures get each window and each shape in order. Before that, they get the walk's `start`
+// and `at`, for their invariants, which can only name the Ints that a closure is passed. Those
+// are proved through this body, so it makes no claim about its result. A `proved require` that a
+// closure has to meet can only be about what it's passed.
+pub inline fn walk_over<In: IndexType>(
+  job: Job<In>,
+  topology: Topology,
+  tail: Tail<In>,
+  first_triangle: u32 = 0,
+  on_window: fn(Int, Int, Window<In>) = ignore_window,
+  on_shape: fn(Int, Shape) = ignore_shape,
+) -> Extent? {
+  require job.input.size <= longest_input
+  proved require first_triangle + job.input.size <= longest_input
+  proved require topology == job.plan.layout.topology, is_tail_of(tail, job.input)
+
+  input = job.input
+  whole: ProofOnly<Input> = proof_only(job.model())
+  tail_start = max(input.size - tail_size, 0)
+  var walk = Walk {
+    first_triangle,
+    end_triangle: first_triangle,
+    earlier_triangles: proof_only(Int(first_triangle)),
+  }
+
+  // In a record, these would be set up on the stack, which slows a short list.
+  var smallest = [In.narrow(In.width.marker); window_size], largest = [In.narrow(0); window_size]
+  while walk.at < input.size {
+    invariant walk.is_in_step(whole) and walk.earlier_triangles == first_triangle
+    invariant has_lanes(whole, walk.done(whole), smallest, largest)
+
+    // This loop changes over from the input to the copy of its tail. Choosing between them in the
+    // inner one would be slower, since each window's position waits on the last one's load.
+    source = if walk.at < tail_start { input } else { tail[..] }
+    (offset, stop) = if walk.at < tail_start { (0, tail_start) } else { (tail_start, input.size) }
+    while walk.at < stop {
+      invariant walk.is_in_step(whole) and walk.earlier_triangles == first_triangle
+      invariant has_lanes(whole, walk.done(whole), smallest, largest)
+
+      at = walk.at - offset
+      window = walk.look(job, topology, source[at..at + reach], edit smallest, edit largest)
+      spec done = walk.done(whole) + window.drawn()
+      proof extents_grow(whole, walk.done(whole), window.drawn())
+      on_window(walk.start, walk.at, window)
+
+      // A closure's invariant is only followed if its call is written before any edit of `walk`.
+      if window.size <= window_size {
+        on_shape(walk.start, walk.shape_ending_in(window, whole))
+        walk.start_next_shape(job, window)
+
+        // A buffer may be padded with markers, so a run of them doesn't take a window for each.
+        while window.size == 0
+            and walk.at < input.size
+            and input[walk.at] == (job.marker else In.narrow(0)) {
+          invariant walk.is_in_step(whole) and walk.earlier_triangles == first_triangle
+          invariant walk.start == walk.at > at + offset and walk.done(whole) == done
+
+          on_shape(walk.start, walk.empty_shape(whole))
+          walk.skip_marker(job)
+        }
+      } else {
+        walk.step_on(job, topology, window)
+      }
+    }
+  }
+
+  proof walk_ends(whole, walk)
+  proof corners_fit(job)
+  if walk.end_triangle == first_triangle { return none }
+  Extent { smallest: smallest_lane(smallest), largest: largest_lane(largest) }
+}
+
+pub inline fn ignore_window<In: IndexType>(_start: Int, _at: Int, _window: Window<In>) {}
+pub inline fn ignore_shape(_start: Int, _shape: Shape) {}
 
 // Reads the walk's next window from `indices`, and moves lanes of `smallest` and `largest` out to
 // the corners that it keeps. `topology` is the job's, as a constant.
-pub inline fn Walk.look<In: IndexType>(
+inline fn Walk.look<In: IndexType>(
   self,
   job: Job<In>,
   topology: Topology,
@@ -120,7 +196,7 @@ pub inline fn Walk.look<In: IndexType>(
   edit smallest: [In; window_size],
   edit largest: [In; window_size],
 ) -> Window<In> {
-  from indices
+  from indices, job
 
   spec input = job.model()
   require @start <= @at < job.input.size <= longest_input, indices.size == reach
@@ -165,6 +241,8 @@ pub inline fn Walk.look<In: IndexType>(
     indices,
     hub,
     first_face: u32((@at - @start) / topology.stride),
+    topology,
+    plan: job.plan,
     base: job.base,
     size,
     kept,
@@ -200,106 +278,103 @@ inline fn lanes_before_marker(markers: u32, limit: Size) -> Size {
   (u64(markers) | (u64(1) << limit)).trailing_zeros()
 }
 
-// Moves past the window that `look` gave. With `has_map`, it adds any shapes that end to `shapes`.
-pub inline fn Walk.pass<In: IndexType>(
+// Moves past a window whose shape goes on.
+inline fn Walk.step_on<In: IndexType>(
   edit self,
   job: Job<In>,
   topology: Topology,
   window: Window<In>,
-  edit shapes: List<Shape>,
-  has_map: Bool,
 ) {
   spec input = job.model()
   spec before = old self
   require @start <= @at < job.input.size <= longest_input
   proved require topology == job.plan.layout.topology
-  proved require @is_in_step(input), is_size_left(input, self, window.size)
-  proved require window.input == input, window.first == @next(input)
-  proved require if has_map { has_shapes(input, @earlier, shapes, @start) }
-  claim @start <= @at, @at > before.at, @earlier == before.earlier
+  proved require @is_at(input, window), window.size > window_size
+  claim @start == before.start, @at > before.at, @earlier_triangles == before.earlier_triangles
   claim @is_in_step(input)
   claim @done(input) == before.done(input) + window.drawn()
-  claim if has_map { has_shapes(input, @earlier, shapes, @start) }
 
-  spec whole = Triangle { start: @start, number: 0 }
-  spec count = window.first.number + per_window(input)
-  proof model.drawn_joins(input, whole, window.first.number, per_window(input))
-  spec done = before.done(input) + window.drawn()
-  prove done == input.drawn_before(@start) + input.drawn_from(whole, count)
+  proof window_is_next(input, self, window)
+  @end_triangle = @end_after(window)
+  @at += shuffles.window_step(topology)
+  triangles_per_window = shuffles.triangles_within(topology, window_size)
+  @is_seam_listed = (window.kept >> (triangles_per_window - job.plan.seam_distance)) & 1 == 1
 
-  // The claims above show that neither this sum nor a shape's end ever wraps. Guards on them would
-  // stay, since a build doesn't search that far.
-  proof model.fewer_than_indices(input, @start, count)
-  @end_triangle +%= u32(window.kept.count_ones())
-  if window.size > window_size {
-    @at += shuffles.window_step(topology)
-    triangles_per_window = shuffles.triangles_within(topology, window_size)
-    @is_seam_listed = (window.kept >> (triangles_per_window - job.plan.seam_distance)) & 1 == 1
-
-    prove @done(input) == done
-    return
-  }
-
-  proof model.shape_is_done(input, @start, count)
-  if has_map {
-    add_shape(
-      edit shapes,
-      Shape {
-        start: u32(@start),
-        end: u32.wrap(@at + window.size),
-        first_triangle: @first_triangle,
-        end_triangle: @end_triangle,
-      },
-      proof_only(input),
-      @earlier,
-    )
-  }
-
-  @at += window.size + 1
-
-  // A buffer may be padded with markers, so a run of them doesn't take a window for each.
-  while window.size == 0
-      and @at < job.input.size
-      and job.input[@at] == (job.marker else In.narrow(0)) {
-    invariant before.at < @at <= job.input.size + 1
-    invariant @at >= job.input.size or input.is_marker(@at - 1)
-    invariant input.drawn_before(@at) == done
-      and @end_triangle == @earlier.triangle_count + done.size
-    invariant if has_map { has_shapes(input, @earlier, shapes, @at) }
-
-    prove input.is_marker(@at) and input.shape_end(@at) == @at
-    proof model.shape_is_done(input, @at, 0)
-    end = u32(@at)
-    if has_map {
-      add_shape(
-        edit shapes,
-        Shape { start: end, end, first_triangle: @end_triangle, end_triangle: @end_triangle },
-        proof_only(input),
-        @earlier,
-      )
-    }
-
-    @at += 1
-  }
-
-  (@start, @first_triangle, @is_seam_listed) = (@at, @end_triangle, false)
-  prove @done(input) == done by { unfold @done(input) }
+  prove @done(input) == before.done(input) + window.drawn()
 }
 
-inline fn add_shape(
-  edit shapes: List<Shape>,
-  shape: Shape,
+inline fn Walk.shape_ending_in<In: IndexType>(
+  self,
+  window: Window<In>,
   _input: ProofOnly<Input>,
-  _earlier: ProofOnly<Earlier>,
-) {
-  proved require has_shapes(_input, _earlier, shapes, shape.start)
-  proved require _input.is_shape(shape, _earlier.triangle_count)
-  claim has_shapes(_input, _earlier, shapes, shape.end + 1)
+) -> Shape {
+  require @start <= longest_input
+  proved require @is_at(_input, window), window.size <= window_size
+  claim result.start == @start, result.end == @at + window.size
+  claim _input.is_shape(result, @earlier_triangles)
 
-  shapes.push(shape)
+  proof window_is_next(_input, self, window)
+  Shape {
+    start: u32(@start),
+    end: u32.wrap(@at + window.size),
+    first_triangle: @first_triangle,
+    end_triangle: @end_after(window),
+  }
 }
 
-pub inline fn largest_lane<In: IndexType>(lanes: [In; window_size]) -> u32 {
+// Moves past a shape's last window, and the marker after it.
+inline fn Walk.start_next_shape<In: IndexType>(edit self, job: Job<In>, window: Window<In>) {
+  spec input = job.model()
+  spec before = old self
+  require @start <= @at < job.input.size <= longest_input
+  proved require @is_at(input, window), window.size <= window_size
+  claim @start == @at == before.at + window.size + 1, @earlier_triangles == before.earlier_triangles
+  claim @is_in_step(input)
+  claim @done(input) == before.done(input) + window.drawn()
+
+  proof window_is_next(input, self, window)
+  @end_triangle = @end_after(window)
+  @at += window.size + 1
+  (@start, @first_triangle, @is_seam_listed) = (@at, @end_triangle, false)
+  prove @done(input) == before.done(input) + window.drawn() by {
+    unfold drawn_until(input, @start, @at)
+  }
+}
+
+// `window_is_next` shows that neither this sum nor a shape's end ever wraps. Guards on them would
+// stay, since a build doesn't search that far.
+inline fn Walk.end_after<In: IndexType>(self, window: Window<In>) -> u32 {
+  @end_triangle +% u32(window.kept.count_ones())
+}
+
+// The shape that a marker ends if it comes straight after another.
+inline fn Walk.empty_shape(self, _input: ProofOnly<Input>) -> Shape {
+  require @at <= longest_input
+  proved require @is_in_step(_input), @start == @at, _input.is_marker(@at)
+  claim result.start == @at, result.end == @at
+  claim _input.is_shape(result, @earlier_triangles)
+
+  proof model.shape_is_done(_input, @at, 0)
+  end = u32(@at)
+  Shape { start: end, end, first_triangle: @end_triangle, end_triangle: @end_triangle }
+}
+
+// Moves past that shape.
+inline fn Walk.skip_marker<In: IndexType>(edit self, job: Job<In>) {
+  spec input = job.model()
+  spec before = old self
+  require @at < job.input.size
+  proved require @is_in_step(input), @start == @at, input.is_marker(@at)
+  claim @start == @at == before.at + 1, @earlier_triangles == before.earlier_triangles
+  claim @is_in_step(input)
+  claim @done(input) == before.done(input)
+
+  proof model.shape_is_done(input, @at, 0)
+  @at += 1
+  @start = @at
+}
+
+inline fn largest_lane<In: IndexType>(lanes: [In; window_size]) -> u32 {
   claim result == largest_of(widened(lanes))
 
   var largest = In.narrow(0)
@@ -307,7 +382,7 @@ pub inline fn largest_lane<In: IndexType>(lanes: [In; window_size]) -> u32 {
   largest.widen()
 }
 
-pub inline fn smallest_lane<In: IndexType>(lanes: [In; window_size]) -> u32 {
+inline fn smallest_lane<In: IndexType>(lanes: [In; window_size]) -> u32 {
   claim result == smallest_of(widened(lanes))
 
   var smallest = In.narrow(In.width.marker)
@@ -489,52 +564,45 @@ pub inline fn group_count(topology: Topology) -> Size {
 
 pub inline fn load_group<In: IndexType, Out: IndexType>(
   window: Window<In>,
-  topology: Topology,
   group: Size,
 ) -> [Out; group_size] {
-  require group < group_count(topology)
-  proved require topology == window.input.layout.topology
+  require group < group_count(window.topology)
   claim every k in 0..group_size {
     result[k] == low_sum<Out>(lane_vertex(window.input, window.first_in(group), k), window.base)
   }
 
   load<In, Out, group_size>(
-    window.indices[group * shuffles.group_step(topology)..],
-    topology,
+    window.indices[group * shuffles.group_step(window.topology)..],
+    window.topology,
     window.hub,
     window.base,
   )
 }
 
 // Returns the part of `kept` that belongs to a group.
-pub inline fn Window.kept_in(self, topology: Topology, group: Size) -> u8 {
+pub inline fn Window.kept_in(self, group: Size) -> u8 {
   require group < 4
-  proved require @has_group(group), topology == @input.layout.topology
+  proved require @has_group(group)
   claim marks_drawn(@input, @first_in(group), @count_in(group), result)
 
-  u8.wrap(@kept >> (group * per_group(topology))) & u8((1 << per_group(topology)) - 1)
+  u8.wrap(@kept >> (group * per_group(@topology))) & u8((1 << per_group(@topology)) - 1)
 }
 
-pub inline fn Window.edges_in(
-  self,
-  topology: Topology,
-  plan: Plan,
-  group: Size,
-) -> read PackedEdges {
-  from plan
+pub inline fn Window.edges_in(self, group: Size) -> read PackedEdges {
+  from self
   require group < 4
-  proved require @has_group(group), plan.layout == @input.layout, topology == plan.layout.topology
+  proved require @has_group(group)
   claim shuffles.lists(
     result,
     shuffles.edge_lanes(
-      plan.layout,
-      @kept_in(topology, group),
+      @plan.layout,
+      @kept_in(group),
       groups.is_seam_listed(@input, @first_in(group)),
-      per_group(topology),
+      per_group(@topology),
     ),
   )
 
   // Shifted like this, a group's first bit is that of the triangle across its seam.
-  seams = (u64(@kept) << plan.seam_distance) | u64(Int(@is_seam_listed))
-  plan.packed_edges[(seams >> (group * per_group(topology))) & 1][@kept_in(topology, group)]
+  seams = (u64(@kept) << @plan.seam_distance) | u64(Int(@is_seam_listed))
+  @plan.packed_edges[(seams >> (group * per_group(@topology))) & 1][@kept_in(group)]
 }

@@ -4,16 +4,12 @@ data Walked { windows: List<(u32, u32)>, largest_vertex: u32 }
 fn walked(topology: Topology, input: [u16], marker: u16?) -> Walked {
   plan = shuffles.plan_for(Layout { topology, input_color: :last, output_color: :last })
   job = Job { input, marker, plan, has_wireframe: false }
-  padded = input + List.filled(reach, u16(0))
-  var walk = Walk(0, []), smallest = [u16(0xffff); window_size], largest = [u16(0); window_size]
-  var windows = List<(u32, u32)>(), shapes = List<Shape>()
-  while walk.at < input.size {
-    window = walk.look(job, topology, padded[walk.at..walk.at + reach], edit smallest, edit largest)
+  var windows = List<(u32, u32)>()
+  extent = walk_over(job, topology, copy_tail(input), on_window: (_, _, window) => {
     windows.push((window.first_face, window.kept))
-    walk.pass(job, topology, window, edit shapes, has_map: false)
-  }
+  })
 
-  Walked { windows, largest_vertex: largest_lane(largest) }
+  Walked { windows, largest_vertex: extent?.largest else 0 }
 }
 
 test "a long strip is covered by overlapping windows" {

@@ -2,30 +2,6 @@
 
 part of measure
 
-spec fn has_lanes<In: IndexType>(
-  input: Input,
-  done: [Triangle],
-  smallest: [In],
-  largest: [In],
-) -> Bool {
-  smallest_of(widened(smallest)) == min(In.width.marker, smallest_of(input.corners_of(done)))
-    and largest_of(widened(largest)) == largest_of(input.corners_of(done))
-}
-
-proof fn extents_grow(input: Input, a: [Triangle], b: [Triangle]) {
-  claim smallest_of(input.corners_of(a + b))
-    == min(smallest_of(input.corners_of(a)), smallest_of(input.corners_of(b)))
-  claim largest_of(input.corners_of(a + b))
-    == max(largest_of(input.corners_of(a)), largest_of(input.corners_of(b)))
-
-  model.lists_join(input, a, b)
-}
-
-// The lanes start at the largest number of the input's type, and no corner is above that.
-proof fn corners_fit<In: IndexType>(job: Job<In>) {
-  claim every index in job.model().corners_of(job.model().drawn()) { index <= In.width.marker }
-}
-
 // Whether an input is just the indices 0, 1, 2 and so on.
 pub spec fn is_run(input: Input) -> Bool {
   input.marker is none and input.table is none and every at, index in input.indices { index == at }

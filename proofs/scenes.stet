@@ -30,7 +30,7 @@ spec fn is_input_of<In: IndexType>(
 
 // Whether a draw fits a width goes by its extent alone.
 proof fn extent_decides(draw: Draw, options: SceneOptions, extent: Extent) {
-  require measure.is_extent(extent, scene_model.input_of(draw, options))
+  require windows.is_extent(extent, scene_model.input_of(draw, options))
 
   spec base = scene_model.base_of(draw)
   claim every width: Width {
@@ -44,6 +44,6 @@ spec fn is_measured(extent: Extent?, draw: Draw, options: SceneOptions, width: W
   if extent is none {
     scene_model.fits(draw, options, width)
   } else {
-    measure.is_extent(extent, scene_model.input_of(draw, options))
+    windows.is_extent(extent, scene_model.input_of(draw, options))
   }
 }

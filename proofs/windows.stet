@@ -12,27 +12,41 @@ pub spec fn Job.model(self) -> Input {
 
 pub spec data Earlier { triangle_count: Int, shapes: [Shape] }
 
-// The first triangle of the next window.
-pub spec fn Walk.next(self, input: Input) -> Triangle {
+pub spec fn is_extent(extent: Extent?, input: Input) -> Bool {
+  corners = input.corners_of(input.drawn())
+  match extent {
+    some(range) => corners.size > 0
+      and range.smallest == smallest_of(corners)
+      and range.largest == largest_of(corners)
+    none => corners.size == 0
+  }
+}
+
+// The first triangle of the window at `at`, in the shape that begins at `start`.
+spec fn triangle_at(input: Input, start: Int, at: Int) -> Triangle {
   Triangle {
-    start: @start,
+    start,
     number: match input.layout.topology {
-      :strip | :fan | :quad_strip => @at - @start
-      :quads => (@at - @start) / 2
-      :triangles => (@at - @start) / 3
+      :strip | :fan | :quad_strip => at - start
+      :quads => (at - start) / 2
+      :triangles => (at - start) / 3
     },
   }
 }
 
-// The triangles that have been kept so far.
-pub spec fn Walk.done(self, input: Input) -> [Triangle] {
+// The triangles that are kept before that window.
+pub spec fn drawn_until(input: Input, start: Int, at: Int) -> [Triangle] {
   opaque
 
-  input.drawn_before(@start)
-    + input.drawn_from(Triangle { start: @start, number: 0 }, @next(input).number)
+  input.drawn_before(start)
+    + input.drawn_from(Triangle { start, number: 0 }, triangle_at(input, start, at).number)
 }
 
-pub spec fn Walk.is_in_step(self, input: Input) -> Bool {
+spec fn Walk.next(self, input: Input) -> Triangle { triangle_at(input, @start, @at) }
+
+spec fn Walk.done(self, input: Input) -> [Triangle] { drawn_until(input, @start, @at) }
+
+spec fn Walk.is_in_step(self, input: Input) -> Bool {
   opaque
 
   size = input.indices.size
@@ -44,9 +58,18 @@ pub spec fn Walk.is_in_step(self, input: Input) -> Bool {
     and groups.is_aligned(input.layout.topology, @next(input))
     and @at - @start == groups.offset_of(input.layout.topology, @next(input).number)
     and @is_seam_listed == groups.is_seam_listed(input, @next(input))
-    and 0 <= @earlier.triangle_count <= longest_input - size
-    and @first_triangle == @earlier.triangle_count + input.drawn_before(@start).size
-    and @end_triangle == @earlier.triangle_count + @done(input).size
+    and 0 <= @earlier_triangles <= longest_input - size
+    and @first_triangle == @earlier_triangles + input.drawn_before(@start).size
+    and @end_triangle == @earlier_triangles + @done(input).size
+}
+
+// Whether `window` is the one that `look` gives next.
+spec fn Walk.is_at<In: IndexType>(self, input: Input, window: Window<In>) -> Bool {
+  @is_in_step(input)
+    and @at < input.indices.size
+    and is_size_left(input, self, window.size)
+    and window.input == input
+    and window.first == @next(input)
 }
 
 pub spec fn per_window(input: Input) -> Int {
@@ -94,6 +117,13 @@ pub spec fn has_shapes(input: Input, earlier: Earlier, shapes: [Shape], end: Int
     and model.next_start(own) == end
 }
 
+pub proof fn shape_follows(input: Input, earlier: Earlier, shapes: [Shape], shape: Shape) {
+  claim if has_shapes(input, earlier, shapes, shape.start)
+      and input.is_shape(shape, earlier.triangle_count) {
+    has_shapes(input, earlier, shapes + [shape], shape.end + 1)
+  }
+}
+
 // Whether these are the earlier shapes, and then all of the input's.
 pub spec fn has_all_shapes(input: Input, earlier: Earlier, shapes: [Shape]) -> Bool {
   earlier.shapes.is_prefix_of(shapes)
@@ -124,12 +154,26 @@ pub spec fn Window.has_group(self, group: Int) -> Bool {
   0 <= @count_before(group) < per_window(@input)
 }
 
-pub proof fn walk_ends(input: Input, walk: Walk, shapes: [Shape]) {
+// What a walk has passed once it's past its next window.
+proof fn window_is_next<In: IndexType>(input: Input, walk: Walk, window: Window<In>) {
+  require walk.is_at(input, window)
+
+  spec (start, count) = (walk.start, window.first.number + per_window(input))
+  spec done = walk.done(input) + window.drawn()
+  claim done == input.drawn_before(start) + input.drawn_from(Triangle { start, number: 0 }, count)
+  claim walk.end_after(window) == walk.earlier_triangles + done.size
+  claim if window.size <= window_size { done == input.drawn_before(walk.at + window.size + 1) }
+
+  unfold walk.is_in_step(input)
+  model.drawn_joins(input, Triangle { start, number: 0 }, window.first.number, per_window(input))
+  model.fewer_than_indices(input, start, count)
+  if window.size <= window_size { model.shape_is_done(input, start, count) }
+}
+
+proof fn walk_ends(input: Input, walk: Walk) {
   require walk.is_in_step(input), walk.at >= input.indices.size
-  claim walk.done(input) == input.drawn()
-  claim if has_shapes(input, walk.earlier, shapes, walk.start) {
-    has_all_shapes(input, walk.earlier, shapes)
-  }
+  claim walk.done(input) == input.drawn(), walk.start == walk.at
+  claim walk.end_triangle == walk.earlier_triangles + input.drawn().size
 }
 
 // Whether lane `k` has a triangle's corners, and tells whether it's drawn.
@@ -155,4 +199,28 @@ spec fn is_lined_up<In: IndexType>(
   0 <= count <= per_window(input)
     and every k in 0..count { has_triangle(lineup, k, input, after(first, k)) }
     and every k in count..per_window(input) { not input.is_drawn(after(first, k)) }
+}
+
+spec fn has_lanes<In: IndexType>(
+  input: Input,
+  done: [Triangle],
+  smallest: [In],
+  largest: [In],
+) -> Bool {
+  smallest_of(widened(smallest)) == min(In.width.marker, smallest_of(input.corners_of(done)))
+    and largest_of(widened(largest)) == largest_of(input.corners_of(done))
+}
+
+proof fn extents_grow(input: Input, a: [Triangle], b: [Triangle]) {
+  claim smallest_of(input.corners_of(a + b))
+    == min(smallest_of(input.corners_of(a)), smallest_of(input.corners_of(b)))
+  claim largest_of(input.corners_of(a + b))
+    == max(largest_of(input.corners_of(a)), largest_of(input.corners_of(b)))
+
+  model.lists_join(input, a, b)
+}
+
+// The lanes start at the largest number of the input's type, and no corner is above that.
+proof fn corners_fit<In: IndexType>(job: Job<In>) {
+  claim every index in job.model().corners_of(job.model().drawn()) { index <= In.width.marker }
 }
