@@ -198,6 +198,7 @@ inline fn Stretch.within<In: IndexType>(self, list: [In]) -> [In] {
   list[@start..@start + @count]
 }
 
+// A draw is walked as a mesh with these options would be, apart from its base.
 inline fn Draw.job<In: IndexType>(
   self,
   input: [In],
@@ -206,17 +207,13 @@ inline fn Draw.job<In: IndexType>(
 ) -> Job<In> {
   from input
 
-  layout = Layout {
+  own = Options {
     topology: @topology,
     input_color: @input_color,
     output_color: options.output_color,
+    restart,
+    wireframe: options.wireframe,
   }
 
-  Job {
-    input,
-    marker: marker_of<In>(restart),
-    plan: shuffles.plan_for(layout),
-    has_wireframe: options.wireframe,
-    base: u32.wrap(@base()),
-  }
+  job_for(input, own, base: u32.wrap(@base()))
 }

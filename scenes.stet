@@ -127,9 +127,14 @@ fn scene_of<Out: IndexType>(draws: [Draw], totals: Totals, options: SceneOptions
   }
 
   output.trim(room)
-  Output { corners, face_numbers, edge_ends, shapes, .. } = take output
-  edges: Indices? = if options.wireframe { Out.indices_of(edge_ends) } else { none }
-  Scene { triangles: Out.indices_of(corners), edges, draws: ranges, shapes, faces: face_numbers }
+  var mesh = into_mesh(output, options.wireframe)
+  Scene {
+    triangles: take mesh.triangles,
+    edges: take mesh.edges,
+    draws: ranges,
+    shapes: take mesh.shapes,
+    faces: take mesh.faces,
+  }
 }
 
 // `counting` has the indices 0, 1, 2 and so on, for an unindexed draw.

@@ -138,20 +138,15 @@ pub inline fn translate<In: IndexType>(input: [In], options: Options, table: [u3
   if input.size > windows.longest_input { fail :too_many_indices }
 
   proof model.corners_differ(call)
-  marker = marker_of<In>(options.restart)
   match table {
-    some(entries) => renumbered_mesh_for(input, marker, options, entries)
-    none => mesh_for(input, marker, options)
+    some(entries) => renumbered_mesh_for(input, options, entries)
+    none => mesh_for(input, options)
   }
 }
 
-fn renumbered_mesh_for<In: IndexType>(
-  input: [In],
-  marker: In?,
-  options: Options,
-  entries: [u32],
-) -> Mesh fails Problem {
-  spec call = input_with(input, marker, options, entries)
+fn renumbered_mesh_for<In: IndexType>(input: [In], options: Options, entries: [u32]) -> Mesh
+    fails Problem {
+  spec call = input_of(input, options, entries)
   require input.size <= windows.longest_input
   claim if succeeds {
     model.is_translation(result, call, options.wireframe, options.least_width)
@@ -163,17 +158,20 @@ fn renumbered_mesh_for<In: IndexType>(
   claim (fails :vertex_too_large)
     == (call.has_entries_before(input.size) and uses_last_marker(call))
 
+  marker = marker_of<In>(options.restart)
   numbers = renumber.apply(entries, input, marker) catch MissingEntry { position } {
     fail :missing_entry(position)
   }
 
-  proof model.gives_the_same(call, input_with(numbers, renumber.new_marker, options, none))
-  mesh_for(numbers, renumber.new_marker, options)
+  // The copy is an ordinary list, with a marker of its own.
+  its_options = Options { ..options, restart: :number(renumber.new_marker) }
+  proof model.gives_the_same(call, input_of(numbers, its_options, none))
+  mesh_for(numbers, its_options)
 }
 
-// Translates indices that are the mesh's own numbers. `marker` stands in for `options.restart`.
-fn mesh_for<In: IndexType>(input: [In], marker: In?, options: Options) -> Mesh fails Problem {
-  spec call = input_with(input, marker, options, none)
+// Translates indices that are the mesh's own numbers.
+fn mesh_for<In: IndexType>(input: [In], options: Options) -> Mesh fails Problem {
+  spec call = input_of(input, options, none)
   require input.size <= windows.longest_input
   claim if succeeds {
     model.is_translation(result, call, options.wireframe, options.least_width)
@@ -182,9 +180,7 @@ fn mesh_for<In: IndexType>(input: [In], marker: In?, options: Options) -> Mesh f
   claim fails == uses_last_marker(call)
   claim if fails { fails :vertex_too_large }
 
-  Options { topology, input_color, output_color, .. } = options
-  plan = shuffles.plan_for(Layout { topology, input_color, output_color })
-  job = Job { input, marker, plan, has_wireframe: options.wireframe }
+  job = job_for(input, options)
 
   // The width isn't known until the walk has ended. Guessing it is nearly always right, and saves a
   // pass over the input.
@@ -210,16 +206,6 @@ spec fn input_of<In: IndexType>(input: [In], options: Options, table: [u32]?) ->
     layout: Layout { topology, input_color, output_color },
     table,
   }
-}
-
-// The same, once the marker has been worked out.
-spec fn input_with<In: IndexType>(
-  input: [In],
-  marker: In?,
-  options: Options,
-  table: [u32]?,
-) -> Input {
-  Input { ..input_of(input, options, table), marker: marker.map(number => number.widen()) }
 }
 
 spec fn uses_last_marker(call: Input) -> Bool { call.corners_of(call.drawn()).has(4_294_967_295) }
@@ -256,12 +242,11 @@ inline fn mesh_of<In: IndexType, Out: IndexType>(job: Job<In>) -> (Mesh, u32) {
   claim is_attempt(result.0, result.1, Out.width, job)
 
   output = expand.expand<In, Out>(job)
-  Output { corners, face_numbers, edge_ends, shapes, largest_vertex } = take output
   spec input = job.model()
   proof model.edges_are_corners(input, input.drawn())
 
-  edges: Indices? = if job.has_wireframe { Out.indices_of(edge_ends) } else { none }
-  (Mesh { triangles: Out.indices_of(corners), edges, shapes, faces: face_numbers }, largest_vertex)
+  largest_vertex = output.largest_vertex
+  (into_mesh(output, job.has_wireframe), largest_vertex)
 }
 
 // What `mesh_at` gives, whether or not `width` is the right one.
@@ -275,6 +260,27 @@ spec fn is_attempt<In: IndexType>(
   largest_vertex == largest_of(input.corners_of(input.drawn()))
     and mesh.triangles.width() == width
     and (largest_vertex > width.marker or model.has_contents(mesh, input, job.has_wireframe))
+}
+
+// The walk for a mesh's list, or for a draw's.
+inline fn job_for<In: IndexType>(input: [In], options: Options, base: u32 = 0) -> Job<In> {
+  from input
+
+  Options { topology, input_color, output_color, .. } = options
+  Job {
+    input,
+    marker: marker_of<In>(options.restart),
+    plan: shuffles.plan_for(Layout { topology, input_color, output_color }),
+    has_wireframe: options.wireframe,
+    base,
+  }
+}
+
+// Moves an output's lists into their public form. A scene's are a mesh's too.
+inline fn into_mesh<Out: IndexType>(take output: Output<Out>, has_wireframe: Bool) -> Mesh {
+  Output { corners, face_numbers, edge_ends, shapes, .. } = take output
+  edges: Indices? = if has_wireframe { Out.indices_of(edge_ends) } else { none }
+  Mesh { triangles: Out.indices_of(corners), edges, shapes, faces: face_numbers }
 }
 
 fn marker_of<In: IndexType>(restart: Restart) -> In? {
