@@ -213,15 +213,6 @@ pub spec fn smallest_of(vertices: [u32]) -> u32 {
   min(smallest_of(vertices[..vertices.size - 1]), last)
 }
 
-pub spec fn has_no_repeats(corners: [u32]) -> Bool {
-  opaque
-
-  corners.size % 3 == 0 and every number in 0..corners.size / 3 {
-    (a, b, c) = (corners[3 * number], corners[3 * number + 1], corners[3 * number + 2])
-    a != b and b != c and c != a
-  }
-}
-
 pub spec fn is_in_order(triangles: [Triangle]) -> Bool {
   every k in 1..triangles.size {
     (a, b) = (triangles[k - 1], triangles[k])

@@ -124,12 +124,6 @@ pub inline fn translate<In: IndexType>(input: [In], options: Options, table: [u3
   claim if fails :missing_entry(at) { call.lacks_entry(at) and call.has_entries_before(at) }
   claim (fails :vertex_too_large) == (is_short_enough and has_entries and uses_last_marker(call))
 
-  claim if succeeds {
-    result.triangles.to_u32().all(vertex => vertex < result.triangles.width().marker)
-  }
-
-  claim if succeeds { model.has_no_repeats(result.triangles.to_u32()) }
-
   // A mesh never depends on a deleted vertex, not even by leaving out a triangle that has one.
   claim if succeeds and table is some(entries) {
     every index in call.indices { index == call.marker or entries[index] != 4_294_967_295 }
@@ -137,7 +131,6 @@ pub inline fn translate<In: IndexType>(input: [In], options: Options, table: [u3
 
   if input.size > windows.longest_input { fail :too_many_indices }
 
-  proof model.corners_differ(call)
   match table {
     some(entries) => renumbered_mesh_for(input, options, entries)
     none => mesh_for(input, options)

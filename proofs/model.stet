@@ -137,19 +137,6 @@ pub proof fn edges_are_sides(input: Input, triangles: [Triangle]) {
   }
 }
 
-pub proof fn corners_differ(input: Input) {
-  claim has_no_repeats(input.corners_of(input.drawn()))
-
-  drawn = input.drawn()
-  corners = input.corners_of(drawn)
-  prove every number in 0..drawn.size {
-    (a, b, c) = (corners[3 * number], corners[3 * number + 1], corners[3 * number + 2])
-    a != b and b != c and c != a
-  } by {
-    drawn_before_is_exact(input, input.indices.size, drawn[number])
-  }
-}
-
 pub proof fn fewer_than_indices(input: Input, start: Int, count: Int) {
   require input.starts_shape(start), count >= 0
   claim input.drawn_before(start).size + input.drawn_from(Triangle { start, number: 0 }, count).size

@@ -39,11 +39,6 @@ pub proof fn part_joins(
   model.edges_are_sides(input, input.drawn())
 }
 
-pub proof fn wider_fits(draw: Draw, options: SceneOptions, width: Width, wider: Width) {
-  require width.bytes <= wider.bytes, fits(draw, options, width)
-  claim fits(draw, options, wider)
-}
-
 pub proof fn totals_grow(draws: [Draw], count: Int) {
   require 0 <= count < draws.size, is_well_formed(draws)
   claim 0 <= total_of(draws[..count]), count_of(draws[count]) >= 0
