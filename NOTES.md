@@ -4,7 +4,7 @@
 None.
 
 ## Rules that must always hold
-The code's comments cite these by number. With a table, a corner or a vertex number is the new one.
+The code's comments cite these by number, and the top of proved.stet has an index of them. With a table, a corner or a vertex number is the new one.
 
 For a mesh and a scene alike:
 1. Every triangle faces the way that its face did.

@@ -1,7 +1,23 @@
-// Proves the rules in NOTES.md of any mesh that `translate` claims to give. They're worded apart
-// from the model, so that a mistake in it would show here.
+// Proves rules 1 to 8 in NOTES.md, in order, of any mesh that `translate` claims to give. They're
+// worded apart from the model, so that a mistake in it would show here. Their lemmas are in
+// proofs/.
+//
+// Each rule's proofs start at these, and each one's comment begins with the rule's number.
+//
+//   Rule  For a mesh, here              For a scene, in proved_scenes.stet
+//   1, 2  keeps_facing_and_color        scene_keeps_facing_and_color
+//   3     nothing_spans_a_marker        scene_keeps_facing_and_color
+//   4     draws_every_proper_triangle   scene_keeps_facing_and_color
+//   5     width_is_narrowest            scene_width_is_narrowest
+//   6     map_leads_back                scene_map_leads_back
+//   7     outer_side_is_listed          scene_wireframe_has_the_listed_sides
+//   8     numbers_are_entries
+//   10                                  part_is_its_own_mesh
+//
+// The other two are about which calls succeed, so they're claims on the calls themselves. Rule 9 is
+// on `translate` in triangles.stet, and rule 11 is on `translate_scene` in scenes.stet.
 
-part proved_scenes, proofs/proved_scenes
+part proved_scenes, proofs/proved, proofs/proved_scenes
 
 import ./faces { Layout, face_of, hides_side, is_corner_of, position_of, shares_side }
 import ./indices { Width }
@@ -10,19 +26,6 @@ import ./scene_model {
   Lists, base_of, counts_before, fits, has_part, input_of, holds_parts, lists_of,
 }
 import ./triangles { Draw, DrawRanges, Mesh, Options, Run, Scene, SceneOptions, Shape, Stretch }
-
-// A generic function is proved for the types that it's given, so these give it all three.
-pub fn translate_u8(input: [u8], options: Options, table: [u32]?) -> Mesh {
-  triangles.translate(input, options, table)
-}
-
-pub fn translate_u16(input: [u16], options: Options, table: [u32]?) -> Mesh {
-  triangles.translate(input, options, table)
-}
-
-pub fn translate_u32(input: [u32], options: Options, table: [u32]?) -> Mesh {
-  triangles.translate(input, options, table)
-}
 
 // Rules 1 and 2. A mesh's triangle has three corners of its face, in an order that keeps its
 // facing, with the color corner where the renderer looks for it.
@@ -118,7 +121,8 @@ spec fn has_equal_opposites(input: Input, start: Int, face: Int) -> Bool {
   }
 }
 
-// No face is drawn back to back. If it gives two triangles, each has a vertex that the other lacks.
+// Rule 4. No face is drawn back to back. If it gives two triangles, each has a vertex that the
+// other lacks.
 pub proof fn halves_never_coincide(input: Input, half: Triangle, other: Triangle) {
   require input.drawn().has(half), input.drawn().has(other), half != other
   require half.start == other.start
@@ -186,8 +190,8 @@ pub proof fn outer_side_is_listed(input: Input, triangle: Triangle, corner: Int)
     == [input.vertex(triangle, corner), input.vertex(triangle, (corner + 1) % 3)]
 }
 
-// If two have it, then the first lists it and the second doesn't, unless it's the cut between a
-// quadrilateral's halves, which neither lists.
+// Rule 7. If two drawn triangles have a side, then the first lists it and the second doesn't,
+// unless it's the cut between a quadrilateral's halves, which neither lists.
 pub proof fn inner_side_is_listed_once(
   input: Input,
   first: Triangle,
@@ -222,7 +226,8 @@ pub proof fn inner_side_is_listed_once(
   }
 }
 
-// A mesh has a wireframe just if one was asked for, and it holds what those two say, and no more.
+// Rule 7. A mesh has a wireframe just if one was asked for, and it holds what those two say, and no
+// more.
 pub proof fn wireframe_has_the_listed_sides(mesh: Mesh, input: Input, has_wireframe: Bool) {
   require has_contents(mesh, input, has_wireframe)
 
@@ -236,8 +241,8 @@ spec fn listed_sides(input: Input, triangles: [Triangle]) -> [u32] {
   triangles.flat_map(each => input.edge(each, 0) + input.edge(each, 1) + input.edge(each, 2))
 }
 
-// So the wireframe has no gaps. It joins each two corners of a mesh's triangle, unless the other
-// half of the same quadrilateral is drawn on the far side of them.
+// Rule 7. So the wireframe has no gaps. It joins each two corners of a mesh's triangle, unless the
+// other half of the same quadrilateral is drawn on the far side of them.
 pub proof fn wireframe_has_no_gaps(mesh: Mesh, input: Input, number: Int, corner: Int) {
   require has_contents(mesh, input, true), 0 <= number < mesh.faces.size, 0 <= corner < 3
 
@@ -258,37 +263,6 @@ spec fn is_cut(input: Input, triangle: Triangle, corner: Int) -> Bool {
     and shares_side(input.layout, triangle.number, corner, twin.number)
 }
 
-proof fn side_is_cut_or_listed(input: Input, triangle: Triangle, corner: Int) {
-  require input.drawn().has(triangle), 0 <= corner < 3
-
-  spec (layout, ends) = (input.layout, input.edges_of(input.drawn()))
-  spec (from, to) = (input.vertex(triangle, corner), input.vertex(triangle, (corner + 1) % 3))
-  claim is_cut(input, triangle, corner) or has_edge(ends, from, to) or has_edge(ends, to, from)
-
-  model.drawn_before_is_exact(input, input.indices.size, triangle)
-  if is_cut(input, triangle, corner) { return }
-  if not input.is_side_hidden(triangle, corner) {
-    listed_side_is_an_edge(input, input.drawn(), triangle, corner)
-    return
-  }
-
-  other = Triangle { ..triangle, number: across(layout, triangle.number, corner) }
-  hidden_by_the_one_across(input, triangle, corner)
-  unfold hides_side(layout, triangle.number, corner, other.number)
-  its_corner = if ends_of(layout, other.number, 0) == ends_of(layout, triangle.number, corner) {
-    0
-  } else if ends_of(layout, other.number, 1) == ends_of(layout, triangle.number, corner) {
-    1
-  } else {
-    2
-  }
-
-  inner_side_is_listed_once(input, other, its_corner, triangle, corner)
-
-  // The earlier triangle across this side has listed it.
-  listed_side_is_an_edge(input, input.drawn(), other, its_corner)
-}
-
 spec fn has_edge(ends: [u32], from: u32, to: u32) -> Bool {
   opaque
 
@@ -299,104 +273,6 @@ spec fn has_edge(ends: [u32], from: u32, to: u32) -> Bool {
 spec fn ends_of(layout: Layout, number: Int, corner: Int) -> (Int, Int) {
   (from, to) = (position_of(layout, number, corner), position_of(layout, number, (corner + 1) % 3))
   (min(from, to), max(from, to))
-}
-
-// The only other triangle that could have a side.
-spec fn across(layout: Layout, number: Int, corner: Int) -> Int {
-  (low, high) = ends_of(layout, number, corner)
-  rung_distance = if layout.input_color is :first { 1 } else { 3 }
-  match layout.topology {
-    :strip | :fan => if high == number + 1 { number - 1 } else { number + 1 }
-    :quad_strip if low / 2 == high / 2 => if low <= number {
-      number - rung_distance
-    } else {
-      number + rung_distance
-    }
-    :quads | :quad_strip => if number % 2 == 0 { number + 1 } else { number - 1 }
-    :triangles => number  // They share no sides.
-  }
-}
-
-proof fn side_has_two_triangles(layout: Layout, number: Int, corner: Int, other: Int) {
-  require number >= 0, other >= 0, 0 <= corner < 3, other != number
-  claim if shares_side(layout, number, corner, other) {
-    other == across(layout, number, corner)
-  } by {
-    cases layout.topology,
-      layout.input_color,
-      layout.output_color,
-      corner,
-      number % 2 == 0,
-      other % 2 == 0
-  }
-}
-
-proof fn hidden_by_the_one_across(input: Input, triangle: Triangle, corner: Int) {
-  require triangle.number >= 0, 0 <= corner < 3, input.is_side_hidden(triangle, corner)
-
-  spec other = across(input.layout, triangle.number, corner)
-  claim input.is_drawn(Triangle { ..triangle, number: other })
-    and hides_side(input.layout, triangle.number, corner, other)
-
-  prove every k in 0..input.triangles_in_shape(triangle.start) {
-    k == other or not hides_side(input.layout, triangle.number, corner, k)
-  } by {
-    if k != triangle.number {
-      side_has_two_triangles(input.layout, triangle.number, corner, k)
-    }
-  }
-}
-
-proof fn edges_are_listed_sides(input: Input, triangles: [Triangle]) {
-  claim input.edges_of(triangles) == listed_sides(input, triangles)
-}
-
-proof fn listed_side_is_an_edge(
-  input: Input,
-  triangles: [Triangle],
-  triangle: Triangle,
-  corner: Int,
-) {
-  require triangles.has(triangle), 0 <= corner < 3, not input.is_side_hidden(triangle, corner)
-  decreases triangles.size
-
-  spec (from, to) = (input.vertex(triangle, corner), input.vertex(triangle, (corner + 1) % 3))
-  claim has_edge(input.edges_of(triangles), from, to)
-
-  (rest, last) = (triangles[..triangles.size - 1], triangles[triangles.size - 1])
-  model.edges_are_sides(input, rest)
-  if last != triangle { listed_side_is_an_edge(input, rest, triangle, corner) }
-}
-
-proof fn positions_are_right(layout: Layout, number: Int, size: Int) {
-  require 0 <= number < faces.triangle_count(layout.topology, size)
-
-  spec face = face_of(layout.topology, number)
-  spec positions = [
-    position_of(layout, number, 0),
-    position_of(layout, number, 1),
-    position_of(layout, number, 2),
-  ]
-  claim every corner in 0..3 {
-    0 <= position_of(layout, number, corner) < size
-      and is_corner_of(layout.topology, face, position_of(layout, number, corner))
-  }
-
-  claim faces.faces_front(layout.topology, positions)
-  claim positions[if layout.output_color is :first { 0 } else { 2 }]
-    == faces.provoking_vertex(layout.topology, layout.input_color, face)
-}
-
-proof fn stays_in_its_shape(input: Input, triangle: Triangle) {
-  require input.drawn().has(triangle)
-  claim is_unbroken(input, triangle)
-
-  model.drawn_before_is_exact(input, input.indices.size, triangle)
-  positions_are_right(
-    input.layout,
-    triangle.number,
-    input.shape_end(triangle.start) - triangle.start,
-  )
 }
 
 // Rule 8. Wherever the rules above name a corner or an edge's end, the number is the table's
@@ -433,7 +309,8 @@ pub proof fn idle_table_changes_nothing(
   model.has_one_mesh(input, with_table, without, has_wireframe, least)
 }
 
-// Nor does it change whether the call is refused, unless an index names a deleted vertex.
+// Rule 8. Nor does such a table change whether the call is refused, unless an index names a deleted
+// vertex.
 pub proof fn idle_table_refuses_nothing(input: Input, entries: [u32]) {
   spec renumbered = Input { ..input, table: entries }
 
@@ -450,4 +327,17 @@ spec fn leaves_as_they_are(entries: [u32], input: Input) -> Bool {
   every index in input.indices {
     index == input.marker or index < entries.size and entries[index] == index
   }
+}
+
+// A generic function is proved for the types that it's given, so these give it all three.
+pub fn translate_u8(input: [u8], options: Options, table: [u32]?) -> Mesh {
+  triangles.translate(input, options, table)
+}
+
+pub fn translate_u16(input: [u16], options: Options, table: [u32]?) -> Mesh {
+  triangles.translate(input, options, table)
+}
+
+pub fn translate_u32(input: [u32], options: Options, table: [u32]?) -> Mesh {
+  triangles.translate(input, options, table)
 }

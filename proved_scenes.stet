@@ -1,100 +1,8 @@
-// Proves the rules in NOTES.md of any scene that `translate_scene` claims to give. The lemmas in
-// proved.stet that are about an `Input` alone, such as rule 4's, hold for each draw as they stand.
+// Proves rules 1 to 7 and 10 in NOTES.md, in order, of any scene that `translate_scene` claims to
+// give. Rule 11 is a claim on that call itself, in scenes.stet. The proofs in proved.stet that are
+// about an `Input` alone, such as rule 4's, hold for each draw as they stand.
 
 part of proved
-
-// A caller can make a draw of either kind from whatever numbers it reads. `translate_scene` can't
-// claim that itself, since it only sees draws that have been made.
-pub fn translate_numbers(
-  topology: faces.Topology,
-  input_color: faces.ColorCorner,
-  list: triangles.IndexList,
-  start: Int,
-  count: Int,
-  base: i32,
-  options: SceneOptions,
-) -> Scene {
-  claim never panics
-
-  draws = [
-    Draw { topology, input_color, vertices: :indexed(Stretch { list, start, count, base }) },
-    Draw { topology, input_color, vertices: :unindexed(Run { first: start, count }) },
-  ]
-  triangles.translate_scene(draws, options)
-}
-
-// Rule 10. A draw's part is the mesh that its indices give by themselves, with its base added.
-pub proof fn part_is_its_own_mesh(
-  scene: Scene,
-  draws: [Draw],
-  options: SceneOptions,
-  draw: Int,
-  mesh: Mesh,
-) {
-  require scene_model.is_translation(scene, draws, options), 0 <= draw < draws.size
-  require has_contents(mesh, input_of(draws[draw], options), options.wireframe)
-
-  spec (own, base) = (scene.draws[draw], base_of(draws[draw]))
-  claim corners_in(scene, own) == mesh.triangles.numbers().map(index => index + base)
-  claim scene.faces[own.first_triangle..own.end_triangle] == mesh.faces
-  claim if mesh.edges is some(edges) {
-    ends_in(scene, own) == edges.numbers().map(index => index + base)
-  }
-
-  unfold has_part(lists_of(scene), own, draws[draw], options)
-}
-
-// So it's the same in any scene, whatever comes before or after it.
-pub proof fn part_ignores_its_neighbors(
-  a: Scene,
-  a_draws: [Draw],
-  in_a: Int,
-  b: Scene,
-  b_draws: [Draw],
-  in_b: Int,
-  options: SceneOptions,
-) {
-  require scene_model.is_translation(a, a_draws, options), 0 <= in_a < a_draws.size
-  require scene_model.is_translation(b, b_draws, options), 0 <= in_b < b_draws.size
-  require a_draws[in_a] == b_draws[in_b]
-  claim corners_in(a, a.draws[in_a]) == corners_in(b, b.draws[in_b])
-  claim ends_in(a, a.draws[in_a]) == ends_in(b, b.draws[in_b])
-}
-
-// Nothing joins two draws, since each triangle and each edge is in the part of just one.
-pub proof fn parts_fill_the_scene(scene: Scene, draws: [Draw], options: SceneOptions, number: Int) {
-  require scene_model.is_translation(scene, draws, options)
-
-  spec lists = lists_of(scene)
-  claim scene.draws.size == draws.size
-  claim if 0 <= 3 * number < scene.triangles.numbers().size {
-    any own in scene.draws { own.first_triangle <= number < own.end_triangle }
-  }
-
-  claim if scene.edges is some(edges) and 0 <= 2 * number < edges.numbers().size {
-    any own in scene.draws { own.first_edge <= number < own.end_edge }
-  }
-
-  claim every later, own in scene.draws {
-    every earlier in 0..later {
-      scene.draws[earlier].end_triangle <= own.first_triangle
-        and scene.draws[earlier].end_edge <= own.first_edge
-    }
-  } by {
-    ranges_are_in_order(lists, scene.draws, draws, options, later)
-  }
-
-  ranges_leave_no_gap(lists, scene.draws, draws, options, draws.size, number)
-}
-
-// An unindexed draw's vertex numbers run on from its first, and none is a marker.
-pub proof fn unindexed_numbers_are_consecutive(draw: Draw, options: SceneOptions, run: Run) {
-  require draw.vertices == :unindexed(run), 0 <= run.count <= 4_294_967_295
-
-  spec input = input_of(draw, options)
-  claim input.indices.size == run.count and input.marker is none
-  claim every at, index in input.indices { index + base_of(draw) == run.first + at }
-}
 
 // Rules 1 to 4. A draw has just the triangles that its input draws. Each has three corners of its
 // face, in an order that keeps its facing, with the color corner in its place and no marker among
@@ -200,8 +108,8 @@ pub proof fn scene_map_leads_back(scene: Scene, draws: [Draw], options: SceneOpt
   )
 }
 
-// `shapes_of` gives all of a draw's shapes, with their indices counted from its start and their
-// triangles from the scene's.
+// Rule 6. `shapes_of` gives all of a draw's shapes, with their indices counted from its start and
+// their triangles from the scene's.
 pub proof fn draw_has_its_shapes(scene: Scene, draws: [Draw], options: SceneOptions, draw: Int) {
   require scene_model.is_translation(scene, draws, options)
 
@@ -228,7 +136,7 @@ pub proof fn scene_wireframe_has_the_listed_sides(
   edges_are_listed_sides(input, input.drawn())
 }
 
-// So a draw's wireframe has no gaps, apart from the cuts.
+// Rule 7. So a draw's wireframe has no gaps, apart from the cuts.
 pub proof fn scene_wireframe_has_no_gaps(
   scene: Scene,
   draws: [Draw],
@@ -255,10 +163,103 @@ pub proof fn scene_wireframe_has_no_gaps(
   side_is_cut_or_listed(input, triangle, corner)
 }
 
+// Rule 10. A draw's part is the mesh that its indices give by themselves, with its base added.
+pub proof fn part_is_its_own_mesh(
+  scene: Scene,
+  draws: [Draw],
+  options: SceneOptions,
+  draw: Int,
+  mesh: Mesh,
+) {
+  require scene_model.is_translation(scene, draws, options), 0 <= draw < draws.size
+  require has_contents(mesh, input_of(draws[draw], options), options.wireframe)
+
+  spec (own, base) = (scene.draws[draw], base_of(draws[draw]))
+  claim corners_in(scene, own) == mesh.triangles.numbers().map(index => index + base)
+  claim scene.faces[own.first_triangle..own.end_triangle] == mesh.faces
+  claim if mesh.edges is some(edges) {
+    ends_in(scene, own) == edges.numbers().map(index => index + base)
+  }
+
+  unfold has_part(lists_of(scene), own, draws[draw], options)
+}
+
+// Rule 10. So a draw's part is the same in any scene, whatever comes before or after it.
+pub proof fn part_ignores_its_neighbors(
+  a: Scene,
+  a_draws: [Draw],
+  in_a: Int,
+  b: Scene,
+  b_draws: [Draw],
+  in_b: Int,
+  options: SceneOptions,
+) {
+  require scene_model.is_translation(a, a_draws, options), 0 <= in_a < a_draws.size
+  require scene_model.is_translation(b, b_draws, options), 0 <= in_b < b_draws.size
+  require a_draws[in_a] == b_draws[in_b]
+  claim corners_in(a, a.draws[in_a]) == corners_in(b, b.draws[in_b])
+  claim ends_in(a, a.draws[in_a]) == ends_in(b, b.draws[in_b])
+}
+
+// Rule 10. Nothing joins two draws, since each triangle and each edge is in the part of just one.
+pub proof fn parts_fill_the_scene(scene: Scene, draws: [Draw], options: SceneOptions, number: Int) {
+  require scene_model.is_translation(scene, draws, options)
+
+  spec lists = lists_of(scene)
+  claim scene.draws.size == draws.size
+  claim if 0 <= 3 * number < scene.triangles.numbers().size {
+    any own in scene.draws { own.first_triangle <= number < own.end_triangle }
+  }
+
+  claim if scene.edges is some(edges) and 0 <= 2 * number < edges.numbers().size {
+    any own in scene.draws { own.first_edge <= number < own.end_edge }
+  }
+
+  claim every later, own in scene.draws {
+    every earlier in 0..later {
+      scene.draws[earlier].end_triangle <= own.first_triangle
+        and scene.draws[earlier].end_edge <= own.first_edge
+    }
+  } by {
+    ranges_are_in_order(lists, scene.draws, draws, options, later)
+  }
+
+  ranges_leave_no_gap(lists, scene.draws, draws, options, draws.size, number)
+}
+
+// Rule 10. An unindexed draw's vertex numbers run on from its first, and none is a marker.
+pub proof fn unindexed_numbers_are_consecutive(draw: Draw, options: SceneOptions, run: Run) {
+  require draw.vertices == :unindexed(run), 0 <= run.count <= 4_294_967_295
+
+  spec input = input_of(draw, options)
+  claim input.indices.size == run.count and input.marker is none
+  claim every at, index in input.indices { index + base_of(draw) == run.first + at }
+}
+
 spec fn corners_in(scene: Scene, own: DrawRanges) -> [u32] {
   scene.triangles.numbers()[3 * own.first_triangle..3 * own.end_triangle]
 }
 
 spec fn ends_in(scene: Scene, own: DrawRanges) -> [u32] {
   lists_of(scene).ends[2 * own.first_edge..2 * own.end_edge]
+}
+
+// A caller can make a draw of either kind from whatever numbers it reads. `translate_scene` can't
+// claim that itself, since it only sees draws that have been made.
+pub fn translate_numbers(
+  topology: faces.Topology,
+  input_color: faces.ColorCorner,
+  list: triangles.IndexList,
+  start: Int,
+  count: Int,
+  base: i32,
+  options: SceneOptions,
+) -> Scene {
+  claim never panics
+
+  draws = [
+    Draw { topology, input_color, vertices: :indexed(Stretch { list, start, count, base }) },
+    Draw { topology, input_color, vertices: :unindexed(Run { first: start, count }) },
+  ]
+  triangles.translate_scene(draws, options)
 }

@@ -74,7 +74,8 @@ pub fn translate_scene(draws: [Draw], options: SceneOptions) -> Scene fails Scen
   claim never panics
   claim terminates
 
-  // proved_scenes.stet shows that such a scene keeps each rule in NOTES.md.
+  // proved_scenes.stet shows that such a scene keeps rules 1 to 7 and 10 in NOTES.md. Rule 11 is
+  // claimed below.
   claim if succeeds { scene_model.is_translation(result, draws, options) }
   claim succeeds == (has_good_counts and scene_model.all_fit(draws, options, :bits32))
   claim (fails :stretch_outside_list(_)) == not is_inside
@@ -86,7 +87,8 @@ pub fn translate_scene(draws: [Draw], options: SceneOptions) -> Scene fails Scen
     scene_model.is_first_out_of_range(draws, options, number)
   }
 
-  // No count, however corrupt, gets the caller more than it allowed.
+  // Rule 11. No count, however corrupt, gets the caller more than it allowed. `check_counts` is
+  // what refuses such a scene, and claims to allocate nothing.
   claim if succeeds {
     result.triangle_count() <= scene_model.total_of(draws) <= options.max_indices
   }

@@ -114,7 +114,7 @@ pub inline fn translate<In: IndexType>(input: [In], options: Options, table: [u3
   claim never panics
   claim terminates
 
-  // proved.stet shows that such a mesh keeps each rule in NOTES.md.
+  // proved.stet shows that such a mesh keeps rules 1 to 8 in NOTES.md. Rule 9 is claimed below.
   claim if succeeds {
     model.is_translation(result, call, options.wireframe, options.least_width)
   }
@@ -124,7 +124,7 @@ pub inline fn translate<In: IndexType>(input: [In], options: Options, table: [u3
   claim if fails :missing_entry(at) { call.lacks_entry(at) and call.has_entries_before(at) }
   claim (fails :vertex_too_large) == (is_short_enough and has_entries and uses_last_marker(call))
 
-  // A mesh never depends on a deleted vertex, not even by leaving out a triangle that has one.
+  // Rule 9. A mesh never depends on a deleted vertex, even by leaving out a triangle that has one.
   claim if succeeds and table is some(entries) {
     every index in call.indices { index == call.marker or entries[index] != 4_294_967_295 }
   }

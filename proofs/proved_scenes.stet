@@ -95,27 +95,3 @@ proof fn misfit_shows(scene: Scene, draws: [Draw], options: SceneOptions, draw: 
   require not fits(draws[draw], options, other)
   claim any vertex in scene.triangles.numbers() { vertex >= other.marker }
 }
-
-// `found` is where a binary search of the shapes for a triangle stops.
-proof fn shape_has_triangle(
-  input: Input,
-  shapes: [Shape],
-  first_triangle: Int,
-  number: Int,
-  found: Int,
-) {
-  require input.has_shapes(shapes, first_triangle),
-    0 <= number - first_triangle < input.drawn().size
-  require 0 <= found <= shapes.size, found == 0 or shapes[found - 1].end_triangle <= number
-  require found == shapes.size or shapes[found].end_triangle > number
-  claim found < shapes.size
-  claim shapes[found].first_triangle <= number
-  claim shapes[found].start == input.drawn()[number - first_triangle].start
-
-  drawn = input.drawn()
-  size = input.indices.size
-  model.drawn_before_is_exact(input, size, drawn[number - first_triangle])
-  shape = shapes[found]
-  model.drawn_before_is_prefix(input, shape.start, size + 1)
-  model.drawn_before_is_prefix(input, shape.end + 1, size + 1)
-}
