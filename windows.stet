@@ -386,7 +386,13 @@ inline fn smallest_lane<In: IndexType>(lanes: [In; window_size]) -> u32 {
   claim result == smallest_of(widened(lanes))
 
   var smallest = In.narrow(In.width.marker)
-  for k in 0..window_size { smallest = min(smallest, lanes[k]) }
+  for k in 0..window_size {
+    // The prover can do without this, but only after a long search.
+    invariant smallest.widen() == min(In.width.marker, smallest_of(widened(lanes[..k])))
+
+    smallest = min(smallest, lanes[k])
+  }
+
   smallest.widen()
 }
 
