@@ -217,8 +217,10 @@ fn make_group(layout: Layout) -> Group {
 
   var lanes = [[GroupLane(0); 3]; group_triangles], hidden_by = [[u8(0); 3]; group_triangles]
   for number in 0..per_group(layout.topology) {
-    [a, b, c] = faces.triangle(layout, number)
-    lanes[number] = [GroupLane(a), GroupLane(b), GroupLane(c)]
+    for corner, position in faces.triangle(layout, number) {
+      lanes[number][corner] = GroupLane(position)
+    }
+
     hidden_by[number] = [
       hiders(layout, number, 0),
       hiders(layout, number, 1),
