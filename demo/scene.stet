@@ -1,4 +1,4 @@
-// The README's scene. Its `must` line shows that a caller can rule out panics.
+// Puts three draws into one buffer. Its `must` line shows that a caller can rule out panics.
 
 must not panic
 

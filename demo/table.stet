@@ -1,4 +1,5 @@
-// The README's table. Its `must` line shows that a caller can rule out panics.
+// Renumbers a strip's vertices with a table. Its `must` line shows that a caller can rule out
+// panics.
 
 must not panic
 
