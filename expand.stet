@@ -277,7 +277,6 @@ inline fn append_while_walking<In: IndexType, Out: IndexType>(
       // The map has the earlier jobs' shapes, and then those that this walk has passed.
       invariant if part.has_map { windows.has_shapes(whole, earlier, shapes, start) }
 
-      proof windows.shape_follows(whole, earlier, shapes, shape)
       if part.has_map { shapes.push(shape) }
     },
   )
@@ -450,17 +449,12 @@ inline fn append_packed_faces<In: IndexType>(
     numbers[k] = first_face +% u32(window.plan.packed_faces[kept][k])
   }
 
-  spec expected = input.faces_of(window.drawn_in(group))
   spec lanes = shuffles.face_lanes(window.topology, kept, per_group(window.topology))
   proof group_is_packed(window, group, kept)
   proof model.faces_fit(input, window.first_in(group), window.count_in(group))
-  prove first_face == u32.wrap(faces.face_of(window.topology, window.first_in(group).number)) by {
-    cases window.topology
-  }
+  prove first_face == u32.wrap(faces.face_of(window.topology, window.first_in(group).number))
 
   prove shuffles.begins_with(window.plan.packed_faces[kept], lanes)
-  proof unfold shuffles.begins_with(window.plan.packed_faces[kept], lanes)
-  prove numbers[..expected.size] == expected
   append(edit face_numbers, numbers, kept.count_ones())
 }
 

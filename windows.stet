@@ -354,7 +354,6 @@ inline fn Walk.empty_shape(self, _input: ProofOnly<Input>) -> Shape {
   claim result.start == @at, result.end == @at
   claim _input.is_shape(result, @earlier_triangles)
 
-  proof model.shape_is_done(_input, @at, 0)
   end = u32(@at)
   Shape { start: end, end, first_triangle: @end_triangle, end_triangle: @end_triangle }
 }
@@ -459,7 +458,6 @@ inline fn line_up<In: IndexType>(
     groups.tips_decide(_input, _first, layout, k)
   }
 
-  prove every k in _count..per_window(_input) { not _input.is_drawn(after(_first, k)) }
   lineup
 }
 

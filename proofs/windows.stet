@@ -117,13 +117,6 @@ pub spec fn has_shapes(input: Input, earlier: Earlier, shapes: [Shape], end: Int
     and model.next_start(own) == end
 }
 
-pub proof fn shape_follows(input: Input, earlier: Earlier, shapes: [Shape], shape: Shape) {
-  claim if has_shapes(input, earlier, shapes, shape.start)
-      and input.is_shape(shape, earlier.triangle_count) {
-    has_shapes(input, earlier, shapes + [shape], shape.end + 1)
-  }
-}
-
 // Whether these are the earlier shapes, and then all of the input's.
 pub spec fn has_all_shapes(input: Input, earlier: Earlier, shapes: [Shape]) -> Bool {
   earlier.shapes.is_prefix_of(shapes)
@@ -164,7 +157,6 @@ proof fn window_is_next<In: IndexType>(input: Input, walk: Walk, window: Window<
   claim walk.end_after(window) == walk.earlier_triangles + done.size
   claim if window.size <= window_size { done == input.drawn_before(walk.at + window.size + 1) }
 
-  unfold walk.is_in_step(input)
   model.drawn_joins(input, Triangle { start, number: 0 }, window.first.number, per_window(input))
   model.fewer_than_indices(input, start, count)
   if window.size <= window_size { model.shape_is_done(input, start, count) }
